@@ -1,0 +1,74 @@
+// Which names are familiar, and which of them stand for the same thing.
+import graph
+import scan
+import unicode
+
+// Other names, such as those of ellipsoids and units, need no aliases, since their numbers decide.
+pub type Kind = datum | projection | parameter
+
+// What a name stands for.
+pub type Meaning =
+  | familiar(Size)    // The number is shared by all of the name's aliases.
+  | unfamiliar(Text)  // The text is the name's `name_key`.
+
+pub type Aliases {
+  numbers: Map<(Kind, Text), Size>,  // Each listed name is numbered as it's first seen.
+  links: graph.UnionFind,
+  groups: List<Size>,  // For each name's number, this has the number of its group.
+}
+
+const standard_list: Str = embed "standard_aliases.txt"
+const separators = ascii_set(" _\t\r\n")
+const line_ends = ascii_set("\r\n#")
+
+// Returns what's left of a name when letter case is ignored, and a run of spaces or underscores
+// counts as one separator.
+pub fn name_key(name: Str) -> Text {
+  unicode.name_key(name).split_in(separators).filter(word => not word.is_empty()).join("_")
+}
+
+pub fn Aliases.standard() -> Aliases {
+  var aliases = Aliases { numbers: Map(), links: graph.UnionFind.new(), groups: [] }
+  aliases.add_list(standard_list) catch _ { panic("the standard alias list is well formed") }
+  aliases
+}
+
+// Returns the standard aliases together with the user's, which has lines such as
+// `datum: WGS_1984 = D_WGS_1984`. Lines that share a name are joined.
+pub fn Aliases.standard_and(list: Str) -> Aliases {
+  var aliases = Aliases.standard()
+  aliases.add_list(list)
+  aliases
+}
+
+fn Aliases.add_list(edit self, list: Str) {
+  var input = scan.new(list, scan.Comments { line: "#" })
+  while input.skip_to_token() is not none {
+    start = input.offset()
+    (label, rest) = input.eat_until_one_of(line_ends).cut(':')
+    (some(kind), some(names)) = (Kind.from_name(name_key(label)), rest)
+      else fail input.error_at(start, "expected datum:, projection: or parameter:")
+
+    keys = names.split('=').map(name => name_key(name))
+    if keys.has("") { fail input.error_at(start, "a name on this line is empty") }
+
+    first = @number_for(kind, keys[0])
+    for key in keys[1..] { _ = @links.union(first, @number_for(kind, key)) }
+  }
+
+  @groups = @links.labels(@numbers.size)
+}
+
+fn Aliases.number_for(edit self, kind: Kind, key: Str) -> Size {
+  next = @numbers.size
+  @numbers.get_or_insert((kind, key), next)
+}
+
+pub fn Aliases.meaning(self, kind: Kind, name: Str) -> Meaning {
+  key = name_key(name)
+  if @numbers.get((kind, key)) is some(number) {
+    :familiar(@groups[number])
+  } else {
+    :unfamiliar(key)
+  }
+}

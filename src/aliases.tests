@@ -1,0 +1,52 @@
+fn Aliases.are_same_datum(self, left: Str, right: Str) -> Bool {
+  @meaning(:datum, left) is :familiar(_) and @meaning(:datum, left) == @meaning(:datum, right)
+}
+
+fn complaint(list: Str) -> Text {
+  _ = Aliases.standard_and(list) catch e { return "{e.line}: {e.message}" }
+  "parsed"
+}
+
+expect name_key(" Оюу  ТОЛГОЙ_Өмнө__2010") == "оюу_толгой_өмнө_2010"
+expect name_key("Grid 1 2") != name_key("Grid 12")
+
+test "the standard list knows Esri's names, and no near misses" {
+  aliases = Aliases.standard()
+  expect aliases.are_same_datum("d_wgs_1984", "WGS 84")
+  expect not aliases.are_same_datum("WGS_1984", "MONREF_1997")
+  expect aliases.meaning(:datum, "Pulkovo_1942_58") == :unfamiliar("pulkovo_1942_58")
+  expect aliases.meaning(:datum, "") == :unfamiliar("")
+  expect aliases.meaning(:projection, "WGS_1984") is :unfamiliar(_)
+}
+
+test "the user's list adds to the standard one" {
+  aliases = Aliases.standard_and("# Ours\r\n\r\nDatum: СК-42 = Pulkovo 1942  # Old\r\ndatum: Pit")
+  expect aliases.are_same_datum("ск-42", "D_Pulkovo_1942")
+  expect aliases.are_same_datum("pit", "PIT")
+  expect not aliases.are_same_datum("Pit", "СК-42")
+}
+
+test "a bad line is refused" {
+  expect complaint("\nunit: metre = meter") == "2: expected datum:, projection: or parameter:"
+  expect complaint("a = b") == "1: expected datum:, projection: or parameter:"
+  expect complaint("datum: a = ") == "1: a name on this line is empty"
+  expect complaint("datum:\ndatum: a") == "1: a name on this line is empty"
+}
+
+type Site = north | south | east | west | pit
+
+test "two names are one datum just when a chain of lines links them" (lines: List<(Site, Site)>) {
+  aliases = Aliases.standard_and(lines.map(((a, b)) => "datum: {a.name} = {b.name}\n").join(""))
+  for start in Site.all {
+    var reached = Set<Site>()
+    for _ in Site.all {
+      for (a, b) in lines {
+        if start == a or start == b or reached.has(a) or reached.has(b) { reached.extend([a, b]) }
+      }
+    }
+
+    for end in Site.all {
+      expect aliases.are_same_datum(start.name, end.name) == reached.has(end)
+    }
+  }
+}
