@@ -1,0 +1,56 @@
+// Converts each kind of number in a definition to one shared unit, the distance that it amounts to
+// on the ground, so that one tolerance serves for them all.
+
+const max_exact_float = 1 << 53  // Beyond this, a float can't hold every whole number.
+
+pub type Micrometers = Int where -max_exact_float <= it <= max_exact_float
+
+pub type Quantity =
+  | length      // in meters
+  | angle       // in degrees
+  | longitude   // in degrees, where a whole turn makes no difference
+  | scale       // as a ratio
+  | flattening  // as a ratio, and not its inverse
+  | unit_size   // in meters or radians
+
+const tolerance = 100
+const per_meter = 1_000_000
+const per_degree = 111_320 * per_meter
+const half_turn = 180 * per_degree
+const earth_radius = 6_378_137 * per_meter
+
+// Returns none if the value is too large to be compared within the tolerance.
+pub fn distance(quantity: Quantity, value: F64) -> Micrometers? {
+  // A scale or a unit multiplies coordinates, so it's judged half way around the earth. Two units
+  // differ by their ratio, which is the difference of their logarithms.
+  exact = match quantity {
+    :length => value * F64(per_meter)
+    :angle | :longitude => value * F64(per_degree)
+    :scale => value * F64(half_turn)
+    :flattening => value * F64(earth_radius)
+    :unit_size => value.ln() * F64(half_turn)
+  }
+
+  rounded = try exact.round().to_int(-max_exact_float, max_exact_float)
+  if quantity is :longitude {
+    (rounded + half_turn).floor_mod(2 * half_turn) - half_turn
+  } else {
+    rounded
+  }
+}
+
+// This says that no pair of distances is more than 0.1 mm apart.
+pub spec fn are_within_tolerance(left: [Micrometers], right: [Micrometers]) -> Bool {
+  left.size == right.size and every i in 0..left.size { -100 <= left[i] - right[i] <= 100 }
+}
+
+pub fn agree(left: [Micrometers], right: [Micrometers]) -> Bool {
+  claim result == are_within_tolerance(left, right)
+
+  if left.size != right.size { return false }
+  for i in 0..left.size {
+    if (left[i] - right[i]).abs() > tolerance { return false }
+  }
+
+  true
+}
