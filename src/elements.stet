@@ -1,0 +1,72 @@
+// Takes the nodes of a parsed definition apart, and rejects those of the wrong shape.
+import unicode
+import ./ground { Micrometers, Quantity }
+import ./wkt { Item, Node }
+
+// A definition that parses, but makes no sense.
+pub data Invalid { offset: Size, message: Text }
+
+pub fn invalid(node: Node, complaint: Str) -> Invalid {
+  Invalid { offset: node.offset, message: "{keyword(node)} {complaint}" }
+}
+
+pub fn keyword(node: Node) -> Text { node.keyword.upper_ascii() }
+
+// Returns the nodes that are directly inside a node, and have this keyword.
+pub fn children(node: Node, wanted: Str) -> List<Node> {
+  node.items.filter_map(item => {
+    if item is :node(child) and keyword(child) == wanted { child } else { none }
+  })
+}
+
+pub fn optional_child(node: Node, wanted: Str) -> Node? {
+  found = children(node, wanted)
+  if found.size > 1 { fail invalid(found[1], "is given twice") }
+  found.first()
+}
+
+pub fn child(node: Node, wanted: Str) -> Node {
+  optional_child(node, wanted) else fail invalid(node, "has no {wanted}")
+}
+
+// Returns a node's names, numbers and words.
+pub fn values(node: Node) -> List<Item> { node.items.filter(item => item is not :node(_)) }
+
+pub fn name(node: Node) -> Text {
+  [:quoted(text)] = values(node) else fail invalid(node, "needs a quoted name, and no other value")
+  text
+}
+
+pub fn name_and_number(node: Node) -> (Text, F64) {
+  [:quoted(text), value] = values(node) else fail invalid(node, "needs a quoted name and a number")
+  (text, number(node, value))
+}
+
+pub fn number(node: Node, value: Item) -> F64 {
+  :number(digits) = value else fail invalid(node, "has text where it needs a number")
+  digits.to_float() else fail out_of_range(node)
+}
+
+pub fn distance(node: Node, quantity: Quantity, value: F64) -> Micrometers {
+  ground.distance(quantity, value) else fail out_of_range(node)
+}
+
+pub fn out_of_range(node: Node) -> Invalid { invalid(node, "has a number that's out of range") }
+
+// Prints a node with its values and its authority code, but no other nodes.
+pub fn summary(node: Node) -> Text {
+  items = node.items.filter(item => item is not :node(inner) or keyword(inner) == "AUTHORITY")
+  Node { keyword: node.keyword, items, offset: node.offset }.print(:one_line)
+}
+
+// Returns a copy of a node in which letter case and the spelling of numbers are evened out.
+pub fn evened_out(node: Node) -> Node {
+  items = node.items.map(item => match item {
+    :quoted(text) => Item.quoted(unicode.name_key(text))
+    :word(word) => :word(word.upper_ascii())
+    :number(digits) => :number(if digits.to_float() is some(value) { "{value}" } else { digits })
+    :node(inner) => :node(evened_out(inner))
+  })
+
+  Node { keyword: keyword(node), items, offset: node.offset }
+}

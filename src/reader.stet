@@ -1,0 +1,133 @@
+// Reads the systems that a definition describes, and converts their numbers to shared units.
+import scan
+import ./aliases { Aliases }
+import ./elements { child, distance, invalid, keyword, optional_child, summary }
+import ./systems { Extra, Measure, Name, System, Topic }
+import ./wkt { Node }
+
+const arcseconds_per_degree = 3600.0
+
+pub fn read_systems(text: Str, known: Aliases) -> List<System> {
+  wkt.parse(text).map(node => read_system(node, known)) catch elements.Invalid(problem) {
+    fail scan.new(text).error_at(problem.offset, problem.message)
+  }
+}
+
+fn read_system(node: Node, known: Aliases) -> System {
+  match keyword(node) {
+    "GEOGCS" => read_geographic(node, known)
+    "GEOCCS" => read_geocentric(node, known)
+    "GEOGCRS" | "GEODCRS" | "PROJCRS" | "VERTCRS" | "ENGCRS" | "COMPOUNDCRS" | "BOUNDCRS" => {
+      fail invalid(node, "is WKT 2, and only WKT 1 can be compared")
+    }
+    else => fail invalid(node, "isn't a kind of coordinate system that can be compared")
+  }
+}
+
+fn start_system(kind: systems.Kind, node: Node, interpreted: [Str]) -> System {
+  _ = elements.name(node)
+  var system = System { kind, source: summary(node) }
+  keep_extras(edit system, node, "the system", interpreted)
+  system
+}
+
+fn read_geographic(node: Node, known: Aliases) -> System {
+  var system = start_system(:geographic, node, ["DATUM", "PRIMEM", "UNIT"])
+  degrees_per_unit = read_coordinate_unit(edit system, node).to_degrees()
+  read_earth_model(edit system, node, degrees_per_unit, known)
+  system
+}
+
+fn read_geocentric(node: Node, known: Aliases) -> System {
+  var system = start_system(:geocentric, node, ["DATUM", "PRIMEM", "UNIT"])
+  _ = read_coordinate_unit(edit system, node)
+  read_earth_model(edit system, node, 1.0, known)
+  system
+}
+
+// Returns the unit's size, in meters or radians.
+fn read_coordinate_unit(edit system: System, parent: Node) -> F64 {
+  node = child(parent, "UNIT")
+  (_, size) = elements.name_and_number(node)
+  keep_extras(edit system, node, "the unit")
+  system.measures[:unit] = Measure {
+    distances: [distance(node, :unit_size, size)],
+    source: summary(node),
+  }
+
+  size
+}
+
+fn read_earth_model(edit system: System, parent: Node, degrees_per_unit: F64, known: Aliases) {
+  read_datum(edit system, child(parent, "DATUM"), known)
+
+  // The standard gives this longitude in the system's unit, but GDAL and Esri write degrees.
+  node = child(parent, "PRIMEM")
+  (_, longitude) = elements.name_and_number(node)
+  keep_extras(edit system, node, "the prime meridian")
+  system.measures[:prime_meridian] = Measure {
+    distances: [distance(node, :longitude, longitude * degrees_per_unit)],
+    alternative: [distance(node, :longitude, longitude)],
+    source: summary(node),
+  }
+}
+
+fn read_datum(edit system: System, node: Node, known: Aliases) {
+  system.datum = Name { meaning: known.meaning(:datum, elements.name(node)), source: summary(node) }
+  keep_extras(edit system, node, "the datum", ["SPHEROID", "TOWGS84"])
+  read_ellipsoid(edit system, child(node, "SPHEROID"))
+  if optional_child(node, "TOWGS84") is some(shift) { read_shift(edit system, shift) }
+}
+
+fn read_ellipsoid(edit system: System, node: Node) {
+  [:quoted(_), first, second] =
+    elements.values(node) else fail invalid(node, "needs a quoted name and two numbers")
+
+  radius = elements.number(node, first)
+  inverse = elements.number(node, second)
+  is_sphere = inverse == 0.0
+  if radius <= 0.0 or not (is_sphere or inverse > 1.0) { fail elements.out_of_range(node) }
+
+  flattening = if is_sphere { 0.0 } else { 1.0 / inverse }
+  keep_extras(edit system, node, "the ellipsoid")
+  system.measures[:ellipsoid] = Measure {
+    distances: [distance(node, :length, radius), distance(node, :flattening, flattening)],
+    source: summary(node),
+  }
+}
+
+// TOWGS84 has three offsets in meters, and may go on to three rotations in arcseconds and a change
+// of scale in parts per million.
+fn read_shift(edit system: System, node: Node) {
+  var numbers = elements.values(node).map(value => elements.number(node, value))
+  if numbers.size is not 3 | 6 | 7 { fail invalid(node, "needs three, six or seven numbers") }
+  numbers.grow_to(7, 0.0)
+
+  offsets = numbers[..3].map(meters => distance(node, :length, meters))
+  rotations = numbers[3..6].map(seconds => distance(node, :angle, seconds / arcseconds_per_degree))
+  scale = distance(node, :scale, numbers[6] / 1e6)
+  keep_extras(edit system, node, "the shift to WGS 84")
+  system.measures[:wgs84_shift] = Measure {
+    distances: offsets + rotations + [scale],
+    source: summary(node),
+  }
+}
+
+// Keeps each node inside `parent` that the caller doesn't interpret. An authority code is only a
+// label.
+fn keep_extras(edit system: System, parent: Node, place: Str, interpreted: [Str] = []) {
+  for item in parent.items {
+    :node(node) = item else continue
+    word = keyword(node)
+    if word == "AUTHORITY" or interpreted.has(word) { continue }
+    contents = elements.evened_out(node).print(:one_line)
+    keep_extra(edit system, :element("{word} in {place}"), contents, node.print(:one_line))
+  }
+}
+
+fn keep_extra(edit system: System, topic: Topic, contents: Str, source: Str) {
+  edit extra = system.extras.get_or_insert(topic, Extra { contents: Set(), source: "" })
+  extra.contents.add(contents)
+  if not extra.source.is_empty() { extra.source.push(',') }
+  extra.source.add(source)
+}

@@ -1,0 +1,41 @@
+// A coordinate system, reduced to what a comparison needs. Each `source` is the part as its file
+// gives it, which is only for showing.
+import ./aliases { Meaning }
+import ./ground { Micrometers }
+
+pub data System {
+  kind: Kind,
+  source: Text,
+  datum: Name = Name { meaning: :unfamiliar(""), source: not_given },
+  measures: Map<Part, Measure> = Map(),
+  extras: Map<Topic, Extra> = Map(),
+}
+
+pub type Kind = geographic | geocentric
+
+pub data Name { meaning: Meaning, source: Text }
+
+// The parts of a system that are compared by their numbers, in the order of a report.
+pub table Part   | title: Str {
+  ellipsoid      | "ellipsoid"
+  wgs84_shift    | "shift to WGS 84"
+  prime_meridian | "prime meridian"
+  unit           | "unit of the coordinates"
+}
+
+pub data Measure {
+  distances: List<Micrometers>,
+  alternative: List<Micrometers>? = none,  // This is set if some programs read it another way.
+  source: Text,
+}
+
+// Whatever the program doesn't interpret is kept as an extra, so that it's never overlooked.
+pub data Extra {
+  contents: Set<Text>,  // Letter case and the spelling of numbers have been evened out.
+  source: Text,
+}
+
+// What an extra is about, which pairs it with one in the other system.
+pub type Topic = element(Text)
+
+pub const not_given = "(not given)"
