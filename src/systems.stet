@@ -23,10 +23,22 @@ pub table Part   | title: Str {
   unit           | "unit of the coordinates"
 }
 
+// Returns the value that has the same effect as leaving the part out, if there is one.
+pub fn Part.neutral_value(self) -> List<Micrometers>? {
+  match self {
+    :wgs84_shift => [0, 0, 0, 0, 0, 0, 0]
+    else => none
+  }
+}
+
 pub data Measure {
   distances: List<Micrometers>,
   alternative: List<Micrometers>? = none,  // This is set if some programs read it another way.
   source: Text,
+}
+
+pub fn Measure.readings(self) -> List<List<Micrometers>> {
+  if @alternative is some(other) { [@distances, other] } else { [@distances] }
 }
 
 // Whatever the program doesn't interpret is kept as an extra, so that it's never overlooked.
@@ -37,5 +49,11 @@ pub data Extra {
 
 // What an extra is about, which pairs it with one in the other system.
 pub type Topic = element(Text)
+
+pub fn Topic.title(self) -> Text {
+  match self {
+    :element(description) => description
+  }
+}
 
 pub const not_given = "(not given)"

@@ -1,0 +1,140 @@
+// The rules that decide whether two definitions are equivalent.
+import ./ground
+import ./systems { Extra, Measure, Name, Part, System, Topic, not_given }
+
+pub type Verdict = equivalent | undecidable | different
+
+// The verdict on one part, with that part as each file gives it.
+pub data Finding { verdict: Verdict, title: Text, reason: Text, left: Text, right: Text }
+
+pub data Comparison { verdict: Verdict, findings: List<Finding> }
+
+// A verdict on a part, and the reason for it.
+data Ruling { verdict: Verdict, reason: Text }
+
+fn harmless(reason: Str) -> Ruling { Ruling { verdict: :equivalent, reason } }
+fn undecidable(reason: Str) -> Ruling { Ruling { verdict: :undecidable, reason } }
+fn different(reason: Str) -> Ruling { Ruling { verdict: :different, reason } }
+
+fn Ruling.about(self, title: Str, left: Str?, right: Str?) -> Finding {
+  Finding {
+    verdict: @verdict,
+    title,
+    reason: @reason,
+    left: left else not_given,
+    right: right else not_given,
+  }
+}
+
+// A definition is a list of systems, such as a grid and then its heights.
+pub fn compare(left: [System], right: [System]) -> Comparison {
+  var findings = List<Finding>()
+  for at in 0..max(left.size, right.size) {
+    if at < left.size and at < right.size {
+      findings += compare_systems(left[at], right[at])
+    } else {
+      ruling = undecidable("only one definition has this system")
+      findings.push(ruling.about("added system", left.get(at)?.source, right.get(at)?.source))
+    }
+  }
+
+  Comparison { verdict: overall_verdict(findings), findings }
+}
+
+// One part that's known to differ settles the matter, whatever else is in doubt.
+fn overall_verdict(findings: [Finding]) -> Verdict {
+  if findings.any(finding => finding.verdict == :different) { return :different }
+  if findings.any(finding => finding.verdict == :undecidable) { return :undecidable }
+  :equivalent
+}
+
+fn compare_systems(left: System, right: System) -> List<Finding> {
+  if left.kind != right.kind {
+    ruling = different("one is {left.kind.name}, and the other is {right.kind.name}")
+    return [ruling.about("kind of system", left.source, right.source)]
+  }
+
+  named: List<Finding> = [
+    harmless("names and authority codes are only labels").about("name", left.source, right.source),
+    judge_datums(left.datum, right.datum).about("datum", left.datum.source, right.datum.source),
+  ]
+
+  named
+    + compare_measures(left.measures, right.measures)
+    + compare_extras(left.extras, right.extras)
+}
+
+// Nothing but the alias list shows that two datums are one. Unrelated datums can share an
+// ellipsoid, a shift to WGS 84 and even a name.
+fn judge_datums(left: Name, right: Name) -> Ruling {
+  match (left.meaning, right.meaning) {
+    (:familiar(a), :familiar(b)) if a == b => harmless("these are names for one datum")
+    (:familiar(_), :familiar(_)) => different("the alias list has these as separate datums")
+    (:familiar(_), :unfamiliar(_)) => undecidable("the second name isn't in the alias list")
+    (:unfamiliar(_), :familiar(_)) => undecidable("the first name isn't in the alias list")
+    (:unfamiliar(a), :unfamiliar(b)) => undecidable(
+      if a == b {
+        "the names match, but they aren't in the alias list, so they may not mean one datum"
+      } else {
+        "neither name is in the alias list"
+      }
+    )
+  }
+}
+
+fn compare_measures(left: Map<Part, Measure>, right: Map<Part, Measure>) -> List<Finding> {
+  var findings = List<Finding>()
+  for part in Part.all {
+    ruling = match (left.get(part), right.get(part)) {
+      (some(a), some(b)) => judge_measures(a, b)
+      (some(only), none) | (none, some(only)) => judge_lone_measure(part, only)
+      (none, none) => continue
+    }
+
+    findings.push(ruling.about(part.title, left.get(part)?.source, right.get(part)?.source))
+  }
+
+  findings
+}
+
+fn judge_measures(left: Measure, right: Measure) -> Ruling {
+  if ground.agree(left.distances, right.distances) {
+    return harmless("the values agree to 0.1 mm on the ground")
+  }
+
+  if left.readings().any(a => right.readings().any(b => ground.agree(a, b))) {
+    return undecidable("they agree only if the angle is in degrees, whatever the unit says")
+  }
+
+  different("the values differ by more than 0.1 mm on the ground")
+}
+
+fn judge_lone_measure(part: Part, only: Measure) -> Ruling {
+  if part.neutral_value() is some(neutral) and ground.agree(only.distances, neutral) {
+    return harmless("only one gives it, with a value that changes nothing")
+  }
+
+  undecidable("only one gives it, so the other depends on the program that reads it")
+}
+
+fn compare_extras(left: Map<Topic, Extra>, right: Map<Topic, Extra>) -> List<Finding> {
+  var findings = List<Finding>()
+  for topic, extra in left {
+    other = right.get(topic)
+    ruling = if other is some(twin) and twin.contents == extra.contents {
+      harmless("it isn't interpreted, but both say the same")
+    } else {
+      undecidable("it isn't interpreted, and they don't say the same")
+    }
+
+    findings.push(ruling.about(topic.title(), extra.source, other?.source))
+  }
+
+  for topic, extra in right {
+    if left.has(topic) { continue }
+    ruling = undecidable("it isn't interpreted, and they don't say the same")
+    findings.push(ruling.about(topic.title(), none, extra.source))
+  }
+
+  findings
+}
