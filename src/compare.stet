@@ -85,13 +85,17 @@ fn judge_datums(left: Name, right: Name) -> Ruling {
 fn compare_measures(left: Map<Part, Measure>, right: Map<Part, Measure>) -> List<Finding> {
   var findings = List<Finding>()
   for part in Part.all {
-    ruling = match (left.get(part), right.get(part)) {
-      (some(a), some(b)) => judge_measures(a, b)
-      (some(only), none) | (none, some(only)) => judge_lone_measure(part, only)
-      (none, none) => continue
-    }
+    if left.get(part) is some(a) {
+      ruling = if right.get(part) is some(b) {
+        judge_measures(a, b)
+      } else {
+        judge_lone_measure(part, a)
+      }
 
-    findings.push(ruling.about(part.title, left.get(part)?.source, right.get(part)?.source))
+      findings.push(ruling.about(part.title, a.source, right.get(part)?.source))
+    } else if right.get(part) is some(b) {
+      findings.push(judge_lone_measure(part, b).about(part.title, none, b.source))
+    }
   }
 
   findings

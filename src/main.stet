@@ -3,21 +3,38 @@ import cli
 import io
 import scan
 import system
+import ./aliases { Aliases }
+import ./compare { Verdict }
+import ./reader
+import ./report
 import ./wkt
 
 // Compares coordinate systems that are written in well-known text (WKT 1).
+// compare exits with 0 for equivalent, 1 for different, 3 for undecidable and 2 for trouble.
 type Command =
-  | print(file: cli.File, PrintOptions)  // reprint a definition, keeping every number's digits
+  | compare(first: cli.File, second: cli.File, CompareOptions)  // say whether two are equivalent
+  | print(file: cli.File, PrintOptions)                         // reprint one, keeping its digits
+
+data CompareOptions {
+  aliases: cli.File?,  // more names, in lines such as "datum: Mine 2010 = MONREF 97"
+}
 
 data PrintOptions {
   one_line: Bool,  // print it on one line, as in a .prj file
 }
 
 Command is cli.Cli
+CompareOptions is cli.Cli
 PrintOptions is cli.Cli
 
 // Something that stops the command from giving an answer.
 type Trouble { message: Text }
+
+table exit_code(verdict: Verdict) -> u8 {
+  :equivalent  => 0
+  :different   => 1
+  :undecidable => 3
+}
 
 const trouble_exit_code: u8 = 2
 const byte_order_mark = "\u{feff}"
@@ -36,6 +53,19 @@ fn write(text: Str) {
   }
 }
 
+fn compare_files(first: cli.File, second: cli.File, options: CompareOptions) -> u8 {
+  known = match options.aliases {
+    some(file) => load(file, text => Aliases.standard_and(text))
+    none => Aliases.standard()
+  }
+
+  left = load(first, text => reader.read_systems(text, known))
+  right = load(second, text => reader.read_systems(text, known))
+  comparison = compare.compare(left, right)
+  write(report.render(comparison, first.text(), second.text()))
+  exit_code(comparison.verdict)
+}
+
 fn reprint(file: cli.File, options: PrintOptions) -> u8 {
   nodes = load(file, text => wkt.parse(text))
   write(wkt.print(nodes, if options.one_line { :one_line } else { :indented }))
@@ -44,6 +74,7 @@ fn reprint(file: cli.File, options: PrintOptions) -> u8 {
 
 fn run(command: Command) -> u8 {
   match command {
+    :compare(first, second, options) => compare_files(first, second, options)
     :print(file, options) => reprint(file, options)
   }
 }

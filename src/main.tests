@@ -1,5 +1,6 @@
 // These tests run the real main on a simulated machine.
 import server/scenarios { CommandResult, run_command, write_file }
+import ./samples { changed, esri_wgs84 }
 
 fn with_tool(scene: fn()) { scenarios.run(main, autostart: false, scene) }
 
@@ -24,5 +25,63 @@ test "a file that can't be read is named" with scenarios {
     expect run_command("print cut.prj") == trouble("cut.prj:1:11: expected , or ] in GEOGCS")
     expect run_command("print gone.prj") == trouble("gone.prj: no such file or folder")
     expect run_command("print cp1251.prj") == trouble("cp1251.prj: it isn't UTF-8 text")
+  })
+}
+
+test "compare gives the verdict, and then the parts that aren't alike, worst first" with scenarios {
+  with_tool(() => {
+    pit = changed(changed(esri_wgs84, "D_WGS_1984", "Pit"), "GCS_WGS_1984", "Уурхай")
+    write_file("a.prj", esri_wgs84)
+    write_file("pit.prj", changed(pit, "6378137.0", "6378245"))
+    expected = """
+      different
+
+      different: ellipsoid (the values differ by more than 0.1 mm on the ground)
+        a.prj    SPHEROID["WGS_1984",6378137.0,298.257223563]
+        pit.prj  SPHEROID["WGS_1984",6378245,298.257223563]
+
+      undecidable: datum (the second name isn't in the alias list)
+        a.prj    DATUM["D_WGS_1984"]
+        pit.prj  DATUM["Pit"]
+
+      harmless: name (names and authority codes are only labels)
+        a.prj    GEOGCS["GCS_WGS_1984"]
+        pit.prj  GEOGCS["Уурхай"]
+
+      """
+    expect run_command("compare a.prj pit.prj") == CommandResult { exit_code: 1, stdout: expected }
+  })
+}
+
+test "an alias list settles an unfamiliar datum" with scenarios {
+  with_tool(() => {
+    write_file("a.prj", changed(esri_wgs84, "D_WGS_1984", "Pit"))
+    write_file("names", "\u{feff}datum: Pit\n")
+    write_file("typo", "# Ours\ndatun: Pit\n")
+    unsure = run_command("compare a.prj a.prj")
+    expect unsure.exit_code == 3 and unsure.stdout.starts_with("undecidable\n")
+    expect run_command("compare a.prj a.prj --aliases names")
+      == CommandResult { stdout: "equivalent\n" }
+    expect run_command("compare a.prj a.prj --aliases typo")
+      == trouble("typo:2:1: expected datum:, projection: or parameter:")
+  })
+}
+
+test "a definition that makes no sense gets no verdict" with scenarios {
+  with_tool(() => {
+    write_file("a.prj", esri_wgs84)
+    write_file("b.prj", "GEOGCS[\"b\",\n  UNIT[\"degree\",0]]")
+    expect run_command("compare a.prj b.prj")
+      == trouble("b.prj:2:3: UNIT has a number that's out of range")
+    expect run_command("compare a.prj").exit_code == 2
+  })
+}
+
+test "a name can't add lines or escapes to a report" with scenarios {
+  with_tool(() => {
+    write_file("a.prj", esri_wgs84)
+    write_file("b.prj", changed(esri_wgs84, "D_WGS_1984", "\u{1b}[2J\nequivalent"))
+    expect run_command("compare a.prj b.prj").stdout
+      .ends_with("  b.prj  DATUM[\"\u{fffd}[2J\u{fffd}equivalent\"]\n")
   })
 }
