@@ -1,6 +1,7 @@
 // The rules that decide whether two definitions are equivalent.
+import ./axes
 import ./ground
-import ./systems { Extra, Measure, Name, Part, System, Topic, not_given }
+import ./systems { Axes, Extra, Measure, Name, Part, System, Topic, not_given }
 
 pub type Verdict = equivalent | undecidable | different
 
@@ -57,6 +58,7 @@ fn compare_systems(left: System, right: System) -> List<Finding> {
   named: List<Finding> = [
     harmless("names and authority codes are only labels").about("name", left.source, right.source),
     judge_datums(left.datum, right.datum).about("datum", left.datum.source, right.datum.source),
+    judge_axes(left.axes, right.axes).about("axes", left.axes.source, right.axes.source),
   ]
 
   named
@@ -79,6 +81,16 @@ fn judge_datums(left: Name, right: Name) -> Ruling {
         "neither name is in the alias list"
       }
     )
+  }
+}
+
+fn judge_axes(left: Axes, right: Axes) -> Ruling {
+  match axes.relate(left.list, right.list) {
+    :same => harmless("they point the same ways, in the same order")
+    :unclear => undecidable("neither their directions nor their names show that they match")
+    :swapped => different("they are swapped")
+    :redirected => different("they point different ways")
+    :other_count => different("one system has more of them")
   }
 }
 

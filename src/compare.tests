@@ -75,3 +75,19 @@ test "what isn't interpreted has to be the same in both" {
   expect outcome(with_in_datum(esri_wgs84, "EPOCH[2010]"), extended(esri_wgs84, "EPOCH[2010]"))
     == "undecidable; EPOCH in the datum; EPOCH in the system"
 }
+
+test "axes that aren't given are the standard's" {
+  lon_lat = extended(gdal_wgs84, `AXIS["Lon",EAST],AXIS["Lat",NORTH]`)
+  lat_lon = extended(gdal_wgs84, `AXIS["Lat",north],AXIS["Lon",east]`)
+  expect outcome(lon_lat, esri_wgs84) == "equivalent"
+  expect outcome(lat_lon, each(lon_lat, esri_wgs84)) == "different; axes"
+}
+
+test "geocentric axes are known by their names" {
+  xyz = extended(geocentric, `AXIS["X",OTHER],AXIS["Y",UNKNOWN],AXIS["Z",NORTH]`)
+  yxz = extended(geocentric, `AXIS["Y",OTHER],AXIS["X",OTHER],AXIS["Z",NORTH]`)
+  expect outcome(geocentric, geocentric) == "equivalent"
+  expect outcome(xyz, xyz.lower_ascii()) == "equivalent"
+  expect outcome(xyz, yxz) == "different; axes"
+  expect outcome(xyz, geocentric) == "undecidable; axes"
+}

@@ -1,8 +1,9 @@
 // Reads the systems that a definition describes, and converts their numbers to shared units.
 import scan
 import ./aliases { Aliases }
+import ./axes { Axis, Direction }
 import ./elements { child, distance, invalid, keyword, optional_child, summary }
-import ./systems { Extra, Measure, Name, System, Topic }
+import ./systems { Axes, Extra, Kind, Measure, Name, System, Topic }
 import ./wkt { Node }
 
 const arcseconds_per_degree = 3600.0
@@ -24,25 +25,71 @@ fn read_system(node: Node, known: Aliases) -> System {
   }
 }
 
-fn start_system(kind: systems.Kind, node: Node, interpreted: [Str]) -> System {
+fn start_system(kind: Kind, node: Node, interpreted: [Str]) -> System {
   _ = elements.name(node)
-  var system = System { kind, source: summary(node) }
+  var system = System { kind, source: summary(node), axes: default_axes(kind) }
   keep_extras(edit system, node, "the system", interpreted)
+  if read_axes(edit system, node, kind) is some(given) { system.axes = given }
   system
 }
 
 fn read_geographic(node: Node, known: Aliases) -> System {
-  var system = start_system(:geographic, node, ["DATUM", "PRIMEM", "UNIT"])
+  var system = start_system(:geographic, node, ["DATUM", "PRIMEM", "UNIT", "AXIS"])
   degrees_per_unit = read_coordinate_unit(edit system, node).to_degrees()
   read_earth_model(edit system, node, degrees_per_unit, known)
   system
 }
 
 fn read_geocentric(node: Node, known: Aliases) -> System {
-  var system = start_system(:geocentric, node, ["DATUM", "PRIMEM", "UNIT"])
+  var system = start_system(:geocentric, node, ["DATUM", "PRIMEM", "UNIT", "AXIS"])
   _ = read_coordinate_unit(edit system, node)
   read_earth_model(edit system, node, 1.0, known)
   system
+}
+
+// These are the standard's, for a system that has no AXIS.
+table default_directions(kind: Kind) -> List<Direction> {
+  :geographic => [:east, :north]
+  :geocentric => [:other, :east, :north]
+}
+
+table allows_axis_count(kind: Kind, count: Int) -> Bool {
+  :geographic | 2..=3 => true
+  :geocentric | 3     => true
+  _           | _     => false
+}
+
+fn default_axes(kind: Kind) -> Axes {
+  directions = default_directions(kind)
+  words = directions.map(direction => direction.name.upper_ascii()).join(", ")
+  Axes {
+    list: directions.map(direction => Axis { name: "", direction }),
+    source: "(not given, which means {words})",
+  }
+}
+
+fn read_axes(edit system: System, parent: Node, kind: Kind) -> Axes? {
+  nodes = elements.children(parent, "AXIS")
+  if nodes.is_empty() { return none }
+  if not allows_axis_count(kind, nodes.size) {
+    fail invalid(parent, "can't have {nodes.size.with_noun("axis", "axes")}")
+  }
+
+  for at, node in nodes {
+    keep_extras(edit system, node, "axis {at + 1} of {keyword(parent)}")
+  }
+
+  Axes { list: nodes.map(read_axis), source: nodes.map(summary).join(",") }
+}
+
+fn read_axis(node: Node) -> Axis {
+  [:quoted(name), :word(word)] =
+    elements.values(node) else fail invalid(node, "needs a quoted name and a direction")
+
+  // Older versions of GDAL write UNKNOWN for OTHER.
+  spelling = if word.equals_no_case_ascii("unknown") { "other" } else { word.lower_ascii() }
+  direction = Direction.from_name(spelling) else fail invalid(node, "can't point {word}")
+  Axis { name: aliases.name_key(name), direction }
 }
 
 // Returns the unit's size, in meters or radians.

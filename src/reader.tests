@@ -39,3 +39,10 @@ test "a number that makes no sense is refused" {
   expect complaint(changed(esri_wgs84, "6378137.0,298.257223563", each("0,298", "1e30,0", "9,0.5")))
     == "SPHEROID has a number that's out of range"
 }
+
+test "axes that make no sense are refused" {
+  expect complaint(extended(esri_wgs84, `AXIS["a",EAST]`)) == "GEOGCS can't have 1 axis"
+  expect complaint(extended(esri_wgs84, `AXIS["a",EAST],AXIS["b",LEFT]`)) == "AXIS can't point LEFT"
+  expect complaint(extended(esri_wgs84, `AXIS["a",EAST],AXIS["b"]`))
+    == "AXIS needs a quoted name and a direction"
+}

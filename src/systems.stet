@@ -1,17 +1,21 @@
 // A coordinate system, reduced to what a comparison needs. Each `source` is the part as its file
 // gives it, which is only for showing.
 import ./aliases { Meaning }
+import ./axes { Axis }
 import ./ground { Micrometers }
 
 pub data System {
   kind: Kind,
   source: Text,
+  axes: Axes,
   datum: Name = Name { meaning: :unfamiliar(""), source: not_given },
   measures: Map<Part, Measure> = Map(),
   extras: Map<Topic, Extra> = Map(),
 }
 
 pub type Kind = geographic | geocentric
+
+pub data Axes { list: List<Axis>, source: Text }
 
 pub data Name { meaning: Meaning, source: Text }
 

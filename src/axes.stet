@@ -1,0 +1,53 @@
+// The axes of a coordinate system, and how two lists of them relate.
+
+pub type Direction = north | south | east | west | up | down | other
+
+pub data Axis {
+  name: Text,  // This is a `name_key`. It's empty for an axis that a file leaves to the default.
+  direction: Direction,
+}
+
+pub type Relation = same | unclear | swapped | redirected | other_count
+
+pub fn relate(left: [Axis], right: [Axis]) -> Relation {
+  if left.size != right.size { return :other_count }
+
+  for from in 0..left.size {
+    for to in 0..left.size {
+      if has_moved(left, right, from, to) { return :swapped }
+    }
+  }
+
+  for at in 0..left.size {
+    if are_at_odds(left[at].direction, right[at].direction) { return :redirected }
+  }
+
+  // Some directions don't identify an axis, as when both of a polar grid's point south.
+  for at in 0..left.size {
+    is_identified = has_own_direction(left, at) and has_own_direction(right, at)
+    if not is_identified and left[at] != right[at] { return :unclear }
+  }
+
+  :same
+}
+
+// Returns whether a name or a direction is at `from` on the left, and at `to` on the right instead.
+// Names count too, since a column that's headed X is read by its name.
+fn has_moved(left: [Axis], right: [Axis], from: Size, to: Size) -> Bool {
+  name = left[from].name
+  direction = left[from].direction
+  has_name_moved =
+    name != "" and name == right[to].name and name != right[from].name and name != left[to].name
+  has_direction_moved = direction != :other
+    and direction == right[to].direction
+    and direction != right[from].direction
+    and direction != left[to].direction
+  has_name_moved or has_direction_moved
+}
+
+fn are_at_odds(a: Direction, b: Direction) -> Bool { a != b and a != :other and b != :other }
+
+fn has_own_direction(axes: [Axis], at: Size) -> Bool {
+  direction = axes[at].direction
+  direction != :other and axes.count(axis => axis.direction == direction) == 1
+}
