@@ -1,7 +1,7 @@
 // The rules that decide whether two definitions are equivalent.
 import ./axes
 import ./ground
-import ./systems { Axes, Extra, Measure, Name, Part, System, Topic, not_given }
+import ./systems { Axes, Base, Extra, Measure, Name, Part, System, Topic, not_given }
 
 pub type Verdict = equivalent | undecidable | different
 
@@ -12,6 +12,8 @@ pub data Comparison { verdict: Verdict, findings: List<Finding> }
 
 // A verdict on a part, and the reason for it.
 data Ruling { verdict: Verdict, reason: Text }
+
+const only_labels = "names and authority codes are only labels"
 
 fn harmless(reason: Str) -> Ruling { Ruling { verdict: :equivalent, reason } }
 fn undecidable(reason: Str) -> Ruling { Ruling { verdict: :undecidable, reason } }
@@ -56,12 +58,13 @@ fn compare_systems(left: System, right: System) -> List<Finding> {
   }
 
   named: List<Finding> = [
-    harmless("names and authority codes are only labels").about("name", left.source, right.source),
+    harmless(only_labels).about("name", left.source, right.source),
     judge_datums(left.datum, right.datum).about("datum", left.datum.source, right.datum.source),
     judge_axes(left.axes, right.axes).about("axes", left.axes.source, right.axes.source),
   ]
 
   named
+    + compare_projections(left, right)
     + compare_measures(left.measures, right.measures)
     + compare_extras(left.extras, right.extras)
 }
@@ -82,6 +85,54 @@ fn judge_datums(left: Name, right: Name) -> Ruling {
       }
     )
   }
+}
+
+fn compare_projections(left: System, right: System) -> List<Finding> {
+  var findings = List<Finding>()
+  if left.projection is some(a) and right.projection is some(b) {
+    findings.push(judge_projections(a, b).about("projection", a.source, b.source))
+  }
+
+  if left.base is some(a) and right.base is some(b) {
+    findings += compare_bases(
+      a,
+      b,
+      has_extras: not (left.extras.is_empty() and right.extras.is_empty()),
+    )
+  }
+
+  findings
+}
+
+fn judge_projections(left: Name, right: Name) -> Ruling {
+  if left.meaning == right.meaning { return harmless("these are names for one method") }
+  if left.meaning is :familiar(_) and right.meaning is :familiar(_) {
+    return different("the alias list has these as separate methods")
+  }
+
+  undecidable("the alias list doesn't say whether these are one method")
+}
+
+fn compare_bases(left: Base, right: Base, has_extras: Bool) -> List<Finding> {
+  unit_ruling = if ground.agree(left.unit.distances, right.unit.distances) {
+    harmless("it's the same size")
+  } else if has_extras {
+    undecidable("a part that isn't interpreted may hold an angle, which can't be converted")
+  } else {
+    harmless("the angles were converted to degrees")
+  }
+
+  var findings: List<Finding> = [
+    harmless(only_labels).about("name of the geographic base", left.source, right.source),
+    unit_ruling.about("unit of angles", left.unit.source, right.unit.source),
+  ]
+
+  // Most programs leave these out whatever their order, since no coordinate is given in them.
+  if left.axes is some(a) and right.axes is some(b) {
+    findings.push(judge_axes(a, b).about("axes of the geographic base", a.source, b.source))
+  }
+
+  findings
 }
 
 fn judge_axes(left: Axes, right: Axes) -> Ruling {

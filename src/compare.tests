@@ -1,6 +1,8 @@
 import ./aliases { Aliases }
 import ./reader
-import ./samples { changed, esri_wgs84, extended, gdal_wgs84, geocentric, with_in_datum }
+import ./samples {
+  changed, esri_utm48, esri_wgs84, extended, gdal_utm48, gdal_wgs84, geocentric, with_in_datum,
+}
 
 // Returns the verdict, and the titles of the parts that aren't harmless. It also checks that the
 // order of the files doesn't change the verdict.
@@ -90,4 +92,85 @@ test "geocentric axes are known by their names" {
   expect outcome(xyz, xyz.lower_ascii()) == "equivalent"
   expect outcome(xyz, yxz) == "different; axes"
   expect outcome(xyz, geocentric) == "undecidable; axes"
+}
+
+// Compares Esri's UTM zone 48, with one change, to GDAL's.
+fn utm48_with(from: Str, to: Str, alias_list: Str = "") -> Text {
+  outcome(gdal_utm48, changed(esri_utm48, from, to), alias_list)
+}
+
+fn in_grads(text: Str) -> Text {
+  grads = changed(text, `"Degree",0.0174532925199433`, `"Grad",0.01570796326794897`)
+  changed(grads, "105.0", "116.666666666667")
+}
+
+expect outcome(gdal_utm48, esri_utm48) == "equivalent"
+expect outcome(gdal_utm48, gdal_wgs84) == "different; kind of system"
+
+test "each parameter can move a survey" {
+  expect utm48_with("105.0", "111") == "different; central meridian"
+  expect utm48_with("0.9996", "1") == "different; scale factor"
+  expect utm48_with("500000.0", "500000.001") == "different; false easting"
+  expect utm48_with(`Northing",0.0`, `Northing",1e7`) == "different; false northing"
+  expect utm48_with(`Origin",0.0`, `Origin",0.00000001`) == "different; latitude of origin"
+}
+
+test "parameters are converted, but coordinates aren't" {
+  expect outcome(gdal_utm48, in_grads(esri_utm48)) == "equivalent"
+  expect utm48_with("0.0174532925199433", "0.01570796326794897") == "different; central meridian"
+
+  feet = changed(esri_utm48, `"Meter",1.0`, `"Foot",0.3048`)
+  expect outcome(gdal_utm48, feet) == "different; unit of the coordinates; false easting"
+  expect outcome(gdal_utm48, changed(feet, "500000.0", "1640419.9475"))
+    == "different; unit of the coordinates"
+}
+
+test "a missing parameter is harmless only if the other's changes nothing" {
+  expect utm48_with(`PARAMETER["False_Northing",0.0],`, "") == "equivalent"
+  expect utm48_with(`PARAMETER["False_Easting",500000.0],`, "") == "undecidable; false easting"
+  expect utm48_with(`PARAMETER["Scale_Factor",0.9996],`, "") == "undecidable; scale factor"
+}
+
+test "projections are told apart by the alias list" {
+  expect utm48_with("Transverse_Mercator", "Gauss_Kruger") == "equivalent"
+  expect utm48_with("Transverse_Mercator", "Cassini") == "different; projection"
+  expect utm48_with("Transverse_Mercator", "TM") == "undecidable; projection"
+  expect utm48_with("Transverse_Mercator", "TM", "projection: tm = Gauss Kruger") == "equivalent"
+
+  unlisted = changed(esri_utm48, "Transverse_Mercator", "Bonne")
+  expect outcome(unlisted, unlisted.upper_ascii()) == "equivalent"
+}
+
+test "an unfamiliar parameter needs an alias, or the same value in the same units" {
+  expect utm48_with("False_Easting", "FE") == "undecidable; false easting; unfamiliar parameter"
+  expect utm48_with("False_Easting", "FE", "parameter: FE = false easting") == "equivalent"
+
+  tilted = extended(esri_utm48, `PARAMETER["Tilt",2.50]`)
+  expect outcome(tilted, extended(gdal_utm48, `PARAMETER["TILT",2.5]`)) == "equivalent"
+  expect outcome(tilted, changed(tilted, "Tilt", "Dip"), "parameter: Tilt = Dip") == "equivalent"
+  expect outcome(tilted, changed(tilted, "2.50", "3")) == "undecidable; unfamiliar parameter"
+  expect outcome(tilted, in_grads(tilted)) == "undecidable; unit of angles"
+}
+
+test "a cone's standard parallels can come in either order" {
+  rising =
+    extended(esri_utm48, `PARAMETER["standard_parallel_1",44],PARAMETER["standard_parallel_2",50]`)
+  falling =
+    extended(esri_utm48, `PARAMETER["standard_parallel_1",50],PARAMETER["standard_parallel_2",44]`)
+  cone = each("Albers", "Lambert_Conformal_Conic")
+  expect outcome(
+    changed(rising, "Transverse_Mercator", cone),
+    changed(falling, "Transverse_Mercator", cone),
+  ) == "equivalent"
+  expect outcome(rising, falling) == "different; first standard parallel; second standard parallel"
+}
+
+test "swapped axes differ in a grid, and in its base if both give them" {
+  expect outcome(gdal_utm48, extended(esri_utm48, `AXIS["X",NORTH],AXIS["Y",EAST]`))
+    == "different; axes"
+
+  lat_lon = changed(esri_utm48, "433]", `433],AXIS["Lat",NORTH],AXIS["Lon",EAST]`)
+  lon_lat = changed(esri_utm48, "433]", `433],AXIS["Lon",EAST],AXIS["Lat",NORTH]`)
+  expect outcome(lat_lon, lon_lat) == "different; axes of the geographic base"
+  expect outcome(lat_lon, gdal_utm48) == "equivalent"
 }

@@ -19,6 +19,8 @@ const per_degree = 111_320 * per_meter
 const half_turn = 180 * per_degree
 const earth_radius = 6_378_137 * per_meter
 
+pub const true_scale: Micrometers = half_turn  // This is the distance for a scale of 1.
+
 // Returns none if the value is too large to be compared within the tolerance.
 pub fn distance(quantity: Quantity, value: F64) -> Micrometers? {
   // A scale or a unit multiplies coordinates, so it's judged half way around the earth. Two units

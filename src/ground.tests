@@ -34,3 +34,5 @@ test "a value that a float can't compare has no distance" {
   expect distance(each(Quantity.all), each(1e300, F64.infinity(), F64.nan())) is none
   expect distance(:unit_size, each(0.0, -1.0)) is none
 }
+
+expect distance(:scale, 1.0) == true_scale

@@ -1,12 +1,19 @@
 // Reads the systems that a definition describes, and converts their numbers to shared units.
 import scan
-import ./aliases { Aliases }
+import ./aliases { Aliases, Meaning }
 import ./axes { Axis, Direction }
 import ./elements { child, distance, invalid, keyword, optional_child, summary }
-import ./systems { Axes, Extra, Kind, Measure, Name, System, Topic }
+import ./ground
+import ./systems { Axes, Base, Extra, Kind, Measure, Name, Part, System, Topic }
 import ./wkt { Node }
 
 const arcseconds_per_degree = 3600.0
+const geographic_parts: List<Str> = ["DATUM", "PRIMEM", "UNIT", "AXIS"]
+
+// In these, it doesn't matter which standard parallel is called the first.
+const conic_projections: List<Str> = [
+  "Lambert_Conformal_Conic_2SP", "Albers_Conic_Equal_Area", "Equidistant_Conic",
+]
 
 pub fn read_systems(text: Str, known: Aliases) -> List<System> {
   wkt.parse(text).map(node => read_system(node, known)) catch elements.Invalid(problem) {
@@ -16,6 +23,7 @@ pub fn read_systems(text: Str, known: Aliases) -> List<System> {
 
 fn read_system(node: Node, known: Aliases) -> System {
   match keyword(node) {
+    "PROJCS" => read_projected(node, known)
     "GEOGCS" => read_geographic(node, known)
     "GEOCCS" => read_geocentric(node, known)
     "GEOGCRS" | "GEODCRS" | "PROJCRS" | "VERTCRS" | "ENGCRS" | "COMPOUNDCRS" | "BOUNDCRS" => {
@@ -33,15 +41,101 @@ fn start_system(kind: Kind, node: Node, interpreted: [Str]) -> System {
   system
 }
 
+fn read_projected(node: Node, known: Aliases) -> System {
+  var system = start_system(:projected, node, ["GEOGCS", "PROJECTION", "PARAMETER", "UNIT", "AXIS"])
+  meters_per_unit = read_coordinate_unit(edit system, node)
+  degrees_per_unit = read_base(edit system, child(node, "GEOGCS"), known)
+
+  method = child(node, "PROJECTION")
+  meaning = known.meaning(:projection, elements.name(method))
+  system.projection = Name { meaning, source: summary(method) }
+  keep_extras(edit system, method, "the projection")
+
+  var seen = Set<Meaning>()
+  for parameter in elements.children(node, "PARAMETER") {
+    (name, _) = elements.name_and_number(parameter)
+    if not seen.add(known.meaning(:parameter, name)) {
+      fail invalid(parameter, "\"{name}\" is given twice, under this name or an alias")
+    }
+
+    read_parameter(edit system, parameter, meters_per_unit, degrees_per_unit, known)
+  }
+
+  if conic_projections.any(name => known.meaning(:projection, name) == meaning) {
+    sort_standard_parallels(edit system.measures)
+  }
+
+  system
+}
+
+// Returns the size of the base's unit in degrees.
+fn read_base(edit system: System, node: Node, known: Aliases) -> F64 {
+  _ = elements.name(node)
+  keep_extras(edit system, node, "the geographic base", geographic_parts)
+  (unit, radians) = read_unit(edit system, node, "the unit of angles")
+  read_earth_model(edit system, node, radians.to_degrees(), known)
+
+  given_axes = read_axes(edit system, node, :geographic)
+  system.base = Base { source: summary(node), unit, axes: given_axes }
+  radians.to_degrees()
+}
+
+fn read_parameter(
+  edit system: System,
+  node: Node,
+  meters_per_unit: F64,
+  degrees_per_unit: F64,
+  known: Aliases,
+) {
+  (name, value) = elements.name_and_number(node)
+  meaning = known.meaning(:parameter, name)
+  for part in Part.all {
+    quantity = part.parameter else continue
+    if known.meaning(:parameter, part.name) != meaning { continue }
+
+    (factor, shared_unit) = match quantity {
+      :length => (meters_per_unit, "meters")
+      :angle | :longitude => (degrees_per_unit, "degrees")
+      :scale | :flattening | :unit_size => (1.0, "")
+    }
+
+    converted = value * factor
+    distances: List<ground.Micrometers> = [distance(node, quantity, converted)]
+    var source = summary(node)
+    if not factor.is_near(1.0, 1e-12) { source.add(" = {converted.round_to(10)} {shared_unit}") }
+    system.measures[part] = Measure { distances, source }
+    keep_extras(edit system, node, "the {part.title}")
+    return
+  }
+
+  // The name is left out of the contents, since the topic already has its meaning.
+  rest = Node { ..node, items: node.items.filter(item => item is not :quoted(_)) }
+  keep_extra(
+    edit system,
+    :parameter(meaning),
+    elements.evened_out(rest).print(:one_line),
+    node.print(:one_line),
+  )
+}
+
+fn sort_standard_parallels(edit measures: Map<Part, Measure>) {
+  first = measures.get(:standard_parallel_1) else return
+  second = measures.get(:standard_parallel_2) else return
+  if first.distances > second.distances {
+    measures[:standard_parallel_1] = second
+    measures[:standard_parallel_2] = first
+  }
+}
+
 fn read_geographic(node: Node, known: Aliases) -> System {
-  var system = start_system(:geographic, node, ["DATUM", "PRIMEM", "UNIT", "AXIS"])
+  var system = start_system(:geographic, node, geographic_parts)
   degrees_per_unit = read_coordinate_unit(edit system, node).to_degrees()
   read_earth_model(edit system, node, degrees_per_unit, known)
   system
 }
 
 fn read_geocentric(node: Node, known: Aliases) -> System {
-  var system = start_system(:geocentric, node, ["DATUM", "PRIMEM", "UNIT", "AXIS"])
+  var system = start_system(:geocentric, node, geographic_parts)
   _ = read_coordinate_unit(edit system, node)
   read_earth_model(edit system, node, 1.0, known)
   system
@@ -49,14 +143,14 @@ fn read_geocentric(node: Node, known: Aliases) -> System {
 
 // These are the standard's, for a system that has no AXIS.
 table default_directions(kind: Kind) -> List<Direction> {
-  :geographic => [:east, :north]
-  :geocentric => [:other, :east, :north]
+  :projected or :geographic => [:east, :north]
+  :geocentric               => [:other, :east, :north]
 }
 
 table allows_axis_count(kind: Kind, count: Int) -> Bool {
-  :geographic | 2..=3 => true
-  :geocentric | 3     => true
-  _           | _     => false
+  :projected or :geographic | 2..=3 => true
+  :geocentric               | 3     => true
+  _                         | _     => false
 }
 
 fn default_axes(kind: Kind) -> Axes {
@@ -94,15 +188,16 @@ fn read_axis(node: Node) -> Axis {
 
 // Returns the unit's size, in meters or radians.
 fn read_coordinate_unit(edit system: System, parent: Node) -> F64 {
+  (unit, size) = read_unit(edit system, parent, "the unit")
+  system.measures[:unit] = unit
+  size
+}
+
+fn read_unit(edit system: System, parent: Node, place: Str) -> (Measure, F64) {
   node = child(parent, "UNIT")
   (_, size) = elements.name_and_number(node)
-  keep_extras(edit system, node, "the unit")
-  system.measures[:unit] = Measure {
-    distances: [distance(node, :unit_size, size)],
-    source: summary(node),
-  }
-
-  size
+  keep_extras(edit system, node, place)
+  (Measure { distances: [distance(node, :unit_size, size)], source: summary(node) }, size)
 }
 
 fn read_earth_model(edit system: System, parent: Node, degrees_per_unit: F64, known: Aliases) {

@@ -1,4 +1,4 @@
-import ./samples { changed, esri_wgs84, extended, with_in_datum }
+import ./samples { changed, esri_utm48, esri_wgs84, extended, with_in_datum }
 
 fn read_one(text: Str) -> System { read_systems(text, Aliases.standard())[0] }
 
@@ -45,4 +45,16 @@ test "axes that make no sense are refused" {
   expect complaint(extended(esri_wgs84, `AXIS["a",EAST],AXIS["b",LEFT]`)) == "AXIS can't point LEFT"
   expect complaint(extended(esri_wgs84, `AXIS["a",EAST],AXIS["b"]`))
     == "AXIS needs a quoted name and a direction"
+}
+
+test "a converted parameter is shown in both units" {
+  system = read_one(changed(esri_utm48, `"Meter",1.0`, `"Foot",0.3048`))
+  expect system.measures[:false_easting].source
+    == `PARAMETER["False_Easting",500000.0] = 152400 meters`
+  expect system.measures[:central_meridian].source == `PARAMETER["Central_Meridian",105.0]`
+}
+
+test "a parameter can't be given twice, since then its order would matter" {
+  expect complaint(extended(esri_utm48, `PARAMETER["longitude_of_center",99]`))
+    == `PARAMETER "longitude_of_center" is given twice, under this name or an alias`
 }

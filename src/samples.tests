@@ -8,6 +8,19 @@ pub const esri_wgs84: Text = `GEOGCS["GCS_WGS_1984",DATUM["D_WGS_1984",`
   + `SPHEROID["WGS_1984",6378137.0,298.257223563]],PRIMEM["Greenwich",0.0],`
   + `UNIT["Degree",0.0174532925199433]]`
 
+pub const gdal_utm48: Text = `PROJCS["WGS 84 / UTM zone 48N",`
+  + gdal_wgs84
+  + `,PROJECTION["Transverse_Mercator"],PARAMETER["latitude_of_origin",0],`
+  + `PARAMETER["central_meridian",105],PARAMETER["scale_factor",0.9996],`
+  + `PARAMETER["false_easting",500000],PARAMETER["false_northing",0],UNIT["metre",1],`
+  + `AXIS["Easting",EAST],AXIS["Northing",NORTH],AUTHORITY["EPSG","32648"]]`
+
+pub const esri_utm48: Text = `PROJCS["WGS_1984_UTM_Zone_48N",`
+  + esri_wgs84
+  + `,PROJECTION["Transverse_Mercator"],PARAMETER["False_Easting",500000.0],`
+  + `PARAMETER["False_Northing",0.0],PARAMETER["Central_Meridian",105.0],`
+  + `PARAMETER["Scale_Factor",0.9996],PARAMETER["Latitude_Of_Origin",0.0],UNIT["Meter",1.0]]`
+
 pub const geocentric: Text = `GEOCCS["WGS 84",DATUM["WGS_1984",`
   + `SPHEROID["WGS 84",6378137,298.257223563]],PRIMEM["Greenwich",0],UNIT["metre",1]]`
 

@@ -20,6 +20,9 @@ projection: Albers_Conic_Equal_Area = Albers
 projection: Equidistant_Conic
 projection: Cassini_Soldner = Cassini
 projection: Lambert_Azimuthal_Equal_Area
+projection: Mercator_1SP
+projection: Oblique_Stereographic = Double_Stereographic
+projection: Polar_Stereographic
 
 parameter: false_easting
 parameter: false_northing

@@ -2,35 +2,52 @@
 // gives it, which is only for showing.
 import ./aliases { Meaning }
 import ./axes { Axis }
-import ./ground { Micrometers }
+import ./ground { Micrometers, Quantity }
 
 pub data System {
   kind: Kind,
   source: Text,
   axes: Axes,
   datum: Name = Name { meaning: :unfamiliar(""), source: not_given },
+  projection: Name? = none,
+  base: Base? = none,
   measures: Map<Part, Measure> = Map(),
   extras: Map<Topic, Extra> = Map(),
 }
 
-pub type Kind = geographic | geocentric
+pub type Kind = projected | geographic | geocentric
 
 pub data Axes { list: List<Axis>, source: Text }
 
 pub data Name { meaning: Meaning, source: Text }
 
-// The parts of a system that are compared by their numbers, in the order of a report.
-pub table Part   | title: Str {
-  ellipsoid      | "ellipsoid"
-  wgs84_shift    | "shift to WGS 84"
-  prime_meridian | "prime meridian"
-  unit           | "unit of the coordinates"
+// The latitudes and longitudes that a projection starts from.
+pub data Base { source: Text, unit: Measure, axes: Axes? }
+
+// The parts of a system that are compared by their numbers, in the order of a report. A parameter's
+// case is named as in the standard alias list.
+pub table Part         | title: Str                 | parameter: Quantity? {
+  ellipsoid            | "ellipsoid"                | none
+  wgs84_shift          | "shift to WGS 84"          | none
+  prime_meridian       | "prime meridian"           | none
+  unit                 | "unit of the coordinates"  | none
+  central_meridian     | "central meridian"         | :longitude
+  latitude_of_origin   | "latitude of origin"       | :angle
+  standard_parallel_1  | "first standard parallel"  | :angle
+  standard_parallel_2  | "second standard parallel" | :angle
+  azimuth              | "azimuth"                  | :angle
+  rectified_grid_angle | "rectified grid angle"     | :angle
+  scale_factor         | "scale factor"             | :scale
+  false_easting        | "false easting"            | :length
+  false_northing       | "false northing"           | :length
 }
 
 // Returns the value that has the same effect as leaving the part out, if there is one.
 pub fn Part.neutral_value(self) -> List<Micrometers>? {
   match self {
     :wgs84_shift => [0, 0, 0, 0, 0, 0, 0]
+    :false_easting | :false_northing => [0]
+    :scale_factor => [ground.true_scale]
     else => none
   }
 }
@@ -52,11 +69,12 @@ pub data Extra {
 }
 
 // What an extra is about, which pairs it with one in the other system.
-pub type Topic = element(Text)
+pub type Topic = element(Text) | parameter(Meaning)
 
 pub fn Topic.title(self) -> Text {
   match self {
     :element(description) => description
+    :parameter(_) => "unfamiliar parameter"
   }
 }
 
