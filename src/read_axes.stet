@@ -1,0 +1,47 @@
+// Reads a system's axes, or supplies those that it leaves out.
+part of reader
+
+// These are the standard's, for a system that has no AXIS.
+table default_directions(kind: Kind) -> List<Direction> {
+  :projected or :geographic => [:east, :north]
+  :geocentric               => [:other, :east, :north]
+}
+
+table allows_axis_count(kind: Kind, count: Int) -> Bool {
+  :projected or :geographic | 2..=3 => true
+  :geocentric               | 3     => true
+  _                         | _     => false
+}
+
+fn default_axes(kind: Kind) -> Axes {
+  directions = default_directions(kind)
+  words = directions.map(direction => direction.name.upper_ascii()).join(", ")
+  Axes {
+    list: directions.map(direction => Axis { name: "", direction }),
+    source: "(not given, which means {words})",
+  }
+}
+
+fn read_axes(edit system: System, parent: Node, kind: Kind) -> Axes? {
+  nodes = elements.children(parent, "AXIS")
+  if nodes.is_empty() { return none }
+  if not allows_axis_count(kind, nodes.size) {
+    fail invalid(parent, "can't have {nodes.size.with_noun("axis", "axes")}")
+  }
+
+  for at, node in nodes {
+    keep_extras(edit system, node, "axis {at + 1} of {keyword(parent)}")
+  }
+
+  Axes { list: nodes.map(read_axis), source: nodes.map(summary).join(",") }
+}
+
+fn read_axis(node: Node) -> Axis {
+  [:quoted(name), :word(word)] =
+    elements.values(node) else fail invalid(node, "needs a quoted name and a direction")
+
+  // Older versions of GDAL write UNKNOWN for OTHER.
+  spelling = if word.equals_no_case_ascii("unknown") { "other" } else { word.lower_ascii() }
+  direction = Direction.from_name(spelling) else fail invalid(node, "can't point {word}")
+  Axis { name: aliases.name_key(name), direction }
+}

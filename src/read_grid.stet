@@ -1,0 +1,93 @@
+// Reads a projected system: its base, its method and its parameters.
+part of reader
+
+// In these, it doesn't matter which standard parallel is called the first.
+const conic_projections: List<Str> = [
+  "Lambert_Conformal_Conic_2SP", "Albers_Conic_Equal_Area", "Equidistant_Conic",
+]
+
+fn read_projected(node: Node, known: Aliases) -> System {
+  var system = start_system(:projected, node, ["GEOGCS", "PROJECTION", "PARAMETER", "UNIT", "AXIS"])
+  meters_per_unit = read_coordinate_unit(edit system, node)
+  degrees_per_unit = read_base(edit system, child(node, "GEOGCS"), known)
+
+  method = child(node, "PROJECTION")
+  meaning = known.meaning(:projection, elements.name(method))
+  system.projection = Name { meaning, source: summary(method) }
+  keep_extras(edit system, method, "the projection")
+
+  var seen = Set<Meaning>()
+  for parameter in elements.children(node, "PARAMETER") {
+    (name, _) = elements.name_and_number(parameter)
+    if not seen.add(known.meaning(:parameter, name)) {
+      fail invalid(parameter, "\"{name}\" is given twice, under this name or an alias")
+    }
+
+    read_parameter(edit system, parameter, meters_per_unit, degrees_per_unit, known)
+  }
+
+  if conic_projections.any(name => known.meaning(:projection, name) == meaning) {
+    sort_standard_parallels(edit system.measures)
+  }
+
+  system
+}
+
+// Returns the size of the base's unit in degrees.
+fn read_base(edit system: System, node: Node, known: Aliases) -> F64 {
+  _ = elements.name(node)
+  keep_extras(edit system, node, "the geographic base", geographic_parts)
+  (unit, radians) = read_unit(edit system, node, "the unit of angles")
+  read_earth_model(edit system, node, radians.to_degrees(), known)
+
+  given_axes = read_axes(edit system, node, :geographic)
+  system.base = Base { source: summary(node), unit, axes: given_axes }
+  radians.to_degrees()
+}
+
+fn read_parameter(
+  edit system: System,
+  node: Node,
+  meters_per_unit: F64,
+  degrees_per_unit: F64,
+  known: Aliases,
+) {
+  (name, value) = elements.name_and_number(node)
+  meaning = known.meaning(:parameter, name)
+  for part in Part.all {
+    quantity = part.parameter else continue
+    if known.meaning(:parameter, part.name) != meaning { continue }
+
+    (factor, shared_unit) = match quantity {
+      :length => (meters_per_unit, "meters")
+      :angle | :longitude => (degrees_per_unit, "degrees")
+      :scale | :flattening | :unit_size => (1.0, "")
+    }
+
+    converted = value * factor
+    distances: List<ground.Micrometers> = [distance(node, quantity, converted)]
+    var source = summary(node)
+    if not factor.is_near(1.0, 1e-12) { source.add(" = {converted.round_to(10)} {shared_unit}") }
+    system.measures[part] = Measure { distances, source }
+    keep_extras(edit system, node, "the {part.title}")
+    return
+  }
+
+  // The name is left out of the contents, since the topic already has its meaning.
+  rest = Node { ..node, items: node.items.filter(item => item is not :quoted(_)) }
+  keep_extra(
+    edit system,
+    :parameter(meaning),
+    elements.evened_out(rest).print(:one_line),
+    node.print(:one_line),
+  )
+}
+
+fn sort_standard_parallels(edit measures: Map<Part, Measure>) {
+  first = measures.get(:standard_parallel_1) else return
+  second = measures.get(:standard_parallel_2) else return
+  if first.distances > second.distances {
+    measures[:standard_parallel_1] = second
+    measures[:standard_parallel_2] = first
+  }
+}
