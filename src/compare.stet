@@ -77,13 +77,10 @@ fn judge_datums(left: Name, right: Name) -> Ruling {
     (:familiar(_), :familiar(_)) => different("the alias list has these as separate datums")
     (:familiar(_), :unfamiliar(_)) => undecidable("the second name isn't in the alias list")
     (:unfamiliar(_), :familiar(_)) => undecidable("the first name isn't in the alias list")
-    (:unfamiliar(a), :unfamiliar(b)) => undecidable(
-      if a == b {
-        "the names match, but they aren't in the alias list, so they may not mean one datum"
-      } else {
-        "neither name is in the alias list"
-      }
-    )
+    (:unfamiliar(a), :unfamiliar(b)) if a == b and a != "" => {
+      undecidable("the names match, but they aren't in the alias list, so may not mean one datum")
+    }
+    (:unfamiliar(_), :unfamiliar(_)) => undecidable("neither has a name that's in the alias list")
   }
 }
 

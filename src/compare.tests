@@ -1,7 +1,8 @@
 import ./aliases { Aliases }
 import ./reader
 import ./samples {
-  changed, esri_utm48, esri_wgs84, extended, gdal_utm48, gdal_wgs84, geocentric, with_in_datum,
+  changed, esri_baltic, esri_utm48, esri_wgs84, extended, gdal_baltic, gdal_utm48, gdal_wgs84,
+  geocentric, mine_grid, with_in_datum,
 }
 
 // Returns the verdict, and the titles of the parts that aren't harmless. It also checks that the
@@ -173,4 +174,37 @@ test "swapped axes differ in a grid, and in its base if both give them" {
   lon_lat = changed(esri_utm48, "433]", `433],AXIS["Lon",EAST],AXIS["Lat",NORTH]`)
   expect outcome(lat_lon, lon_lat) == "different; axes of the geographic base"
   expect outcome(lat_lon, gdal_utm48) == "equivalent"
+}
+
+test "heights compare across the two forms" {
+  expect outcome(gdal_baltic, esri_baltic) == "equivalent"
+  expect outcome(gdal_baltic, changed(esri_baltic, `tion",1`, `tion",-1`)) == "different; axes"
+  expect outcome(gdal_baltic, changed(esri_baltic, "Baltic_1977", "EGM96_Geoid"))
+    == "different; datum"
+  expect outcome(esri_baltic, changed(esri_baltic, "0.0", "5000")) == "different; vertical shift"
+  expect outcome(gdal_baltic, changed(gdal_baltic, "2005", "2002")) == "undecidable; type of datum"
+
+  ellipsoidal =
+    changed(esri_baltic, `VDATUM["Baltic_1977"]`, `DATUM["WGS84",SPHEROID["a",6378137,0]]`)
+  expect outcome(ellipsoidal, ellipsoidal) == "equivalent"
+  expect outcome(ellipsoidal, gdal_baltic) == "different; datum; ellipsoid"
+}
+
+test "a local grid needs its datum in the alias list" {
+  expect outcome(mine_grid, mine_grid) == "undecidable; datum"
+  expect outcome(mine_grid, mine_grid, "datum: Shaft 1") == "equivalent"
+
+  adrift = `LOCAL_CS["Shaft 1",UNIT["metre",1]]`
+  expect outcome(adrift, adrift, "datum: Shaft 1") == "undecidable; datum"
+}
+
+test "a compound system is compared a component at a time" {
+  compound = "COMPD_CS[\"Site\",{gdal_utm48},{gdal_baltic}]"
+  expect outcome(compound, "{esri_utm48},{esri_baltic}") == "equivalent"
+  expect outcome(compound, changed(compound, "UP", "DOWN")) == "different; axes"
+  expect outcome(compound, "{esri_baltic},{esri_utm48}")
+    == "different; kind of system; kind of system"
+  expect outcome(compound, esri_utm48) == "undecidable; added system"
+  expect outcome(compound, extended(compound, "EPOCH[2020]"))
+    == "undecidable; EPOCH in the compound system"
 }

@@ -3,13 +3,16 @@ part of reader
 
 // These are the standard's, for a system that has no AXIS.
 table default_directions(kind: Kind) -> List<Direction> {
-  :projected or :geographic => [:east, :north]
-  :geocentric               => [:other, :east, :north]
+  :projected or :geographic or :local => [:east, :north]
+  :geocentric                         => [:other, :east, :north]
+  :vertical                           => [:up]
 }
 
 table allows_axis_count(kind: Kind, count: Int) -> Bool {
   :projected or :geographic | 2..=3 => true
   :geocentric               | 3     => true
+  :vertical                 | 1     => true
+  :local                    | 1..=3 => true
   _                         | _     => false
 }
 

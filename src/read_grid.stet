@@ -16,13 +16,7 @@ fn read_projected(node: Node, known: Aliases) -> System {
   system.projection = Name { meaning, source: summary(method) }
   keep_extras(edit system, method, "the projection")
 
-  var seen = Set<Meaning>()
-  for parameter in elements.children(node, "PARAMETER") {
-    (name, _) = elements.name_and_number(parameter)
-    if not seen.add(known.meaning(:parameter, name)) {
-      fail invalid(parameter, "\"{name}\" is given twice, under this name or an alias")
-    }
-
+  for parameter in distinct_parameters(node, known) {
     read_parameter(edit system, parameter, meters_per_unit, degrees_per_unit, known)
   }
 
@@ -43,6 +37,20 @@ fn read_base(edit system: System, node: Node, known: Aliases) -> F64 {
   given_axes = read_axes(edit system, node, :geographic)
   system.base = Base { source: summary(node), unit, axes: given_axes }
   radians.to_degrees()
+}
+
+// A parameter can't be given twice, since programs disagree on which value counts.
+fn distinct_parameters(parent: Node, known: Aliases) -> List<Node> {
+  parameters = elements.children(parent, "PARAMETER")
+  var seen = Set<Meaning>()
+  for parameter in parameters {
+    (name, _) = elements.name_and_number(parameter)
+    if not seen.add(known.meaning(:parameter, name)) {
+      fail invalid(parameter, "\"{name}\" is given twice, under this name or an alias")
+    }
+  }
+
+  parameters
 }
 
 fn read_parameter(

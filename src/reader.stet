@@ -1,5 +1,5 @@
 // Reads the systems that a definition describes, and converts their numbers to shared units.
-part read_axes, read_earth, read_grid
+part read_axes, read_earth, read_grid, read_heights
 
 import scan
 import ./aliases { Aliases, Meaning }
@@ -9,12 +9,33 @@ import ./ground
 import ./systems { Axes, Base, Extra, Kind, Measure, Name, Part, System, Topic }
 import ./wkt { Node }
 
+const component_keywords: List<Str> = [
+  "PROJCS", "GEOGCS", "GEOCCS", "VERT_CS", "VERTCS", "LOCAL_CS", "COMPD_CS",
+]
+
 const geographic_parts: List<Str> = ["DATUM", "PRIMEM", "UNIT", "AXIS"]
 
 pub fn read_systems(text: Str, known: Aliases) -> List<System> {
-  wkt.parse(text).map(node => read_system(node, known)) catch elements.Invalid(problem) {
+  wkt.parse(text).flat_map(node => read_components(node, known)) catch elements.Invalid(problem) {
     fail scan.new(text).error_at(problem.offset, problem.message)
   }
+}
+
+// A compound system is read as the list of those in it, which is how Esri writes one.
+fn read_components(node: Node, known: Aliases) -> List<System> {
+  if keyword(node) != "COMPD_CS" { return [read_system(node, known)] }
+
+  _ = elements.name(node)
+  var components = List<System>()
+  for item in node.items {
+    if item is :node(inner) and component_keywords.has(keyword(inner)) {
+      components += read_components(inner, known)
+    }
+  }
+
+  if components.size < 2 { fail invalid(node, "needs two coordinate systems") }
+  keep_extras(edit components[0], node, "the compound system", component_keywords)
+  components
 }
 
 fn read_system(node: Node, known: Aliases) -> System {
@@ -22,6 +43,9 @@ fn read_system(node: Node, known: Aliases) -> System {
     "PROJCS" => read_projected(node, known)
     "GEOGCS" => read_geographic(node, known)
     "GEOCCS" => read_geocentric(node, known)
+    "VERT_CS" => read_vertical(node, known)
+    "VERTCS" => read_esri_vertical(node, known)
+    "LOCAL_CS" => read_local(node, known)
     "GEOGCRS" | "GEODCRS" | "PROJCRS" | "VERTCRS" | "ENGCRS" | "COMPOUNDCRS" | "BOUNDCRS" => {
       fail invalid(node, "is WKT 2, and only WKT 1 can be compared")
     }
@@ -48,6 +72,17 @@ fn read_geocentric(node: Node, known: Aliases) -> System {
   var system = start_system(:geocentric, node, geographic_parts)
   _ = read_coordinate_unit(edit system, node)
   read_earth_model(edit system, node, 1.0, known)
+  system
+}
+
+// GDAL writes these with no datum, which leaves the datum unfamiliar.
+fn read_local(node: Node, known: Aliases) -> System {
+  var system = start_system(:local, node, ["LOCAL_DATUM", "UNIT", "AXIS"])
+  _ = read_coordinate_unit(edit system, node)
+  if optional_child(node, "LOCAL_DATUM") is some(datum) {
+    read_typed_datum(edit system, datum, known)
+  }
+
   system
 }
 

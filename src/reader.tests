@@ -1,4 +1,4 @@
-import ./samples { changed, esri_utm48, esri_wgs84, extended, with_in_datum }
+import ./samples { changed, esri_baltic, esri_utm48, esri_wgs84, extended, with_in_datum }
 
 fn read_one(text: Str) -> System { read_systems(text, Aliases.standard())[0] }
 
@@ -57,4 +57,10 @@ test "a converted parameter is shown in both units" {
 test "a parameter can't be given twice, since then its order would matter" {
   expect complaint(extended(esri_utm48, `PARAMETER["longitude_of_center",99]`))
     == `PARAMETER "longitude_of_center" is given twice, under this name or an alias`
+}
+
+test "heights and compounds that make no sense are refused" {
+  expect complaint(changed(esri_baltic, `tion",1`, `tion",0`))
+    == `PARAMETER "Direction" has to be 1 or -1`
+  expect complaint("COMPD_CS[\"a\",{esri_baltic}]") == "COMPD_CS needs two coordinate systems"
 }

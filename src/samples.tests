@@ -24,6 +24,15 @@ pub const esri_utm48: Text = `PROJCS["WGS_1984_UTM_Zone_48N",`
 pub const geocentric: Text = `GEOCCS["WGS 84",DATUM["WGS_1984",`
   + `SPHEROID["WGS 84",6378137,298.257223563]],PRIMEM["Greenwich",0],UNIT["metre",1]]`
 
+pub const gdal_baltic: Text = `VERT_CS["Baltic 1977 height",VERT_DATUM["Baltic 1977",2005],`
+  + `UNIT["metre",1],AXIS["Gravity-related height",UP]]`
+
+pub const esri_baltic: Text = `VERTCS["Baltic",VDATUM["Baltic_1977"],`
+  + `PARAMETER["Vertical_Shift",0.0],PARAMETER["Direction",1.0],UNIT["Meter",1.0]]`
+
+pub const mine_grid: Text = `LOCAL_CS["Mine grid",LOCAL_DATUM["Shaft 1",0],UNIT["metre",1],`
+  + `AXIS["X",NORTH],AXIS["Y",EAST]]`
+
 // Replaces a piece of a definition, which has to be there.
 pub fn changed(text: Str, from: Str, to: Str) -> Text {
   require text.contains(from)

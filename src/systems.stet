@@ -15,7 +15,7 @@ pub data System {
   extras: Map<Topic, Extra> = Map(),
 }
 
-pub type Kind = projected | geographic | geocentric
+pub type Kind = projected | geographic | geocentric | vertical | local
 
 pub data Axes { list: List<Axis>, source: Text }
 
@@ -40,13 +40,14 @@ pub table Part         | title: Str                 | parameter: Quantity? {
   scale_factor         | "scale factor"             | :scale
   false_easting        | "false easting"            | :length
   false_northing       | "false northing"           | :length
+  vertical_shift       | "vertical shift"           | :length
 }
 
 // Returns the value that has the same effect as leaving the part out, if there is one.
 pub fn Part.neutral_value(self) -> List<Micrometers>? {
   match self {
     :wgs84_shift => [0, 0, 0, 0, 0, 0, 0]
-    :false_easting | :false_northing => [0]
+    :false_easting | :false_northing | :vertical_shift => [0]
     :scale_factor => [ground.true_scale]
     else => none
   }

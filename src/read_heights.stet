@@ -1,0 +1,54 @@
+// Reads a vertical system, in the standard's form or in Esri's.
+part of reader
+
+const geoid_datum_type = 2005.0  // This is the usual type, and the one that Esri's VDATUM implies.
+
+fn read_vertical(node: Node, known: Aliases) -> System {
+  var system = start_system(:vertical, node, ["VERT_DATUM", "UNIT", "AXIS"])
+  _ = read_coordinate_unit(edit system, node)
+  read_typed_datum(edit system, child(node, "VERT_DATUM"), known)
+  system
+}
+
+// VERT_DATUM and LOCAL_DATUM have a number after the name, which says what type of datum it is.
+fn read_typed_datum(edit system: System, node: Node, known: Aliases) {
+  (name, datum_type) = elements.name_and_number(node)
+  system.datum = Name { meaning: known.meaning(:datum, name), source: summary(node) }
+  keep_extras(edit system, node, "the datum")
+  if datum_type != geoid_datum_type {
+    keep_extra(edit system, :element("type of datum"), "{datum_type}", summary(node))
+  }
+}
+
+fn read_esri_vertical(node: Node, known: Aliases) -> System {
+  // Heights above an ellipsoid have a DATUM in place of a VDATUM.
+  vertical_datum = optional_child(node, "VDATUM")
+  datum_keyword = if vertical_datum is none { "DATUM" } else { "VDATUM" }
+  var system = start_system(:vertical, node, [datum_keyword, "PARAMETER", "UNIT", "AXIS"])
+  if vertical_datum is some(datum) {
+    system.datum = Name {
+      meaning: known.meaning(:datum, elements.name(datum)),
+      source: summary(datum),
+    }
+
+    keep_extras(edit system, datum, "the datum")
+  } else {
+    read_datum(edit system, child(node, "DATUM"), known)
+  }
+
+  meters_per_unit = read_coordinate_unit(edit system, node)
+  has_axis = optional_child(node, "AXIS") is not none
+  for parameter in distinct_parameters(node, known) {
+    (name, sign) = elements.name_and_number(parameter)
+    if aliases.name_key(name) == "direction" and not has_axis {
+      if sign.abs() != 1.0 { fail invalid(parameter, "\"{name}\" has to be 1 or -1") }
+      axis = Axis { name: "", direction: if sign > 0.0 { :up } else { :down } }
+      system.axes = Axes { list: [axis], source: summary(parameter) }
+      keep_extras(edit system, parameter, "the direction")
+    } else {
+      read_parameter(edit system, parameter, meters_per_unit, 1.0, known)
+    }
+  }
+
+  system
+}
