@@ -208,3 +208,11 @@ test "a compound system is compared a component at a time" {
   expect outcome(compound, extended(compound, "EPOCH[2020]"))
     == "undecidable; EPOCH in the compound system"
 }
+
+test "parameter order doesn't matter inside an uninterpreted node either" {
+  forward = extended(esri_utm48, `FIT[PARAMETER["a",1],PARAMETER["b",2]]`)
+  backward = extended(esri_utm48, `FIT[PARAMETER["B",2],PARAMETER["a",1]]`)
+  crossed = extended(esri_utm48, `FIT[PARAMETER["b",1],PARAMETER["a",2]]`)
+  expect outcome(forward, backward) == "equivalent"
+  expect outcome(forward, crossed) == "undecidable; FIT in the system"
+}

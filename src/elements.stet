@@ -59,7 +59,8 @@ pub fn summary(node: Node) -> Text {
   Node { keyword: node.keyword, items, offset: node.offset }.print(:one_line)
 }
 
-// Returns a copy of a node in which letter case and the spelling of numbers are evened out.
+// Returns a copy of a node in which letter case, the spelling of numbers and the order of
+// parameters are evened out.
 pub fn evened_out(node: Node) -> Node {
   items = node.items.map(item => match item {
     :quoted(text) => Item.quoted(unicode.name_key(text))
@@ -68,5 +69,13 @@ pub fn evened_out(node: Node) -> Node {
     :node(inner) => :node(evened_out(inner))
   })
 
-  Node { keyword: keyword(node), items, offset: node.offset }
+  others = items.filter(item => not is_parameter(item))
+  parameters = items.filter(is_parameter).sorted_by(sort_key)
+  Node { keyword: keyword(node), items: others + parameters, offset: node.offset }
+}
+
+fn is_parameter(item: Item) -> Bool { item is :node(node) and keyword(node) == "PARAMETER" }
+
+fn sort_key(item: Item) -> Text {
+  if item is :node(node) { node.print(:one_line) } else { "" }
 }

@@ -65,7 +65,7 @@ pub fn Measure.readings(self) -> List<List<Micrometers>> {
 
 // Whatever the program doesn't interpret is kept as an extra, so that it's never overlooked.
 pub data Extra {
-  contents: Set<Text>,  // Letter case and the spelling of numbers have been evened out.
+  contents: Set<Text>,  // Harmless differences have been evened out.
   source: Text,
 }
 
