@@ -1,4 +1,5 @@
 // The axes of a coordinate system, and how two lists of them relate.
+import ./promises
 
 pub type Direction = north | south | east | west | up | down | other
 
@@ -10,10 +11,19 @@ pub data Axis {
 pub type Relation = same | unclear | swapped | redirected | other_count
 
 pub fn relate(left: [Axis], right: [Axis]) -> Relation {
+  claim if promises.are_swapped(left, right) { result == :swapped }
+  claim if left == right { result == :same }
+
   if left.size != right.size { return :other_count }
 
   for from in 0..left.size {
+    invariant every i in 0..from {
+      every j in 0..left.size { not has_moved(left, right, i, j) }
+    }
+
     for to in 0..left.size {
+      invariant every j in 0..to { not has_moved(left, right, from, j) }
+
       if has_moved(left, right, from, to) { return :swapped }
     }
   }

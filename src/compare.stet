@@ -1,6 +1,7 @@
 // The rules that decide whether two definitions are equivalent.
 import ./axes
 import ./ground
+import ./promises { are_interchangeable, extras_agree, have_swapped_axes, numbers_agree }
 import ./systems { Axes, Base, Extra, Measure, Name, Part, System, Topic, not_given }
 
 pub type Verdict = equivalent | undecidable | different
@@ -31,8 +32,24 @@ fn Ruling.about(self, title: Str, left: Str?, right: Str?) -> Finding {
 
 // A definition is a list of systems, such as a grid and then its heights.
 pub fn compare(left: [System], right: [System]) -> Comparison {
+  // Swapped axes always make two definitions different.
+  claim every at in 0..min(left.size, right.size) {
+    if have_swapped_axes(left[at], right[at]) { result.verdict == :different }
+  }
+
+  // No unfamiliar datum, moved number or uninterpreted difference gets through as equivalent.
+  claim if result.verdict == :equivalent {
+    left.size == right.size
+      and every at in 0..left.size { are_interchangeable(left[at], right[at]) }
+  }
+
   var findings = List<Finding>()
   for at in 0..max(left.size, right.size) {
+    invariant if are_harmless(findings) {
+      at <= min(left.size, right.size)
+        and every i in 0..at { are_interchangeable(left[i], right[i]) }
+    }
+
     if at < left.size and at < right.size {
       findings += compare_systems(left[at], right[at])
     } else {
@@ -44,14 +61,28 @@ pub fn compare(left: [System], right: [System]) -> Comparison {
   Comparison { verdict: overall_verdict(findings), findings }
 }
 
+spec fn are_harmless(findings: [Finding]) -> Bool {
+  every finding in findings { finding.verdict == :equivalent }
+}
+
+spec fn show_a_difference(findings: [Finding]) -> Bool {
+  any finding in findings { finding.verdict == :different }
+}
+
 // One part that's known to differ settles the matter, whatever else is in doubt.
 fn overall_verdict(findings: [Finding]) -> Verdict {
+  claim (result == :different) == show_a_difference(findings)
+  claim (result == :equivalent) == are_harmless(findings)
+
   if findings.any(finding => finding.verdict == :different) { return :different }
   if findings.any(finding => finding.verdict == :undecidable) { return :undecidable }
   :equivalent
 }
 
 fn compare_systems(left: System, right: System) -> List<Finding> {
+  claim if have_swapped_axes(left, right) { show_a_difference(result) }
+  claim if are_harmless(result) { are_interchangeable(left, right) }
+
   if left.kind != right.kind {
     ruling = different("one is {left.kind.name}, and the other is {right.kind.name}")
     return [ruling.about("kind of system", left.source, right.source)]
@@ -143,8 +174,13 @@ fn judge_axes(left: Axes, right: Axes) -> Ruling {
 }
 
 fn compare_measures(left: Map<Part, Measure>, right: Map<Part, Measure>) -> List<Finding> {
+  claim are_harmless(result) == numbers_agree(left, right)
+
   var findings = List<Finding>()
-  for part in Part.all {
+  for at, part in Part.all {
+    invariant are_harmless(findings)
+      == every i in 0..at { promises.part_agrees(Part.all[i], left, right) }
+
     if left.get(part) is some(a) {
       ruling = if right.get(part) is some(b) {
         judge_measures(a, b)
@@ -182,6 +218,8 @@ fn judge_lone_measure(part: Part, only: Measure) -> Ruling {
 }
 
 fn compare_extras(left: Map<Topic, Extra>, right: Map<Topic, Extra>) -> List<Finding> {
+  claim are_harmless(result) == extras_agree(left, right)
+
   var findings = List<Finding>()
   for topic, extra in left {
     other = right.get(topic)

@@ -1,0 +1,74 @@
+// The terms in which `compare` makes its claims. They're written from the spec, and are kept apart
+// from the code that they judge.
+import ./axes { Axis }
+import ./ground { are_within_tolerance, true_scale }
+import ./systems { Extra, Measure, Part, System, Topic }
+
+// This says that two axes have exchanged their directions or their names.
+pub spec fn are_swapped(left: [Axis], right: [Axis]) -> Bool {
+  left.size == right.size and any i in 0..left.size {
+    any j in 0..left.size {
+      (left[i].direction != left[j].direction
+          and right[i].direction == left[j].direction
+          and right[j].direction == left[i].direction)
+        or (left[i].name != left[j].name
+          and right[i].name == left[j].name
+          and right[j].name == left[i].name)
+    }
+  }
+}
+
+pub spec fn have_swapped_axes(left: System, right: System) -> Bool {
+  are_swapped(left.axes.list, right.axes.list)
+    or (left.base is some(a)
+      and right.base is some(b)
+      and a.axes is some(x)
+      and b.axes is some(y)
+      and are_swapped(x.list, y.list))
+}
+
+pub spec fn share_a_familiar_datum(left: System, right: System) -> Bool {
+  left.datum.meaning is :familiar(_) and left.datum.meaning == right.datum.meaning
+}
+
+spec fn changes_nothing(part: Part, measure: Measure) -> Bool {
+  match part {
+    :false_easting | :false_northing | :vertical_shift =>
+      are_within_tolerance(measure.distances, [0])
+    :wgs84_shift => are_within_tolerance(measure.distances, [0, 0, 0, 0, 0, 0, 0])
+    :scale_factor => are_within_tolerance(measure.distances, [true_scale])
+    else => false
+  }
+}
+
+// This says that a part is within 0.1 mm in the two systems, where a part that one leaves out has
+// to change nothing in the other.
+pub spec fn part_agrees(part: Part, left: Map<Part, Measure>, right: Map<Part, Measure>) -> Bool {
+  match (left.get(part), right.get(part)) {
+    (some(a), some(b)) => are_within_tolerance(a.distances, b.distances)
+    (some(only), none) | (none, some(only)) => changes_nothing(part, only)
+    (none, none) => true
+  }
+}
+
+pub spec fn numbers_agree(left: Map<Part, Measure>, right: Map<Part, Measure>) -> Bool {
+  every part: Part { part_agrees(part, left, right) }
+}
+
+pub spec fn extras_agree(left: Map<Topic, Extra>, right: Map<Topic, Extra>) -> Bool {
+  (every topic, extra in left {
+    right.get(topic) is some(twin) and twin.contents == extra.contents
+  }) and every topic, _ in right { left.has(topic) }
+}
+
+pub spec fn are_interchangeable(left: System, right: System) -> Bool {
+  left.kind == right.kind
+    and share_a_familiar_datum(left, right)
+    and (if left.projection is some(a) and right.projection is some(b) {
+      a.meaning == b.meaning
+    } else {
+      true
+    })
+    and numbers_agree(left.measures, right.measures)
+    and extras_agree(left.extras, right.extras)
+}
