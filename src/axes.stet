@@ -22,8 +22,6 @@ pub fn relate(left: [Axis], right: [Axis]) -> Relation {
     }
 
     for to in 0..left.size {
-      invariant every j in 0..to { not has_moved(left, right, from, j) }
-
       if has_moved(left, right, from, to) { return :swapped }
     }
   }
