@@ -17,6 +17,7 @@ type Command =
 
 data CompareOptions {
   aliases: cli.File?,  // more names, in lines such as "datum: Mine 2010 = MONREF 97"
+  all: Bool,           // show the harmless differences in full
 }
 
 data PrintOptions {
@@ -62,7 +63,13 @@ fn compare_files(first: cli.File, second: cli.File, options: CompareOptions) -> 
   left = load(first, text => reader.read_systems(text, known))
   right = load(second, text => reader.read_systems(text, known))
   comparison = compare.compare(left, right)
-  write(report.render(comparison, first.text(), second.text()))
+  layout = report.Options {
+    left_file: first.text(),
+    right_file: second.text(),
+    shows_harmless_parts: options.all,
+  }
+
+  write(report.render(comparison, layout))
   exit_code(comparison.verdict)
 }
 

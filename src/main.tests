@@ -49,7 +49,11 @@ test "compare gives the verdict, and then the parts that aren't alike, worst fir
         pit.prj  GEOGCS["Уурхай"]
 
       """
-    expect run_command("compare a.prj pit.prj") == CommandResult { exit_code: 1, stdout: expected }
+    expect run_command("compare --all a.prj pit.prj")
+      == CommandResult { exit_code: 1, stdout: expected }
+
+    brief = expected.cut_text("harmless:").0 + "harmless: name (--all shows these)\n"
+    expect run_command("compare a.prj pit.prj") == CommandResult { exit_code: 1, stdout: brief }
   })
 }
 

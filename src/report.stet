@@ -3,7 +3,7 @@ import printf
 import unicode
 import ./compare { Comparison, Finding, Verdict }
 
-const worst_first: List<Verdict> = [:different, :undecidable, :equivalent]
+pub data Options { left_file: Text, right_file: Text, shows_harmless_parts: Bool }
 
 table heading(verdict: Verdict) -> Str {
   :different   => "different"
@@ -11,23 +11,35 @@ table heading(verdict: Verdict) -> Str {
   :equivalent  => "harmless"
 }
 
-pub fn render(comparison: Comparison, left_file: Str, right_file: Str) -> Text {
-  width = max(unicode.display_width(left_file), unicode.display_width(right_file))
+pub fn render(comparison: Comparison, options: Options) -> Text {
   var out = "{comparison.verdict.name}\n"
-  for verdict in worst_first {
+  for verdict in [Verdict.different, Verdict.undecidable] {
     for finding in comparison.findings {
-      if finding.verdict != verdict or is_unremarkable(finding) { continue }
-      out.add("\n{heading(verdict)}: {finding.title} ({finding.reason})\n")
-      out.add(excerpt_line(left_file, width, finding.left))
-      out.add(excerpt_line(right_file, width, finding.right))
+      if finding.verdict == verdict { out.add(details(finding, options)) }
     }
+  }
+
+  // Files from two programs differ harmlessly in nearly every part, which would bury the rest.
+  harmless = comparison.findings.filter(is_harmless_difference)
+  if options.shows_harmless_parts {
+    for finding in harmless { out.add(details(finding, options)) }
+  } else if not harmless.is_empty() {
+    titles = Set.of(harmless.map(finding => finding.title)).keys().join(", ")
+    out.add("\nharmless: {titles} (--all shows these)\n")
   }
 
   out
 }
 
-fn is_unremarkable(finding: Finding) -> Bool {
-  finding.verdict == :equivalent and finding.left == finding.right
+fn is_harmless_difference(finding: Finding) -> Bool {
+  finding.verdict == :equivalent and finding.left != finding.right
+}
+
+fn details(finding: Finding, options: Options) -> Text {
+  width = max(unicode.display_width(options.left_file), unicode.display_width(options.right_file))
+  "\n{heading(finding.verdict)}: {finding.title} ({finding.reason})\n"
+    + excerpt_line(options.left_file, width, finding.left)
+    + excerpt_line(options.right_file, width, finding.right)
 }
 
 // A name comes from someone else's file, so it mustn't be able to add a line or move the cursor.
