@@ -1,0 +1,31 @@
+#!/bin/sh
+# Runs the built program, $PROGRAM, on inputs far larger than any real one. Work that grew with the
+# square of their size would run into the time limits.
+set -eu
+
+count=100000
+base='GEOGCS["g",DATUM["d0",SPHEROID["s",6378137,298.25]],PRIMEM["p",0],UNIT["d",0.0174532925199433]]'
+
+# Writes a grid with a parameter and an extension for each number on standard input.
+write_grid() {
+  printf 'PROJCS["p",%s,PROJECTION["Cassini"],UNIT["m",1]' "$base"
+  sed 's/.*/,PARAMETER["p&",&.50],EXTENSION["e",&]/' | tr -d '\n'
+  printf ']\n'
+}
+
+seq "$count" | write_grid > rising.prj
+seq "$count" | sort -rn | write_grid | sed "s/\"d0\"/\"d$count\"/" > falling.prj
+seq "$count" | awk '{ print "datum: d" $1 " = d" $1 - 1 }' > chain.txt
+
+timeout 60 "$PROGRAM" compare rising.prj falling.prj --aliases chain.txt > out
+[ "$(head -n 1 out)" = equivalent ]
+
+timeout 60 "$PROGRAM" print rising.prj > indented.prj
+timeout 60 "$PROGRAM" print --one-line indented.prj > again.prj
+cmp rising.prj again.prj
+
+seq "$count" | sed 's/.*/A[/' > deep.prj
+code=0
+timeout 60 "$PROGRAM" print deep.prj 2> err || code=$?
+[ "$code" = 2 ]
+grep -q 'nested too deeply' err
