@@ -19,7 +19,7 @@ pub type Aliases {
 
 const standard_list: Str = embed "standard_aliases.txt"
 const separators = ascii_set(" _\t\r\n")
-const line_ends = ascii_set("\r\n#")
+const line_ends = ascii_set("\r\n")
 
 // Returns what's left of a name when letter case is ignored, and a run of spaces or underscores
 // counts as one separator.
@@ -34,7 +34,8 @@ pub fn Aliases.standard() -> Aliases {
 }
 
 // Returns the standard aliases together with the user's, which has lines such as
-// `datum: WGS_1984 = D_WGS_1984`. Lines that share a name are joined.
+// `datum: WGS_1984 = D_WGS_1984`. Lines that share a name are joined. A comment takes a whole line,
+// since a name may have a # in it.
 pub fn Aliases.standard_and(list: Str) -> Aliases {
   var aliases = Aliases.standard()
   aliases.add_list(list)

@@ -20,10 +20,16 @@ test "the standard list knows Esri's names, and no near misses" {
 }
 
 test "the user's list adds to the standard one" {
-  aliases = Aliases.standard_and("# Ours\r\n\r\nDatum: СК-42 = Pulkovo 1942  # Old\r\ndatum: Pit")
+  aliases = Aliases.standard_and("# Ours\r\n\r\nDatum: СК-42 = Pulkovo 1942\r\ndatum: Pit")
   expect aliases.are_same_datum("ск-42", "D_Pulkovo_1942")
   expect aliases.are_same_datum("pit", "PIT")
   expect not aliases.are_same_datum("Pit", "СК-42")
+}
+
+test "a # inside a line is part of a name" {
+  aliases = Aliases.standard_and("datum: WGS84 = Shaft #2")
+  expect aliases.are_same_datum("Shaft #2", "WGS84")
+  expect aliases.meaning(:datum, "Shaft") is :unfamiliar(_)
 }
 
 test "a bad line is refused" {
