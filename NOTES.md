@@ -19,3 +19,33 @@
 4. Parameter order and letter case never change the answer.
 5. The answer is the same whichever file I name first.
 6. Reprinting keeps every number's original digits.
+
+## Other rules that a user would notice
+- The 0.1 mm applies to each number by itself. An angle is measured along the equator, a scale or a
+  unit over 20,000 km, and a flattening over the earth's radius, which tells GRS 80 from WGS 84.
+- Parts are compared one by one, and nothing is projected. So two definitions that reach one grid by
+  different parameters are different.
+- A longitude may differ by whole turns, and a conic projection's standard parallels may be in
+  either order.
+- A parameter or a TOWGS84 that only one file gives is undecidable, unless it's a zero false
+  easting, false northing or shift, or a scale of 1.
+- Two different TOWGS84s make the definitions different. Matching ones say nothing about the datum.
+- A system with no AXIS has the standard's: east then north, even for longitude and latitude. The
+  axes of a grid's geographic base are compared only if both files give them.
+- Axes are swapped if their names change places, even when their directions don't. If directions
+  can't tell axes apart and their names don't match, the answer is undecidable.
+- Names of systems, ellipsoids, meridians and units are only labels, and so are AUTHORITY codes.
+- An unfamiliar projection matches one of the same name, and is undecidable beside any other.
+- An unfamiliar parameter, a node such as EXTENSION, and a vertical or local datum's type have to
+  say the same in both files, or the answer is undecidable. It's also undecidable if a grid has
+  one of those and the files use different units of angles.
+- A prime meridian is read in its system's unit. If two agree only when it's read in degrees, as
+  GDAL and Esri write it, the answer is undecidable.
+- Compound systems are compared a component at a time, in order, and the compound's own name is
+  ignored. A component that only one has, such as heights, is undecidable.
+- A user's alias line may join two datums that the standard list keeps apart. Their numbers are
+  still compared.
+- `compare` refuses WKT 2, FITTED_CS, a parameter that's given twice, and a number too large for a
+  float to hold to the tolerance (9 million km, or a scale of 450). Both commands refuse nesting
+  that's 200 deep.
+- Reprinting turns round brackets into square ones, and drops a byte-order mark.
