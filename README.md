@@ -55,8 +55,8 @@ Either layout keeps every number's original digits.
 ## What's proved, and what's tested
 
 These are proved of the comparison, for any two definitions once they've been read:
-- If two axes have exchanged their directions or their names, the verdict is `different`. For the
-  geographic base of a grid, that's when both files give its axes.
+- If the systems have as many axes, and two have exchanged their directions or their names, the
+  verdict is `different`. For the geographic base of a grid, that's when both files give its axes.
 - The verdict is `equivalent` only if the datums are familiar and the same, the projections are the
   same, and the parts that aren't interpreted say the same.
 - It's also `equivalent` only if the ellipsoids, prime meridians, shifts to WGS 84, coordinate units
