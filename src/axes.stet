@@ -13,6 +13,8 @@ pub type Relation = same | unclear | swapped | redirected | other_count
 pub fn relate(left: [Axis], right: [Axis]) -> Relation {
   claim if promises.are_swapped(left, right) { result == :swapped }
   claim if left == right { result == :same }
+  claim (result == :same) == promises.axes_match(left, right)
+  claim (result is :swapped | :redirected | :other_count) == promises.axes_differ(left, right)
 
   if left.size != right.size { return :other_count }
 

@@ -37,7 +37,8 @@ pub fn compare(left: [System], right: [System]) -> Comparison {
     if have_swapped_axes(left[at], right[at]) { result.verdict == :different }
   }
 
-  // No unfamiliar datum, moved number or uninterpreted difference gets through as equivalent.
+  // No unfamiliar datum, turned axis, moved number or uninterpreted difference gets through as
+  // equivalent.
   claim if result.verdict == :equivalent {
     left.size == right.size
       and every at in 0..left.size { are_interchangeable(left[at], right[at]) }

@@ -86,6 +86,15 @@ test "axes that aren't given are the standard's" {
   expect outcome(lat_lon, each(lon_lat, esri_wgs84)) == "different; axes"
 }
 
+test "axes that point other ways, or differ in number, are different" {
+  turned = each(
+    `AXIS["Lon",WEST],AXIS["Lat",NORTH]`,
+    `AXIS["Lon",EAST],AXIS["Lat",SOUTH]`,
+    `AXIS["Lon",EAST],AXIS["Lat",NORTH],AXIS["Height",UP]`,
+  )
+  expect outcome(extended(gdal_wgs84, turned), esri_wgs84) == "different; axes"
+}
+
 test "geocentric axes are known by their names" {
   xyz = extended(geocentric, `AXIS["X",OTHER],AXIS["Y",UNKNOWN],AXIS["Z",NORTH]`)
   yxz = extended(geocentric, `AXIS["Y",OTHER],AXIS["X",OTHER],AXIS["Z",NORTH]`)

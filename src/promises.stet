@@ -2,7 +2,7 @@
 // from the code that they judge.
 import ./axes { Axis }
 import ./ground { are_within_tolerance, true_scale }
-import ./systems { Extra, Measure, Part, System, Topic }
+import ./systems { Base, Extra, Measure, Part, System, Topic }
 
 // This says that two axes have exchanged their directions or their names.
 pub spec fn are_swapped(left: [Axis], right: [Axis]) -> Bool {
@@ -15,6 +15,49 @@ pub spec fn are_swapped(left: [Axis], right: [Axis]) -> Bool {
           and right[i].name == left[j].name
           and right[j].name == left[i].name)
     }
+  }
+}
+
+// This says that what the left has in place `i`, the right has in place `j` instead.
+spec fn changes_place<T: Exact>(left_i: T, left_j: T, right_i: T, right_j: T) -> Bool {
+  left_i == right_j and left_i != right_i and left_j != right_j
+}
+
+// An empty name and the direction OTHER say nothing, so they can't show a difference.
+pub spec fn axes_differ(left: [Axis], right: [Axis]) -> Bool {
+  left.size != right.size or any i in 0..left.size {
+    (left[i].direction != right[i].direction
+        and left[i].direction != :other
+        and right[i].direction != :other)
+      or any j in 0..left.size {
+        (left[i].name != ""
+            and changes_place(left[i].name, left[j].name, right[i].name, right[j].name))
+          or (left[i].direction != :other
+            and changes_place(
+              left[i].direction,
+              left[j].direction,
+              right[i].direction,
+              right[j].direction,
+            ))
+      }
+  }
+}
+
+pub spec fn point_the_same_ways(left: [Axis], right: [Axis]) -> Bool {
+  left.size == right.size and every i in 0..left.size { left[i].direction == right[i].direction }
+}
+
+spec fn is_known_by_direction(axes: [Axis], at: Int) -> Bool {
+  0 <= at < axes.size
+    and axes[at].direction != :other
+    and axes.count(axis => axis.direction == axes[at].direction) == 1
+}
+
+// Two axes may have different names only where their direction says which axis they are.
+pub spec fn axes_match(left: [Axis], right: [Axis]) -> Bool {
+  point_the_same_ways(left, right) and not axes_differ(left, right) and every i in 0..left.size {
+    left[i].name == right[i].name
+      or (is_known_by_direction(left, i) and is_known_by_direction(right, i))
   }
 }
 
@@ -61,9 +104,15 @@ pub spec fn extras_agree(left: Map<Topic, Extra>, right: Map<Topic, Extra>) -> B
   }) and every topic, _ in right { left.has(topic) }
 }
 
+spec fn bases_match(left: Base, right: Base) -> Bool {
+  if left.axes is some(a) and right.axes is some(b) { axes_match(a.list, b.list) } else { true }
+}
+
 pub spec fn are_interchangeable(left: System, right: System) -> Bool {
   left.kind == right.kind
     and share_a_familiar_datum(left, right)
+    and axes_match(left.axes.list, right.axes.list)
+    and (if left.base is some(a) and right.base is some(b) { bases_match(a, b) } else { true })
     and (if left.projection is some(a) and right.projection is some(b) {
       a.meaning == b.meaning
     } else {
