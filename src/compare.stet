@@ -1,6 +1,6 @@
 // The rules that decide whether two definitions are equivalent.
 import ./axes
-import ./ground
+import ./ground { Micrometers }
 import ./promises { are_interchangeable, extras_agree, have_swapped_axes, numbers_agree }
 import ./systems { Axes, Base, Extra, Measure, Name, Part, System, Topic, not_given }
 
@@ -184,7 +184,7 @@ fn compare_measures(left: Map<Part, Measure>, right: Map<Part, Measure>) -> List
 
     if left.get(part) is some(a) {
       ruling = if right.get(part) is some(b) {
-        judge_measures(a, b)
+        judge_measures(part, a, b)
       } else {
         judge_lone_measure(part, a)
       }
@@ -198,12 +198,20 @@ fn compare_measures(left: Map<Part, Measure>, right: Map<Part, Measure>) -> List
   findings
 }
 
-fn judge_measures(left: Measure, right: Measure) -> Ruling {
-  if ground.agree(left.distances, right.distances) {
+fn values_agree(part: Part, left: [Micrometers], right: [Micrometers]) -> Bool {
+  if part.is_longitude() {
+    ground.agree_as_longitudes(left, right)
+  } else {
+    ground.agree(left, right)
+  }
+}
+
+fn judge_measures(part: Part, left: Measure, right: Measure) -> Ruling {
+  if values_agree(part, left.distances, right.distances) {
     return harmless("the values agree to 0.1 mm on the ground")
   }
 
-  if left.readings().any(a => right.readings().any(b => ground.agree(a, b))) {
+  if left.readings().any(a => right.readings().any(b => values_agree(part, a, b))) {
     return undecidable("they agree only if the angle is in degrees, whatever the unit says")
   }
 

@@ -125,6 +125,17 @@ test "each parameter can move a survey" {
   expect utm48_with(`Origin",0.0`, `Origin",0.00000001`) == "different; latitude of origin"
 }
 
+test "meridians on either side of 180 degrees can agree" {
+  date_line = changed(esri_utm48, "105.0", each("180", "-180", "540"))
+  expect outcome(date_line, changed(esri_utm48, "105.0", "179.9999999999")) == "equivalent"
+  expect outcome(date_line, changed(esri_utm48, "105.0", "179.99999999"))
+    == "different; central meridian"
+  expect outcome(
+    changed(esri_wgs84, ",0.0]", ",180]"),
+    changed(esri_wgs84, ",0.0]", ",179.9999999999]"),
+  ) == "equivalent"
+}
+
 test "parameters are converted, but coordinates aren't" {
   expect outcome(gdal_utm48, in_grads(esri_utm48)) == "equivalent"
   expect utm48_with("0.0174532925199433", "0.01570796326794897") == "different; central meridian"

@@ -8,7 +8,6 @@ pub type Micrometers = Int where -max_exact_float <= it <= max_exact_float
 pub type Quantity =
   | length      // in meters
   | angle       // in degrees
-  | longitude   // in degrees, where a whole turn makes no difference
   | scale       // as a ratio
   | flattening  // as a ratio, and not its inverse
   | unit_size   // in meters or radians
@@ -27,18 +26,13 @@ pub fn distance(quantity: Quantity, value: F64) -> Micrometers? {
   // differ by their ratio, which is the difference of their logarithms.
   exact = match quantity {
     :length => value * F64(per_meter)
-    :angle | :longitude => value * F64(per_degree)
+    :angle => value * F64(per_degree)
     :scale => value * F64(half_turn)
     :flattening => value * F64(earth_radius)
     :unit_size => value.ln() * F64(half_turn)
   }
 
-  rounded = try exact.round().to_int(-max_exact_float, max_exact_float)
-  if quantity is :longitude {
-    (rounded + half_turn).floor_mod(2 * half_turn) - half_turn
-  } else {
-    rounded
-  }
+  exact.round().to_int(-max_exact_float, max_exact_float)
 }
 
 // This says that no pair of distances is more than 0.1 mm apart.
@@ -52,6 +46,28 @@ pub fn agree(left: [Micrometers], right: [Micrometers]) -> Bool {
   if left.size != right.size { return false }
   for i in 0..left.size {
     if (left[i] - right[i]).abs() > tolerance { return false }
+  }
+
+  true
+}
+
+// This says the same of places on the equator, which is 360 degrees of 111,320 m around.
+pub spec fn are_within_tolerance_on_equator(left: [Micrometers], right: [Micrometers]) -> Bool {
+  left.size == right.size and every i in 0..left.size {
+    (left[i] - right[i]).floor_mod(40_075_200_000_000) <= 100
+      or (right[i] - left[i]).floor_mod(40_075_200_000_000) <= 100
+  }
+}
+
+// It's the gap that's reduced by whole turns, and not each longitude, or two that lie on either
+// side of 180 degrees would end up a turn apart.
+pub fn agree_as_longitudes(left: [Micrometers], right: [Micrometers]) -> Bool {
+  claim result == are_within_tolerance_on_equator(left, right)
+
+  if left.size != right.size { return false }
+  for i in 0..left.size {
+    gap = (left[i] - right[i] + half_turn).floor_mod(2 * half_turn) - half_turn
+    if gap.abs() > tolerance { return false }
   }
 
   true

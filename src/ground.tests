@@ -1,9 +1,13 @@
-fn are_close(quantity: Quantity, left: F64, right: F64) -> Bool {
-  (some(from), some(to)) = (distance(quantity, left), distance(quantity, right)) else {
-    panic("the test's values are in range")
-  }
+fn distances(quantity: Quantity, value: F64) -> List<Micrometers> {
+  [distance(quantity, value) else panic("the test's values are in range")]
+}
 
-  agree([from], [to])
+fn are_close(quantity: Quantity, left: F64, right: F64) -> Bool {
+  agree(distances(quantity, left), distances(quantity, right))
+}
+
+fn are_one_meridian(left: F64, right: F64) -> Bool {
+  agree_as_longitudes(distances(:angle, left), distances(:angle, right))
 }
 
 test "the ways that programs round a number are harmless" {
@@ -23,10 +27,10 @@ test "small changes that move a survey are not" {
 }
 
 test "only longitudes wrap around" {
-  expect are_close(:longitude, 105.0, -255.0)
-  expect are_close(:longitude, 180.0, -180.0)
-  expect are_close(:longitude, -1e-10, 0.0)
-  expect not are_close(:longitude, 105.0, -105.0)
+  expect are_one_meridian(105.0, -255.0)
+  expect are_one_meridian(180.0, -180.0)
+  expect are_one_meridian(-1e-10, 0.0)
+  expect not are_one_meridian(105.0, -105.0)
   expect not are_close(:angle, 105.0, -255.0)
 }
 

@@ -1,7 +1,7 @@
 // The terms in which `compare` makes its claims. They're written from the spec, and are kept apart
 // from the code that they judge.
 import ./axes { Axis }
-import ./ground { are_within_tolerance, true_scale }
+import ./ground { Micrometers, are_within_tolerance, are_within_tolerance_on_equator, true_scale }
 import ./systems { Base, Extra, Measure, Part, System, Topic }
 
 // This says that two axes have exchanged their directions or their names.
@@ -84,11 +84,18 @@ spec fn changes_nothing(part: Part, measure: Measure) -> Bool {
   }
 }
 
+spec fn are_close(part: Part, left: [Micrometers], right: [Micrometers]) -> Bool {
+  match part {
+    :prime_meridian | :central_meridian => are_within_tolerance_on_equator(left, right)
+    else => are_within_tolerance(left, right)
+  }
+}
+
 // This says that a part is within 0.1 mm in the two systems, where a part that one leaves out has
 // to change nothing in the other.
 pub spec fn part_agrees(part: Part, left: Map<Part, Measure>, right: Map<Part, Measure>) -> Bool {
   match (left.get(part), right.get(part)) {
-    (some(a), some(b)) => are_within_tolerance(a.distances, b.distances)
+    (some(a), some(b)) => are_close(part, a.distances, b.distances)
     (some(only), none) | (none, some(only)) => changes_nothing(part, only)
     (none, none) => true
   }

@@ -11,8 +11,8 @@ fn read_earth_model(edit system: System, parent: Node, degrees_per_unit: F64, kn
   (_, longitude) = elements.name_and_number(node)
   keep_extras(edit system, node, "the prime meridian")
   system.measures[:prime_meridian] = Measure {
-    distances: [distance(node, :longitude, longitude * degrees_per_unit)],
-    alternative: [distance(node, :longitude, longitude)],
+    distances: [distance(node, :angle, longitude * degrees_per_unit)],
+    alternative: [distance(node, :angle, longitude)],
     source: summary(node),
   }
 }

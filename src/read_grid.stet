@@ -68,7 +68,7 @@ fn read_parameter(
 
     (factor, shared_unit) = match quantity {
       :length => (meters_per_unit, "meters")
-      :angle | :longitude => (degrees_per_unit, "degrees")
+      :angle => (degrees_per_unit, "degrees")
       :scale | :flattening | :unit_size => (1.0, "")
     }
 

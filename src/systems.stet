@@ -31,7 +31,7 @@ pub table Part         | title: Str                 | parameter: Quantity? {
   wgs84_shift          | "shift to WGS 84"          | none
   prime_meridian       | "prime meridian"           | none
   unit                 | "unit of the coordinates"  | none
-  central_meridian     | "central meridian"         | :longitude
+  central_meridian     | "central meridian"         | :angle
   latitude_of_origin   | "latitude of origin"       | :angle
   standard_parallel_1  | "first standard parallel"  | :angle
   standard_parallel_2  | "second standard parallel" | :angle
@@ -42,6 +42,8 @@ pub table Part         | title: Str                 | parameter: Quantity? {
   false_northing       | "false northing"           | :length
   vertical_shift       | "vertical shift"           | :length
 }
+
+pub fn Part.is_longitude(self) -> Bool { self is :prime_meridian | :central_meridian }
 
 // Returns the value that has the same effect as leaving the part out, if there is one.
 pub fn Part.neutral_value(self) -> List<Micrometers>? {
