@@ -97,7 +97,7 @@ fn compare_systems(left: System, right: System) -> List<Finding> {
 
   named
     + compare_projections(left, right)
-    + compare_measures(left.measures, right.measures)
+    + compare_numbers(left, right)
     + compare_extras(left.extras, right.extras)
 }
 
@@ -174,25 +174,57 @@ fn judge_axes(left: Axes, right: Axes) -> Ruling {
   }
 }
 
-fn compare_measures(left: Map<Part, Measure>, right: Map<Part, Measure>) -> List<Finding> {
+// A cone's standard parallels are paired in whichever order fits better. If each file has just one,
+// there's no order to choose.
+fn compare_numbers(left: System, right: System) -> List<Finding> {
   claim are_harmless(result) == numbers_agree(left, right)
+
+  in_order = compare_measures(left.measures, right.measures, is_crossed: false)
+  has_a_pair = has_both_parallels(left) or has_both_parallels(right)
+  if not has_a_pair or not (left.is_conic or right.is_conic) { return in_order }
+
+  crossed = compare_measures(left.measures, right.measures, is_crossed: true)
+  if misfit(crossed) < misfit(in_order) { crossed } else { in_order }
+}
+
+fn has_both_parallels(system: System) -> Bool {
+  system.measures.has(:standard_parallel_1) and system.measures.has(:standard_parallel_2)
+}
+
+fn misfit(findings: [Finding]) -> (Int, Int) {
+  (
+    findings.count(finding => finding.verdict == :different),
+    findings.count(finding => finding.verdict == :undecidable),
+  )
+}
+
+table counterpart(part: Part, is_crossed: Bool) -> Part {
+  :standard_parallel_1 | true => :standard_parallel_2
+  :standard_parallel_2 | true => :standard_parallel_1
+  _                    | _    => part
+}
+
+fn compare_measures(
+  left: Map<Part, Measure>,
+  right: Map<Part, Measure>,
+  is_crossed: Bool,
+) -> List<Finding> {
+  claim are_harmless(result) == promises.all_parts_agree(left, right, is_crossed)
 
   var findings = List<Finding>()
   for at, part in Part.all {
     invariant are_harmless(findings)
-      == every i in 0..at { promises.part_agrees(Part.all[i], left, right) }
+      == every i in 0..at { promises.part_agrees(Part.all[i], left, right, is_crossed) }
 
-    if left.get(part) is some(a) {
-      ruling = if right.get(part) is some(b) {
-        judge_measures(part, a, b)
-      } else {
-        judge_lone_measure(part, a)
-      }
-
-      findings.push(ruling.about(part.title, a.source, right.get(part)?.source))
-    } else if right.get(part) is some(b) {
-      findings.push(judge_lone_measure(part, b).about(part.title, none, b.source))
+    first: read Measure? = left.get(part)
+    second: read Measure? = right.get(counterpart(part, is_crossed))
+    ruling = match (first, second) {
+      (some(a), some(b)) => judge_measures(part, a, b)
+      (some(only), none) | (none, some(only)) => judge_lone_measure(part, only)
+      (none, none) => continue
     }
+
+    findings.push(ruling.about(part.title, first?.source, second?.source))
   }
 
   findings

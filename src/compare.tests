@@ -186,6 +186,37 @@ test "a cone's standard parallels can come in either order" {
   expect outcome(rising, falling) == "different; first standard parallel; second standard parallel"
 }
 
+// Writes a grid with this projection, whose standard parallels are left out if they're empty.
+fn with_parallels(projection: Str, first: Str, second: Str) -> Text {
+  var text = changed(esri_utm48, "Transverse_Mercator", projection)
+  if first != "" {
+    text = extended(text, "PARAMETER[\"standard_parallel_1\",{first}]")
+  }
+
+  if second != "" {
+    text = extended(text, "PARAMETER[\"standard_parallel_2\",{second}]")
+  }
+
+  text
+}
+
+test "the order of a cone's parallels doesn't make a doubt into a difference" {
+  (first, second) = each(("50", "44"), ("44", "50"))
+  cone = with_parallels("Albers", first, second)
+  expect outcome(cone, with_parallels("AEA", "50", "44")) == "undecidable; projection"
+  expect outcome(cone, with_parallels("Albers", each("44", "50"), "")).starts_with("undecidable; ")
+  expect outcome(cone, with_parallels("Albers", "47", "")).starts_with("different; ")
+}
+
+test "a cone's parallels still have to match" {
+  expect outcome(with_parallels("Albers", "44", "50"), with_parallels("Albers", "51", "44"))
+    == "different; second standard parallel"
+  expect outcome(with_parallels("Albers", "44", ""), with_parallels("Albers", "50", ""))
+    == "different; first standard parallel"
+  expect outcome(with_parallels("Albers", "44", ""), with_parallels("Albers", "", "44"))
+    == "undecidable; first standard parallel; second standard parallel"
+}
+
 test "swapped axes differ in a grid, and in its base if both give them" {
   expect outcome(gdal_utm48, extended(esri_utm48, `AXIS["X",NORTH],AXIS["Y",EAST]`))
     == "different; axes"

@@ -91,18 +91,47 @@ spec fn are_close(part: Part, left: [Micrometers], right: [Micrometers]) -> Bool
   }
 }
 
+// This is the part that another is compared with, if the standard parallels are taken crosswise.
+spec fn opposite(part: Part, is_crossed: Bool) -> Part {
+  if is_crossed and part == :standard_parallel_1 { return :standard_parallel_2 }
+  if is_crossed and part == :standard_parallel_2 { return :standard_parallel_1 }
+  part
+}
+
+spec fn may_cross_parallels(left: System, right: System) -> Bool {
+  (left.is_conic or right.is_conic) and (gives_two_parallels(left) or gives_two_parallels(right))
+}
+
+spec fn gives_two_parallels(system: System) -> Bool {
+  system.measures.has(:standard_parallel_1) and system.measures.has(:standard_parallel_2)
+}
+
 // This says that a part is within 0.1 mm in the two systems, where a part that one leaves out has
 // to change nothing in the other.
-pub spec fn part_agrees(part: Part, left: Map<Part, Measure>, right: Map<Part, Measure>) -> Bool {
-  match (left.get(part), right.get(part)) {
+pub spec fn part_agrees(
+  part: Part,
+  left: Map<Part, Measure>,
+  right: Map<Part, Measure>,
+  is_crossed: Bool,
+) -> Bool {
+  match (left.get(part), right.get(opposite(part, is_crossed))) {
     (some(a), some(b)) => are_close(part, a.distances, b.distances)
     (some(only), none) | (none, some(only)) => changes_nothing(part, only)
     (none, none) => true
   }
 }
 
-pub spec fn numbers_agree(left: Map<Part, Measure>, right: Map<Part, Measure>) -> Bool {
-  every part: Part { part_agrees(part, left, right) }
+pub spec fn all_parts_agree(
+  left: Map<Part, Measure>,
+  right: Map<Part, Measure>,
+  is_crossed: Bool,
+) -> Bool {
+  every part: Part { part_agrees(part, left, right, is_crossed) }
+}
+
+pub spec fn numbers_agree(left: System, right: System) -> Bool {
+  all_parts_agree(left.measures, right.measures, false)
+    or (may_cross_parallels(left, right) and all_parts_agree(left.measures, right.measures, true))
 }
 
 pub spec fn extras_agree(left: Map<Topic, Extra>, right: Map<Topic, Extra>) -> Bool {
@@ -125,6 +154,6 @@ pub spec fn are_interchangeable(left: System, right: System) -> Bool {
     } else {
       true
     })
-    and numbers_agree(left.measures, right.measures)
+    and numbers_agree(left, right)
     and extras_agree(left.extras, right.extras)
 }

@@ -1,7 +1,6 @@
 // Reads a projected system: its base, its method and its parameters.
 part of reader
 
-// In these, it doesn't matter which standard parallel is called the first.
 const conic_projections: List<Str> = [
   "Lambert_Conformal_Conic_2SP", "Albers_Conic_Equal_Area", "Equidistant_Conic",
 ]
@@ -14,14 +13,11 @@ fn read_projected(node: Node, known: Aliases) -> System {
   method = child(node, "PROJECTION")
   meaning = known.meaning(:projection, elements.name(method))
   system.projection = Name { meaning, source: summary(method) }
+  system.is_conic = conic_projections.any(name => known.meaning(:projection, name) == meaning)
   keep_extras(edit system, method, "the projection")
 
   for parameter in distinct_parameters(node, known) {
     read_parameter(edit system, parameter, meters_per_unit, degrees_per_unit, known)
-  }
-
-  if conic_projections.any(name => known.meaning(:projection, name) == meaning) {
-    sort_standard_parallels(edit system.measures)
   }
 
   system
@@ -89,13 +85,4 @@ fn read_parameter(
     elements.evened_out(rest).print(:one_line),
     node.print(:one_line),
   )
-}
-
-fn sort_standard_parallels(edit measures: Map<Part, Measure>) {
-  first = measures.get(:standard_parallel_1) else return
-  second = measures.get(:standard_parallel_2) else return
-  if first.distances > second.distances {
-    measures[:standard_parallel_1] = second
-    measures[:standard_parallel_2] = first
-  }
 }

@@ -10,6 +10,7 @@ pub data System {
   axes: Axes,
   datum: Name = Name { meaning: :unfamiliar(""), source: not_given },
   projection: Name? = none,
+  is_conic: Bool = false,  // It doesn't matter which of a cone's standard parallels is the first.
   base: Base? = none,
   measures: Map<Part, Measure> = Map(),
   extras: Map<Topic, Extra> = Map(),
