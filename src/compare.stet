@@ -1,7 +1,9 @@
 // The rules that decide whether two definitions are equivalent.
 import ./axes
 import ./ground { Micrometers }
-import ./promises { are_interchangeable, extras_agree, have_swapped_axes, numbers_agree }
+import ./promises {
+  are_interchangeable, are_known_to_differ, extras_agree, have_swapped_axes, numbers_agree,
+}
 import ./systems { Axes, Base, Extra, Measure, Name, Part, System, Topic, not_given }
 
 pub type Verdict = equivalent | undecidable | different
@@ -38,18 +40,19 @@ pub fn compare(left: [System], right: [System]) -> Comparison {
   }
 
   // No unfamiliar datum, turned axis, moved number or uninterpreted difference gets through as
-  // equivalent.
-  claim if result.verdict == :equivalent {
-    left.size == right.size
-      and every at in 0..left.size { are_interchangeable(left[at], right[at]) }
-  }
+  // equivalent, and nothing else is held against a definition.
+  claim (result.verdict == :equivalent) == promises.are_equivalent(left, right)
+
+  // A doubt is never reported as a difference, and never hides one.
+  claim (result.verdict == :different) == promises.are_different(left, right)
 
   var findings = List<Finding>()
   for at in 0..max(left.size, right.size) {
-    invariant if are_harmless(findings) {
-      at <= min(left.size, right.size)
-        and every i in 0..at { are_interchangeable(left[i], right[i]) }
-    }
+    invariant are_harmless(findings)
+      == (at <= min(left.size, right.size)
+        and every i in 0..at { are_interchangeable(left[i], right[i]) })
+    invariant show_a_difference(findings)
+      == any i in 0..min(at, min(left.size, right.size)) { are_known_to_differ(left[i], right[i]) }
 
     if at < left.size and at < right.size {
       findings += compare_systems(left[at], right[at])
@@ -82,7 +85,8 @@ fn overall_verdict(findings: [Finding]) -> Verdict {
 
 fn compare_systems(left: System, right: System) -> List<Finding> {
   claim if have_swapped_axes(left, right) { show_a_difference(result) }
-  claim if are_harmless(result) { are_interchangeable(left, right) }
+  claim are_harmless(result) == are_interchangeable(left, right)
+  claim show_a_difference(result) == are_known_to_differ(left, right)
 
   if left.kind != right.kind {
     ruling = different("one is {left.kind.name}, and the other is {right.kind.name}")
@@ -117,6 +121,9 @@ fn judge_datums(left: Name, right: Name) -> Ruling {
 }
 
 fn compare_projections(left: System, right: System) -> List<Finding> {
+  claim are_harmless(result) == promises.projections_match(left, right)
+  claim show_a_difference(result) == promises.projections_differ(left, right)
+
   var findings = List<Finding>()
   if left.projection is some(a) and right.projection is some(b) {
     findings.push(judge_projections(a, b).about("projection", a.source, b.source))
@@ -178,6 +185,7 @@ fn judge_axes(left: Axes, right: Axes) -> Ruling {
 // there's no order to choose.
 fn compare_numbers(left: System, right: System) -> List<Finding> {
   claim are_harmless(result) == numbers_agree(left, right)
+  claim show_a_difference(result) == promises.numbers_differ(left, right)
 
   in_order = compare_measures(left.measures, right.measures, is_crossed: false)
   has_a_pair = has_both_parallels(left) or has_both_parallels(right)
@@ -210,11 +218,14 @@ fn compare_measures(
   is_crossed: Bool,
 ) -> List<Finding> {
   claim are_harmless(result) == promises.all_parts_agree(left, right, is_crossed)
+  claim show_a_difference(result) == promises.some_part_differs(left, right, is_crossed)
 
   var findings = List<Finding>()
   for at, part in Part.all {
     invariant are_harmless(findings)
       == every i in 0..at { promises.part_agrees(Part.all[i], left, right, is_crossed) }
+    invariant show_a_difference(findings)
+      == any i in 0..at { promises.part_differs(Part.all[i], left, right, is_crossed) }
 
     first: read Measure? = left.get(part)
     second: read Measure? = right.get(counterpart(part, is_crossed))
@@ -260,6 +271,7 @@ fn judge_lone_measure(part: Part, only: Measure) -> Ruling {
 
 fn compare_extras(left: Map<Topic, Extra>, right: Map<Topic, Extra>) -> List<Finding> {
   claim are_harmless(result) == extras_agree(left, right)
+  claim not show_a_difference(result)
 
   var findings = List<Finding>()
   for topic, extra in left {

@@ -1,5 +1,6 @@
 // The terms in which `compare` makes its claims. They're written from the spec, and are kept apart
 // from the code that they judge.
+import ./aliases { Meaning }
 import ./axes { Axis }
 import ./ground { Micrometers, are_within_tolerance, are_within_tolerance_on_equator, true_scale }
 import ./systems { Base, Extra, Measure, Part, System, Topic }
@@ -134,26 +135,101 @@ pub spec fn numbers_agree(left: System, right: System) -> Bool {
     or (may_cross_parallels(left, right) and all_parts_agree(left.measures, right.measures, true))
 }
 
+// This says that both give a part, and that it's over 0.1 mm apart however either is read.
+pub spec fn part_differs(
+  part: Part,
+  left: Map<Part, Measure>,
+  right: Map<Part, Measure>,
+  is_crossed: Bool,
+) -> Bool {
+  left.get(part) is some(a)
+    and right.get(opposite(part, is_crossed)) is some(b)
+    and not could_be(part, a, b.distances)
+    and not (b.alternative is some(other) and could_be(part, a, other))
+}
+
+spec fn could_be(part: Part, measure: Measure, distances: [Micrometers]) -> Bool {
+  are_close(part, measure.distances, distances)
+    or (measure.alternative is some(other) and are_close(part, other, distances))
+}
+
+pub spec fn some_part_differs(
+  left: Map<Part, Measure>,
+  right: Map<Part, Measure>,
+  is_crossed: Bool,
+) -> Bool {
+  any part: Part { part_differs(part, left, right, is_crossed) }
+}
+
+pub spec fn numbers_differ(left: System, right: System) -> Bool {
+  some_part_differs(left.measures, right.measures, false)
+    and (not may_cross_parallels(left, right)
+      or some_part_differs(left.measures, right.measures, true))
+}
+
 pub spec fn extras_agree(left: Map<Topic, Extra>, right: Map<Topic, Extra>) -> Bool {
   (every topic, extra in left {
     right.get(topic) is some(twin) and twin.contents == extra.contents
   }) and every topic, _ in right { left.has(topic) }
 }
 
-spec fn bases_match(left: Base, right: Base) -> Bool {
-  if left.axes is some(a) and right.axes is some(b) { axes_match(a.list, b.list) } else { true }
+// Only the alias list shows that two names stand for different things.
+spec fn are_listed_apart(left: Meaning, right: Meaning) -> Bool {
+  left is :familiar(_) and right is :familiar(_) and left != right
+}
+
+// An angle in a part that isn't interpreted can't be converted, so the units have to be alike.
+spec fn bases_match(left: Base, right: Base, has_extras: Bool) -> Bool {
+  (not has_extras or are_within_tolerance(left.unit.distances, right.unit.distances))
+    and if left.axes is some(a) and right.axes is some(b) {
+      axes_match(a.list, b.list)
+    } else {
+      true
+    }
+}
+
+pub spec fn projections_match(left: System, right: System) -> Bool {
+  has_extras = left.extras.size > 0 or right.extras.size > 0
+  (if left.projection is some(a) and right.projection is some(b) {
+    a.meaning == b.meaning
+  } else {
+    true
+  })
+    and if left.base is some(a) and right.base is some(b) {
+      bases_match(a, b, has_extras)
+    } else {
+      true
+    }
+}
+
+pub spec fn projections_differ(left: System, right: System) -> Bool {
+  (left.projection is some(a)
+      and right.projection is some(b)
+      and are_listed_apart(a.meaning, b.meaning))
+    or (left.base?.axes is some(a) and right.base?.axes is some(b) and axes_differ(a.list, b.list))
 }
 
 pub spec fn are_interchangeable(left: System, right: System) -> Bool {
   left.kind == right.kind
     and share_a_familiar_datum(left, right)
     and axes_match(left.axes.list, right.axes.list)
-    and (if left.base is some(a) and right.base is some(b) { bases_match(a, b) } else { true })
-    and (if left.projection is some(a) and right.projection is some(b) {
-      a.meaning == b.meaning
-    } else {
-      true
-    })
+    and projections_match(left, right)
     and numbers_agree(left, right)
     and extras_agree(left.extras, right.extras)
+}
+
+pub spec fn are_known_to_differ(left: System, right: System) -> Bool {
+  left.kind != right.kind
+    or are_listed_apart(left.datum.meaning, right.datum.meaning)
+    or axes_differ(left.axes.list, right.axes.list)
+    or projections_differ(left, right)
+    or numbers_differ(left, right)
+}
+
+pub spec fn are_equivalent(left: [System], right: [System]) -> Bool {
+  left.size == right.size and every at in 0..left.size { are_interchangeable(left[at], right[at]) }
+}
+
+pub spec fn are_different(left: [System], right: [System]) -> Bool {
+  any at in 0..min(left.size, right.size) { are_known_to_differ(left[at], right[at]) }
 }
