@@ -21,10 +21,13 @@ const standard_list: Str = embed "standard_aliases.txt"
 const separators = ascii_set(" _\t\r\n")
 const line_ends = ascii_set("\r\n")
 
+// Unicode's key keeps a dotless ı apart from i, though the capital of both is I.
+pub fn without_case(name: Str) -> Text { unicode.name_key(name.replace("ı", "i")) }
+
 // Returns what's left of a name when letter case is ignored, and a run of spaces or underscores
 // counts as one separator.
 pub fn name_key(name: Str) -> Text {
-  unicode.name_key(name).split_in(separators).filter(word => not word.is_empty()).join("_")
+  without_case(name).split_in(separators).filter(word => not word.is_empty()).join("_")
 }
 
 pub fn Aliases.standard() -> Aliases {

@@ -79,6 +79,13 @@ test "what isn't interpreted has to be the same in both" {
     == "undecidable; EPOCH in the datum; EPOCH in the system"
 }
 
+test "letter case doesn't matter anywhere in what isn't interpreted" {
+  (lower, upper) =
+    each(("1e999", "1E999"), (`"ışık"`, `"IŞIK"`), ("on", "ON"), ("b[1e2]", "B[1E2]"))
+  expect outcome(extended(esri_wgs84, "a[{lower}]"), extended(esri_wgs84, "A[{upper}]"))
+    == "equivalent"
+}
+
 test "axes that aren't given are the standard's" {
   lon_lat = extended(gdal_wgs84, `AXIS["Lon",EAST],AXIS["Lat",NORTH]`)
   lat_lon = extended(gdal_wgs84, `AXIS["Lat",north],AXIS["Lon",east]`)

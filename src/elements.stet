@@ -1,5 +1,5 @@
 // Takes the nodes of a parsed definition apart, and rejects those of the wrong shape.
-import unicode
+import ./aliases
 import ./ground { Micrometers, Quantity }
 import ./wkt { Item, Node }
 
@@ -63,9 +63,10 @@ pub fn summary(node: Node) -> Text {
 // parameters are evened out.
 pub fn evened_out(node: Node) -> Node {
   items = node.items.map(item => match item {
-    :quoted(text) => Item.quoted(unicode.name_key(text))
+    :quoted(text) => Item.quoted(aliases.without_case(text))
     :word(word) => :word(word.upper_ascii())
-    :number(digits) => :number(if digits.to_float() is some(value) { "{value}" } else { digits })
+    :number(digits) =>
+      :number(if digits.to_float() is some(value) { "{value}" } else { digits.lower_ascii() })
     :node(inner) => :node(evened_out(inner))
   })
 
