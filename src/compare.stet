@@ -269,27 +269,78 @@ fn judge_lone_measure(part: Part, only: Measure) -> Ruling {
   undecidable("only one gives it, so the other depends on the program that reads it")
 }
 
-fn compare_extras(left: Map<Topic, Extra>, right: Map<Topic, Extra>) -> List<Finding> {
+fn compare_extras(left: [Extra], right: [Extra]) -> List<Finding> {
   claim are_harmless(result) == extras_agree(left, right)
   claim not show_a_difference(result)
 
+  disputed = disputed_topics(left, right)
+  (left_sources, right_sources) = (sources_by_topic(left), sources_by_topic(right))
+  topics = Set.of(left.map(extra => extra.topic) + right.map(extra => extra.topic))
+  prove every extra in left { topics.has(extra.topic) }
+  prove every extra in right { topics.has(extra.topic) }
+  prove every topic in disputed { topics.has(topic) }
+
   var findings = List<Finding>()
-  for topic, extra in left {
-    other = right.get(topic)
-    ruling = if other is some(twin) and twin.contents == extra.contents {
-      harmless("it isn't interpreted, but both say the same")
-    } else {
+  for topic in topics {
+    invariant are_harmless(findings) == every each in disputed { _rest.has(each) }
+
+    ruling = if disputed.has(topic) {
       undecidable("it isn't interpreted, and they don't say the same")
+    } else {
+      harmless("it isn't interpreted, but both say the same")
     }
 
-    findings.push(ruling.about(topic.title(), extra.source, other?.source))
-  }
-
-  for topic, extra in right {
-    if left.has(topic) { continue }
-    ruling = undecidable("it isn't interpreted, and they don't say the same")
-    findings.push(ruling.about(topic.title(), none, extra.source))
+    findings.push(ruling.about(topic.title(), left_sources.get(topic), right_sources.get(topic)))
   }
 
   findings
+}
+
+// Returns the topics on which one side says something more often than the other does.
+fn disputed_topics(left: [Extra], right: [Extra]) -> Set<Topic> {
+  claim every topic: Topic {
+    result.has(topic) == any contents: Text {
+      promises.copies(left, topic, contents) != promises.copies(right, topic, contents)
+    }
+  }
+
+  var surplus = Map<(Topic, Text), Int>()
+  for at, extra in left {
+    invariant every topic: Topic {
+      every contents: Text {
+        (surplus.get((topic, contents)) else 0) == promises.copies(left[..at], topic, contents)
+      }
+    }
+
+    surplus.get_or_insert((extra.topic, extra.contents), 0) += 1
+  }
+
+  for at, extra in right {
+    invariant every topic: Topic {
+      every contents: Text {
+        (surplus.get((topic, contents)) else 0)
+          == promises.copies(left, topic, contents) - promises.copies(right[..at], topic, contents)
+      }
+    }
+
+    surplus.get_or_insert((extra.topic, extra.contents), 0) -= 1
+  }
+
+  var disputed = Set<Topic>()
+  for (topic, _), count in surplus {
+    if count != 0 { disputed.add(topic) }
+  }
+
+  disputed
+}
+
+fn sources_by_topic(extras: [Extra]) -> Map<Topic, Text> {
+  var sources = Map<Topic, Text>()
+  for extra in extras {
+    edit joined = sources.get_or_insert(extra.topic, "")
+    if not joined.is_empty() { joined.push(',') }
+    joined.add(extra.source)
+  }
+
+  sources
 }

@@ -79,6 +79,17 @@ test "what isn't interpreted has to be the same in both" {
     == "undecidable; EPOCH in the datum; EPOCH in the system"
 }
 
+test "what isn't interpreted has to be there as many times in both" {
+  expect outcome(extended(esri_wgs84, "SHIFT[5],SHIFT[5]"), extended(esri_wgs84, "SHIFT[5]"))
+    == "undecidable; SHIFT in the system"
+}
+
+test "an authority code is only a label, but a node inside it isn't" {
+  expect outcome(extended(esri_wgs84, `AUTHORITY["Us",1]`), gdal_wgs84) == "equivalent"
+  expect outcome(extended(esri_wgs84, `AUTHORITY["Us",1,SHIFT[5]]`), gdal_wgs84)
+    == "undecidable; AUTHORITY in the system"
+}
+
 test "letter case doesn't matter anywhere in what isn't interpreted" {
   (lower, upper) =
     each(("1e999", "1E999"), (`"ışık"`, `"IŞIK"`), ("on", "ON"), ("b[1e2]", "B[1E2]"))
@@ -222,6 +233,13 @@ test "a cone's parallels still have to match" {
     == "different; first standard parallel"
   expect outcome(with_parallels("Albers", "44", ""), with_parallels("Albers", "", "44"))
     == "undecidable; first standard parallel; second standard parallel"
+}
+
+test "a node inside a standard parallel stays with its value" {
+  expect outcome(
+    with_parallels("Albers", "44,IN[grad]", "50"),
+    with_parallels("Albers", "50,IN[grad]", "44"),
+  ).starts_with("undecidable; IN in the first standard parallel")
 }
 
 test "swapped axes differ in a grid, and in its base if both give them" {

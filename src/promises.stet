@@ -167,10 +167,17 @@ pub spec fn numbers_differ(left: System, right: System) -> Bool {
       or some_part_differs(left.measures, right.measures, true))
 }
 
-pub spec fn extras_agree(left: Map<Topic, Extra>, right: Map<Topic, Extra>) -> Bool {
-  (every topic, extra in left {
-    right.get(topic) is some(twin) and twin.contents == extra.contents
-  }) and every topic, _ in right { left.has(topic) }
+pub spec fn copies(extras: [Extra], topic: Topic, contents: Text) -> Int {
+  extras.count(extra => extra.topic == topic and extra.contents == contents)
+}
+
+// This says that each says the same things as often as the other, in any order.
+pub spec fn extras_agree(left: [Extra], right: [Extra]) -> Bool {
+  every topic: Topic {
+    every contents: Text {
+      copies(left, topic, contents) == copies(right, topic, contents)
+    }
+  }
 }
 
 // Only the alias list shows that two names stand for different things.

@@ -32,9 +32,7 @@ fn read_axes(edit system: System, parent: Node, kind: Kind) -> Axes? {
     fail invalid(parent, "can't have {nodes.size.with_noun("axis", "axes")}")
   }
 
-  for at, node in nodes {
-    keep_extras(edit system, node, "axis {at + 1} of {keyword(parent)}")
-  }
+  for at, node in nodes { keep_extras(edit system, node, :axis(at, keyword(parent))) }
 
   Axes { list: nodes.map(read_axis), source: nodes.map(summary).join(",") }
 }

@@ -9,7 +9,7 @@ fn read_earth_model(edit system: System, parent: Node, degrees_per_unit: F64, kn
   // The standard gives this longitude in the system's unit, but GDAL and Esri write degrees.
   node = child(parent, "PRIMEM")
   (_, longitude) = elements.name_and_number(node)
-  keep_extras(edit system, node, "the prime meridian")
+  keep_extras(edit system, node, :part(:prime_meridian))
   system.measures[:prime_meridian] = Measure {
     distances: [distance(node, :angle, longitude * degrees_per_unit)],
     alternative: [distance(node, :angle, longitude)],
@@ -19,7 +19,7 @@ fn read_earth_model(edit system: System, parent: Node, degrees_per_unit: F64, kn
 
 fn read_datum(edit system: System, node: Node, known: Aliases) {
   system.datum = Name { meaning: known.meaning(:datum, elements.name(node)), source: summary(node) }
-  keep_extras(edit system, node, "the datum", ["SPHEROID", "TOWGS84"])
+  keep_extras(edit system, node, :datum, ["SPHEROID", "TOWGS84"])
   read_ellipsoid(edit system, child(node, "SPHEROID"))
   if optional_child(node, "TOWGS84") is some(shift) { read_shift(edit system, shift) }
 }
@@ -34,7 +34,7 @@ fn read_ellipsoid(edit system: System, node: Node) {
   if radius <= 0.0 or not (is_sphere or inverse > 1.0) { fail elements.out_of_range(node) }
 
   flattening = if is_sphere { 0.0 } else { 1.0 / inverse }
-  keep_extras(edit system, node, "the ellipsoid")
+  keep_extras(edit system, node, :part(:ellipsoid))
   system.measures[:ellipsoid] = Measure {
     distances: [distance(node, :length, radius), distance(node, :flattening, flattening)],
     source: summary(node),
@@ -51,7 +51,7 @@ fn read_shift(edit system: System, node: Node) {
   offsets = numbers[..3].map(meters => distance(node, :length, meters))
   rotations = numbers[3..6].map(seconds => distance(node, :angle, seconds / arcseconds_per_degree))
   scale = distance(node, :scale, numbers[6] / 1e6)
-  keep_extras(edit system, node, "the shift to WGS 84")
+  keep_extras(edit system, node, :part(:wgs84_shift))
   system.measures[:wgs84_shift] = Measure {
     distances: offsets + rotations + [scale],
     source: summary(node),

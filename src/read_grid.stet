@@ -14,7 +14,7 @@ fn read_projected(node: Node, known: Aliases) -> System {
   meaning = known.meaning(:projection, elements.name(method))
   system.projection = Name { meaning, source: summary(method) }
   system.is_conic = conic_projections.any(name => known.meaning(:projection, name) == meaning)
-  keep_extras(edit system, method, "the projection")
+  keep_extras(edit system, method, :projection)
 
   for parameter in distinct_parameters(node, known) {
     read_parameter(edit system, parameter, meters_per_unit, degrees_per_unit, known)
@@ -26,8 +26,8 @@ fn read_projected(node: Node, known: Aliases) -> System {
 // Returns the size of the base's unit in degrees.
 fn read_base(edit system: System, node: Node, known: Aliases) -> F64 {
   _ = elements.name(node)
-  keep_extras(edit system, node, "the geographic base", geographic_parts)
-  (unit, radians) = read_unit(edit system, node, "the unit of angles")
+  keep_extras(edit system, node, :base, geographic_parts)
+  (unit, radians) = read_unit(edit system, node, :base_unit)
   read_earth_model(edit system, node, radians.to_degrees(), known)
 
   given_axes = read_axes(edit system, node, :geographic)
@@ -73,16 +73,15 @@ fn read_parameter(
     var source = summary(node)
     if not factor.is_near(1.0, 1e-12) { source.add(" = {converted.round_to(10)} {shared_unit}") }
     system.measures[part] = Measure { distances, source }
-    keep_extras(edit system, node, "the {part.title}")
+    keep_extras(edit system, node, :parameter(part, distances[0]))
     return
   }
 
   // The name is left out of the contents, since the topic already has its meaning.
   rest = Node { ..node, items: node.items.filter(item => item is not :quoted(_)) }
-  keep_extra(
-    edit system,
-    :parameter(meaning),
-    elements.evened_out(rest).print(:one_line),
-    node.print(:one_line),
-  )
+  system.extras.push(Extra {
+    topic: :parameter(meaning),
+    contents: elements.evened_out(rest).print(:one_line),
+    source: node.print(:one_line),
+  })
 }

@@ -14,9 +14,13 @@ fn read_vertical(node: Node, known: Aliases) -> System {
 fn read_typed_datum(edit system: System, node: Node, known: Aliases) {
   (name, datum_type) = elements.name_and_number(node)
   system.datum = Name { meaning: known.meaning(:datum, name), source: summary(node) }
-  keep_extras(edit system, node, "the datum")
+  keep_extras(edit system, node, :datum)
   if datum_type != geoid_datum_type {
-    keep_extra(edit system, :element("type of datum"), "{datum_type}", summary(node))
+    system.extras.push(Extra {
+      topic: :datum_type,
+      contents: "{datum_type}",
+      source: summary(node),
+    })
   }
 }
 
@@ -31,7 +35,7 @@ fn read_esri_vertical(node: Node, known: Aliases) -> System {
       source: summary(datum),
     }
 
-    keep_extras(edit system, datum, "the datum")
+    keep_extras(edit system, datum, :datum)
   } else {
     read_datum(edit system, child(node, "DATUM"), known)
   }
@@ -44,7 +48,7 @@ fn read_esri_vertical(node: Node, known: Aliases) -> System {
       if sign.abs() != 1.0 { fail invalid(parameter, "\"{name}\" has to be 1 or -1") }
       axis = Axis { name: "", direction: if sign > 0.0 { :up } else { :down } }
       system.axes = Axes { list: [axis], source: summary(parameter) }
-      keep_extras(edit system, parameter, "the direction")
+      keep_extras(edit system, parameter, :direction)
     } else {
       read_parameter(edit system, parameter, meters_per_unit, 1.0, known)
     }

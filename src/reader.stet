@@ -6,7 +6,7 @@ import ./aliases { Aliases, Meaning }
 import ./axes { Axis, Direction }
 import ./elements { child, distance, invalid, keyword, optional_child, summary }
 import ./ground
-import ./systems { Axes, Base, Extra, Kind, Measure, Name, Part, System, Topic }
+import ./systems { Axes, Base, Extra, Kind, Measure, Name, Part, Place, System, Topic }
 import ./wkt { Node }
 
 const component_keywords: List<Str> = [
@@ -34,7 +34,7 @@ fn read_components(node: Node, known: Aliases) -> List<System> {
   }
 
   if components.size < 2 { fail invalid(node, "needs two coordinate systems") }
-  keep_extras(edit components[0], node, "the compound system", component_keywords)
+  keep_extras(edit components[0], node, :compound, component_keywords)
   components
 }
 
@@ -56,7 +56,7 @@ fn read_system(node: Node, known: Aliases) -> System {
 fn start_system(kind: Kind, node: Node, interpreted: [Str]) -> System {
   _ = elements.name(node)
   var system = System { kind, source: summary(node), axes: default_axes(kind) }
-  keep_extras(edit system, node, "the system", interpreted)
+  keep_extras(edit system, node, :system, interpreted)
   if read_axes(edit system, node, kind) is some(given) { system.axes = given }
   system
 }
@@ -88,33 +88,33 @@ fn read_local(node: Node, known: Aliases) -> System {
 
 // Returns the unit's size, in meters or radians.
 fn read_coordinate_unit(edit system: System, parent: Node) -> F64 {
-  (unit, size) = read_unit(edit system, parent, "the unit")
+  (unit, size) = read_unit(edit system, parent, :unit)
   system.measures[:unit] = unit
   size
 }
 
-fn read_unit(edit system: System, parent: Node, place: Str) -> (Measure, F64) {
+fn read_unit(edit system: System, parent: Node, place: Place) -> (Measure, F64) {
   node = child(parent, "UNIT")
   (_, size) = elements.name_and_number(node)
   keep_extras(edit system, node, place)
   (Measure { distances: [distance(node, :unit_size, size)], source: summary(node) }, size)
 }
 
-// Keeps each node inside `parent` that the caller doesn't interpret. An authority code is only a
-// label.
-fn keep_extras(edit system: System, parent: Node, place: Str, interpreted: [Str] = []) {
+// Keeps each node inside `parent` that the caller doesn't interpret.
+fn keep_extras(edit system: System, parent: Node, place: Place, interpreted: [Str] = []) {
   for item in parent.items {
     :node(node) = item else continue
     word = keyword(node)
-    if word == "AUTHORITY" or interpreted.has(word) { continue }
-    contents = elements.evened_out(node).print(:one_line)
-    keep_extra(edit system, :element("{word} in {place}"), contents, node.print(:one_line))
+    if is_label(node) or interpreted.has(word) { continue }
+    system.extras.push(Extra {
+      topic: :element(word, place),
+      contents: elements.evened_out(node).print(:one_line),
+      source: node.print(:one_line),
+    })
   }
 }
 
-fn keep_extra(edit system: System, topic: Topic, contents: Str, source: Str) {
-  edit extra = system.extras.get_or_insert(topic, Extra { contents: Set(), source: "" })
-  extra.contents.add(contents)
-  if not extra.source.is_empty() { extra.source.push(',') }
-  extra.source.add(source)
+// An authority code is only a label, but a node inside one may be anything.
+fn is_label(node: Node) -> Bool {
+  keyword(node) == "AUTHORITY" and node.items.all(item => item is not :node(_))
 }

@@ -16,8 +16,13 @@ test "numbers become micrometers on the ground" {
 
 test "a node that isn't interpreted is kept" {
   system = read_one(extended(esri_wgs84, `Extension["Grid",1.50]`))
-  expect system.extras[:element("EXTENSION in the system")]
-    == Extra { contents: Set.of([`EXTENSION["grid",1.5]`]), source: `Extension["Grid",1.50]` }
+  expect system.extras == [
+    Extra {
+      topic: :element("EXTENSION", :system),
+      contents: `EXTENSION["grid",1.5]`,
+      source: `Extension["Grid",1.50]`,
+    },
+  ]
 }
 
 test "a system of the wrong shape is refused" {

@@ -13,7 +13,7 @@ pub data System {
   is_conic: Bool = false,  // It doesn't matter which of a cone's standard parallels is the first.
   base: Base? = none,
   measures: Map<Part, Measure> = Map(),
-  extras: Map<Topic, Extra> = Map(),
+  extras: List<Extra> = [],
 }
 
 pub type Kind = projected | geographic | geocentric | vertical | local
@@ -68,17 +68,49 @@ pub fn Measure.readings(self) -> List<List<Micrometers>> {
 
 // Whatever the program doesn't interpret is kept as an extra, so that it's never overlooked.
 pub data Extra {
-  contents: Set<Text>,  // Harmless differences have been evened out.
+  topic: Topic,
+  contents: Text,  // Harmless differences have been evened out.
   source: Text,
 }
 
-// What an extra is about, which pairs it with one in the other system.
-pub type Topic = element(Text) | parameter(Meaning)
+// What an extra is about, which pairs it with those in the other system.
+pub type Topic = element(keyword: Text, Place) | datum_type | parameter(Meaning)
 
 pub fn Topic.title(self) -> Text {
   match self {
-    :element(description) => description
+    :element(keyword, place) => "{keyword} in {place.title()}"
+    :datum_type => "type of datum"
     :parameter(_) => "unfamiliar parameter"
+  }
+}
+
+// The node that an extra was found in.
+pub type Place =
+  | compound
+  | system
+  | base
+  | datum
+  | unit
+  | base_unit
+  | projection
+  | direction
+  | axis(index: Size, system_keyword: Text)
+  | part(Part)
+  // This has the value too, since standard parallels may be paired crosswise.
+  | parameter(Part, Micrometers)
+
+fn Place.title(self) -> Text {
+  match self {
+    :compound => "the compound system"
+    :system => "the system"
+    :base => "the geographic base"
+    :datum => "the datum"
+    :unit => "the unit"
+    :base_unit => "the unit of angles"
+    :projection => "the projection"
+    :direction => "the direction"
+    :axis(index, system_keyword) => "axis {index + 1} of {system_keyword}"
+    :part(part) | :parameter(part, _) => "the {part.title}"
   }
 }
 
