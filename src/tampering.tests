@@ -1,0 +1,103 @@
+// Changes each kind of definition at every place in its text, and checks that it's noticed. These
+// tests know the notation, but nothing of where the reader looks.
+import ./aliases { Aliases }
+import ./compare { Verdict }
+import ./reader
+import ./samples {
+  changed, esri_baltic, extended, gdal_baltic, gdal_utm48, gdal_wgs84, geocentric, mine_grid,
+  with_in_datum,
+}
+
+const known = Aliases.standard_and("datum: Shaft 1")
+const number_bytes = ascii_set("0123456789.-")
+
+fn with_shift(text: Str) -> Text {
+  with_in_datum(text, "TOWGS84[24,-123,-94,0.02,-0.25,0.13,1.1]")
+}
+
+// Between them, these have every node that the program interprets, and some that it doesn't.
+fn definitions() -> List<Text> {
+  cone = changed(
+    changed(with_shift(gdal_utm48), "Transverse_Mercator", "Albers"),
+    `,AUTHORITY["EPSG","4326"]`,
+    `,AXIS["Lat",NORTH],AXIS["Lon",EAST]`,
+  )
+
+  [
+    extended(
+      cone,
+      `PARAMETER["standard_parallel_1",44],PARAMETER["standard_parallel_2",50],`
+        + `PARAMETER["azimuth",12],PARAMETER["rectified_grid_angle",13],PARAMETER["tilt",2]`,
+    ),
+    extended(with_shift(gdal_wgs84), `FIT[1,PARAMETER["a",2]]`),
+    with_shift(geocentric),
+    mine_grid,
+    esri_baltic,
+    changed(esri_baltic, `VDATUM["Baltic_1977"]`, `DATUM["WGS84",SPHEROID["a",6378137,298.25]]`),
+    "COMPD_CS[\"Site\",COMPD_CS[\"Pit\",{mine_grid},{gdal_baltic}],{gdal_wgs84}]",
+  ]
+}
+
+// Returns none if the second is refused.
+fn verdict(original: Str, tampered: Str) -> Verdict? {
+  left = reader.read_systems(original, known)
+  right = reader.read_systems(tampered, known) catch _ { return none }
+  compare.compare(left, right).verdict
+}
+
+// Returns a copy for each node of the text, with another node added at the end of that one.
+fn with_node_planted(text: Str, node: Str) -> List<Text> {
+  var copies = List<Text>()
+  for at, byte in text.bytes {
+    if byte == ']' { copies.push("{text[..at]},{node}{text[at..]}") }
+  }
+
+  copies
+}
+
+test "an unknown node is compared, wherever it is" {
+  text = each(definitions())
+  expect verdict(text, text) == :equivalent
+
+  (ones, twos) = (with_node_planted(text, "ODD[1]"), with_node_planted(text, "ODD[2]"))
+  for at, planted in ones {
+    expect verdict(planted, planted) == :equivalent
+    expect verdict(text, planted) == :undecidable
+    expect verdict(planted, twos[at]) == :undecidable
+  }
+}
+
+test "a known node is never overlooked, even where it doesn't belong" {
+  text = each(definitions())
+  node = each(
+    `UNIT["u",2]`,
+    `SPHEROID["s",9,9]`,
+    `TOWGS84[9,9,9]`,
+    `PRIMEM["p",9]`,
+    `DATUM["WGS72",SPHEROID["s",9,9]]`,
+    `VDATUM["EGM96_Geoid"]`,
+    `VERT_DATUM["EGM96_Geoid",2005]`,
+    `LOCAL_DATUM["WGS72",0]`,
+    `PROJECTION["Cassini"]`,
+    `PARAMETER["false_easting",9]`,
+    `PARAMETER["direction",-1]`,
+    `AXIS["a",WEST]`,
+    gdal_wgs84,
+  )
+
+  for planted in with_node_planted(text, node) { expect verdict(text, planted) != :equivalent }
+}
+
+test "no number can change unnoticed" {
+  text = each(definitions())
+  var changes = 0
+  for at in 1..text.size {
+    if text[at - 1] is not '[' | ',' or not number_bytes.has(text[at]) { continue }
+    end = text.skip(at, number_bytes)
+    value = text[at..end].to_float() else panic("the samples' numbers are well formed")
+    expect verdict(text, "{text[..at]}{value + 0.001}{text[end..]}") != :equivalent
+    changes += 1
+  }
+
+  expect changes >= 2
+}
