@@ -70,6 +70,13 @@ test "a prime meridian beside grads may be in either unit" {
   expect outcome(paris, grads) == "different; prime meridian"
 }
 
+test "a prime meridian in arcseconds isn't refused for being too many degrees" {
+  arcseconds = changed(esri_wgs84, "0.0174532925199433", "4.84813681109536e-6")
+  jakarta = changed(arcseconds, ",0.0]", ",384507.79]")
+  expect outcome(jakarta, jakarta) == "equivalent"
+  expect outcome(jakarta, arcseconds) == "different; prime meridian"
+}
+
 test "what isn't interpreted has to be the same in both" {
   both = extended(esri_wgs84, `EXTENSION["a",1],EXTENSION["b",2]`)
   expect outcome(both, extended(gdal_wgs84, `extension["B",2.0],extension["A",1]`)) == "equivalent"
@@ -264,6 +271,12 @@ test "heights compare across the two forms" {
     changed(esri_baltic, `VDATUM["Baltic_1977"]`, `DATUM["WGS84",SPHEROID["a",6378137,0]]`)
   expect outcome(ellipsoidal, ellipsoidal) == "equivalent"
   expect outcome(ellipsoidal, gdal_baltic) == "different; datum; ellipsoid"
+}
+
+test "an alias for Esri's direction is read as the direction" {
+  depths = changed(esri_baltic, `Direction",1`, `Direction",-1`)
+  expect outcome(depths, changed(depths, "Direction", "Sign"), "parameter: Sign = Direction")
+    == "equivalent"
 }
 
 test "a local grid needs its datum in the alias list" {

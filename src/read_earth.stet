@@ -12,7 +12,7 @@ fn read_earth_model(edit system: System, parent: Node, degrees_per_unit: F64, kn
   keep_extras(edit system, node, :part(:prime_meridian))
   system.measures[:prime_meridian] = Measure {
     distances: [distance(node, :angle, longitude * degrees_per_unit)],
-    alternative: [distance(node, :angle, longitude)],
+    alternative: if ground.distance(:angle, longitude) is some(other) { [other] } else { none },
     source: summary(node),
   }
 }

@@ -44,7 +44,7 @@ fn read_esri_vertical(node: Node, known: Aliases) -> System {
   has_axis = optional_child(node, "AXIS") is not none
   for parameter in distinct_parameters(node, known) {
     (name, sign) = elements.name_and_number(parameter)
-    if aliases.name_key(name) == "direction" and not has_axis {
+    if known.meaning(:parameter, name) == known.meaning(:parameter, "direction") and not has_axis {
       if sign.abs() != 1.0 { fail invalid(parameter, "\"{name}\" has to be 1 or -1") }
       axis = Axis { name: "", direction: if sign > 0.0 { :up } else { :down } }
       system.axes = Axes { list: [axis], source: summary(parameter) }
