@@ -26,8 +26,10 @@ pub fn without_case(name: Str) -> Text { unicode.name_key(name.replace("ı", "i"
 
 // Returns what's left of a name when letter case is ignored, and a run of spaces or underscores
 // counts as one separator.
-pub fn name_key(name: Str) -> Text {
-  without_case(name).split_in(separators).filter(word => not word.is_empty()).join("_")
+pub fn name_key(name: Str) -> Text { join_words(without_case(name)) }
+
+pub fn join_words(name: Str) -> Text {
+  name.split_in(separators).filter(word => not word.is_empty()).join("_")
 }
 
 pub fn Aliases.standard() -> Aliases {
@@ -69,7 +71,10 @@ fn Aliases.number_for(edit self, kind: Kind, key: Str) -> Size {
 }
 
 pub fn Aliases.meaning(self, kind: Kind, name: Str) -> Meaning {
-  key = name_key(name)
+  @meaning_of_key(kind, name_key(name))
+}
+
+pub fn Aliases.meaning_of_key(self, kind: Kind, key: Str) -> Meaning {
   if @numbers.get((kind, key)) is some(number) {
     :familiar(@groups[number])
   } else {

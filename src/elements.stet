@@ -1,6 +1,7 @@
 // Takes the nodes of a parsed definition apart, and rejects those of the wrong shape.
 import ./aliases
 import ./ground { Micrometers, Quantity }
+import ./readings { name_and_number_in, name_in, nodes_in, only, plain, plain_item, values_in }
 import ./wkt { Item, Node }
 
 // A definition that parses, but makes no sense.
@@ -14,30 +15,54 @@ pub fn keyword(node: Node) -> Text { node.keyword.upper_ascii() }
 
 // Returns the nodes that are directly inside a node, and have this keyword.
 pub fn children(node: Node, wanted: Str) -> List<Node> {
+  claim result.map(each => plain(each)) == nodes_in(plain(node), wanted)
+
   node.items.filter_map(item => {
     if item is :node(child) and keyword(child) == wanted { child } else { none }
   })
 }
 
 pub fn optional_child(node: Node, wanted: Str) -> Node? {
+  claim if succeeds {
+    if result is some(found) {
+      only(plain(node), wanted) == plain(found)
+    } else {
+      nodes_in(plain(node), wanted).size == 0
+    }
+  }
+
   found = children(node, wanted)
   if found.size > 1 { fail invalid(found[1], "is given twice") }
   found.first()
 }
 
 pub fn child(node: Node, wanted: Str) -> Node {
+  claim if succeeds { only(plain(node), wanted) == plain(result) }
+
   optional_child(node, wanted) else fail invalid(node, "has no {wanted}")
 }
 
 // Returns a node's names, numbers and words.
-pub fn values(node: Node) -> List<Item> { node.items.filter(item => item is not :node(_)) }
+pub fn values(node: Node) -> List<Item> {
+  claim result.map(item => plain_item(item)) == values_in(plain(node))
+
+  node.items.filter(item => item is not :node(_))
+}
 
 pub fn name(node: Node) -> Text {
+  claim if succeeds { name_in(plain(node)) == aliases.without_case(result) }
+
   [:quoted(text)] = values(node) else fail invalid(node, "needs a quoted name, and no other value")
   text
 }
 
 pub fn name_and_number(node: Node) -> (Text, F64) {
+  claim if succeeds {
+    name_and_number_in(plain(node)) is some((name, value))
+      and name == aliases.without_case(result.0)
+      and identical(value, result.1)
+  }
+
   [:quoted(text), value] = values(node) else fail invalid(node, "needs a quoted name and a number")
   (text, number(node, value))
 }

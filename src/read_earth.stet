@@ -4,6 +4,10 @@ part of reader
 const arcseconds_per_degree = 3600.0
 
 fn read_earth_model(edit system: System, parent: Node, degrees_per_unit: F64, known: Aliases) {
+  claim if succeeds {
+    only(plain(parent), "DATUM") is some(datum) and datum_in(datum, known) == system.datum.meaning
+  }
+
   read_datum(edit system, child(parent, "DATUM"), known)
 
   // The standard gives this longitude in the system's unit, but GDAL and Esri write degrees.
@@ -18,6 +22,8 @@ fn read_earth_model(edit system: System, parent: Node, degrees_per_unit: F64, kn
 }
 
 fn read_datum(edit system: System, node: Node, known: Aliases) {
+  claim if succeeds { datum_in(plain(node), known) == system.datum.meaning }
+
   system.datum = Name { meaning: known.meaning(:datum, elements.name(node)), source: summary(node) }
   keep_extras(edit system, node, :datum, ["SPHEROID", "TOWGS84"])
   read_ellipsoid(edit system, child(node, "SPHEROID"))

@@ -6,6 +6,9 @@ const conic_projections: List<Str> = [
 ]
 
 fn read_projected(node: Node, known: Aliases) -> System {
+  proved require keyword(node) == "PROJCS"
+  claim if succeeds { has_its_names(result, plain(node), known) }
+
   var system = start_system(:projected, node, ["GEOGCS", "PROJECTION", "PARAMETER", "UNIT", "AXIS"])
   meters_per_unit = read_coordinate_unit(edit system, node)
   degrees_per_unit = read_base(edit system, child(node, "GEOGCS"), known)
@@ -25,6 +28,10 @@ fn read_projected(node: Node, known: Aliases) -> System {
 
 // Returns the size of the base's unit in degrees.
 fn read_base(edit system: System, node: Node, known: Aliases) -> F64 {
+  claim if succeeds {
+    only(plain(node), "DATUM") is some(datum) and datum_in(datum, known) == system.datum.meaning
+  }
+
   _ = elements.name(node)
   keep_extras(edit system, node, :base, geographic_parts)
   (unit, radians) = read_unit(edit system, node, :base_unit)

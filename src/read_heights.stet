@@ -4,6 +4,9 @@ part of reader
 const geoid_datum_type = 2005.0  // This is the usual type, and the one that Esri's VDATUM implies.
 
 fn read_vertical(node: Node, known: Aliases) -> System {
+  proved require keyword(node) == "VERT_CS"
+  claim if succeeds { has_its_names(result, plain(node), known) }
+
   var system = start_system(:vertical, node, ["VERT_DATUM", "UNIT", "AXIS"])
   _ = read_coordinate_unit(edit system, node)
   read_typed_datum(edit system, child(node, "VERT_DATUM"), known)
@@ -12,6 +15,8 @@ fn read_vertical(node: Node, known: Aliases) -> System {
 
 // VERT_DATUM and LOCAL_DATUM have a number after the name, which says what type of datum it is.
 fn read_typed_datum(edit system: System, node: Node, known: Aliases) {
+  claim if succeeds { typed_datum_in(plain(node), known) == system.datum.meaning }
+
   (name, datum_type) = elements.name_and_number(node)
   system.datum = Name { meaning: known.meaning(:datum, name), source: summary(node) }
   keep_extras(edit system, node, :datum)
@@ -25,6 +30,9 @@ fn read_typed_datum(edit system: System, node: Node, known: Aliases) {
 }
 
 fn read_esri_vertical(node: Node, known: Aliases) -> System {
+  proved require keyword(node) == "VERTCS"
+  claim if succeeds { has_its_names(result, plain(node), known) }
+
   // Heights above an ellipsoid have a DATUM in place of a VDATUM.
   vertical_datum = optional_child(node, "VDATUM")
   datum_keyword = if vertical_datum is none { "DATUM" } else { "VDATUM" }

@@ -6,6 +6,7 @@ import ./aliases { Aliases, Meaning }
 import ./axes { Axis, Direction }
 import ./elements { child, distance, invalid, keyword, optional_child, summary }
 import ./ground
+import ./readings { datum_in, has_its_names, name_in, only, plain, typed_datum_in }
 import ./systems { Axes, Base, Extra, Kind, Measure, Name, Part, Place, System, Topic }
 import ./wkt { Node }
 
@@ -39,6 +40,8 @@ fn read_components(node: Node, known: Aliases) -> List<System> {
 }
 
 fn read_system(node: Node, known: Aliases) -> System {
+  claim if succeeds { has_its_names(result, plain(node), known) }
+
   match keyword(node) {
     "PROJCS" => read_projected(node, known)
     "GEOGCS" => read_geographic(node, known)
@@ -54,6 +57,14 @@ fn read_system(node: Node, known: Aliases) -> System {
 }
 
 fn start_system(kind: Kind, node: Node, interpreted: [Str]) -> System {
+  claim if succeeds {
+    name_in(plain(node)) is not none
+      and result.kind == kind
+      and result.datum.meaning == :unfamiliar("")
+      and result.projection is none
+      and not result.is_conic
+  }
+
   _ = elements.name(node)
   var system = System { kind, source: summary(node), axes: default_axes(kind) }
   keep_extras(edit system, node, :system, interpreted)
@@ -62,6 +73,9 @@ fn start_system(kind: Kind, node: Node, interpreted: [Str]) -> System {
 }
 
 fn read_geographic(node: Node, known: Aliases) -> System {
+  proved require keyword(node) == "GEOGCS"
+  claim if succeeds { has_its_names(result, plain(node), known) }
+
   var system = start_system(:geographic, node, geographic_parts)
   degrees_per_unit = read_coordinate_unit(edit system, node).to_degrees()
   read_earth_model(edit system, node, degrees_per_unit, known)
@@ -69,6 +83,9 @@ fn read_geographic(node: Node, known: Aliases) -> System {
 }
 
 fn read_geocentric(node: Node, known: Aliases) -> System {
+  proved require keyword(node) == "GEOCCS"
+  claim if succeeds { has_its_names(result, plain(node), known) }
+
   var system = start_system(:geocentric, node, geographic_parts)
   _ = read_coordinate_unit(edit system, node)
   read_earth_model(edit system, node, 1.0, known)
@@ -77,6 +94,9 @@ fn read_geocentric(node: Node, known: Aliases) -> System {
 
 // GDAL writes these with no datum, which leaves the datum unfamiliar.
 fn read_local(node: Node, known: Aliases) -> System {
+  proved require keyword(node) == "LOCAL_CS"
+  claim if succeeds { has_its_names(result, plain(node), known) }
+
   var system = start_system(:local, node, ["LOCAL_DATUM", "UNIT", "AXIS"])
   _ = read_coordinate_unit(edit system, node)
   if optional_child(node, "LOCAL_DATUM") is some(datum) {

@@ -1,0 +1,124 @@
+// What a definition says, in the terms that the reader's claims use. These are written from the
+// standard, and are kept apart from the code that they judge.
+import ./aliases { Aliases, Meaning }
+import ./systems { Kind, System }
+import ./wkt { Item, Node }
+
+// This is a node without its letter case or its place in the file. All the terms below are about
+// such nodes, so nothing that they settle can depend on either.
+pub spec fn plain(node: Node) -> Node {
+  opaque
+
+  claim result.keyword == node.keyword.upper_ascii()
+
+  Node {
+    keyword: node.keyword.upper_ascii(),
+    items: node.items.map(item => plain_item(item)),
+    offset: 0,
+  }
+}
+
+pub spec fn plain_item(item: Item) -> Item {
+  match item {
+    :quoted(text) => :quoted(aliases.without_case(text))
+    :word(word) => :word(word.lower_ascii())
+    :number(_) => item
+    :node(node) => :node(plain(node))
+  }
+}
+
+pub spec fn nodes_in(node: Node, keyword: Str) -> [Node] {
+  opaque
+  node.items.filter_map(item => if item is :node(inner) and inner.keyword == keyword {
+    inner
+  } else {
+    none
+  })
+}
+
+// This is none for a node that's given twice, so a reader can't just take the first.
+pub spec fn only(node: Node, keyword: Str) -> Node? {
+  found = nodes_in(node, keyword)
+  if found.size == 1 { found[0] } else { none }
+}
+
+pub spec fn values_in(node: Node) -> [Item] { node.items.filter(item => item is not :node(_)) }
+
+// These two are none if the node has any other value, so a reader can't drop one.
+pub spec fn name_in(node: Node) -> Text? {
+  opaque
+  if values_in(node) is [:quoted(name)] { name } else { none }
+}
+
+pub spec fn name_and_number_in(node: Node) -> (Text, F64)? {
+  opaque
+  [:quoted(name), :number(digits)] = values_in(node) else return none
+  (name, try digits.to_float())
+}
+
+pub spec fn meaning_of(name: Str, kind: aliases.Kind, known: Aliases) -> Meaning {
+  known.meaning_of_key(kind, aliases.join_words(name))
+}
+
+// The kind, the datum and the projection
+
+pub spec fn kind_of(node: Node) -> Kind? {
+  match node.keyword {
+    "PROJCS" => :projected
+    "GEOGCS" => :geographic
+    "GEOCCS" => :geocentric
+    "VERT_CS" | "VERTCS" => :vertical
+    "LOCAL_CS" => :local
+    else => none
+  }
+}
+
+pub spec fn datum_node(node: Node) -> Node? {
+  match node.keyword {
+    "PROJCS" => only(try only(node, "GEOGCS"), "DATUM")
+    "VERT_CS" => only(node, "VERT_DATUM")
+    "VERTCS" if nodes_in(node, "VDATUM").size > 0 => only(node, "VDATUM")
+    "LOCAL_CS" => only(node, "LOCAL_DATUM")
+    else => only(node, "DATUM")
+  }
+}
+
+pub spec fn datum_in(datum: Node, known: Aliases) -> Meaning? {
+  meaning_of(try name_in(datum), :datum, known)
+}
+
+pub spec fn typed_datum_in(datum: Node, known: Aliases) -> Meaning? {
+  meaning_of((try name_and_number_in(datum)).0, :datum, known)
+}
+
+spec fn datum_of(node: Node, known: Aliases) -> Meaning? {
+  if node.keyword == "LOCAL_CS" and nodes_in(node, "LOCAL_DATUM").size == 0 {
+    return :unfamiliar("")
+  }
+
+  datum = try datum_node(node)
+  has_type = node.keyword is "VERT_CS" | "LOCAL_CS"
+  if has_type { typed_datum_in(datum, known) } else { datum_in(datum, known) }
+}
+
+spec fn is_a_cone(method: Meaning, known: Aliases) -> Bool {
+  method == known.meaning(:projection, "Lambert_Conformal_Conic_2SP")
+    or method == known.meaning(:projection, "Albers_Conic_Equal_Area")
+    or method == known.meaning(:projection, "Equidistant_Conic")
+}
+
+spec fn has_its_projection(system: System, node: Node, known: Aliases) -> Bool {
+  if node.keyword != "PROJCS" { return system.projection is none and not system.is_conic }
+
+  only(node, "PROJECTION") is some(method)
+    and name_in(method) is some(name)
+    and system.projection?.meaning == meaning_of(name, :projection, known)
+    and system.is_conic == is_a_cone(meaning_of(name, :projection, known), known)
+}
+
+pub spec fn has_its_names(system: System, node: Node, known: Aliases) -> Bool {
+  kind_of(node) == system.kind
+    and name_in(node) is not none
+    and datum_of(node, known) == system.datum.meaning
+    and has_its_projection(system, node, known)
+}
