@@ -26,6 +26,8 @@ fn default_axes(kind: Kind) -> Axes {
 }
 
 fn read_axes(edit system: System, parent: Node, kind: Kind) -> Axes? {
+  claim if succeeds { readings.are_given_axes(result, plain(parent)) }
+
   nodes = elements.children(parent, "AXIS")
   if nodes.is_empty() { return none }
   if not allows_axis_count(kind, nodes.size) {
@@ -38,11 +40,14 @@ fn read_axes(edit system: System, parent: Node, kind: Kind) -> Axes? {
 }
 
 fn read_axis(node: Node) -> Axis {
+  claim if succeeds { readings.axis_in(plain(node)) == result }
+
   [:quoted(name), :word(word)] =
     elements.values(node) else fail invalid(node, "needs a quoted name and a direction")
 
   // Older versions of GDAL write UNKNOWN for OTHER.
-  spelling = if word.equals_no_case_ascii("unknown") { "other" } else { word.lower_ascii() }
-  direction = Direction.from_name(spelling) else fail invalid(node, "can't point {word}")
+  spelling = word.lower_ascii()
+  direction = Direction.from_name(if spelling == "unknown" { "other" } else { spelling })
+    else fail invalid(node, "can't point {word}")
   Axis { name: aliases.name_key(name), direction }
 }

@@ -8,6 +8,7 @@ const conic_projections: List<Str> = [
 fn read_projected(node: Node, known: Aliases) -> System {
   proved require keyword(node) == "PROJCS"
   claim if succeeds { has_its_names(result, plain(node), known) }
+  claim if succeeds { has_its_axes(result, plain(node), known) }
 
   var system = start_system(:projected, node, ["GEOGCS", "PROJECTION", "PARAMETER", "UNIT", "AXIS"])
   meters_per_unit = read_coordinate_unit(edit system, node)
@@ -32,6 +33,10 @@ fn read_base(edit system: System, node: Node, known: Aliases) -> F64 {
     only(plain(node), "DATUM") is some(datum) and datum_in(datum, known) == system.datum.meaning
   }
 
+  claim if succeeds {
+    system.base is some(base) and readings.are_given_axes(base.axes, plain(node))
+  }
+
   _ = elements.name(node)
   keep_extras(edit system, node, :base, geographic_parts)
   (unit, radians) = read_unit(edit system, node, :base_unit)
@@ -44,9 +49,31 @@ fn read_base(edit system: System, node: Node, known: Aliases) -> F64 {
 
 // A parameter can't be given twice, since programs disagree on which value counts.
 fn distinct_parameters(parent: Node, known: Aliases) -> List<Node> {
+  claim if succeeds {
+    result.map(each => plain(each)) == nodes_in(plain(parent), "PARAMETER")
+  }
+
+  claim if succeeds {
+    every j in 0..result.size {
+      every i in 0..j {
+        parameter_in(plain(result[i]), known) != parameter_in(plain(result[j]), known)
+      }
+    }
+  }
+
   parameters = elements.children(parent, "PARAMETER")
   var seen = Set<Meaning>()
-  for parameter in parameters {
+  for at, parameter in parameters {
+    invariant every j in 0..at {
+      parameter_in(plain(parameters[j]), known) is some(meaning) and seen.has(meaning)
+    }
+
+    invariant every j in 0..at {
+      every i in 0..j {
+        parameter_in(plain(parameters[i]), known) != parameter_in(plain(parameters[j]), known)
+      }
+    }
+
     (name, _) = elements.name_and_number(parameter)
     if not seen.add(known.meaning(:parameter, name)) {
       fail invalid(parameter, "\"{name}\" is given twice, under this name or an alias")

@@ -6,6 +6,7 @@ const geoid_datum_type = 2005.0  // This is the usual type, and the one that Esr
 fn read_vertical(node: Node, known: Aliases) -> System {
   proved require keyword(node) == "VERT_CS"
   claim if succeeds { has_its_names(result, plain(node), known) }
+  claim if succeeds { has_its_axes(result, plain(node), known) }
 
   var system = start_system(:vertical, node, ["VERT_DATUM", "UNIT", "AXIS"])
   _ = read_coordinate_unit(edit system, node)
@@ -32,6 +33,7 @@ fn read_typed_datum(edit system: System, node: Node, known: Aliases) {
 fn read_esri_vertical(node: Node, known: Aliases) -> System {
   proved require keyword(node) == "VERTCS"
   claim if succeeds { has_its_names(result, plain(node), known) }
+  claim if succeeds { has_its_axes(result, plain(node), known) }
 
   // Heights above an ellipsoid have a DATUM in place of a VDATUM.
   vertical_datum = optional_child(node, "VDATUM")
@@ -50,7 +52,18 @@ fn read_esri_vertical(node: Node, known: Aliases) -> System {
 
   meters_per_unit = read_coordinate_unit(edit system, node)
   has_axis = optional_child(node, "AXIS") is not none
-  for parameter in distinct_parameters(node, known) {
+  parameters = distinct_parameters(node, known)
+  spec given = nodes_in(plain(node), "PARAMETER")
+  for at, parameter in parameters {
+    invariant every i in 0..at {
+      if readings.is_direction(given[i], plain(node), known) {
+        readings.points_as_given(system.axes.list, given[i])
+      }
+    }
+
+    invariant readings.has_given_or_usual_axes(system, plain(node))
+      or any i in 0..at { readings.is_direction(given[i], plain(node), known) }
+
     (name, sign) = elements.name_and_number(parameter)
     if known.meaning(:parameter, name) == known.meaning(:parameter, "direction") and not has_axis {
       if sign.abs() != 1.0 { fail invalid(parameter, "\"{name}\" has to be 1 or -1") }

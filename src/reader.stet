@@ -6,7 +6,10 @@ import ./aliases { Aliases, Meaning }
 import ./axes { Axis, Direction }
 import ./elements { child, distance, invalid, keyword, optional_child, summary }
 import ./ground
-import ./readings { datum_in, has_its_names, name_in, only, plain, typed_datum_in }
+import ./readings {
+  has_its_axes, nodes_in, parameter_in, datum_in, has_its_names, name_in, only, plain,
+  typed_datum_in,
+}
 import ./systems { Axes, Base, Extra, Kind, Measure, Name, Part, Place, System, Topic }
 import ./wkt { Node }
 
@@ -41,6 +44,7 @@ fn read_components(node: Node, known: Aliases) -> List<System> {
 
 fn read_system(node: Node, known: Aliases) -> System {
   claim if succeeds { has_its_names(result, plain(node), known) }
+  claim if succeeds { has_its_axes(result, plain(node), known) }
 
   match keyword(node) {
     "PROJCS" => read_projected(node, known)
@@ -65,6 +69,10 @@ fn start_system(kind: Kind, node: Node, interpreted: [Str]) -> System {
       and not result.is_conic
   }
 
+  claim if succeeds {
+    readings.has_given_or_usual_axes(result, plain(node)) and result.base is none
+  }
+
   _ = elements.name(node)
   var system = System { kind, source: summary(node), axes: default_axes(kind) }
   keep_extras(edit system, node, :system, interpreted)
@@ -75,6 +83,7 @@ fn start_system(kind: Kind, node: Node, interpreted: [Str]) -> System {
 fn read_geographic(node: Node, known: Aliases) -> System {
   proved require keyword(node) == "GEOGCS"
   claim if succeeds { has_its_names(result, plain(node), known) }
+  claim if succeeds { has_its_axes(result, plain(node), known) }
 
   var system = start_system(:geographic, node, geographic_parts)
   degrees_per_unit = read_coordinate_unit(edit system, node).to_degrees()
@@ -85,6 +94,7 @@ fn read_geographic(node: Node, known: Aliases) -> System {
 fn read_geocentric(node: Node, known: Aliases) -> System {
   proved require keyword(node) == "GEOCCS"
   claim if succeeds { has_its_names(result, plain(node), known) }
+  claim if succeeds { has_its_axes(result, plain(node), known) }
 
   var system = start_system(:geocentric, node, geographic_parts)
   _ = read_coordinate_unit(edit system, node)
@@ -96,6 +106,7 @@ fn read_geocentric(node: Node, known: Aliases) -> System {
 fn read_local(node: Node, known: Aliases) -> System {
   proved require keyword(node) == "LOCAL_CS"
   claim if succeeds { has_its_names(result, plain(node), known) }
+  claim if succeeds { has_its_axes(result, plain(node), known) }
 
   var system = start_system(:local, node, ["LOCAL_DATUM", "UNIT", "AXIS"])
   _ = read_coordinate_unit(edit system, node)

@@ -1,7 +1,8 @@
 // What a definition says, in the terms that the reader's claims use. These are written from the
 // standard, and are kept apart from the code that they judge.
 import ./aliases { Aliases, Meaning }
-import ./systems { Kind, System }
+import ./axes { Axis, Direction }
+import ./systems { Axes, Kind, System }
 import ./wkt { Item, Node }
 
 // This is a node without its letter case or its place in the file. All the terms below are about
@@ -121,4 +122,75 @@ pub spec fn has_its_names(system: System, node: Node, known: Aliases) -> Bool {
     and name_in(node) is not none
     and datum_of(node, known) == system.datum.meaning
     and has_its_projection(system, node, known)
+}
+
+// The axes
+
+pub spec fn axis_in(node: Node) -> Axis? {
+  [:quoted(name), :word(word)] = values_in(node) else return none
+  direction: Direction = match word {
+    "north" => :north
+    "south" => :south
+    "east" => :east
+    "west" => :west
+    "up" => :up
+    "down" => :down
+    "other" | "unknown" => :other
+    else => return none
+  }
+
+  Axis { name: aliases.join_words(name), direction }
+}
+
+// This says that these are the axes that a node gives, in its order, or none if it gives none.
+pub spec fn are_given_axes(axes: Axes?, parent: Node) -> Bool {
+  nodes = nodes_in(parent, "AXIS")
+  given = axes else return nodes.size == 0
+  0 < given.list.size == nodes.size
+    and every i in 0..nodes.size { axis_in(nodes[i]) == given.list[i] }
+}
+
+spec fn unnamed(direction: Direction) -> Axis { Axis { name: "", direction } }
+
+pub spec fn has_given_or_usual_axes(system: System, node: Node) -> Bool {
+  if nodes_in(node, "AXIS").size > 0 { return are_given_axes(system.axes, node) }
+
+  match system.kind {
+    :projected | :geographic | :local => system.axes.list == [unnamed(:east), unnamed(:north)]
+    :geocentric => system.axes.list == [unnamed(:other), unnamed(:east), unnamed(:north)]
+    :vertical => system.axes.list == [unnamed(:up)]
+  }
+}
+
+pub spec fn parameter_in(node: Node, known: Aliases) -> Meaning? {
+  meaning_of((try name_and_number_in(node)).0, :parameter, known)
+}
+
+// Esri's heights have a parameter in place of an axis.
+pub spec fn is_direction(parameter: Node, node: Node, known: Aliases) -> Bool {
+  node.keyword == "VERTCS"
+    and nodes_in(node, "AXIS").size == 0
+    and parameter_in(parameter, known) == known.meaning(:parameter, "direction")
+}
+
+pub spec fn points_as_given(axes: [Axis], direction: Node) -> Bool {
+  name_and_number_in(direction) is some((_, sign))
+    and sign.abs() == 1.0
+    and axes == [unnamed(if sign > 0.0 { :up } else { :down })]
+}
+
+pub spec fn has_its_axes(system: System, node: Node, known: Aliases) -> Bool {
+  parameters = nodes_in(node, "PARAMETER")
+  (every each in parameters {
+    if is_direction(each, node, known) { points_as_given(system.axes.list, each) }
+  })
+    and (has_given_or_usual_axes(system, node)
+      or any each in parameters { is_direction(each, node, known) })
+    and if node.keyword == "PROJCS" {
+      system.base is some(base)
+        and only(node, "GEOGCS") is some(inner)
+        and are_given_axes(base.axes, inner)
+    } else {
+      system.base is none
+    }
 }
