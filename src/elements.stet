@@ -68,11 +68,17 @@ pub fn name_and_number(node: Node) -> (Text, F64) {
 }
 
 pub fn number(node: Node, value: Item) -> F64 {
+  claim if succeeds {
+    value is :number(digits) and identical(digits.to_float(), some(result))
+  }
+
   :number(digits) = value else fail invalid(node, "has text where it needs a number")
   digits.to_float() else fail out_of_range(node)
 }
 
 pub fn distance(node: Node, quantity: Quantity, value: F64) -> Micrometers {
+  claim if succeeds { readings.on_ground(quantity, value) == result }
+
   ground.distance(quantity, value) else fail out_of_range(node)
 }
 

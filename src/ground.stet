@@ -1,5 +1,6 @@
 // Converts each kind of number in a definition to one shared unit, the distance that it amounts to
 // on the ground, so that one tolerance serves for them all.
+import ./readings
 
 const max_exact_float = 1 << 53  // Beyond this, a float can't hold every whole number.
 
@@ -22,6 +23,8 @@ pub const true_scale: Micrometers = half_turn  // This is the distance for a sca
 
 // Returns none if the value is too large to be compared within the tolerance.
 pub fn distance(quantity: Quantity, value: F64) -> Micrometers? {
+  claim result == readings.on_ground(quantity, value)
+
   // A scale or a unit multiplies coordinates, so it's judged half way around the earth. Two units
   // differ by their ratio, which is the difference of their logarithms.
   exact = match quantity {

@@ -9,6 +9,7 @@ fn read_projected(node: Node, known: Aliases) -> System {
   proved require keyword(node) == "PROJCS"
   claim if succeeds { has_its_names(result, plain(node), known) }
   claim if succeeds { has_its_axes(result, plain(node), known) }
+  claim if succeeds { has_its_numbers(result, plain(node), known) }
 
   var system = start_system(:projected, node, ["GEOGCS", "PROJECTION", "PARAMETER", "UNIT", "AXIS"])
   meters_per_unit = read_coordinate_unit(edit system, node)
@@ -20,7 +21,22 @@ fn read_projected(node: Node, known: Aliases) -> System {
   system.is_conic = conic_projections.any(name => known.meaning(:projection, name) == meaning)
   keep_extras(edit system, method, :projection)
 
-  for parameter in distinct_parameters(node, known) {
+  parameters = distinct_parameters(node, known)
+  spec given = nodes_in(plain(node), "PARAMETER")
+  spec before = system.measures
+  for at, parameter in parameters {
+    invariant readings.has_parameters(
+      system.measures,
+      given[..at],
+      plain(node),
+      meters_per_unit,
+      degrees_per_unit,
+      known,
+    )
+    invariant every part: Part {
+      readings.is_parameter(part) or system.measures.get(part) == before.get(part)
+    }
+
     read_parameter(edit system, parameter, meters_per_unit, degrees_per_unit, known)
   }
 
@@ -29,9 +45,23 @@ fn read_projected(node: Node, known: Aliases) -> System {
 
 // Returns the size of the base's unit in degrees.
 fn read_base(edit system: System, node: Node, known: Aliases) -> F64 {
+  proved require not system.measures.has(:wgs84_shift)
   claim if succeeds {
     only(plain(node), "DATUM") is some(datum) and datum_in(datum, known) == system.datum.meaning
   }
+
+  claim if succeeds {
+    readings.unit_size_in(plain(node)) is some(radians)
+      and identical(result, radians.to_degrees())
+      and holds(system.base?.unit, readings.unit_in(plain(node)))
+      and readings.has_earth_model(system.measures, plain(node), result)
+  }
+
+  claim differ_only_in(
+    [:ellipsoid, :wgs84_shift, :prime_meridian],
+    old system.measures,
+    system.measures,
+  )
 
   claim if succeeds {
     system.base is some(base) and readings.are_given_axes(base.axes, plain(node))
@@ -90,6 +120,17 @@ fn read_parameter(
   degrees_per_unit: F64,
   known: Aliases,
 ) {
+  claim if succeeds {
+    if readings.part_named(parameter_in(plain(node), known), known) is some(part) {
+      readings.parameter_distance(plain(node), part, meters_per_unit, degrees_per_unit)
+          is some(stated)
+        and holds(system.measures.get(part), [stated])
+        and differ_only_in([part], old system.measures, system.measures)
+    } else {
+      identical(system.measures, old system.measures)
+    }
+  }
+
   (name, value) = elements.name_and_number(node)
   meaning = known.meaning(:parameter, name)
   for part in Part.all {

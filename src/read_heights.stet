@@ -7,6 +7,7 @@ fn read_vertical(node: Node, known: Aliases) -> System {
   proved require keyword(node) == "VERT_CS"
   claim if succeeds { has_its_names(result, plain(node), known) }
   claim if succeeds { has_its_axes(result, plain(node), known) }
+  claim if succeeds { has_its_numbers(result, plain(node), known) }
 
   var system = start_system(:vertical, node, ["VERT_DATUM", "UNIT", "AXIS"])
   _ = read_coordinate_unit(edit system, node)
@@ -34,6 +35,7 @@ fn read_esri_vertical(node: Node, known: Aliases) -> System {
   proved require keyword(node) == "VERTCS"
   claim if succeeds { has_its_names(result, plain(node), known) }
   claim if succeeds { has_its_axes(result, plain(node), known) }
+  claim if succeeds { has_its_numbers(result, plain(node), known) }
 
   // Heights above an ellipsoid have a DATUM in place of a VDATUM.
   vertical_datum = optional_child(node, "VDATUM")
@@ -54,7 +56,20 @@ fn read_esri_vertical(node: Node, known: Aliases) -> System {
   has_axis = optional_child(node, "AXIS") is not none
   parameters = distinct_parameters(node, known)
   spec given = nodes_in(plain(node), "PARAMETER")
+  spec before = system.measures
   for at, parameter in parameters {
+    invariant readings.has_parameters(
+      system.measures,
+      given[..at],
+      plain(node),
+      meters_per_unit,
+      1.0,
+      known,
+    )
+    invariant every part: Part {
+      readings.is_parameter(part) or system.measures.get(part) == before.get(part)
+    }
+
     invariant every i in 0..at {
       if readings.is_direction(given[i], plain(node), known) {
         readings.points_as_given(system.axes.list, given[i])

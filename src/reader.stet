@@ -7,8 +7,8 @@ import ./axes { Axis, Direction }
 import ./elements { child, distance, invalid, keyword, optional_child, summary }
 import ./ground
 import ./readings {
-  has_its_axes, nodes_in, parameter_in, datum_in, has_its_names, name_in, only, plain,
-  typed_datum_in,
+  differ_only_in, has_its_numbers, holds, has_its_axes, nodes_in, parameter_in, datum_in,
+  has_its_names, name_in, only, plain, typed_datum_in,
 }
 import ./systems { Axes, Base, Extra, Kind, Measure, Name, Part, Place, System, Topic }
 import ./wkt { Node }
@@ -45,6 +45,7 @@ fn read_components(node: Node, known: Aliases) -> List<System> {
 fn read_system(node: Node, known: Aliases) -> System {
   claim if succeeds { has_its_names(result, plain(node), known) }
   claim if succeeds { has_its_axes(result, plain(node), known) }
+  claim if succeeds { has_its_numbers(result, plain(node), known) }
 
   match keyword(node) {
     "PROJCS" => read_projected(node, known)
@@ -69,6 +70,8 @@ fn start_system(kind: Kind, node: Node, interpreted: [Str]) -> System {
       and not result.is_conic
   }
 
+  claim if succeeds { result.measures.size == 0 }
+
   claim if succeeds {
     readings.has_given_or_usual_axes(result, plain(node)) and result.base is none
   }
@@ -84,6 +87,7 @@ fn read_geographic(node: Node, known: Aliases) -> System {
   proved require keyword(node) == "GEOGCS"
   claim if succeeds { has_its_names(result, plain(node), known) }
   claim if succeeds { has_its_axes(result, plain(node), known) }
+  claim if succeeds { has_its_numbers(result, plain(node), known) }
 
   var system = start_system(:geographic, node, geographic_parts)
   degrees_per_unit = read_coordinate_unit(edit system, node).to_degrees()
@@ -95,6 +99,7 @@ fn read_geocentric(node: Node, known: Aliases) -> System {
   proved require keyword(node) == "GEOCCS"
   claim if succeeds { has_its_names(result, plain(node), known) }
   claim if succeeds { has_its_axes(result, plain(node), known) }
+  claim if succeeds { has_its_numbers(result, plain(node), known) }
 
   var system = start_system(:geocentric, node, geographic_parts)
   _ = read_coordinate_unit(edit system, node)
@@ -107,6 +112,7 @@ fn read_local(node: Node, known: Aliases) -> System {
   proved require keyword(node) == "LOCAL_CS"
   claim if succeeds { has_its_names(result, plain(node), known) }
   claim if succeeds { has_its_axes(result, plain(node), known) }
+  claim if succeeds { has_its_numbers(result, plain(node), known) }
 
   var system = start_system(:local, node, ["LOCAL_DATUM", "UNIT", "AXIS"])
   _ = read_coordinate_unit(edit system, node)
@@ -119,12 +125,26 @@ fn read_local(node: Node, known: Aliases) -> System {
 
 // Returns the unit's size, in meters or radians.
 fn read_coordinate_unit(edit system: System, parent: Node) -> F64 {
+  claim if succeeds {
+    readings.unit_size_in(plain(parent)) is some(size)
+      and identical(size, result)
+      and holds(system.measures.get(:unit), readings.unit_in(plain(parent)))
+  }
+
+  claim differ_only_in([:unit], old system.measures, system.measures)
+
   (unit, size) = read_unit(edit system, parent, :unit)
   system.measures[:unit] = unit
   size
 }
 
 fn read_unit(edit system: System, parent: Node, place: Place) -> (Measure, F64) {
+  claim if succeeds {
+    readings.unit_size_in(plain(parent)) is some(size)
+      and identical(size, result.1)
+      and holds(result.0, readings.unit_in(plain(parent)))
+  }
+
   node = child(parent, "UNIT")
   (_, size) = elements.name_and_number(node)
   keep_extras(edit system, node, place)

@@ -1,8 +1,11 @@
 // What a definition says, in the terms that the reader's claims use. These are written from the
 // standard, and are kept apart from the code that they judge.
+part stated_numbers
+
 import ./aliases { Aliases, Meaning }
 import ./axes { Axis, Direction }
-import ./systems { Axes, Kind, System }
+import ./ground { Micrometers, Quantity }
+import ./systems { Axes, Kind, Measure, Part, System }
 import ./wkt { Item, Node }
 
 // This is a node without its letter case or its place in the file. All the terms below are about
