@@ -14,7 +14,7 @@ pub type Meaning =
 pub type Aliases {
   numbers: Map<(Kind, Text), Size>,  // Each listed name is numbered as it's first seen.
   links: graph.UnionFind,
-  groups: List<Size>,  // For each name's number, this has the number of its group.
+  groups: Map<(Kind, Text), Size>,  // For each name, this has the number of its group.
 }
 
 const standard_list: Str = embed "standard_aliases.txt"
@@ -33,7 +33,7 @@ pub fn join_words(name: Str) -> Text {
 }
 
 pub fn Aliases.standard() -> Aliases {
-  var aliases = Aliases { numbers: Map(), links: graph.UnionFind.new(), groups: [] }
+  var aliases = Aliases { numbers: Map(), links: graph.UnionFind.new(), groups: Map() }
   aliases.add_list(standard_list) catch _ { panic("the standard alias list is well formed") }
   aliases
 }
@@ -62,7 +62,8 @@ fn Aliases.add_list(edit self, list: Str) {
     for key in keys[1..] { _ = @links.union(first, @number_for(kind, key)) }
   }
 
-  @groups = @links.labels(@numbers.size)
+  labels = @links.labels(@numbers.size)
+  for name, number in @numbers { @groups[name] = labels[number] }
 }
 
 fn Aliases.number_for(edit self, kind: Kind, key: Str) -> Size {
@@ -75,9 +76,5 @@ pub fn Aliases.meaning(self, kind: Kind, name: Str) -> Meaning {
 }
 
 pub fn Aliases.meaning_of_key(self, kind: Kind, key: Str) -> Meaning {
-  if @numbers.get((kind, key)) is some(number) {
-    :familiar(@groups[number])
-  } else {
-    :unfamiliar(key)
-  }
+  if @groups.get((kind, key)) is some(group) { :familiar(group) } else { :unfamiliar(key) }
 }

@@ -77,8 +77,6 @@ pub fn number(node: Node, value: Item) -> F64 {
 }
 
 pub fn distance(node: Node, quantity: Quantity, value: F64) -> Micrometers {
-  claim if succeeds { readings.on_ground(quantity, value) == result }
-
   ground.distance(quantity, value) else fail out_of_range(node)
 }
 
@@ -90,20 +88,46 @@ pub fn summary(node: Node) -> Text {
   Node { keyword: node.keyword, items, offset: node.offset }.print(:one_line)
 }
 
-// Returns a copy of a node in which letter case, the spelling of numbers and the order of
-// parameters are evened out.
-pub fn evened_out(node: Node) -> Node {
+// Returns a copy of a node without its letter case or its place in the file.
+pub fn caseless(node: Node) -> Node {
+  claim result == plain(node)
+
+  var items = List<Item>()
+  for at, item in node.items {
+    invariant items == node.items[..at].map(each => plain_item(each))
+
+    items.push(match item {
+      :quoted(text) => :quoted(aliases.without_case(text))
+      :word(word) => :word(word.lower_ascii())
+      :number(digits) => :number(digits)
+      :node(inner) => :node(caseless(inner))
+    })
+  }
+
+  Node { keyword: keyword(node), items, offset: 0 }
+}
+
+// Prints a caseless node, with the spelling of its numbers and the order of its parameters evened
+// out.
+pub fn fingerprint(node: Node) -> Text { evened_out(node).print(:one_line) }
+
+pub fn nameless_fingerprint(node: Node) -> Text {
+  fingerprint(Node { ..node, items: node.items.filter(item => item is not :quoted(_)) })
+}
+
+pub fn spelling(value: F64) -> Text { "{value}" }
+
+fn evened_out(node: Node) -> Node {
   items = node.items.map(item => match item {
-    :quoted(text) => Item.quoted(aliases.without_case(text))
-    :word(word) => :word(word.upper_ascii())
+    :quoted(_) | :word(_) => item
     :number(digits) =>
-      :number(if digits.to_float() is some(value) { "{value}" } else { digits.lower_ascii() })
+      :number(if digits.to_float() is some(value) { spelling(value) } else { digits.lower_ascii() })
     :node(inner) => :node(evened_out(inner))
   })
 
   others = items.filter(item => not is_parameter(item))
   parameters = items.filter(is_parameter).sorted_by(sort_key)
-  Node { keyword: keyword(node), items: others + parameters, offset: node.offset }
+  Node { keyword: node.keyword, items: others + parameters, offset: node.offset }
 }
 
 fn is_parameter(item: Item) -> Bool { item is :node(node) and keyword(node) == "PARAMETER" }

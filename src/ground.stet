@@ -1,7 +1,5 @@
 // Converts each kind of number in a definition to one shared unit, the distance that it amounts to
 // on the ground, so that one tolerance serves for them all.
-import ./readings
-
 const max_exact_float = 1 << 53  // Beyond this, a float can't hold every whole number.
 
 pub type Micrometers = Int where -max_exact_float <= it <= max_exact_float
@@ -21,9 +19,20 @@ const earth_radius = 6_378_137 * per_meter
 
 pub const true_scale: Micrometers = half_turn  // This is the distance for a scale of 1.
 
+// A degree is 111,320 m, and a scale or a unit is judged over 180 of those.
+spec fn value_in_micrometers(quantity: Quantity, value: F64) -> F64 {
+  match quantity {
+    :length => value * 1e6
+    :angle => value * 111_320e6
+    :scale => value * 20_037_600e6
+    :flattening => value * 6_378_137e6
+    :unit_size => value.ln() * 20_037_600e6
+  }
+}
+
 // Returns none if the value is too large to be compared within the tolerance.
 pub fn distance(quantity: Quantity, value: F64) -> Micrometers? {
-  claim result == readings.on_ground(quantity, value)
+  claim result == value_in_micrometers(quantity, value).round().to_int(-(1 << 53), 1 << 53)
 
   // A scale or a unit multiplies coordinates, so it's judged half way around the earth. Two units
   // differ by their ratio, which is the difference of their logarithms.

@@ -27,6 +27,9 @@ fn default_axes(kind: Kind) -> Axes {
 
 fn read_axes(edit system: System, parent: Node, kind: Kind) -> Axes? {
   claim if succeeds { readings.are_given_axes(result, plain(parent)) }
+  claim if succeeds {
+    adds(old system.extras, system.extras, readings.all_axis_extras(plain(parent)))
+  }
 
   nodes = elements.children(parent, "AXIS")
   if nodes.is_empty() { return none }
@@ -34,7 +37,11 @@ fn read_axes(edit system: System, parent: Node, kind: Kind) -> Axes? {
     fail invalid(parent, "can't have {nodes.size.with_noun("axis", "axes")}")
   }
 
-  for at, node in nodes { keep_extras(edit system, node, :axis(at, keyword(parent))) }
+  for at, node in nodes {
+    invariant adds(old system.extras, system.extras, readings.axis_extras(plain(parent), at))
+
+    keep_extras(edit system, node, :axis(at, keyword(parent)))
+  }
 
   Axes { list: nodes.map(read_axis), source: nodes.map(summary).join(",") }
 }

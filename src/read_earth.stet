@@ -10,6 +10,10 @@ fn read_earth_model(edit system: System, parent: Node, degrees_per_unit: F64, kn
   }
 
   claim if succeeds {
+    adds(old system.extras, system.extras, readings.earth_extras(plain(parent)))
+  }
+
+  claim if succeeds {
     readings.has_earth_model(system.measures, plain(parent), degrees_per_unit)
   }
 
@@ -44,6 +48,9 @@ fn read_datum(edit system: System, node: Node, known: Aliases) {
   claim if succeeds { datum_in(plain(node), known) == system.datum.meaning }
   claim if succeeds { readings.has_datum_numbers(system.measures, plain(node)) }
   claim differ_only_in([:ellipsoid, :wgs84_shift], old system.measures, system.measures)
+  claim if succeeds {
+    adds(old system.extras, system.extras, readings.datum_extras(plain(node)))
+  }
 
   system.datum = Name { meaning: known.meaning(:datum, elements.name(node)), source: summary(node) }
   keep_extras(edit system, node, :datum, ["SPHEROID", "TOWGS84"])
@@ -54,6 +61,10 @@ fn read_datum(edit system: System, node: Node, known: Aliases) {
 fn read_ellipsoid(edit system: System, node: Node) {
   claim if succeeds {
     holds(system.measures.get(:ellipsoid), readings.ellipsoid_in(plain(node)))
+  }
+
+  claim if succeeds {
+    adds(old system.extras, system.extras, strays(plain(node), :part(:ellipsoid)))
   }
 
   claim differ_only_in([:ellipsoid], old system.measures, system.measures)
@@ -79,6 +90,10 @@ fn read_ellipsoid(edit system: System, node: Node) {
 fn read_shift(edit system: System, node: Node) {
   claim if succeeds {
     readings.is_shift_in(system.measures.get(:wgs84_shift), plain(node))
+  }
+
+  claim if succeeds {
+    adds(old system.extras, system.extras, strays(plain(node), :part(:wgs84_shift)))
   }
 
   claim differ_only_in([:wgs84_shift], old system.measures, system.measures)

@@ -8,6 +8,9 @@ fn read_vertical(node: Node, known: Aliases) -> System {
   claim if succeeds { has_its_names(result, plain(node), known) }
   claim if succeeds { has_its_axes(result, plain(node), known) }
   claim if succeeds { has_its_numbers(result, plain(node), known) }
+  claim if succeeds {
+    said_by(result.extras) == readings.extras_in(plain(node), known)
+  }
 
   var system = start_system(:vertical, node, ["VERT_DATUM", "UNIT", "AXIS"])
   _ = read_coordinate_unit(edit system, node)
@@ -18,6 +21,9 @@ fn read_vertical(node: Node, known: Aliases) -> System {
 // VERT_DATUM and LOCAL_DATUM have a number after the name, which says what type of datum it is.
 fn read_typed_datum(edit system: System, node: Node, known: Aliases) {
   claim if succeeds { typed_datum_in(plain(node), known) == system.datum.meaning }
+  claim if succeeds {
+    adds(old system.extras, system.extras, readings.typed_datum_extras(plain(node)))
+  }
 
   (name, datum_type) = elements.name_and_number(node)
   system.datum = Name { meaning: known.meaning(:datum, name), source: summary(node) }
@@ -25,7 +31,7 @@ fn read_typed_datum(edit system: System, node: Node, known: Aliases) {
   if datum_type != geoid_datum_type {
     system.extras.push(Extra {
       topic: :datum_type,
-      contents: "{datum_type}",
+      contents: elements.spelling(datum_type),
       source: summary(node),
     })
   }
@@ -36,6 +42,9 @@ fn read_esri_vertical(node: Node, known: Aliases) -> System {
   claim if succeeds { has_its_names(result, plain(node), known) }
   claim if succeeds { has_its_axes(result, plain(node), known) }
   claim if succeeds { has_its_numbers(result, plain(node), known) }
+  claim if succeeds {
+    said_by(result.extras) == readings.extras_in(plain(node), known)
+  }
 
   // Heights above an ellipsoid have a DATUM in place of a VDATUM.
   vertical_datum = optional_child(node, "VDATUM")
@@ -53,42 +62,6 @@ fn read_esri_vertical(node: Node, known: Aliases) -> System {
   }
 
   meters_per_unit = read_coordinate_unit(edit system, node)
-  has_axis = optional_child(node, "AXIS") is not none
-  parameters = distinct_parameters(node, known)
-  spec given = nodes_in(plain(node), "PARAMETER")
-  spec before = system.measures
-  for at, parameter in parameters {
-    invariant readings.has_parameters(
-      system.measures,
-      given[..at],
-      plain(node),
-      meters_per_unit,
-      1.0,
-      known,
-    )
-    invariant every part: Part {
-      readings.is_parameter(part) or system.measures.get(part) == before.get(part)
-    }
-
-    invariant every i in 0..at {
-      if readings.is_direction(given[i], plain(node), known) {
-        readings.points_as_given(system.axes.list, given[i])
-      }
-    }
-
-    invariant readings.has_given_or_usual_axes(system, plain(node))
-      or any i in 0..at { readings.is_direction(given[i], plain(node), known) }
-
-    (name, sign) = elements.name_and_number(parameter)
-    if known.meaning(:parameter, name) == known.meaning(:parameter, "direction") and not has_axis {
-      if sign.abs() != 1.0 { fail invalid(parameter, "\"{name}\" has to be 1 or -1") }
-      axis = Axis { name: "", direction: if sign > 0.0 { :up } else { :down } }
-      system.axes = Axes { list: [axis], source: summary(parameter) }
-      keep_extras(edit system, parameter, :direction)
-    } else {
-      read_parameter(edit system, parameter, meters_per_unit, 1.0, known)
-    }
-  }
-
+  read_parameters(edit system, node, meters_per_unit, 1.0, known)
   system
 }

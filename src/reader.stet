@@ -1,5 +1,5 @@
 // Reads the systems that a definition describes, and converts their numbers to shared units.
-part read_axes, read_earth, read_grid, read_heights
+part read_axes, read_earth, read_grid, read_heights, read_parameters
 
 import scan
 import ./aliases { Aliases, Meaning }
@@ -7,8 +7,8 @@ import ./axes { Axis, Direction }
 import ./elements { child, distance, invalid, keyword, optional_child, summary }
 import ./ground
 import ./readings {
-  differ_only_in, has_its_numbers, holds, has_its_axes, nodes_in, parameter_in, datum_in,
-  has_its_names, name_in, only, plain, typed_datum_in,
+  adds, other_nodes, said_by, strays, differ_only_in, has_its_numbers, holds, has_its_axes,
+  nodes_in, parameter_in, datum_in, has_its_names, name_in, only, plain, typed_datum_in,
 }
 import ./systems { Axes, Base, Extra, Kind, Measure, Name, Part, Place, System, Topic }
 import ./wkt { Node }
@@ -46,6 +46,9 @@ fn read_system(node: Node, known: Aliases) -> System {
   claim if succeeds { has_its_names(result, plain(node), known) }
   claim if succeeds { has_its_axes(result, plain(node), known) }
   claim if succeeds { has_its_numbers(result, plain(node), known) }
+  claim if succeeds {
+    said_by(result.extras) == readings.extras_in(plain(node), known)
+  }
 
   match keyword(node) {
     "PROJCS" => read_projected(node, known)
@@ -70,6 +73,11 @@ fn start_system(kind: Kind, node: Node, interpreted: [Str]) -> System {
       and not result.is_conic
   }
 
+  claim if succeeds {
+    said_by(result.extras)
+      == other_nodes(plain(node), :system, interpreted) + readings.all_axis_extras(plain(node))
+  }
+
   claim if succeeds { result.measures.size == 0 }
 
   claim if succeeds {
@@ -88,6 +96,9 @@ fn read_geographic(node: Node, known: Aliases) -> System {
   claim if succeeds { has_its_names(result, plain(node), known) }
   claim if succeeds { has_its_axes(result, plain(node), known) }
   claim if succeeds { has_its_numbers(result, plain(node), known) }
+  claim if succeeds {
+    said_by(result.extras) == readings.extras_in(plain(node), known)
+  }
 
   var system = start_system(:geographic, node, geographic_parts)
   degrees_per_unit = read_coordinate_unit(edit system, node).to_degrees()
@@ -100,6 +111,9 @@ fn read_geocentric(node: Node, known: Aliases) -> System {
   claim if succeeds { has_its_names(result, plain(node), known) }
   claim if succeeds { has_its_axes(result, plain(node), known) }
   claim if succeeds { has_its_numbers(result, plain(node), known) }
+  claim if succeeds {
+    said_by(result.extras) == readings.extras_in(plain(node), known)
+  }
 
   var system = start_system(:geocentric, node, geographic_parts)
   _ = read_coordinate_unit(edit system, node)
@@ -113,6 +127,9 @@ fn read_local(node: Node, known: Aliases) -> System {
   claim if succeeds { has_its_names(result, plain(node), known) }
   claim if succeeds { has_its_axes(result, plain(node), known) }
   claim if succeeds { has_its_numbers(result, plain(node), known) }
+  claim if succeeds {
+    said_by(result.extras) == readings.extras_in(plain(node), known)
+  }
 
   var system = start_system(:local, node, ["LOCAL_DATUM", "UNIT", "AXIS"])
   _ = read_coordinate_unit(edit system, node)
@@ -131,6 +148,10 @@ fn read_coordinate_unit(edit system: System, parent: Node) -> F64 {
       and holds(system.measures.get(:unit), readings.unit_in(plain(parent)))
   }
 
+  claim if succeeds {
+    adds(old system.extras, system.extras, strays(only(plain(parent), "UNIT"), :unit))
+  }
+
   claim differ_only_in([:unit], old system.measures, system.measures)
 
   (unit, size) = read_unit(edit system, parent, :unit)
@@ -145,6 +166,10 @@ fn read_unit(edit system: System, parent: Node, place: Place) -> (Measure, F64) 
       and holds(result.0, readings.unit_in(plain(parent)))
   }
 
+  claim if succeeds {
+    adds(old system.extras, system.extras, strays(only(plain(parent), "UNIT"), place))
+  }
+
   node = child(parent, "UNIT")
   (_, size) = elements.name_and_number(node)
   keep_extras(edit system, node, place)
@@ -153,13 +178,21 @@ fn read_unit(edit system: System, parent: Node, place: Place) -> (Measure, F64) 
 
 // Keeps each node inside `parent` that the caller doesn't interpret.
 fn keep_extras(edit system: System, parent: Node, place: Place, interpreted: [Str] = []) {
-  for item in parent.items {
+  claim adds(old system.extras, system.extras, other_nodes(plain(parent), place, interpreted))
+
+  for at, item in parent.items {
+    invariant adds(
+      old system.extras,
+      system.extras,
+      plain(parent).items[..at].flat_map(each => readings.stray(each, place, interpreted)),
+    )
+
     :node(node) = item else continue
     word = keyword(node)
     if is_label(node) or interpreted.has(word) { continue }
     system.extras.push(Extra {
       topic: :element(word, place),
-      contents: elements.evened_out(node).print(:one_line),
+      contents: elements.fingerprint(elements.caseless(node)),
       source: node.print(:one_line),
     })
   }

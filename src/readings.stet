@@ -1,11 +1,12 @@
 // What a definition says, in the terms that the reader's claims use. These are written from the
 // standard, and are kept apart from the code that they judge.
-part stated_numbers
+part stated_extras, stated_numbers
 
 import ./aliases { Aliases, Meaning }
 import ./axes { Axis, Direction }
-import ./ground { Micrometers, Quantity }
-import ./systems { Axes, Kind, Measure, Part, System }
+import ./elements
+import ./ground { Micrometers }
+import ./systems { Axes, Extra, Kind, Measure, Part, Place, System, Topic }
 import ./wkt { Item, Node }
 
 // This is a node without its letter case or its place in the file. All the terms below are about
@@ -182,13 +183,16 @@ pub spec fn points_as_given(axes: [Axis], direction: Node) -> Bool {
     and axes == [unnamed(if sign > 0.0 { :up } else { :down })]
 }
 
-pub spec fn has_its_axes(system: System, node: Node, known: Aliases) -> Bool {
-  parameters = nodes_in(node, "PARAMETER")
+pub spec fn has_own_axes(system: System, parameters: [Node], node: Node, known: Aliases) -> Bool {
   (every each in parameters {
     if is_direction(each, node, known) { points_as_given(system.axes.list, each) }
   })
     and (has_given_or_usual_axes(system, node)
       or any each in parameters { is_direction(each, node, known) })
+}
+
+pub spec fn has_its_axes(system: System, node: Node, known: Aliases) -> Bool {
+  has_own_axes(system, nodes_in(node, "PARAMETER"), node, known)
     and if node.keyword == "PROJCS" {
       system.base is some(base)
         and only(node, "GEOGCS") is some(inner)

@@ -1,22 +1,6 @@
 // The numbers that a definition gives, each in its own unit.
 part of readings
 
-// Micrometers on the ground. A degree is 111,320 m, a scale or a unit is judged over 180 of those,
-// and a flattening over the earth's radius.
-pub spec fn on_ground(quantity: Quantity, value: F64) -> Micrometers? {
-  opaque
-
-  exact = match quantity {
-    :length => value * 1e6
-    :angle => value * 111_320e6
-    :scale => value * 20_037_600e6
-    :flattening => value * 6_378_137e6
-    :unit_size => value.ln() * 20_037_600e6
-  }
-
-  exact.round().to_int(-(1 << 53), 1 << 53)
-}
-
 pub spec fn holds(measure: Measure?, stated: [Micrometers]?) -> Bool {
   measure is some(given)
     and stated is some(distances)
@@ -30,7 +14,7 @@ pub spec fn unit_size_in(parent: Node) -> F64? {
 }
 
 pub spec fn unit_in(parent: Node) -> [Micrometers]? {
-  [try on_ground(:unit_size, try unit_size_in(parent))]
+  [try ground.distance(:unit_size, try unit_size_in(parent))]
 }
 
 // An inverse flattening of 0 stands for a sphere.
@@ -38,7 +22,7 @@ pub spec fn ellipsoid_in(node: Node) -> [Micrometers]? {
   [:quoted(_), :number(first), :number(second)] = values_in(node) else return none
   (radius, inverse) = (try first.to_float(), try second.to_float())
   flattening = if inverse == 0.0 { 0.0 } else { 1.0 / inverse }
-  [try on_ground(:length, radius), try on_ground(:flattening, flattening)]
+  [try ground.distance(:length, radius), try ground.distance(:flattening, flattening)]
 }
 
 // These are three offsets in meters, three rotations in arcseconds and a scale in parts per
@@ -53,8 +37,12 @@ pub spec fn shift_number(node: Node, at: Int) -> F64? {
 
 pub spec fn shift_distance(node: Node, at: Int) -> Micrometers? {
   value = try shift_number(node, at)
-  if at < 3 { return on_ground(:length, value) }
-  if at < 6 { on_ground(:angle, value / 3600.0) } else { on_ground(:scale, value / 1e6) }
+  if at < 3 { return ground.distance(:length, value) }
+  if at < 6 {
+    ground.distance(:angle, value / 3600.0)
+  } else {
+    ground.distance(:scale, value / 1e6)
+  }
 }
 
 pub spec fn is_shift_in(measure: Measure?, node: Node) -> Bool {
@@ -79,9 +67,9 @@ pub spec fn has_datum_numbers(measures: Map<Part, Measure>, datum: Node) -> Bool
 pub spec fn is_meridian_in(measure: Measure?, node: Node, degrees_per_unit: F64) -> Bool {
   measure is some(meridian)
     and name_and_number_in(node) is some((_, longitude))
-    and on_ground(:angle, longitude * degrees_per_unit) is some(distance)
+    and ground.distance(:angle, longitude * degrees_per_unit) is some(distance)
     and meridian.distances == [distance]
-    and if on_ground(:angle, longitude) is some(other) {
+    and if ground.distance(:angle, longitude) is some(other) {
       meridian.alternative is some(given) and given == [other]
     } else {
       meridian.alternative is none
@@ -126,9 +114,9 @@ pub spec fn parameter_distance(
   (_, value) = try name_and_number_in(node)
   match part {
     :false_easting | :false_northing | :vertical_shift =>
-      on_ground(:length, value * meters_per_unit)
-    :scale_factor => on_ground(:scale, value * 1.0)
-    else => on_ground(:angle, value * degrees_per_unit)
+      ground.distance(:length, value * meters_per_unit)
+    :scale_factor => ground.distance(:scale, value * 1.0)
+    else => ground.distance(:angle, value * degrees_per_unit)
   }
 }
 
@@ -200,4 +188,11 @@ pub spec fn differ_only_in(
   after: Map<Part, Measure>,
 ) -> Bool {
   every part: Part { parts.has(part) or after.get(part) == before.get(part) }
+}
+
+pub spec fn differ_only_in_parameters(
+  before: Map<Part, Measure>,
+  after: Map<Part, Measure>,
+) -> Bool {
+  every part: Part { is_parameter(part) or after.get(part) == before.get(part) }
 }
