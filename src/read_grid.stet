@@ -7,12 +7,7 @@ const conic_projections: List<Str> = [
 
 fn read_projected(node: Node, known: Aliases) -> System {
   proved require keyword(node) == "PROJCS"
-  claim if succeeds { has_its_names(result, plain(node), known) }
-  claim if succeeds { has_its_axes(result, plain(node), known) }
-  claim if succeeds { has_its_numbers(result, plain(node), known) }
-  claim if succeeds {
-    said_by(result.extras) == readings.extras_in(plain(node), known)
-  }
+  claim if succeeds { is_read_from(result, node, known) }
 
   var system = start_system(:projected, node, ["GEOGCS", "PROJECTION", "PARAMETER", "UNIT", "AXIS"])
   meters_per_unit = read_coordinate_unit(edit system, node)
@@ -25,6 +20,12 @@ fn read_projected(node: Node, known: Aliases) -> System {
   keep_extras(edit system, method, :projection)
 
   read_parameters(edit system, node, meters_per_unit, degrees_per_unit, known)
+
+  // The whole claim is too much for one search.
+  prove readings.has_its_names(system, plain(node), known)
+  prove readings.has_its_axes(system, plain(node), known)
+  prove readings.has_its_numbers(system, plain(node), known)
+  prove said_by(system.extras) == readings.extras_in(plain(node), known)
   system
 }
 

@@ -5,12 +5,7 @@ const geoid_datum_type = 2005.0  // This is the usual type, and the one that Esr
 
 fn read_vertical(node: Node, known: Aliases) -> System {
   proved require keyword(node) == "VERT_CS"
-  claim if succeeds { has_its_names(result, plain(node), known) }
-  claim if succeeds { has_its_axes(result, plain(node), known) }
-  claim if succeeds { has_its_numbers(result, plain(node), known) }
-  claim if succeeds {
-    said_by(result.extras) == readings.extras_in(plain(node), known)
-  }
+  claim if succeeds { is_read_from(result, node, known) }
 
   var system = start_system(:vertical, node, ["VERT_DATUM", "UNIT", "AXIS"])
   _ = read_coordinate_unit(edit system, node)
@@ -39,12 +34,7 @@ fn read_typed_datum(edit system: System, node: Node, known: Aliases) {
 
 fn read_esri_vertical(node: Node, known: Aliases) -> System {
   proved require keyword(node) == "VERTCS"
-  claim if succeeds { has_its_names(result, plain(node), known) }
-  claim if succeeds { has_its_axes(result, plain(node), known) }
-  claim if succeeds { has_its_numbers(result, plain(node), known) }
-  claim if succeeds {
-    said_by(result.extras) == readings.extras_in(plain(node), known)
-  }
+  claim if succeeds { is_read_from(result, node, known) }
 
   // Heights above an ellipsoid have a DATUM in place of a VDATUM.
   vertical_datum = optional_child(node, "VDATUM")
@@ -63,5 +53,11 @@ fn read_esri_vertical(node: Node, known: Aliases) -> System {
 
   meters_per_unit = read_coordinate_unit(edit system, node)
   read_parameters(edit system, node, meters_per_unit, 1.0, known)
+
+  // The whole claim is too much for one search.
+  prove readings.has_its_names(system, plain(node), known)
+  prove readings.has_its_axes(system, plain(node), known)
+  prove readings.has_its_numbers(system, plain(node), known)
+  prove said_by(system.extras) == readings.extras_in(plain(node), known)
   system
 }

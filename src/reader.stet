@@ -7,8 +7,9 @@ import ./axes { Axis, Direction }
 import ./elements { child, distance, invalid, keyword, optional_child, summary }
 import ./ground
 import ./readings {
-  adds, other_nodes, said_by, strays, differ_only_in, has_its_numbers, holds, has_its_axes,
-  nodes_in, parameter_in, datum_in, has_its_names, name_in, only, plain, typed_datum_in,
+  adds, is_read_from, are_readings_of, other_nodes, said_by, strays, differ_only_in,
+  has_its_numbers, holds, has_its_axes, nodes_in, parameter_in, datum_in, has_its_names, name_in,
+  only, plain, typed_datum_in,
 }
 import ./systems { Axes, Base, Extra, Kind, Measure, Name, Part, Place, System, Topic }
 import ./wkt { Node }
@@ -20,35 +21,64 @@ const component_keywords: List<Str> = [
 const geographic_parts: List<Str> = ["DATUM", "PRIMEM", "UNIT", "AXIS"]
 
 pub fn read_systems(text: Str, known: Aliases) -> List<System> {
-  wkt.parse(text).flat_map(node => read_components(node, known)) catch elements.Invalid(problem) {
+  claim if succeeds {
+    wkt.parse(text) returns nodes
+      and are_readings_of(result, readings.components_in_file(nodes), known)
+  }
+
+  nodes = wkt.parse(text)
+  read_nodes(nodes, known) catch problem {
     fail scan.new(text).error_at(problem.offset, problem.message)
   }
 }
 
+fn read_nodes(nodes: [Node], known: Aliases) -> List<System> {
+  // Each name, axis, number and other node reaches the comparison, and nothing else does.
+  claim if succeeds {
+    are_readings_of(result, readings.components_in_file(nodes), known)
+  }
+
+  var systems = List<System>()
+  for at, node in nodes {
+    invariant are_readings_of(systems, readings.components_in_file(nodes[..at]), known)
+
+    systems += read_components(node, known)
+  }
+
+  systems
+}
+
 // A compound system is read as the list of those in it, which is how Esri writes one.
 fn read_components(node: Node, known: Aliases) -> List<System> {
+  claim if succeeds {
+    are_readings_of(result, readings.components_in(plain(node)), known)
+  }
+
   if keyword(node) != "COMPD_CS" { return [read_system(node, known)] }
 
   _ = elements.name(node)
   var components = List<System>()
-  for item in node.items {
+  for at, item in node.items {
+    invariant are_readings_of(
+      components,
+      plain(node).items[..at].flat_map(each => readings.components_in_item(each)),
+      known,
+    )
+
     if item is :node(inner) and component_keywords.has(keyword(inner)) {
       components += read_components(inner, known)
     }
   }
 
   if components.size < 2 { fail invalid(node, "needs two coordinate systems") }
+  spec first = components[0]
   keep_extras(edit components[0], node, :compound, component_keywords)
+  proof readings.extras_are_apart(first, components[0], known)
   components
 }
 
 fn read_system(node: Node, known: Aliases) -> System {
-  claim if succeeds { has_its_names(result, plain(node), known) }
-  claim if succeeds { has_its_axes(result, plain(node), known) }
-  claim if succeeds { has_its_numbers(result, plain(node), known) }
-  claim if succeeds {
-    said_by(result.extras) == readings.extras_in(plain(node), known)
-  }
+  claim if succeeds { is_read_from(result, node, known) }
 
   match keyword(node) {
     "PROJCS" => read_projected(node, known)
@@ -93,12 +123,7 @@ fn start_system(kind: Kind, node: Node, interpreted: [Str]) -> System {
 
 fn read_geographic(node: Node, known: Aliases) -> System {
   proved require keyword(node) == "GEOGCS"
-  claim if succeeds { has_its_names(result, plain(node), known) }
-  claim if succeeds { has_its_axes(result, plain(node), known) }
-  claim if succeeds { has_its_numbers(result, plain(node), known) }
-  claim if succeeds {
-    said_by(result.extras) == readings.extras_in(plain(node), known)
-  }
+  claim if succeeds { is_read_from(result, node, known) }
 
   var system = start_system(:geographic, node, geographic_parts)
   degrees_per_unit = read_coordinate_unit(edit system, node).to_degrees()
@@ -108,12 +133,7 @@ fn read_geographic(node: Node, known: Aliases) -> System {
 
 fn read_geocentric(node: Node, known: Aliases) -> System {
   proved require keyword(node) == "GEOCCS"
-  claim if succeeds { has_its_names(result, plain(node), known) }
-  claim if succeeds { has_its_axes(result, plain(node), known) }
-  claim if succeeds { has_its_numbers(result, plain(node), known) }
-  claim if succeeds {
-    said_by(result.extras) == readings.extras_in(plain(node), known)
-  }
+  claim if succeeds { is_read_from(result, node, known) }
 
   var system = start_system(:geocentric, node, geographic_parts)
   _ = read_coordinate_unit(edit system, node)
@@ -124,12 +144,7 @@ fn read_geocentric(node: Node, known: Aliases) -> System {
 // GDAL writes these with no datum, which leaves the datum unfamiliar.
 fn read_local(node: Node, known: Aliases) -> System {
   proved require keyword(node) == "LOCAL_CS"
-  claim if succeeds { has_its_names(result, plain(node), known) }
-  claim if succeeds { has_its_axes(result, plain(node), known) }
-  claim if succeeds { has_its_numbers(result, plain(node), known) }
-  claim if succeeds {
-    said_by(result.extras) == readings.extras_in(plain(node), known)
-  }
+  claim if succeeds { is_read_from(result, node, known) }
 
   var system = start_system(:local, node, ["LOCAL_DATUM", "UNIT", "AXIS"])
   _ = read_coordinate_unit(edit system, node)

@@ -122,6 +122,8 @@ spec fn has_its_projection(system: System, node: Node, known: Aliases) -> Bool {
 }
 
 pub spec fn has_its_names(system: System, node: Node, known: Aliases) -> Bool {
+  opaque
+
   kind_of(node) == system.kind
     and name_in(node) is not none
     and datum_of(node, known) == system.datum.meaning
@@ -192,6 +194,8 @@ pub spec fn has_own_axes(system: System, parameters: [Node], node: Node, known: 
 }
 
 pub spec fn has_its_axes(system: System, node: Node, known: Aliases) -> Bool {
+  opaque
+
   has_own_axes(system, nodes_in(node, "PARAMETER"), node, known)
     and if node.keyword == "PROJCS" {
       system.base is some(base)
@@ -200,4 +204,56 @@ pub spec fn has_its_axes(system: System, node: Node, known: Aliases) -> Bool {
     } else {
       system.base is none
     }
+}
+
+// A whole file
+
+// This is a plain node for one system, with the extras of the compounds that it comes first in.
+pub spec data Component { node: Node, outer_extras: List<(Topic, Text)> }
+
+const system_keywords: List<Str> = [
+  "PROJCS", "GEOGCS", "GEOCCS", "VERT_CS", "VERTCS", "LOCAL_CS", "COMPD_CS",
+]
+
+pub spec fn components_in(node: Node) -> [Component] {
+  if node.keyword != "COMPD_CS" { return [Component { node, outer_extras: [] }] }
+
+  inner = node.items.flat_map(item => components_in_item(item))
+  first = inner.first() else return []
+  outer_extras = first.outer_extras + other_nodes(node, :compound, system_keywords)
+  inner.with_item_at(0, Component { node: first.node, outer_extras })
+}
+
+pub spec fn components_in_item(item: Item) -> [Component] {
+  if item is :node(node) and system_keywords.has(node.keyword) { components_in(node) } else { [] }
+}
+
+pub spec fn components_in_file(nodes: [Node]) -> [Component] {
+  nodes.flat_map(node => components_in(plain(node)))
+}
+
+pub spec fn is_reading_of(system: System, component: Component, known: Aliases) -> Bool {
+  has_its_names(system, component.node, known)
+    and has_its_axes(system, component.node, known)
+    and has_its_numbers(system, component.node, known)
+    and said_by(system.extras) == extras_in(component.node, known) + component.outer_extras
+}
+
+pub spec fn is_read_from(system: System, node: Node, known: Aliases) -> Bool {
+  is_reading_of(system, Component { node: plain(node), outer_extras: [] }, known)
+}
+
+pub spec fn are_readings_of(systems: [System], components: [Component], known: Aliases) -> Bool {
+  systems.size == components.size
+    and every i in 0..systems.size { is_reading_of(systems[i], components[i], known) }
+}
+
+pub proof fn extras_are_apart(before: System, after: System, known: Aliases) {
+  require identical(after, System { ..before, extras: after.extras })
+
+  claim every node: Node {
+    has_its_names(after, node, known) == has_its_names(before, node, known)
+      and has_its_axes(after, node, known) == has_its_axes(before, node, known)
+      and has_its_numbers(after, node, known) == has_its_numbers(before, node, known)
+  }
 }

@@ -159,6 +159,8 @@ pub spec fn has_no_parameters(measures: Map<Part, Measure>) -> Bool {
 }
 
 pub spec fn has_its_numbers(system: System, node: Node, known: Aliases) -> Bool {
+  opaque
+
   (measures, parameters) = (system.measures, nodes_in(node, "PARAMETER"))
   size = unit_size_in(node) else return false
   holds(measures.get(:unit), unit_in(node)) and match node.keyword {
