@@ -1,6 +1,13 @@
 // Rules that relate one comparison to another. Nothing calls these: they're here to be proved.
+part law_lemmas
+
+import ./aliases { Aliases }
 import ./compare { compare }
-import ./systems { System }
+import ./promises
+import ./reader { read_nodes }
+import ./readings { Component, components_in_file, is_reading_of, nodes_in, only, plain }
+import ./systems { Extra, Measure, Part, Place, System, Topic }
+import ./wkt { Item, Node }
 
 // The answer is the same whichever file is named first.
 pub proof fn file_order_is_ignored(left: [System], right: [System]) {
@@ -12,4 +19,48 @@ pub proof fn a_copy_is_not_different(definition: [System]) {
   claim compare(definition, definition).verdict != :different
   claim (compare(definition, definition).verdict == :equivalent)
     == every system in definition { system.datum.meaning is :familiar(_) }
+}
+
+spec fn is_parameter(item: Item) -> Bool { item is :node(node) and node.keyword == "PARAMETER" }
+
+// This says that two nodes are the same, but for where their parameters are.
+spec fn are_reordered(left: Node, right: Node) -> Bool {
+  left.keyword == right.keyword
+    and is_permutation(left.items, right.items)
+    and left.items.filter(item => not is_parameter(item))
+      == right.items.filter(item => not is_parameter(item))
+}
+
+// Components are plain, so their letter case and their layout have gone already.
+spec fn differ_only_in_style(left: [Component], right: [Component]) -> Bool {
+  left.size == right.size and every i in 0..left.size {
+    are_reordered(left[i].node, right[i].node) and left[i].outer_extras == right[i].outer_extras
+  }
+}
+
+// A parsed file gets the same verdict after its letter case has been changed, and the parameters of
+// its systems have been moved.
+pub proof fn order_and_case_are_ignored(
+  original: [Node],
+  restyled: [Node],
+  other: [System],
+  known: Aliases,
+) {
+  require differ_only_in_style(components_in_file(original), components_in_file(restyled))
+
+  claim if read_nodes(original, known) returns first
+      and read_nodes(restyled, known) returns second {
+    compare(first, other).verdict == compare(second, other).verdict
+  }
+
+  if read_nodes(original, known) returns first and read_nodes(restyled, known) returns second {
+    restyling_keeps_meaning(
+      first,
+      second,
+      components_in_file(original),
+      components_in_file(restyled),
+      known,
+    )
+    meaning_decides(first, second, other)
+  }
 }

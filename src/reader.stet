@@ -32,7 +32,7 @@ pub fn read_systems(text: Str, known: Aliases) -> List<System> {
   }
 }
 
-fn read_nodes(nodes: [Node], known: Aliases) -> List<System> {
+pub fn read_nodes(nodes: [Node], known: Aliases) -> List<System> {
   // Each name, axis, number and other node reaches the comparison, and nothing else does.
   claim if succeeds {
     are_readings_of(result, readings.components_in_file(nodes), known)

@@ -32,13 +32,18 @@ pub spec fn plain_item(item: Item) -> Item {
   }
 }
 
-pub spec fn nodes_in(node: Node, keyword: Str) -> [Node] {
-  opaque
-  node.items.filter_map(item => if item is :node(inner) and inner.keyword == keyword {
+pub spec fn nodes_among(items: [Item], keyword: Str) -> [Node] {
+  items.filter_map(item => if item is :node(inner) and inner.keyword == keyword {
     inner
   } else {
     none
   })
+}
+
+pub spec fn nodes_in(node: Node, keyword: Str) -> [Node] {
+  opaque
+
+  nodes_among(node.items, keyword)
 }
 
 // This is none for a node that's given twice, so a reader can't just take the first.

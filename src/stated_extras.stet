@@ -62,7 +62,8 @@ pub spec fn earth_extras(parent: Node) -> [(Topic, Text)] {
   datum_extras(only(parent, "DATUM")) + strays(only(parent, "PRIMEM"), :part(:prime_meridian))
 }
 
-pub spec fn base_extras(base: Node) -> [(Topic, Text)] {
+pub spec fn base_extras(node: Node?) -> [(Topic, Text)] {
+  base = node else return []
   other_nodes(base, :base, ["DATUM", "PRIMEM", "UNIT", "AXIS"])
     + strays(only(base, "UNIT"), :base_unit)
     + earth_extras(base)
@@ -97,7 +98,7 @@ pub spec fn extras_in_parameters(
   )
 }
 
-spec fn extras_in_parameter(
+pub spec fn extras_in_parameter(
   parameter: Node,
   node: Node,
   meters_per_unit: F64,
@@ -110,59 +111,54 @@ spec fn extras_in_parameter(
   parameter_extras(parameter, meters_per_unit, degrees_per_unit, known)
 }
 
-// These are the extras of a system, apart from those in its parameters.
-pub spec fn fixed_extras(node: Node) -> [(Topic, Text)] {
-  in_axes = all_axis_extras(node)
-  in_unit = strays(only(node, "UNIT"), :unit)
+pub spec fn interpreted_in(node: Node) -> [Str] {
   match node.keyword {
-    "PROJCS" => other_nodes(node, :system, ["GEOGCS", "PROJECTION", "PARAMETER", "UNIT", "AXIS"])
-      + in_axes
-      + in_unit
-      + (if only(node, "GEOGCS") is some(base) { base_extras(base) } else { [] })
+    "PROJCS" => ["GEOGCS", "PROJECTION", "PARAMETER", "UNIT", "AXIS"]
+    "VERTCS" if nodes_in(node, "VDATUM").size > 0 => ["VDATUM", "PARAMETER", "UNIT", "AXIS"]
+    "VERTCS" => ["DATUM", "PARAMETER", "UNIT", "AXIS"]
+    "VERT_CS" => ["VERT_DATUM", "UNIT", "AXIS"]
+    "LOCAL_CS" => ["LOCAL_DATUM", "UNIT", "AXIS"]
+    else => ["DATUM", "PRIMEM", "UNIT", "AXIS"]
+  }
+}
+
+// These are the extras in a system's unit, base, datum and projection.
+pub spec fn inner_extras(node: Node) -> [(Topic, Text)] {
+  match node.keyword {
+    "PROJCS" => unit_extras(node)
+      + base_extras(only(node, "GEOGCS"))
       + strays(only(node, "PROJECTION"), :projection)
-    "VERTCS" if nodes_in(node, "VDATUM").size > 0 => other_nodes(node, :system, [
-      "VDATUM", "PARAMETER", "UNIT", "AXIS",
-    ])
-      + in_axes
-      + strays(only(node, "VDATUM"), :datum)
-      + in_unit
-    "VERTCS" => other_nodes(node, :system, ["DATUM", "PARAMETER", "UNIT", "AXIS"])
-      + in_axes
-      + datum_extras(only(node, "DATUM"))
-      + in_unit
-    "VERT_CS" => other_nodes(node, :system, ["VERT_DATUM", "UNIT", "AXIS"])
-      + in_axes
-      + in_unit
-      + typed_datum_extras(only(node, "VERT_DATUM"))
-    "LOCAL_CS" => other_nodes(node, :system, ["LOCAL_DATUM", "UNIT", "AXIS"])
-      + in_axes
-      + in_unit
-      + typed_datum_extras(only(node, "LOCAL_DATUM"))
-    else => other_nodes(node, :system, ["DATUM", "PRIMEM", "UNIT", "AXIS"])
-      + in_axes
-      + in_unit
-      + earth_extras(node)
+    "VERTCS" if nodes_in(node, "VDATUM").size > 0 =>
+      strays(only(node, "VDATUM"), :datum) + unit_extras(node)
+    "VERTCS" => datum_extras(only(node, "DATUM")) + unit_extras(node)
+    "VERT_CS" => unit_extras(node) + typed_datum_extras(only(node, "VERT_DATUM"))
+    "LOCAL_CS" => unit_extras(node) + typed_datum_extras(only(node, "LOCAL_DATUM"))
+    else => unit_extras(node) + earth_extras(node)
+  }
+}
+
+spec fn unit_extras(node: Node) -> [(Topic, Text)] { strays(only(node, "UNIT"), :unit) }
+
+// These are the meters and the degrees in a system's units, if its parameters are interpreted.
+pub spec fn parameter_units(node: Node) -> (F64, F64)? {
+  meters = try unit_size_in(node)
+  match node.keyword {
+    "PROJCS" => (meters, (try unit_size_in(try only(node, "GEOGCS"))).to_degrees())
+    "VERTCS" => (meters, 1.0)
+    else => none
   }
 }
 
 pub spec fn all_parameter_extras(node: Node, known: Aliases) -> [(Topic, Text)] {
-  parameters = nodes_in(node, "PARAMETER")
-  meters = unit_size_in(node) else return []
-  if node.keyword == "VERTCS" {
-    return extras_in_parameters(parameters, node, meters, 1.0, known)
-  }
-
-  if node.keyword == "PROJCS"
-      and only(node, "GEOGCS") is some(base)
-      and unit_size_in(base) is some(radians) {
-    return extras_in_parameters(parameters, node, meters, radians.to_degrees(), known)
-  }
-
-  []
+  (meters, degrees) = parameter_units(node) else return []
+  extras_in_parameters(nodes_in(node, "PARAMETER"), node, meters, degrees, known)
 }
 
 pub spec fn extras_in(node: Node, known: Aliases) -> [(Topic, Text)] {
-  fixed_extras(node) + all_parameter_extras(node, known)
+  other_nodes(node, :system, interpreted_in(node))
+    + all_axis_extras(node)
+    + inner_extras(node)
+    + all_parameter_extras(node, known)
 }
 
 // This says that a step of the reader has kept these extras, and lost none.
