@@ -1,5 +1,7 @@
 // The bracketed notation itself: parsing it into a tree, and printing the tree again. This module
 // knows nothing of what the keywords mean.
+part marks
+
 import scan
 
 // A keyword and what's in its brackets, such as UNIT["metre",1].
@@ -17,13 +19,20 @@ pub type Item =
 
 const digits = ascii_set("0123456789")
 const word_bytes = ascii_set_where(c => c.is_letter() or c.is_digit() or c == '_')
+const spaces = ascii_set_where(c => c.is_space())
 const indent = "    "
 
 // Parses a whole file. There's usually one node, but Esri puts a height system after a comma.
 pub fn parse(text: Str) -> List<Node> {
+  // The tree has all that the text has, and nothing else.
+  claim if succeeds { result.size > 0 and marks_of_file(result) == marks(text) }
+
   var input = scan.new(text), nodes = List<Node>()
   loop {
-    _ = input.skip_to_token()
+    invariant marks(text)
+      == marks_of_file(nodes) + (if nodes.size > 0 { [','] } else { [] }) + marks(input.rest)
+
+    skip_spaces(edit input)
     start = input.offset()
     item = parse_item(edit input) catch TooDeep(_) {
       fail input.error("the brackets are nested too deeply")
@@ -31,17 +40,38 @@ pub fn parse(text: Str) -> List<Node> {
 
     :node(node) = take item else fail input.error_at(start, "expected a keyword and a bracket")
     nodes.push(node)
-    if not input.eat_token(",") { break }
+    if not eat_token(edit input, ",") { break }
   }
 
-  input.expect_end()
+  skip_spaces(edit input)
+  if not input.is_at_end() { fail input.error("expected the end") }
   nodes
+}
+
+fn skip_spaces(edit input: scan.Scanner) {
+  claim has_read(old input, input, [])
+
+  skipped = input.eat_while(spaces)
+  prove (old input).rest == skipped + input.rest
+  proof spaces_have_no_marks(skipped)
+}
+
+fn eat_token(edit input: scan.Scanner, token: Str) -> Bool {
+  claim has_read(old input, input, if result { marks(token) } else { [] })
+
+  skip_spaces(edit input)
+  spec before = input.rest
+  is_there = input.eat(token)
+  prove if is_there { before == token + input.rest }
+  is_there
 }
 
 fn parse_item(edit input: scan.Scanner) -> Item {
   max_depth 200  // This protects the stack. Real definitions are less than ten deep.
+  claim if succeeds { has_read(old input, input, marks_of_item(result)) }
 
-  first = input.skip_to_token() else fail input.error("the text ends too soon")
+  skip_spaces(edit input)
+  first = input.peek_byte() else fail input.error("the text ends too soon")
   if first == '"' { return :quoted(parse_quoted(edit input)) }
   if first.is_digit() or first is '+' | '-' | '.' { return :number(parse_number(edit input)) }
   if not first.is_letter() {
@@ -49,39 +79,68 @@ fn parse_item(edit input: scan.Scanner) -> Item {
   }
 
   offset = input.offset()
-  keyword: Text = input.eat_while(word_bytes)
-  closer = if input.eat_token("[") {
+  keyword = parse_word(edit input)
+  closer = if eat_token(edit input, "[") {
     "]"
-  } else if input.eat_token("(") {
+  } else if eat_token(edit input, "(") {
     ")"
   } else {
     return :word(keyword)
   }
 
   var items: List<Item> = [parse_item(edit input)]
-  while not input.eat_token(closer) {
-    if not input.eat_token(",") { fail input.error("expected , or {closer} in {keyword}") }
+  while not eat_token(edit input, closer) {
+    invariant items.size > 0
+      and has_read(old input, input, marks(keyword) + ['['] + marks_of_items(items))
+
+    if not eat_token(edit input, ",") { fail input.error("expected , or {closer} in {keyword}") }
     items.push(parse_item(edit input))
   }
 
   :node(Node { keyword, items, offset })
 }
 
+fn parse_word(edit input: scan.Scanner) -> Text {
+  claim has_read(old input, input, marks(result))
+
+  word = input.eat_while(word_bytes)
+  prove (old input).rest == word + input.rest
+  word
+}
+
 // Inside quotes, a doubled quote stands for one.
 fn parse_quoted(edit input: scan.Scanner) -> Text {
+  claim if succeeds { has_read(old input, input, marks(result)) }
+
   start = input.offset()
-  _ = input.eat("\"")
+  _ = eat_quote(edit input)
   var text = ""
   loop {
-    text.add(input.eat_until('"'))
-    if not input.eat("\"") { fail input.error_at(start, "this quote is never closed") }
-    if not input.eat("\"") { return text }
+    invariant has_read(old input, input, marks(text))
+
+    spec before = input.rest
+    piece = input.eat_until('"')
+    prove before == piece + input.rest
+    text.add(piece)
+    if not eat_quote(edit input) { fail input.error_at(start, "this quote is never closed") }
+    if not eat_quote(edit input) { return text }
     text.push('"')
   }
 }
 
+fn eat_quote(edit input: scan.Scanner) -> Bool {
+  claim has_read(old input, input, [])
+
+  is_there = input.eat("\"")
+  prove if is_there { (old input).rest.bytes == ['"'] + input.rest.bytes }
+  is_there
+}
+
 fn parse_number(edit input: scan.Scanner) -> Text {
-  start = input.offset()
+  // A number is a piece of the text, exactly as it was written.
+  claim if succeeds { (old input).rest == result + input.rest }
+
+  (start, text) = (input.offset(), input.rest)
   skip_sign(edit input)
   whole = input.eat_while(digits).size
   fraction = if input.eat(".") { input.eat_while(digits).size } else { 0 }
@@ -94,7 +153,7 @@ fn parse_number(edit input: scan.Scanner) -> Text {
     }
   }
 
-  input.text_since(start)
+  text[..text.size - input.rest.size]
 }
 
 fn skip_sign(edit input: scan.Scanner) { _ = input.eat("+") or input.eat("-") }

@@ -30,10 +30,11 @@ test "a mistake is reported with its place" {
   expect complaint("A[1,\n  \"x]") == "2:3: this quote is never closed"
   expect complaint("A[1)") == "1:4: expected , or ] in A"
   expect complaint("A[1.2.3]") == "1:6: expected , or ] in A"
+  expect complaint("A[1 2]") == "1:5: expected , or ] in A"
   expect complaint("A[1,]") == "1:5: expected a keyword, a number or a quoted name"
   expect complaint("A[-]") == "1:3: this number has no digits"
   expect complaint("A[1e+]") == "1:3: this number's exponent has no digits"
-  expect complaint("A[1]]").starts_with("1:5: ")
+  expect complaint("A[1]]") == "1:5: expected the end"
   expect complaint("A[".repeat(1000)) == "1:401: the brackets are nested too deeply"
 }
 
