@@ -7,7 +7,7 @@ import ./promises
 import ./reader { read_nodes }
 import ./readings { Component, components_in_file, is_reading_of, nodes_in, only, plain }
 import ./systems { Extra, Measure, Part, Place, System, Topic }
-import ./wkt { Item, Node }
+import ./wkt { Item, Layout, Node, marks }
 
 // The answer is the same whichever file is named first.
 pub proof fn file_order_is_ignored(left: [System], right: [System]) {
@@ -62,5 +62,13 @@ pub proof fn order_and_case_are_ignored(
       known,
     )
     meaning_decides(first, second, other)
+  }
+}
+
+// Reprinting changes nothing but white space, quotes and the shape of brackets. So every number
+// keeps its digits.
+pub proof fn reprinting_keeps_digits(text: Str, layout: Layout) {
+  claim if wkt.parse(text) returns nodes and wkt.print(nodes, layout) returns printed {
+    marks(printed) == marks(text)
   }
 }

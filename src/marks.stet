@@ -52,3 +52,13 @@ proof fn spaces_have_no_marks(text: [u8]) {
 
   claim marks(text).size == 0
 }
+
+proof fn doubled_quotes_have_no_marks(text: [u8]) {
+  decreases text.size
+  claim marks(text.replace(['"'], ['"', '"'])) == marks(text)
+
+  if text.find_bytes(['"']) is some(at) {
+    doubled_quotes_have_no_marks(text[at + 1..])
+    prove text == text[..at] + ['"'] + text[at + 1..]
+  }
+}

@@ -162,29 +162,44 @@ pub type Layout = one_line | indented
 
 // Prints a whole file, with a line break at the end.
 pub fn print(nodes: [Node], layout: Layout) -> Text {
-  separator = match layout {
-    :one_line => ","
-    :indented => ",\n"
+  claim marks(result) == marks_of_file(nodes)
+
+  var out = ""
+  for index, node in nodes {
+    invariant marks(out) == marks_of_file(nodes[..index])
+
+    if index > 0 {
+      out.add(if layout is :indented { ",\n" } else { "," })
+    }
+
+    add_node(edit out, node, layout, 0)
   }
 
-  nodes.map(node => node.print(layout)).join(separator) + "\n"
+  out + "\n"
 }
 
 pub fn Node.print(self, layout: Layout) -> Text {
+  claim marks(result) == marks_of_node(self)
+
   var out = ""
   add_node(edit out, self, layout, 0)
   out
 }
 
 fn add_node(edit out: Text, node: Node, layout: Layout, depth: Size) {
+  claim marks(out) == marks(old out) + marks_of_node(node)
+
   out.add("{node.keyword}[")
   for index, item in node.items {
+    invariant marks(out)
+      == marks(old out) + marks(node.keyword) + ['['] + marks_of_items(node.items[..index])
+
     if index > 0 { out.push(',') }
     match item {
       :quoted(text) => out.add(quote(text))
       :number(text) | :word(text) => out.add(text)
       :node(child) => {
-        if layout is :indented { out.add("\n{indent.repeat(depth + 1)}") }
+        if layout is :indented { out.add(new_line(depth + 1)) }
         add_node(edit out, child, layout, depth + 1)
       }
     }
@@ -193,4 +208,17 @@ fn add_node(edit out: Text, node: Node, layout: Layout, depth: Size) {
   out.push(']')
 }
 
-fn quote(text: Str) -> Text { "\"" + text.replace("\"", "\"\"") + "\"" }
+fn new_line(depth: Int) -> Text {
+  claim marks(result).size == 0
+
+  line = "\n{indent.repeat(depth)}"
+  proof spaces_have_no_marks(line)
+  line
+}
+
+fn quote(text: Str) -> Text {
+  claim marks(result) == marks(text)
+
+  proof doubled_quotes_have_no_marks(text)
+  "\"" + text.replace("\"", "\"\"") + "\""
+}
