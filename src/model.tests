@@ -1,136 +1,134 @@
-// Writes made-up grids out in many styles, and checks that the verdict depends on the grids alone.
-// The expected verdict is worked out from the spec's words, with none of the program's code.
-import random
-import unicode
+// Writes made-up definitions out in many styles, and checks that the verdict depends on what they
+// mean alone. The expected verdict is worked out from the words of SPEC.md and NOTES.md, with none
+// of the program's code.
 import ./aliases { Aliases }
 import ./compare { Verdict }
+import ./made_up { Definition, Edit, Kind, Number, Site, Style, alias_list, edited }
 import ./reader
 
-table Datum | name_in_gdal: Str | name_in_esri: Str {
-  wgs84     | "WGS_1984"        | "D_WGS_1984"
-  listed    | "Өмнөд уурхай"    | "Өмнөд_Уурхай"
-  unlisted  | "Pit"             | "Pit"
+const known = Aliases.standard_and(alias_list)
+
+// A definition, as one contractor has written it.
+data File { definition: Definition, style: Style }
+
+fn worst(verdicts: [Verdict]) -> Verdict {
+  if verdicts.has(:different) { return :different }
+  if verdicts.has(:undecidable) { :undecidable } else { :equivalent }
 }
 
-const alias_list = "datum: Өмнөд уурхай"
-
-// The parts that can be changed. A number is moved by only a few millimeters on the ground.
-type Change =
-  | radius
-  | flattening
-  | shift
-  | prime_meridian
-  | unit
-  | axes
-  | projection
-  | central_meridian
-  | latitude
-  | scale
-  | easting
-  | northing
-  | extension
-
-type Grid { datum: Datum, changes: List<Change> }
-type Case = mixed | upper | lower
-type Style { is_esri: Bool, in_grads: Bool, letter_case: Case, order_seed: u64 }
-
-fn Style.units_per_degree(self) -> F64 {
-  if @in_grads { 10.0 / 9.0 } else { 1.0 }
+fn unless(is_alike: Bool, verdict: Verdict) -> Verdict {
+  if is_alike { :equivalent } else { verdict }
 }
 
-fn Grid.text(self, style: Style) -> Text {
-  var parameters: List<Text> = [
-    parameter(
-      "Central_Meridian",
-      @pick(:central_meridian, 105.0, 105.00000002) * style.units_per_degree(),
-    ),
-    parameter("Latitude_Of_Origin", @pick(:latitude, 43.1, 43.10000002) * style.units_per_degree()),
-    parameter("Scale_Factor", @pick(:scale, 0.9996, 0.9996000002)),
-    parameter("False_Easting", @pick(:easting, 500000.0, 500000.002)),
-    parameter("False_Northing", @pick(:northing, 0.0, -0.002)),
+fn expected_verdict(site: Site, left: File, right: File) -> Verdict {
+  (first, second) = (left.definition.shape.kinds(), right.definition.shape.kinds())
+  var verdicts: List<Verdict> = [unless(first.size == second.size, :undecidable)]
+  for at in 0..min(first.size, second.size) {
+    verdicts.push(
+      if first[at] == second[at] {
+        expected_for_system(first[at], site, left, right)
+      } else {
+        :different
+      }
+    )
+  }
+
+  worst(verdicts)
+}
+
+fn expected_for_system(kind: Kind, site: Site, left: File, right: File) -> Verdict {
+  (a, b) = (left.definition, right.definition)
+  same_angles = left.style.angle_unit == right.style.angle_unit
+  are_listed = a.datum != :unlisted and b.datum != :unlisted
+  var verdicts: List<Verdict> = [
+    if are_listed { unless(a.datum == b.datum, :different) } else { :undecidable },
+    unless(a.axes_of(kind) == b.axes_of(kind), :different),
+    unless(if kind == :geographic { same_angles } else { a.in_feet == b.in_feet }, :different),
+    unless(a.has_extension == b.has_extension and a.has_tilt == b.has_tilt, :undecidable),
   ]
 
-  var rng = random.new(style.order_seed)
-  rng.shuffle(edit parameters)
+  if kind == :grid {
+    are_familiar = a.method.is_familiar and b.method.is_familiar
+    verdicts.push(
+      unless(a.method == b.method, if are_familiar { :different } else { :undecidable })
+    )
 
-  usual_method = if style.is_esri { "Gauss_Kruger" } else { "Transverse_Mercator" }
-  method = if @changes.has(:projection) { "Cassini" } else { usual_method }
-  var parts: List<Text> = [@base_text(style), "PROJECTION[\"{method}\"]"]
-  parts += parameters
-  parts.push("UNIT[\"Meter\",{@pick(:unit, 1.0, 1.0000000002)}]")
-  if @changes.has(:axes) {
-    parts.push(`AXIS["Northing",North],AXIS["Easting",East]`)
-  } else if not style.is_esri {
-    parts.push(`AXIS["Easting",East],AXIS["Northing",North]`)
+    // What isn't interpreted might hold an angle.
+    verdicts.push(unless(same_angles or not (a.has_extension or a.has_tilt), :undecidable))
   }
 
-  if @changes.has(:extension) { parts.push(`EXTENSION["Grid","Site.gsb"]`) }
-
-  text = "PROJCS[\"Grid {style.order_seed}\",{parts.join(",")}]"
-  match style.letter_case {
-    :mixed => text
-    :upper => unicode.upper(text)
-    :lower => unicode.lower(text)
+  // Only Esri's form of heights has parameters, so one in the standard's form isn't paired with it.
+  if kind == :heights and a.has_tilt {
+    verdicts.push(unless(left.style.is_esri == right.style.is_esri, :undecidable))
   }
+
+  worst(verdicts + Number.all.map(number => expected_for_number(number, kind, site, left, right)))
 }
 
-fn Grid.base_text(self, style: Style) -> Text {
-  name = if style.is_esri { @datum.name_in_esri } else { @datum.name_in_gdal }
-  radius = @pick(:radius, 6378137.0, 6378137.002)
-  inverse = @pick(:flattening, 298.257223563, 298.2572)
-  datum =
-    "DATUM[\"{name}\",SPHEROID[\"\",{radius},{inverse}],TOWGS84[0,{@pick(:shift, 5.0, 5.002)},0]]"
-  longitude = @pick(:prime_meridian, 0.0, 0.00000002) * style.units_per_degree()
-  meridian = "PRIMEM[\"Greenwich\",{longitude}]"
-  radians = if style.in_grads { "0.01570796326794897" } else { "0.0174532925199433" }
-  "GEOGCS[\"\",{datum},{meridian},UNIT[\"Angle\",{radians}]]"
+fn expected_for_number(number: Number, kind: Kind, site: Site, left: File, right: File) -> Verdict {
+  givers = [left, right].filter(file => file.definition.gives(number, kind, file.style))
+  movers = givers.filter(file => file.definition.moved.has(number))
+  if givers.size == 1 {
+    changes_nothing =
+      number is :northing | :height_shift or (number == :scale and site.has_true_scale)
+    return unless(changes_nothing and movers.is_empty(), :undecidable)
+  }
+
+  [mover] = movers else return :equivalent
+
+  // Taken as degrees, so few radians would be no distance at all.
+  is_in_radians = mover.style.angle_unit == :radian and kind != :geocentric
+  if number == :prime_meridian and is_in_radians { :undecidable } else { :different }
 }
 
-fn Grid.pick(self, change: Change, usual: F64, moved: F64) -> F64 {
-  if @changes.has(change) { moved } else { usual }
-}
-
-fn parameter(name: Str, value: F64) -> Text { "PARAMETER[\"{name}\",{value}]" }
-
-fn expected_verdict(left: Grid, right: Grid, same_angle_unit: Bool) -> Verdict {
-  unshared = Change.all.filter(change => left.changes.has(change) != right.changes.has(change))
-  are_listed = left.datum != :unlisted and right.datum != :unlisted
-  if unshared.any(change => change != :extension) { return :different }
-  if are_listed and left.datum != right.datum { return :different }
-  if not are_listed or unshared.has(:extension) { return :undecidable }
-
-  // The extension might hold an angle.
-  if left.changes.has(:extension) and not same_angle_unit { :undecidable } else { :equivalent }
-}
-
-fn check(left: Grid, left_style: Style, right: Grid, right_style: Style) {
-  known = Aliases.standard_and(alias_list)
-  first = reader.read_systems(left.text(left_style), known)
-  second = reader.read_systems(right.text(right_style), known)
-  expected = expected_verdict(left, right, left_style.in_grads == right_style.in_grads)
+// Checks both orders of the files, and returns the verdict.
+fn check(site: Site, left: File, right: File) -> Verdict {
+  first = reader.read_systems(left.definition.text(site, left.style), known)
+  second = reader.read_systems(right.definition.text(site, right.style), known)
+  expected = expected_verdict(site, left, right)
   expect compare.compare(first, second).verdict == expected
   expect compare.compare(second, first).verdict == expected
+  expected
 }
 
+// With more differences than this, nearly every pair would be different.
+type FewEdits = List<Edit> where it.size <= 2
+
 test "style never changes the verdict" (
-  grid: Grid,
-  other_datum: Datum?,
-  added: Change?,
+  site: Site,
+  definition: Definition,
+  edits: FewEdits,
   left_style: Style,
   right_style: Style,
 ) {
-  var other = Grid { datum: other_datum else grid.datum, changes: grid.changes }
-  if added is some(change) { other.changes.push(change) }
-  check(grid, left_style, other, right_style)
+  left = File { definition, style: left_style }
+  _ = check(site, left, File { definition, style: right_style })
+  _ = check(site, left, File { definition: edited(definition, edits), style: right_style })
 }
 
-test "each change is noticed by itself" {
-  plain = Style { is_esri: false, in_grads: false, letter_case: :mixed, order_seed: 1 }
-  other = Style { is_esri: true, in_grads: each(false, true), letter_case: :upper, order_seed: 2 }
-  check(
-    Grid { datum: :listed, changes: [] },
-    plain,
-    Grid { datum: :listed, changes: [each(Change.all)] },
-    other,
-  )
+test "each change is noticed by itself, in each kind of system" {
+  site = Site { meridian: each(105, 180), latitude: 43, has_true_scale: false }
+  definition = Definition {
+    shape: each(made_up.Shape.all),
+    method: each(:transverse, :lambert, :unlisted),
+  }
+
+  other_style = Style {
+    is_esri: true,
+    angle_unit: each(made_up.AngleUnit.all),
+    letter_case: :upper,
+    order_seed: 2,
+    is_rounded: true,
+    crosses_parallels: true,
+  }
+
+  var verdicts = Set<Verdict>()
+  for change in made_up.all_edits() {
+    right = File { definition: edited(definition, [change]), style: other_style }
+    verdicts.add(check(site, File { definition, style: Style {} }, right))
+  }
+
+  // Latitudes and longitudes in two units are different whatever else is true.
+  in_two_units = definition.shape == :geographic and other_style.angle_unit != :degree
+  expect verdicts.size == if in_two_units { 1 } else { 3 }
 }
