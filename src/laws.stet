@@ -65,6 +65,24 @@ pub proof fn order_and_case_are_ignored(
   }
 }
 
+// So in particular, two files get the same verdict if they differ only in letter case and layout.
+pub proof fn case_is_ignored(original: [Node], recased: [Node], other: [System], known: Aliases) {
+  require original.size == recased.size,
+    every i in 0..original.size { plain(original[i]) == plain(recased[i]) }
+
+  claim if read_nodes(original, known) returns first and read_nodes(recased, known) returns second {
+    compare(first, other).verdict == compare(second, other).verdict
+  }
+
+  flat_map_same(
+    original,
+    node => readings.components_in(plain(node)),
+    recased,
+    node => readings.components_in(plain(node)),
+  )
+  order_and_case_are_ignored(original, recased, other, known)
+}
+
 // Reprinting changes nothing but white space, quotes and the shape of brackets. So every number
 // keeps its digits.
 pub proof fn reprinting_keeps_digits(text: Str, layout: Layout) {
