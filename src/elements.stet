@@ -93,9 +93,7 @@ pub fn caseless(node: Node) -> Node {
   claim result == plain(node)
 
   var items = List<Item>()
-  for at, item in node.items {
-    invariant items == node.items[..at].map(each => plain_item(each))
-
+  for item in node.items {
     items.push(match item {
       :quoted(text) => :quoted(aliases.without_case(text))
       :word(word) => :word(word.lower_ascii())

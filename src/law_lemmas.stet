@@ -112,7 +112,6 @@ proof fn reordering_keeps_nodes(a: Node, b: Node) {
     keyword == "PARAMETER" or nodes_in(a, keyword) == nodes_in(b, keyword)
   } by {
     parameters_are_skipped(a.items, keyword)
-    parameters_are_skipped(b.items, keyword)
   }
 
   prove every node: Node {
@@ -120,7 +119,6 @@ proof fn reordering_keeps_nodes(a: Node, b: Node) {
   } by {
     count_of_parameter(a.items, node)
     count_of_parameter(b.items, node)
-    permutation_count_of(a.items, b.items, :node(node))
   }
 }
 
@@ -147,8 +145,6 @@ proof fn reordering_keeps_axes(x: System, y: System, a: Node, b: Node, known: Al
   require readings.has_its_axes(x, a, known), readings.has_its_axes(y, b, known)
 
   claim same_axes(x, y)
-
-  permutation_has_same_items(nodes_in(a, "PARAMETER"), nodes_in(b, "PARAMETER"))
 }
 
 proof fn reordering_keeps_numbers(x: System, y: System, a: Node, b: Node, known: Aliases) {
@@ -171,7 +167,6 @@ proof fn reordering_keeps_extras(x: System, y: System, a: Component, b: Componen
     }
   } by {
     copies_are_counted(x.extras, topic, contents)
-    copies_are_counted(y.extras, topic, contents)
     reordering_keeps_outer_extras(a.node, b.node, (topic, contents))
     reordering_keeps_axis_extras(a.node, b.node, nodes_in(a.node, "AXIS").size)
     reordering_keeps_inner_extras(a.node, b.node)
@@ -249,8 +244,6 @@ proof fn pieces_in_any_order<T: Exact, U: Exact>(a: [T], b: [T], f: fn(T) -> Lis
   claim a.flat_map(f).count_of(item) == b.flat_map(f).count_of(item)
 
   count_by_pieces(a, f, item)
-  count_by_pieces(b, f, item)
-  permutation_sum(a, b, each => f(each).count_of(item))
 }
 
 proof fn count_by_pieces<T: Exact, U: Exact>(xs: [T], f: fn(T) -> List<U>, item: U) {

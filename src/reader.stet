@@ -39,11 +39,7 @@ pub fn read_nodes(nodes: [Node], known: Aliases) -> List<System> {
   }
 
   var systems = List<System>()
-  for at, node in nodes {
-    invariant are_readings_of(systems, readings.components_in_file(nodes[..at]), known)
-
-    systems += read_components(node, known)
-  }
+  for node in nodes { systems += read_components(node, known) }
 
   systems
 }

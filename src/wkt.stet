@@ -53,16 +53,13 @@ fn skip_spaces(edit input: scan.Scanner) {
 
   skipped = input.eat_while(spaces)
   prove (old input).rest == skipped + input.rest
-  proof spaces_have_no_marks(skipped)
 }
 
 fn eat_token(edit input: scan.Scanner, token: Str) -> Bool {
   claim has_read(old input, input, if result { marks(token) } else { [] })
 
   skip_spaces(edit input)
-  spec before = input.rest
   is_there = input.eat(token)
-  prove if is_there { before == token + input.rest }
   is_there
 }
 
@@ -104,7 +101,6 @@ fn parse_word(edit input: scan.Scanner) -> Text {
   claim has_read(old input, input, marks(result))
 
   word = input.eat_while(word_bytes)
-  prove (old input).rest == word + input.rest
   word
 }
 
@@ -132,7 +128,6 @@ fn eat_quote(edit input: scan.Scanner) -> Bool {
   claim has_read(old input, input, [])
 
   is_there = input.eat("\"")
-  prove if is_there { (old input).rest.bytes == ['"'] + input.rest.bytes }
   is_there
 }
 
