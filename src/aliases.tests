@@ -1,3 +1,5 @@
+import ./systems
+
 fn Aliases.are_same_datum(self, left: Str, right: Str) -> Bool {
   @meaning(:datum, left) is :familiar(_) and @meaning(:datum, left) == @meaning(:datum, right)
 }
@@ -27,6 +29,11 @@ test "the standard list knows Esri's names, and no near misses" {
   expect aliases.meaning(:datum, "Pulkovo_1942_58") == :unfamiliar("pulkovo_1942_58")
   expect aliases.meaning(:datum, "") == :unfamiliar("")
   expect aliases.meaning(:projection, "WGS_1984") is :unfamiliar(_)
+}
+
+test "each parameter's case is named by a key in the standard list" {
+  part = each(systems.Part.all.filter(one => one.parameter is not none))
+  expect Aliases.standard().meaning_of_key(:parameter, part.name) is :familiar(_)
 }
 
 test "the user's list adds to the standard one" {

@@ -145,7 +145,7 @@ fn read_parameter(
   meaning = known.meaning(:parameter, name)
   for part in Part.all {
     quantity = part.parameter else continue
-    if known.meaning(:parameter, part.name) != meaning { continue }
+    if known.meaning_of_key(:parameter, part.name) != meaning { continue }
 
     (factor, shared_unit) = match quantity {
       :length => (meters_per_unit, "meters")

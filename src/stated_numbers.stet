@@ -96,11 +96,11 @@ pub spec fn part_named(meaning: Meaning?, known: Aliases) -> Part? {
   opaque
 
   claim if result is some(part) {
-    is_parameter(part) and meaning == known.meaning(:parameter, part.name)
+    is_parameter(part) and meaning == known.meaning_of_key(:parameter, part.name)
   }
 
   Part.all.first_where(
-    part => is_parameter(part) and meaning == known.meaning(:parameter, part.name)
+    part => is_parameter(part) and meaning == known.meaning_of_key(:parameter, part.name)
   )
 }
 
