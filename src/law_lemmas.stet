@@ -111,14 +111,18 @@ proof fn reordering_keeps_nodes(a: Node, b: Node) {
   prove every keyword: Text {
     keyword == "PARAMETER" or nodes_in(a, keyword) == nodes_in(b, keyword)
   } by {
+    // Both lists are the same once their parameters are left out.
     parameters_are_skipped(a.items, keyword)
+    parameters_are_skipped(b.items, keyword)
   }
 
   prove every node: Node {
     nodes_in(a, "PARAMETER").count_of(node) == nodes_in(b, "PARAMETER").count_of(node)
   } by {
+    // A parameter is there as often as its item is, and the items are a permutation.
     count_of_parameter(a.items, node)
     count_of_parameter(b.items, node)
+    permutation_count_of(a.items, b.items, :node(node))
   }
 }
 
@@ -145,6 +149,9 @@ proof fn reordering_keeps_axes(x: System, y: System, a: Node, b: Node, known: Al
   require readings.has_its_axes(x, a, known), readings.has_its_axes(y, b, known)
 
   claim same_axes(x, y)
+
+  // The reader's claims only ask which parameters are there.
+  permutation_has_same_items(nodes_in(a, "PARAMETER"), nodes_in(b, "PARAMETER"))
 }
 
 proof fn reordering_keeps_numbers(x: System, y: System, a: Node, b: Node, known: Aliases) {
@@ -154,6 +161,7 @@ proof fn reordering_keeps_numbers(x: System, y: System, a: Node, b: Node, known:
 
   claim same_numbers(x, y)
 
+  // The reader's claims only ask which parameters are there.
   permutation_has_same_items(nodes_in(a, "PARAMETER"), nodes_in(b, "PARAMETER"))
 }
 
@@ -166,7 +174,9 @@ proof fn reordering_keeps_extras(x: System, y: System, a: Component, b: Componen
       promises.copies(x.extras, topic, contents) == promises.copies(y.extras, topic, contents)
     }
   } by {
+    // Each system's count is a sum over its parts, and each part has the same count in both.
     copies_are_counted(x.extras, topic, contents)
+    copies_are_counted(y.extras, topic, contents)
     reordering_keeps_outer_extras(a.node, b.node, (topic, contents))
     reordering_keeps_axis_extras(a.node, b.node, nodes_in(a.node, "AXIS").size)
     reordering_keeps_inner_extras(a.node, b.node)
@@ -243,7 +253,10 @@ proof fn pieces_in_any_order<T: Exact, U: Exact>(a: [T], b: [T], f: fn(T) -> Lis
 
   claim a.flat_map(f).count_of(item) == b.flat_map(f).count_of(item)
 
+  // Each count is a sum over the pieces, and a sum doesn't depend on order.
   count_by_pieces(a, f, item)
+  count_by_pieces(b, f, item)
+  permutation_sum(a, b, each => f(each).count_of(item))
 }
 
 proof fn count_by_pieces<T: Exact, U: Exact>(xs: [T], f: fn(T) -> List<U>, item: U) {

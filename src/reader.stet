@@ -7,9 +7,8 @@ import ./axes { Axis, Direction }
 import ./elements { child, distance, invalid, keyword, optional_child, summary }
 import ./ground
 import ./readings {
-  adds, is_read_from, are_readings_of, other_nodes, said_by, strays, differ_only_in,
-  has_its_numbers, holds, has_its_axes, nodes_in, parameter_in, datum_in, has_its_names, name_in,
-  only, plain, typed_datum_in,
+  adds, are_readings_of, datum_in, differ_only_in, holds, is_read_from, name_in, nodes_in, only,
+  other_nodes, parameter_in, plain, said_by, strays, typed_datum_in,
 }
 import ./systems { Axes, Base, Extra, Kind, Measure, Name, Part, Place, System, Topic }
 import ./wkt { Node }
@@ -200,7 +199,7 @@ fn keep_extras(edit system: System, parent: Node, place: Place, interpreted: [St
 
     :node(node) = item else continue
     word = keyword(node)
-    if is_label(node) or interpreted.has(word) { continue }
+    if interpreted.has(word) or is_label(node) { continue }
     system.extras.push(Extra {
       topic: :element(word, place),
       contents: elements.fingerprint(elements.caseless(node)),

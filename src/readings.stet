@@ -253,6 +253,7 @@ pub spec fn are_readings_of(systems: [System], components: [Component], known: A
     and every i in 0..systems.size { is_reading_of(systems[i], components[i], known) }
 }
 
+// A compound adds to its first system's extras, which changes nothing else that was read.
 pub proof fn extras_are_apart(before: System, after: System, known: Aliases) {
   require identical(after, System { ..before, extras: after.extras })
 

@@ -1,6 +1,7 @@
 // The numbers that a definition gives, each in its own unit.
 part of readings
 
+// This says that a measure has these distances, and no other reading.
 pub spec fn holds(measure: Measure?, stated: [Micrometers]?) -> Bool {
   measure is some(given)
     and stated is some(distances)

@@ -59,8 +59,7 @@ fn eat_token(edit input: scan.Scanner, token: Str) -> Bool {
   claim has_read(old input, input, if result { marks(token) } else { [] })
 
   skip_spaces(edit input)
-  is_there = input.eat(token)
-  is_there
+  input.eat(token)
 }
 
 fn parse_item(edit input: scan.Scanner) -> Item {
@@ -100,8 +99,7 @@ fn parse_item(edit input: scan.Scanner) -> Item {
 fn parse_word(edit input: scan.Scanner) -> Text {
   claim has_read(old input, input, marks(result))
 
-  word = input.eat_while(word_bytes)
-  word
+  input.eat_while(word_bytes)
 }
 
 // Inside quotes, a doubled quote stands for one.
@@ -127,8 +125,7 @@ fn parse_quoted(edit input: scan.Scanner) -> Text {
 fn eat_quote(edit input: scan.Scanner) -> Bool {
   claim has_read(old input, input, [])
 
-  is_there = input.eat("\"")
-  is_there
+  input.eat("\"")
 }
 
 fn parse_number(edit input: scan.Scanner) -> Text {
