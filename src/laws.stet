@@ -21,6 +21,23 @@ pub proof fn a_copy_is_not_different(definition: [System]) {
     == every system in definition { system.datum.meaning is :familiar(_) }
 }
 
+// These harms are stated without the terms that define the verdicts, so they'd catch a slip in
+// those.
+pub proof fn equivalent_is_safe(left: [System], right: [System], at: Size) {
+  require at < left.size, at < right.size
+
+  spec (first, second) = (left[at], right[at])
+  spec is_equivalent = compare(left, right).verdict == :equivalent
+  claim if is_equivalent {
+    first.datum.meaning is :familiar(_) and second.datum.meaning is :familiar(_)
+  }
+
+  claim if is_equivalent {
+    first.axes.list.size == second.axes.list.size
+      and every i, axis in first.axes.list { axis.direction == second.axes.list[i].direction }
+  }
+}
+
 spec fn is_parameter(item: Item) -> Bool { item is :node(node) and node.keyword == "PARAMETER" }
 
 // This says that two nodes are the same, but for where their parameters are.

@@ -36,6 +36,8 @@ fn read_base(edit system: System, node: Node, known: Aliases) -> F64 {
     only(plain(node), "DATUM") is some(datum) and datum_in(datum, known) == system.datum.meaning
   }
 
+  claim if succeeds { name_in(plain(node)) is not none }
+
   claim if succeeds {
     adds(old system.extras, system.extras, readings.base_extras(plain(node)))
   }

@@ -49,6 +49,9 @@ fn read_components(node: Node, known: Aliases) -> List<System> {
     are_readings_of(result, readings.components_in(plain(node)), known)
   }
 
+  // A compound has no value but its name, so none is dropped.
+  claim if succeeds { name_in(plain(node)) is not none }
+
   if keyword(node) != "COMPD_CS" { return [read_system(node, known)] }
 
   _ = elements.name(node)

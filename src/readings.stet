@@ -120,7 +120,9 @@ spec fn is_a_cone(method: Meaning, known: Aliases) -> Bool {
 spec fn has_its_projection(system: System, node: Node, known: Aliases) -> Bool {
   if node.keyword != "PROJCS" { return system.projection is none and not system.is_conic }
 
-  only(node, "PROJECTION") is some(method)
+  only(node, "GEOGCS") is some(base)
+    and name_in(base) is not none
+    and only(node, "PROJECTION") is some(method)
     and name_in(method) is some(name)
     and system.projection?.meaning == meaning_of(name, :projection, known)
     and system.is_conic == is_a_cone(meaning_of(name, :projection, known), known)

@@ -88,6 +88,11 @@ test "a known node is never overlooked, even where it doesn't belong" {
   for planted in with_node_planted(text, node) { expect verdict(text, planted) != :equivalent }
 }
 
+test "a number that's added is noticed, wherever it is" {
+  text = each(definitions()).replace("AUTHORITY", "CODE")
+  for planted in with_node_planted(text, "5") { expect verdict(text, planted) != :equivalent }
+}
+
 test "no number can change unnoticed" {
   text = each(definitions())
   var changes = 0
