@@ -10,6 +10,8 @@
   Each number may differ by what amounts to 0.1 mm on the ground.
 - **Who supplies the aliases?** Both sides: a short standard list is built in, and `--aliases` adds
   the user's own.
+- **May an azimuth differ by a whole turn?** Today it may not, so 323.13 and -36.87 are called
+  different, though they're one direction. Only longitudes wrap around.
 
 ## Rules that must always hold
 1. Swapped axes always make two definitions different.
@@ -19,14 +21,16 @@
 4. Parameter order and letter case never change the answer.
 5. The answer is the same whichever file I name first.
 6. Reprinting keeps every number's original digits.
+7. Two definitions are called different only if some part is known to differ.
 
 ## Other rules that a user would notice
 - The 0.1 mm applies to each number by itself. An angle is measured along the equator, a scale or a
   unit over 20,000 km, and a flattening over the earth's radius, which tells GRS 80 from WGS 84.
 - Parts are compared one by one, and nothing is projected. So two definitions that reach one grid by
   different parameters are different.
-- A longitude may differ by whole turns, and a conic projection's standard parallels may be in
-  either order.
+- A longitude may differ by whole turns.
+- Standard parallels may be in either order if either file's projection is a familiar cone, and
+  either file gives both.
 - A parameter or a TOWGS84 that only one file gives is undecidable, unless it's a zero false
   easting, false northing or shift, or a scale of 1.
 - Two different TOWGS84s make the definitions different. Matching ones say nothing about the datum.
@@ -35,10 +39,13 @@
 - Axes are swapped if their names change places, even when their directions don't. If directions
   can't tell axes apart and their names don't match, the answer is undecidable.
 - Names of systems, ellipsoids, meridians and units are only labels, and so are AUTHORITY codes.
+  An AUTHORITY that has a node inside it is a part that isn't interpreted.
 - An unfamiliar projection matches one of the same name, and is undecidable beside any other.
 - An unfamiliar parameter, a node such as EXTENSION, and a vertical or local datum's type have to
-  say the same in both files, or the answer is undecidable. It's also undecidable if a grid has
-  one of those and the files use different units of angles.
+  say the same in both files, as many times, or the answer is undecidable. It's also undecidable if
+  a grid has one of those and the files use different units of angles.
+- A node inside a parameter matches only where the parameter's value is the same to the micrometer.
+- VERT_CS has no parameters, so one that's written there doesn't match one in Esri's VERTCS.
 - A prime meridian is read in its system's unit. If two agree only when it's read in degrees, as
   GDAL and Esri write it, the answer is undecidable.
 - Compound systems are compared a component at a time, in order, and the compound's own name is

@@ -54,16 +54,46 @@ Either layout keeps every number's original digits.
 
 ## What's proved, and what's tested
 
-These are proved of the comparison, for any two definitions once they've been read:
-- If the systems have as many axes, and two have exchanged their directions or their names, the
-  verdict is `different`. For the geographic base of a grid, that's when both files give its axes.
-- The verdict is `equivalent` only if the datums are familiar and the same, the projections are the
-  same, and the parts that aren't interpreted say the same.
-- It's also `equivalent` only if the ellipsoids, prime meridians, shifts to WGS 84, coordinate units
-  and parameters are each within 0.1 mm on the ground. A value that only one file gives has to
-  change nothing, as a false northing of 0 does.
+The proofs follow a definition from its text to its verdict. They cover the runs that give an answer,
+so they don't say which files are accepted.
 
-The rest is only tested: parsing, reprinting, looking up aliases, converting numbers to distances on
-the ground, the report and the exit codes. So is that harmless differences do give `equivalent`, and
-that the verdict doesn't depend on parameter order, letter case or the order of the files. The tests
-include generated grids, written in many styles and checked against a model.
+**Parsing and reprinting** ([wkt.stet](src/wkt.stet)). The parsed tree has every digit, sign, letter,
+comma and bracket of the text, in order, and so does the reprint in either layout. That leaves out
+white space, quote marks and the shape of brackets. So it's only tested that reprinting puts no space
+inside a number, and keeps the spaces and quotes in a name.
+
+**Reading** ([readings.stet](src/readings.stet) and its parts). For every kind of system:
+- The kind, datum, projection and axes that are compared are those in the text.
+- So are the ellipsoid, shift to WGS 84, prime meridian, units and familiar parameters. Each number is
+  converted from its own unit to a distance on the ground. The formulas are proved, but how little
+  their floats round is only tested.
+- Every other node is kept for the comparison, apart from authority codes. It's kept as a
+  fingerprint, and it's only tested that nodes which say different things have different ones.
+
+**The verdict** ([promises.stet](src/promises.stet)), for any two definitions that have been read:
+- If two axes have exchanged their directions or their names, it's `different`. For the geographic
+  base of a grid, that's when both files give its axes.
+- It's `equivalent` exactly when they have the same kinds of system, and in each pair of those:
+  - the datums are familiar and the same, and the projections are the same
+  - there are as many axes, pointing the same ways in the same order. No name has changed places, and
+    names match wherever the direction doesn't identify an axis
+  - each number is within 0.1 mm on the ground, allowing for whole turns of longitude and either order
+    of a cone's parallels. One that only one file gives has to change nothing, as a false northing of
+    0 does
+  - the parts that aren't interpreted have the same fingerprints, and if a grid has any, the units of
+    angles are the same.
+- It's `different` exactly when a pair of systems differ in kind, have datums or projections that the
+  alias list keeps apart, have axes that differ in number, point other ways or have changed places,
+  or both give a number that's over 0.1 mm apart however it's read.
+
+**Laws** ([laws.stet](src/laws.stet)):
+- The verdict is the same whichever file comes first, and a file is never `different` from its copy.
+- Moving a system's parameters, or changing the case of keywords, words and names, doesn't change the
+  verdict. That takes names to be alike if they have the same key, and it's only tested that a name
+  has one key in either case. It's also only tested that the case of an exponent's E doesn't matter,
+  nor the order of parameters inside a node that isn't interpreted.
+
+**Only tested** as well are reading the alias lists and looking names up, which files are accepted or
+refused, the report, and the command itself, with its exit codes. The tests check generated
+definitions of every kind against a model, in many styles. They also plant a node in every bracket of
+some samples, change each of their numbers, and run the built program on very large files.
