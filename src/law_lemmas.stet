@@ -161,6 +161,33 @@ proof fn reordering_keeps_numbers(x: System, y: System, a: Node, b: Node, known:
 
   claim same_numbers(x, y)
 
+  // Only the parameters can have moved, so they're taken apart from the rest.
+  prove every part: Part {
+    readings.is_parameter(part) or same_measure(x.measures.get(part), y.measures.get(part))
+  }
+
+  if readings.parameter_units(a) is some((meters, degrees)) {
+    reordering_keeps_parameters(x, y, a, b, meters, degrees, known)
+  }
+}
+
+proof fn reordering_keeps_parameters(
+  x: System,
+  y: System,
+  a: Node,
+  b: Node,
+  meters: F64,
+  degrees: F64,
+  known: Aliases,
+) {
+  require have_same_nodes(a, b)
+  require readings.has_parameters(x.measures, nodes_in(a, "PARAMETER"), a, meters, degrees, known)
+  require readings.has_parameters(y.measures, nodes_in(b, "PARAMETER"), b, meters, degrees, known)
+
+  claim every part: Part {
+    if readings.is_parameter(part) { same_measure(x.measures.get(part), y.measures.get(part)) }
+  }
+
   // The reader's claims only ask which parameters are there.
   permutation_has_same_items(nodes_in(a, "PARAMETER"), nodes_in(b, "PARAMETER"))
 }
