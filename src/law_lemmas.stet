@@ -119,9 +119,11 @@ proof fn reordering_keeps_nodes(a: Node, b: Node) {
   prove every node: Node {
     nodes_in(a, "PARAMETER").count_of(node) == nodes_in(b, "PARAMETER").count_of(node)
   } by {
-    // A parameter is there as often as its item is, and the items are a permutation.
+    // A parameter is there as often as its item is.
     count_of_parameter(a.items, node)
     count_of_parameter(b.items, node)
+
+    // Each item is there as often in both.
     permutation_count_of(a.items, b.items, :node(node))
   }
 }
@@ -280,9 +282,11 @@ proof fn pieces_in_any_order<T: Exact, U: Exact>(a: [T], b: [T], f: fn(T) -> Lis
 
   claim a.flat_map(f).count_of(item) == b.flat_map(f).count_of(item)
 
-  // Each count is a sum over the pieces, and a sum doesn't depend on order.
+  // Each count is a sum over the pieces.
   count_by_pieces(a, f, item)
   count_by_pieces(b, f, item)
+
+  // A sum doesn't depend on order.
   permutation_sum(a, b, each => f(each).count_of(item))
 }
 
