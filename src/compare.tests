@@ -305,3 +305,11 @@ test "parameter order doesn't matter inside an uninterpreted node either" {
   expect outcome(forward, backward) == "equivalent"
   expect outcome(forward, crossed) == "undecidable; FIT in the system"
 }
+
+test "heights that are written inside a grid need a familiar datum too" {
+  grid = extended(esri_utm48, each(gdal_baltic, esri_baltic))
+  pit = changed(grid, "DATUM[\"Baltic", "DATUM[\"Pit")
+  expect outcome(pit, pit) == "undecidable; datum in a part that isn't interpreted"
+  expect outcome(pit, pit, "datum: Pit 1977") == "equivalent"
+  expect outcome(grid, grid) == "equivalent"
+}
