@@ -38,6 +38,14 @@ pub proof fn equivalent_is_safe(left: [System], right: [System], at: Size) {
   }
 }
 
+// This one is about the whole text, so it doesn't depend on where the reader looks for a datum.
+pub proof fn no_datum_is_assumed(file: [Node], other: [System], known: Aliases) {
+  claim if read_nodes(file, known) returns systems
+      and compare(systems, other).verdict == :equivalent {
+    every node in file { readings.has_only_familiar_datums(plain(node), known) }
+  }
+}
+
 spec fn is_parameter(item: Item) -> Bool { item is :node(node) and node.keyword == "PARAMETER" }
 
 // This says that two nodes are the same, but for where their parameters are.

@@ -111,6 +111,19 @@ spec fn datum_of(node: Node, known: Aliases) -> Meaning? {
   if has_type { typed_datum_in(datum, known) } else { datum_in(datum, known) }
 }
 
+// This says that no datum at any depth of a node has an unfamiliar name, or lacks one.
+pub spec fn has_only_familiar_datums(node: Node, known: Aliases) -> Bool {
+  (not node.keyword.ends_with("DATUM") or has_familiar_name(node, known))
+    and every item in node.items {
+      if item is :node(inner) { has_only_familiar_datums(inner, known) }
+    }
+}
+
+pub spec fn has_familiar_name(datum: Node, known: Aliases) -> Bool {
+  values_in(datum).first() is some(:quoted(name))
+    and meaning_of(name, :datum, known) is :familiar(_)
+}
+
 spec fn is_a_cone(method: Meaning, known: Aliases) -> Bool {
   method == known.meaning(:projection, "Lambert_Conformal_Conic_2SP")
     or method == known.meaning(:projection, "Albers_Conic_Equal_Area")

@@ -88,6 +88,22 @@ test "a known node is never overlooked, even where it doesn't belong" {
   for planted in with_node_planted(text, node) { expect verdict(text, planted) != :equivalent }
 }
 
+test "a datum has to be familiar, wherever it is" {
+  text = each(definitions())
+  node = each(
+    `ODD[DATUM["?",SPHEROID["s",9,9]]]`,
+    `ODD[vdatum["?"]]`,
+    `ODD[1,ODD[VERT_DATUM["?",2005]]]`,
+    `ODD[LOCAL_DATUM["?",0]]`,
+  )
+
+  for planted in with_node_planted(text, node) {
+    (listed, unlisted) = (changed(planted, "?", "shaft_1"), changed(planted, "?", "Shaft 2"))
+    expect verdict(listed, listed) == :equivalent
+    expect verdict(unlisted, unlisted) == :undecidable
+  }
+}
+
 test "a number that's added is noticed, wherever it is" {
   text = each(definitions()).replace("AUTHORITY", "CODE")
   for planted in with_node_planted(text, "5") { expect verdict(text, planted) != :equivalent }
