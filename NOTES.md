@@ -44,6 +44,8 @@
 - An unfamiliar parameter, a node such as EXTENSION, and a vertical or local datum's type have to
   say the same in both files, as many times, or the answer is undecidable. It's also undecidable if
   a grid has one of those and the files use different units of angles.
+- A datum inside a node that isn't interpreted, such as heights written inside a PROJCS, needs a
+  familiar name too. That's any node whose keyword ends in DATUM. Quoted text isn't searched.
 - A node inside a parameter matches only where the parameter's value is the same to the micrometer.
 - VERT_CS has no parameters, so one that's written there doesn't match one in Esri's VERTCS.
 - A prime meridian is read in its system's unit. If two agree only when it's read in degrees, as

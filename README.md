@@ -75,6 +75,7 @@ inside a number, and keeps the spaces and quotes in a name.
   base of a grid, that's when both files give its axes.
 - It's `equivalent` exactly when they have the same kinds of system, and in each pair of those:
   - the datums are familiar and the same, and the projections are the same
+  - no unfamiliar datum is named anywhere else, even in a part that isn't interpreted
   - there are as many axes, pointing the same ways in the same order. No name has changed places, and
     names match wherever the direction doesn't identify an axis
   - each number is within 0.1 mm on the ground, allowing for whole turns of longitude and either order

@@ -103,6 +103,7 @@ fn compare_systems(left: System, right: System) -> List<Finding> {
     + compare_projections(left, right)
     + compare_numbers(left, right)
     + compare_extras(left.extras, right.extras)
+    + check_other_datums(left, right)
 }
 
 // Nothing but the alias list shows that two datums are one. Unrelated datums can share an
@@ -118,6 +119,29 @@ fn judge_datums(left: Name, right: Name) -> Ruling {
     }
     (:unfamiliar(_), :unfamiliar(_)) => undecidable("neither has a name that's in the alias list")
   }
+}
+
+// Two extras that say the same still may not mean the same, if they name an unfamiliar datum.
+fn check_other_datums(left: System, right: System) -> List<Finding> {
+  claim not show_a_difference(result)
+  claim if promises.share_a_familiar_datum(left, right) {
+    are_harmless(result) == promises.name_no_unfamiliar_datum(left, right)
+  }
+
+  (first, second) = (other_unfamiliar_datums(left), other_unfamiliar_datums(right))
+  if first is none and second is none { return [] }
+
+  ruling = undecidable("its name isn't in the alias list")
+  [ruling.about("datum in a part that isn't interpreted", first, second)]
+}
+
+// The system's own datum is left out, since it has a finding already.
+fn other_unfamiliar_datums(system: System) -> Text? {
+  others = system.unfamiliar_datums.filter(
+    datum => system.datum.meaning is :familiar(_) or datum.meaning != system.datum.meaning
+  )
+
+  if others.is_empty() { none } else { others.map(datum => datum.source).join(",") }
 }
 
 fn compare_projections(left: System, right: System) -> List<Finding> {

@@ -32,6 +32,7 @@ spec fn same_numbers(a: System, b: System) -> Bool {
 
 spec fn same_meaning(a: System, b: System) -> Bool {
   same_names(a, b)
+    and a.unfamiliar_datums.is_empty() == b.unfamiliar_datums.is_empty()
     and same_axes(a, b)
     and same_numbers(a, b)
     and promises.extras_agree(a.extras, b.extras)
@@ -87,6 +88,7 @@ proof fn restyling_keeps_meaning(
   claim every i in 0..first.size { same_meaning(first[i], second[i]) } by {
     reordering_keeps_nodes(left[i].node, right[i].node)
     reordering_keeps_names(first[i], second[i], left[i].node, right[i].node, known)
+    reordering_keeps_datums(left[i].node, right[i].node, known)
     reordering_keeps_axes(first[i], second[i], left[i].node, right[i].node, known)
     reordering_keeps_numbers(first[i], second[i], left[i].node, right[i].node, known)
     reordering_keeps_extras(first[i], second[i], left[i], right[i], known)
@@ -144,6 +146,14 @@ proof fn reordering_keeps_names(x: System, y: System, a: Node, b: Node, known: A
   require readings.has_its_names(x, a, known), readings.has_its_names(y, b, known)
 
   claim same_names(x, y)
+}
+
+proof fn reordering_keeps_datums(a: Node, b: Node, known: Aliases) {
+  require have_same_nodes(a, b), readings.kind_of(a) is not none
+
+  claim readings.has_only_familiar_datums(a, known) == readings.has_only_familiar_datums(b, known)
+
+  permutation_has_same_items(a.items, b.items)
 }
 
 proof fn reordering_keeps_axes(x: System, y: System, a: Node, b: Node, known: Aliases) {

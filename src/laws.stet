@@ -17,8 +17,9 @@ pub proof fn file_order_is_ignored(left: [System], right: [System]) {
 // A file is never different from its copy, and is equivalent to it if its datums are familiar.
 pub proof fn a_copy_is_not_different(definition: [System]) {
   claim compare(definition, definition).verdict != :different
-  claim (compare(definition, definition).verdict == :equivalent)
-    == every system in definition { system.datum.meaning is :familiar(_) }
+  claim (compare(definition, definition).verdict == :equivalent) == every system in definition {
+    system.datum.meaning is :familiar(_) and system.unfamiliar_datums.is_empty()
+  }
 }
 
 // These harms are stated without the terms that define the verdicts, so they'd catch a slip in
@@ -59,7 +60,9 @@ spec fn are_reordered(left: Node, right: Node) -> Bool {
 // Components are plain, so their letter case and their layout have gone already.
 spec fn differ_only_in_style(left: [Component], right: [Component]) -> Bool {
   left.size == right.size and every i in 0..left.size {
-    are_reordered(left[i].node, right[i].node) and left[i].outer_extras == right[i].outer_extras
+    are_reordered(left[i].node, right[i].node)
+      and left[i].outer_items == right[i].outer_items
+      and left[i].outer_extras == right[i].outer_extras
   }
 }
 

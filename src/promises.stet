@@ -75,6 +75,10 @@ pub spec fn share_a_familiar_datum(left: System, right: System) -> Bool {
   left.datum.meaning is :familiar(_) and left.datum.meaning == right.datum.meaning
 }
 
+pub spec fn name_no_unfamiliar_datum(left: System, right: System) -> Bool {
+  left.unfamiliar_datums.is_empty() and right.unfamiliar_datums.is_empty()
+}
+
 spec fn changes_nothing(part: Part, measure: Measure) -> Bool {
   match part {
     :false_easting | :false_northing | :vertical_shift =>
@@ -219,6 +223,7 @@ pub spec fn projections_differ(left: System, right: System) -> Bool {
 pub spec fn are_interchangeable(left: System, right: System) -> Bool {
   left.kind == right.kind
     and share_a_familiar_datum(left, right)
+    and name_no_unfamiliar_datum(left, right)
     and axes_match(left.axes.list, right.axes.list)
     and projections_match(left, right)
     and numbers_agree(left, right)

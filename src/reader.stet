@@ -37,6 +37,10 @@ pub fn read_nodes(nodes: [Node], known: Aliases) -> List<System> {
     are_readings_of(result, readings.components_in_file(nodes), known)
   }
 
+  claim if succeeds and readings.have_no_unfamiliar_datums(result) {
+    every node in nodes { readings.has_only_familiar_datums(plain(node), known) }
+  }
+
   var systems = List<System>()
   for node in nodes { systems += read_components(node, known) }
 
@@ -49,13 +53,17 @@ fn read_components(node: Node, known: Aliases) -> List<System> {
     are_readings_of(result, readings.components_in(plain(node)), known)
   }
 
+  claim if succeeds and readings.have_no_unfamiliar_datums(result) {
+    readings.has_only_familiar_datums(plain(node), known)
+  }
+
   // A compound has no value but its name, so none is dropped.
   claim if succeeds { name_in(plain(node)) is not none }
 
   if keyword(node) != "COMPD_CS" { return [read_system(node, known)] }
 
   _ = elements.name(node)
-  var components = List<System>()
+  var components = List<System>(), outer_datums = List<Name>()
   for at, item in node.items {
     invariant are_readings_of(
       components,
@@ -63,19 +71,47 @@ fn read_components(node: Node, known: Aliases) -> List<System> {
       known,
     )
 
-    if item is :node(inner) and component_keywords.has(keyword(inner)) {
+    invariant outer_datums.is_empty() == every each in plain(node).items[..at] {
+      if each is :node(inner) and not component_keywords.has(inner.keyword) {
+        readings.has_only_familiar_datums(inner, known)
+      }
+    }
+
+    invariant if outer_datums.is_empty() and readings.have_no_unfamiliar_datums(components) {
+      every each in plain(node).items[..at] {
+        if each is :node(inner) { readings.has_only_familiar_datums(inner, known) }
+      }
+    }
+
+    :node(inner) = item else continue
+    if component_keywords.has(keyword(inner)) {
       components += read_components(inner, known)
+    } else {
+      outer_datums += find_unfamiliar_datums(inner, known)
     }
   }
 
   if components.size < 2 { fail invalid(node, "needs two coordinate systems") }
   spec first = components[0]
   keep_extras(edit components[0], node, :compound, component_keywords)
+  components[0].unfamiliar_datums += outer_datums
   proof readings.extras_are_apart(first, components[0], known)
   components
 }
 
 fn read_system(node: Node, known: Aliases) -> System {
+  claim if succeeds {
+    readings.is_reading_of(result, readings.lone_component(plain(node)), known)
+  }
+
+  var system = read_parts(node, known)
+  spec parts = system
+  system.unfamiliar_datums = find_unfamiliar_datums(node, known)
+  proof readings.extras_are_apart(parts, system, known)
+  system
+}
+
+fn read_parts(node: Node, known: Aliases) -> System {
   claim if succeeds { is_read_from(result, node, known) }
 
   match keyword(node) {

@@ -228,20 +228,30 @@ pub spec fn has_its_axes(system: System, node: Node, known: Aliases) -> Bool {
 
 // A whole file
 
-// This is a plain node for one system, with the extras of the compounds that it comes first in.
-pub spec data Component { node: Node, outer_extras: List<(Topic, Text)> }
+// This is a plain node for one system. It also has what isn't a system in the compounds that it
+// comes first in, both as items and as extras.
+pub spec data Component { node: Node, outer_items: List<Item>, outer_extras: List<(Topic, Text)> }
+
+pub spec fn lone_component(node: Node) -> Component {
+  Component { node, outer_items: [], outer_extras: [] }
+}
 
 const system_keywords: List<Str> = [
   "PROJCS", "GEOGCS", "GEOCCS", "VERT_CS", "VERTCS", "LOCAL_CS", "COMPD_CS",
 ]
 
 pub spec fn components_in(node: Node) -> [Component] {
-  if node.keyword != "COMPD_CS" { return [Component { node, outer_extras: [] }] }
+  if node.keyword != "COMPD_CS" { return [lone_component(node)] }
 
   inner = node.items.flat_map(item => components_in_item(item))
   first = inner.first() else return []
+  outer_items = first.outer_items + node.items.filter(item => is_other_node(item))
   outer_extras = first.outer_extras + other_nodes(node, :compound, system_keywords)
-  inner.with_item_at(0, Component { node: first.node, outer_extras })
+  inner.with_item_at(0, Component { node: first.node, outer_items, outer_extras })
+}
+
+spec fn is_other_node(item: Item) -> Bool {
+  item is :node(node) and not system_keywords.has(node.keyword)
 }
 
 pub spec fn components_in_item(item: Item) -> [Component] {
@@ -252,7 +262,22 @@ pub spec fn components_in_file(nodes: [Node]) -> [Component] {
   nodes.flat_map(node => components_in(plain(node)))
 }
 
+pub spec fn has_its_datums(system: System, component: Component, known: Aliases) -> Bool {
+  system.unfamiliar_datums.is_empty()
+    == (has_only_familiar_datums(component.node, known) and every item in component.outer_items {
+      if item is :node(outer) { has_only_familiar_datums(outer, known) }
+    })
+}
+
+pub spec fn have_no_unfamiliar_datums(systems: [System]) -> Bool {
+  every system in systems { system.unfamiliar_datums.is_empty() }
+}
+
 pub spec fn is_reading_of(system: System, component: Component, known: Aliases) -> Bool {
+  has_its_parts(system, component, known) and has_its_datums(system, component, known)
+}
+
+spec fn has_its_parts(system: System, component: Component, known: Aliases) -> Bool {
   has_its_names(system, component.node, known)
     and has_its_axes(system, component.node, known)
     and has_its_numbers(system, component.node, known)
@@ -260,7 +285,7 @@ pub spec fn is_reading_of(system: System, component: Component, known: Aliases) 
 }
 
 pub spec fn is_read_from(system: System, node: Node, known: Aliases) -> Bool {
-  is_reading_of(system, Component { node: plain(node), outer_extras: [] }, known)
+  has_its_parts(system, lone_component(plain(node)), known)
 }
 
 pub spec fn are_readings_of(systems: [System], components: [Component], known: Aliases) -> Bool {
@@ -268,9 +293,13 @@ pub spec fn are_readings_of(systems: [System], components: [Component], known: A
     and every i in 0..systems.size { is_reading_of(systems[i], components[i], known) }
 }
 
-// A compound adds to its first system's extras, which changes nothing else that was read.
+// Adding to a system's extras and unfamiliar datums changes nothing else that was read.
 pub proof fn extras_are_apart(before: System, after: System, known: Aliases) {
-  require identical(after, System { ..before, extras: after.extras })
+  require identical(after, System {
+    ..before,
+    extras: after.extras,
+    unfamiliar_datums: after.unfamiliar_datums,
+  })
 
   claim every node: Node {
     has_its_names(after, node, known) == has_its_names(before, node, known)

@@ -9,6 +9,7 @@ pub data System {
   source: Text,
   axes: Axes,
   datum: Name = Name { meaning: :unfamiliar(""), source: not_given },
+  unfamiliar_datums: List<Name> = [],  // These come from anywhere in its text, even an extra.
   projection: Name? = none,
   is_conic: Bool = false,  // It doesn't matter which of a cone's standard parallels is the first.
   base: Base? = none,
