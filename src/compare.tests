@@ -58,6 +58,14 @@ test "shifts to WGS 84" {
   expect outcome(with_in_datum(esri_wgs84, "TOWGS84[0,0,0]"), esri_wgs84) == "equivalent"
 }
 
+test "a zero shift says that the datum is WGS 84, which is news for any other" {
+  datum = on_datum(each("Pulkovo_1942", "MONREF 97"))
+  zero = with_in_datum(datum, "TOWGS84[0,0,0,0,0,0,0]")
+  expect outcome(zero, datum) == "undecidable; shift to WGS 84"
+  expect outcome(zero, zero) == "equivalent"
+  expect outcome(zero, datum, "datum: WGS84 = Pulkovo 1942 = MONREF 97") == "equivalent"
+}
+
 test "coordinates in grads aren't coordinates in degrees" {
   expect outcome(esri_wgs84, changed(esri_wgs84, "0.0174532925199433", "0.01570796326794897"))
     == "different; unit of the coordinates"
