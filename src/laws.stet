@@ -47,6 +47,17 @@ pub proof fn no_datum_is_assumed(file: [Node], other: [System], known: Aliases) 
   }
 }
 
+// A program that's given no shift to WGS 84 picks its own, and only for WGS 84 is that known.
+pub proof fn no_shift_is_assumed(first: [Node], second: [Node], at: Size, known: Aliases) {
+  claim if read_nodes(first, known) returns left
+      and read_nodes(second, known) returns right
+      and compare(left, right).verdict == :equivalent
+      and at < left.size
+      and left[at].datum.meaning != known.meaning(:datum, "WGS_1984") {
+    left[at].measures.has(:wgs84_shift) == right[at].measures.has(:wgs84_shift)
+  }
+}
+
 spec fn is_parameter(item: Item) -> Bool { item is :node(node) and node.keyword == "PARAMETER" }
 
 // This says that two nodes are the same, but for where their parameters are.

@@ -108,7 +108,7 @@ pub fn edited(original: Definition, edits: [Edit]) -> Definition {
 }
 
 // This is where a grid is, in degrees.
-pub data Site { meridian: Meridian, latitude: Latitude, has_true_scale: Bool }
+pub data Site { meridian: Meridian, latitude: Latitude, has_true_scale: Bool, has_zero_shift: Bool }
 pub type Meridian = Int where -180 <= it <= 180
 pub type Latitude = Int where -80 <= it <= 80
 
@@ -178,7 +178,7 @@ fn Writer.value(self, number: Number) -> F64 {
   usual = match number {
     :radius => 6378137.0
     :flattening => 298.257223563
-    :shift => 5.0
+    :shift => if @site.has_zero_shift { 0.0 } else { 5.0 }
     :prime_meridian | :northing | :height_shift => 0.0
     :unit => 1.0
     :central_meridian => F64(@site.meridian + 360 * @style.turns)

@@ -69,8 +69,13 @@ fn expected_for_number(number: Number, kind: Kind, site: Site, left: File, right
   givers = [left, right].filter(file => file.definition.gives(number, kind, file.style))
   movers = givers.filter(file => file.definition.moved.has(number))
   if givers.size == 1 {
-    changes_nothing =
-      number is :northing | :height_shift or (number == :scale and site.has_true_scale)
+    changes_nothing = match number {
+      :northing | :height_shift => true
+      :scale => site.has_true_scale
+      :shift => site.has_zero_shift and givers[0].definition.datum == :wgs84
+      else => false
+    }
+
     return unless(changes_nothing and movers.is_empty(), :undecidable)
   }
 
@@ -106,8 +111,29 @@ test "style never changes the verdict" (
   _ = check(site, left, File { definition: edited(definition, edits), style: right_style })
 }
 
+test "a number may be left out only if that changes nothing" {
+  site = Site { meridian: 0, latitude: 0, has_true_scale: true, has_zero_shift: true }
+  definition = Definition {
+    shape: each(made_up.Shape.all),
+    method: each(:transverse, :unlisted),
+    datum: each(made_up.Datum.all),
+  }
+
+  style = Style { is_esri: true }
+  for number in Number.all {
+    shorter = edited(definition, [:omit(number)])
+    _ = check(site, File { definition, style }, File { definition: shorter, style })
+  }
+}
+
 test "each change is noticed by itself, in each kind of system" {
-  site = Site { meridian: each(105, 180), latitude: 43, has_true_scale: false }
+  site = Site {
+    meridian: each(105, 180),
+    latitude: 43,
+    has_true_scale: false,
+    has_zero_shift: false,
+  }
+
   definition = Definition {
     shape: each(made_up.Shape.all),
     method: each(:transverse, :lambert, :unlisted),
