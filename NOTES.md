@@ -32,7 +32,7 @@
 - Standard parallels may be in either order if either file's projection is a familiar cone, and
   either file gives both.
 - A parameter or a TOWGS84 that only one file gives is undecidable, unless it's a zero false
-  easting, false northing or shift, or a scale of 1.
+  easting, false northing or vertical shift, a scale of 1, or a zero TOWGS84 on WGS 84 itself.
 - Two different TOWGS84s make the definitions different. Matching ones say nothing about the datum.
 - A system with no AXIS has the standard's: east then north, even for longitude and latitude. The
   axes of a grid's geographic base are compared only if both files give them.

@@ -211,11 +211,11 @@ fn compare_numbers(left: System, right: System) -> List<Finding> {
   claim are_harmless(result) == numbers_agree(left, right)
   claim show_a_difference(result) == promises.numbers_differ(left, right)
 
-  in_order = compare_measures(left.measures, right.measures, is_crossed: false)
+  in_order = compare_measures(left, right, is_crossed: false)
   has_a_pair = has_both_parallels(left) or has_both_parallels(right)
   if not has_a_pair or not (left.is_conic or right.is_conic) { return in_order }
 
-  crossed = compare_measures(left.measures, right.measures, is_crossed: true)
+  crossed = compare_measures(left, right, is_crossed: true)
   if misfit(crossed) < misfit(in_order) { crossed } else { in_order }
 }
 
@@ -236,26 +236,25 @@ table counterpart(part: Part, is_crossed: Bool) -> Part {
   _                    | _    => part
 }
 
-fn compare_measures(
-  left: Map<Part, Measure>,
-  right: Map<Part, Measure>,
-  is_crossed: Bool,
-) -> List<Finding> {
+fn compare_measures(left: System, right: System, is_crossed: Bool) -> List<Finding> {
   claim are_harmless(result) == promises.all_parts_agree(left, right, is_crossed)
-  claim show_a_difference(result) == promises.some_part_differs(left, right, is_crossed)
+  claim show_a_difference(result)
+    == promises.some_part_differs(left.measures, right.measures, is_crossed)
 
   var findings = List<Finding>()
   for at, part in Part.all {
     invariant are_harmless(findings)
       == every i in 0..at { promises.part_agrees(Part.all[i], left, right, is_crossed) }
-    invariant show_a_difference(findings)
-      == any i in 0..at { promises.part_differs(Part.all[i], left, right, is_crossed) }
+    invariant show_a_difference(findings) == any i in 0..at {
+      promises.part_differs(Part.all[i], left.measures, right.measures, is_crossed)
+    }
 
-    first: read Measure? = left.get(part)
-    second: read Measure? = right.get(counterpart(part, is_crossed))
+    first: read Measure? = left.measures.get(part)
+    second: read Measure? = right.measures.get(counterpart(part, is_crossed))
     ruling = match (first, second) {
       (some(a), some(b)) => judge_measures(part, a, b)
-      (some(only), none) | (none, some(only)) => judge_lone_measure(part, only)
+      (some(only), none) => judge_lone_measure(part, only, left)
+      (none, some(only)) => judge_lone_measure(part, only, right)
       (none, none) => continue
     }
 
@@ -285,8 +284,8 @@ fn judge_measures(part: Part, left: Measure, right: Measure) -> Ruling {
   different("the values differ by more than 0.1 mm on the ground")
 }
 
-fn judge_lone_measure(part: Part, only: Measure) -> Ruling {
-  if part.neutral_value() is some(neutral) and ground.agree(only.distances, neutral) {
+fn judge_lone_measure(part: Part, only: Measure, giver: System) -> Ruling {
+  if giver.neutral_value(part) is some(neutral) and ground.agree(only.distances, neutral) {
     return harmless("only one gives it, with a value that changes nothing")
   }
 

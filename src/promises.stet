@@ -79,11 +79,12 @@ pub spec fn name_no_unfamiliar_datum(left: System, right: System) -> Bool {
   left.unfamiliar_datums.is_empty() and right.unfamiliar_datums.is_empty()
 }
 
-spec fn changes_nothing(part: Part, measure: Measure) -> Bool {
+spec fn changes_nothing(part: Part, measure: Measure, giver: System) -> Bool {
   match part {
     :false_easting | :false_northing | :vertical_shift =>
       are_within_tolerance(measure.distances, [0])
-    :wgs84_shift => are_within_tolerance(measure.distances, [0, 0, 0, 0, 0, 0, 0])
+    :wgs84_shift =>
+      giver.is_on_wgs84 and are_within_tolerance(measure.distances, [0, 0, 0, 0, 0, 0, 0])
     :scale_factor => are_within_tolerance(measure.distances, [true_scale])
     else => false
   }
@@ -113,30 +114,22 @@ spec fn gives_two_parallels(system: System) -> Bool {
 
 // This says that a part is within 0.1 mm in the two systems, where a part that one leaves out has
 // to change nothing in the other.
-pub spec fn part_agrees(
-  part: Part,
-  left: Map<Part, Measure>,
-  right: Map<Part, Measure>,
-  is_crossed: Bool,
-) -> Bool {
-  match (left.get(part), right.get(opposite(part, is_crossed))) {
+pub spec fn part_agrees(part: Part, left: System, right: System, is_crossed: Bool) -> Bool {
+  match (left.measures.get(part), right.measures.get(opposite(part, is_crossed))) {
     (some(a), some(b)) => are_close(part, a.distances, b.distances)
-    (some(only), none) | (none, some(only)) => changes_nothing(part, only)
+    (some(only), none) => changes_nothing(part, only, left)
+    (none, some(only)) => changes_nothing(part, only, right)
     (none, none) => true
   }
 }
 
-pub spec fn all_parts_agree(
-  left: Map<Part, Measure>,
-  right: Map<Part, Measure>,
-  is_crossed: Bool,
-) -> Bool {
+pub spec fn all_parts_agree(left: System, right: System, is_crossed: Bool) -> Bool {
   every part: Part { part_agrees(part, left, right, is_crossed) }
 }
 
 pub spec fn numbers_agree(left: System, right: System) -> Bool {
-  all_parts_agree(left.measures, right.measures, false)
-    or (may_cross_parallels(left, right) and all_parts_agree(left.measures, right.measures, true))
+  all_parts_agree(left, right, false)
+    or (may_cross_parallels(left, right) and all_parts_agree(left, right, true))
 }
 
 // This says that both give a part, and that it's over 0.1 mm apart however either is read.

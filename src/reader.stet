@@ -106,6 +106,7 @@ fn read_system(node: Node, known: Aliases) -> System {
 
   var system = read_parts(node, known)
   spec parts = system
+  system.is_on_wgs84 = system.datum.meaning == known.meaning(:datum, "WGS_1984")
   system.unfamiliar_datums = find_unfamiliar_datums(node, known)
   proof readings.extras_are_apart(parts, system, known)
   system

@@ -263,10 +263,11 @@ pub spec fn components_in_file(nodes: [Node]) -> [Component] {
 }
 
 pub spec fn has_its_datums(system: System, component: Component, known: Aliases) -> Bool {
-  system.unfamiliar_datums.is_empty()
-    == (has_only_familiar_datums(component.node, known) and every item in component.outer_items {
-      if item is :node(outer) { has_only_familiar_datums(outer, known) }
-    })
+  system.is_on_wgs84 == (system.datum.meaning == known.meaning(:datum, "WGS_1984"))
+    and system.unfamiliar_datums.is_empty()
+      == (has_only_familiar_datums(component.node, known) and every item in component.outer_items {
+        if item is :node(outer) { has_only_familiar_datums(outer, known) }
+      })
 }
 
 pub spec fn have_no_unfamiliar_datums(systems: [System]) -> Bool {
@@ -293,11 +294,12 @@ pub spec fn are_readings_of(systems: [System], components: [Component], known: A
     and every i in 0..systems.size { is_reading_of(systems[i], components[i], known) }
 }
 
-// Adding to a system's extras and unfamiliar datums changes nothing else that was read.
+// Filling in these fields last changes nothing else that was read.
 pub proof fn extras_are_apart(before: System, after: System, known: Aliases) {
   require identical(after, System {
     ..before,
     extras: after.extras,
+    is_on_wgs84: after.is_on_wgs84,
     unfamiliar_datums: after.unfamiliar_datums,
   })
 

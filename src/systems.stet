@@ -9,6 +9,7 @@ pub data System {
   source: Text,
   axes: Axes,
   datum: Name = Name { meaning: :unfamiliar(""), source: not_given },
+  is_on_wgs84: Bool = false,
   unfamiliar_datums: List<Name> = [],  // These come from anywhere in its text, even an extra.
   projection: Name? = none,
   is_conic: Bool = false,  // It doesn't matter which of a cone's standard parallels is the first.
@@ -47,10 +48,11 @@ pub table Part         | title: Str                 | parameter: Quantity? {
 
 pub fn Part.is_longitude(self) -> Bool { self is :prime_meridian | :central_meridian }
 
-// Returns the value that has the same effect as leaving the part out, if there is one.
-pub fn Part.neutral_value(self) -> List<Micrometers>? {
-  match self {
-    :wgs84_shift => [0, 0, 0, 0, 0, 0, 0]
+// Returns the value that has the same effect as leaving a part out, if there is one. A program
+// that's given no shift for another datum uses one of its own, which needn't be zero.
+pub fn System.neutral_value(self, part: Part) -> List<Micrometers>? {
+  match part {
+    :wgs84_shift if @is_on_wgs84 => [0, 0, 0, 0, 0, 0, 0]
     :false_easting | :false_northing | :vertical_shift => [0]
     :scale_factor => [ground.true_scale]
     else => none
