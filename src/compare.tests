@@ -169,6 +169,14 @@ test "meridians on either side of 180 degrees can agree" {
   ) == "equivalent"
 }
 
+test "an azimuth or a grid angle may differ by a whole turn, but not by half of one" {
+  name = each("azimuth", "rectified_grid_angle")
+  oblique = extended(esri_utm48, "PARAMETER[\"{name}\",323.13]")
+  expect outcome(oblique, changed(oblique, "323.13", "-36.87")) == "equivalent"
+  expect outcome(oblique, changed(oblique, "323.13", each("143.13", "36.87", "-36.87000001")))
+    == "different; {name.replace("_", " ")}"
+}
+
 test "parameters are converted, but coordinates aren't" {
   expect outcome(gdal_utm48, in_grads(esri_utm48)) == "equivalent"
   expect utm48_with("0.0174532925199433", "0.01570796326794897") == "different; central meridian"
