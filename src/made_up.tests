@@ -126,7 +126,7 @@ pub data Style {
   angle_unit: AngleUnit = :degree,
   letter_case: Case = :mixed,
   order_seed: u64 = 1,
-  turns: Turns = 0,  // These are added to the central meridian.
+  turns: Turns = 0,  // These are added to the central meridian, the azimuth and the grid angle.
   is_rounded: Bool = false,
   crosses_parallels: Bool = false,
 }
@@ -185,8 +185,8 @@ fn Writer.value(self, number: Number) -> F64 {
     :latitude => F64(@site.latitude) + 0.1
     :first_parallel => F64(@site.latitude - 3)
     :second_parallel => F64(@site.latitude + 3)
-    :azimuth => 323.1
-    :grid_angle => 53.1
+    :azimuth => 323.1 + F64(360 * @style.turns)
+    :grid_angle => 53.1 + F64(360 * @style.turns)
     :scale => if @site.has_true_scale { 1.0 } else { 0.9996 }
     :easting => 500000.0
   }

@@ -144,6 +144,7 @@ test "each change is noticed by itself, in each kind of system" {
     angle_unit: each(made_up.AngleUnit.all),
     letter_case: :upper,
     order_seed: 2,
+    turns: -1,
     is_rounded: true,
     crosses_parallels: true,
   }

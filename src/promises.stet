@@ -92,7 +92,8 @@ spec fn changes_nothing(part: Part, measure: Measure, giver: System) -> Bool {
 
 spec fn are_close(part: Part, left: [Micrometers], right: [Micrometers]) -> Bool {
   match part {
-    :prime_meridian | :central_meridian => are_within_tolerance_on_equator(left, right)
+    :prime_meridian | :central_meridian | :azimuth | :rectified_grid_angle =>
+      are_within_tolerance_on_equator(left, right)
     else => are_within_tolerance(left, right)
   }
 }
