@@ -10,8 +10,6 @@
   Each number may differ by what amounts to 0.1 mm on the ground.
 - **Who supplies the aliases?** Both sides: a short standard list is built in, and `--aliases` adds
   the user's own.
-- **May an azimuth differ by a whole turn?** Today it may not, so 323.13 and -36.87 are called
-  different, though they're one direction. Only longitudes wrap around.
 
 ## Rules that must always hold
 1. Swapped axes always make two definitions different.
@@ -28,7 +26,7 @@
   unit over 20,000 km, and a flattening over the earth's radius, which tells GRS 80 from WGS 84.
 - Parts are compared one by one, and nothing is projected. So two definitions that reach one grid by
   different parameters are different.
-- A longitude may differ by whole turns.
+- A longitude, an azimuth or a rectified grid angle may differ by whole turns.
 - Standard parallels may be in either order if either file's projection is a familiar cone, and
   either file gives both.
 - A parameter or a TOWGS84 that only one file gives is undecidable, unless it's a zero false

@@ -78,9 +78,10 @@ inside a number, and keeps the spaces and quotes in a name.
   - no unfamiliar datum is named anywhere else, even in a part that isn't interpreted
   - there are as many axes, pointing the same ways in the same order. No name has changed places, and
     names match wherever the direction doesn't identify an axis
-  - each number is within 0.1 mm on the ground, allowing for whole turns of longitude and either order
-    of a cone's parallels. One that only one file gives has to change nothing, as a false northing of
-    0 does. A zero shift to WGS 84 changes nothing only if the datum is WGS 84
+  - each number is within 0.1 mm on the ground, allowing for whole turns of a longitude, an azimuth
+    or a grid angle, and either order of a cone's parallels
+  - a number that only one file gives changes nothing, as with a false northing of 0. A zero shift
+    to WGS 84 changes nothing only if the datum is WGS 84
   - the parts that aren't interpreted have the same fingerprints, and if a grid has any, the units of
     angles are the same.
 - It's `different` exactly when a pair of systems differ in kind, have datums or projections that the

@@ -265,8 +265,8 @@ fn compare_measures(left: System, right: System, is_crossed: Bool) -> List<Findi
 }
 
 fn values_agree(part: Part, left: [Micrometers], right: [Micrometers]) -> Bool {
-  if part.is_longitude() {
-    ground.agree_as_longitudes(left, right)
+  if part.wraps_around() {
+    ground.agree_up_to_turns(left, right)
   } else {
     ground.agree(left, right)
   }

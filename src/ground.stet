@@ -71,9 +71,9 @@ pub spec fn are_within_tolerance_on_equator(left: [Micrometers], right: [Microme
   }
 }
 
-// It's the gap that's reduced by whole turns, and not each longitude, or two that lie on either
+// It's the gap that's reduced by whole turns, and not each angle, or two that lie on either
 // side of 180 degrees would end up a turn apart.
-pub fn agree_as_longitudes(left: [Micrometers], right: [Micrometers]) -> Bool {
+pub fn agree_up_to_turns(left: [Micrometers], right: [Micrometers]) -> Bool {
   claim result == are_within_tolerance_on_equator(left, right)
 
   if left.size != right.size { return false }

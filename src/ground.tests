@@ -7,7 +7,7 @@ fn are_close(quantity: Quantity, left: F64, right: F64) -> Bool {
 }
 
 fn are_one_meridian(left: F64, right: F64) -> Bool {
-  agree_as_longitudes(distances(:angle, left), distances(:angle, right))
+  agree_up_to_turns(distances(:angle, left), distances(:angle, right))
 }
 
 test "the ways that programs round a number are harmless" {
@@ -26,7 +26,7 @@ test "small changes that move a survey are not" {
   expect not are_close(:length, 18_500_000.0, 18_500_000.000102)
 }
 
-test "only longitudes wrap around" {
+test "angles wrap around only where that's asked for" {
   expect are_one_meridian(105.0, -255.0)
   expect are_one_meridian(180.0, -180.0)
   expect are_one_meridian(-1e-10, 0.0)

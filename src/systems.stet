@@ -46,7 +46,9 @@ pub table Part         | title: Str                 | parameter: Quantity? {
   vertical_shift       | "vertical shift"           | :length
 }
 
-pub fn Part.is_longitude(self) -> Bool { self is :prime_meridian | :central_meridian }
+pub fn Part.wraps_around(self) -> Bool {
+  self is :prime_meridian | :central_meridian | :azimuth | :rectified_grid_angle
+}
 
 // Returns the value that has the same effect as leaving a part out, if there is one. A program
 // that's given no shift for another datum uses one of its own, which needn't be zero.
