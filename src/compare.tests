@@ -314,6 +314,13 @@ test "a compound system is compared a component at a time" {
     == "undecidable; EPOCH in the compound system"
 }
 
+test "what isn't interpreted in a compound stays with the systems that it's about" {
+  inner = "COMPD_CS[\"Pit\",{gdal_utm48},{gdal_baltic}]"
+  about_two = "COMPD_CS[\"Site\",{extended(inner, "SHIFT[5]")},{gdal_baltic}]"
+  about_three = "COMPD_CS[\"Site\",{inner},{gdal_baltic},SHIFT[5]]"
+  expect outcome(about_two, about_three).starts_with("undecidable; SHIFT in ")
+}
+
 test "parameter order doesn't matter inside an uninterpreted node either" {
   forward = extended(esri_utm48, `FIT[PARAMETER["a",1],PARAMETER["b",2]]`)
   backward = extended(esri_utm48, `FIT[PARAMETER["B",2],PARAMETER["a",1]]`)

@@ -69,3 +69,9 @@ test "heights and compounds that make no sense are refused" {
     == `PARAMETER "Direction" has to be 1 or -1`
   expect complaint("COMPD_CS[\"a\",{esri_baltic}]") == "COMPD_CS needs two coordinate systems"
 }
+
+test "a fitted system is refused in a compound too" {
+  fitted = "FITTED_CS[\"Pit\",PARAM_MT[\"Affine\"],{esri_utm48}]"
+  expect complaint("COMPD_CS[\"a\",{fitted},{esri_wgs84},{esri_baltic}]")
+    == "FITTED_CS isn't a kind of coordinate system that can be compared"
+}
