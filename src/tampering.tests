@@ -67,6 +67,25 @@ test "an unknown node is compared, wherever it is" {
   }
 }
 
+test "an unknown node can't move to other brackets unnoticed" {
+  text = each(definitions())
+  planted = with_node_planted(text, "ODD[1]").map(one => reader.read_systems(one, known))
+  for at, left in planted {
+    for right in planted[..at] { expect compare.compare(left, right).verdict == :undecidable }
+  }
+}
+
+test "a system that's refused by itself is refused anywhere in a compound" {
+  word = each("FITTED_CS", "GEOGCRS", "PROJCRS", "ProjectedCRS", "VERTCRS", "TIMECRS", "Mine_CS")
+  system = "{word}[\"a\"]"
+  expect verdict(mine_grid, system) is none
+
+  var components: List<Text> = [mine_grid, gdal_baltic]
+  components.insert(each(0..3), system)
+  compound = "COMPD_CS[\"Pit\",{components.join(",")}]"
+  expect verdict(mine_grid, each(compound, "COMPD_CS[\"Site\",{gdal_wgs84},{compound}]")) is none
+}
+
 test "a known node is never overlooked, even where it doesn't belong" {
   text = each(definitions())
   node = each(
