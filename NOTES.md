@@ -49,7 +49,9 @@
 - A prime meridian is read in its system's unit. If two agree only when it's read in degrees, as
   GDAL and Esri write it, the answer is undecidable.
 - Compound systems are compared a component at a time, in order, and the compound's own name is
-  ignored. A component that only one has, such as heights, is undecidable.
+  ignored. A component that only one has, such as heights, is undecidable. A node that isn't
+  interpreted has to be in a compound of the same components in both files. One whose keyword ends
+  in CS or CRS is taken for a component, and is refused if it can't be compared.
 - A user's alias line may join two datums that the standard list keeps apart. Their numbers are
   still compared.
 - `compare` refuses WKT 2, FITTED_CS, a parameter that's given twice, and a number too large for a

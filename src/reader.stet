@@ -86,6 +86,8 @@ fn read_components(node: Node, known: Aliases) -> List<System> {
     :node(inner) = item else continue
     if component_keywords.has(keyword(inner)) {
       components += read_components(inner, known)
+    } else if names_a_system(inner) {
+      fail unsupported(inner)
     } else {
       outer_datums += find_unfamiliar_datums(inner, known)
     }
@@ -93,7 +95,7 @@ fn read_components(node: Node, known: Aliases) -> List<System> {
 
   if components.size < 2 { fail invalid(node, "needs two coordinate systems") }
   spec first = components[0]
-  keep_extras(edit components[0], node, :compound, component_keywords)
+  keep_extras(edit components[0], node, :compound(components.size), component_keywords)
   components[0].unfamiliar_datums += outer_datums
   proof readings.extras_are_apart(first, components[0], known)
   components
@@ -122,10 +124,21 @@ fn read_parts(node: Node, known: Aliases) -> System {
     "VERT_CS" => read_vertical(node, known)
     "VERTCS" => read_esri_vertical(node, known)
     "LOCAL_CS" => read_local(node, known)
+    else => fail unsupported(node)
+  }
+}
+
+// Such a node gives some of a compound's coordinates, so it can't be set aside as an extra.
+fn names_a_system(node: Node) -> Bool {
+  keyword(node).ends_with("CS") or keyword(node).ends_with("CRS")
+}
+
+fn unsupported(node: Node) -> elements.Invalid {
+  match keyword(node) {
     "GEOGCRS" | "GEODCRS" | "PROJCRS" | "VERTCRS" | "ENGCRS" | "COMPOUNDCRS" | "BOUNDCRS" => {
-      fail invalid(node, "is WKT 2, and only WKT 1 can be compared")
+      invalid(node, "is WKT 2, and only WKT 1 can be compared")
     }
-    else => fail invalid(node, "isn't a kind of coordinate system that can be compared")
+    else => invalid(node, "isn't a kind of coordinate system that can be compared")
   }
 }
 

@@ -245,8 +245,9 @@ pub spec fn components_in(node: Node) -> [Component] {
 
   inner = node.items.flat_map(item => components_in_item(item))
   first = inner.first() else return []
+  count = Size.of(inner.size) else return []  // No file is too long for this.
   outer_items = first.outer_items + node.items.filter(item => is_other_node(item))
-  outer_extras = first.outer_extras + other_nodes(node, :compound, system_keywords)
+  outer_extras = first.outer_extras + other_nodes(node, :compound(count), system_keywords)
   inner.with_item_at(0, Component { node: first.node, outer_items, outer_extras })
 }
 

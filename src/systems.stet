@@ -91,7 +91,7 @@ pub fn Topic.title(self) -> Text {
 
 // The node that an extra was found in.
 pub type Place =
-  | compound
+  | compound(systems: Size)  // The count tells apart nested compounds that start together.
   | system
   | base
   | datum
@@ -106,7 +106,7 @@ pub type Place =
 
 fn Place.title(self) -> Text {
   match self {
-    :compound => "the compound system"
+    :compound(_) => "the compound system"
     :system => "the system"
     :base => "the geographic base"
     :datum => "the datum"
