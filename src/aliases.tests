@@ -49,6 +49,15 @@ test "a # inside a line is part of a name" {
   expect aliases.meaning(:datum, "Shaft") is :unfamiliar(_)
 }
 
+test "a comment after the names is refused, and isn't taken for part of one" {
+  expect complaint("\ndatum: Pit = WGS84 # The drillers said so.")
+    == "2: a comment needs a line of its own (in a name, put _ for a space beside the #)"
+}
+
+test "a comment ends at a lone carriage return, as any other line does" {
+  expect Aliases.standard_and("# Ours\rdatum: Pit = WGS84\r").are_same_datum("Pit", "WGS84")
+}
+
 test "a bad line is refused" {
   expect complaint("\nunit: metre = meter") == "2: expected datum:, projection: or parameter:"
   expect complaint("a = b") == "1: expected datum:, projection: or parameter:"
