@@ -82,3 +82,19 @@ test "two names are one datum just when a chain of lines links them" (lines: Lis
     }
   }
 }
+
+test "a comment never changes what a list means, though it may get it refused" {
+  comment = each("# Ours", " # Ours", "\t#ours", " #", "# 2010", " ## a = b", " # datum: Plant")
+  var lines: List<Text> = ["", "datum: Pit = WGS84", "", "datum: Plant = Shaft #2", ""]
+  at = each(0..lines.size)
+  has_own_line = lines[at].is_empty()
+  lines[at].add(comment)
+
+  aliases = Aliases.standard_and(lines.join(each("\n", "\r\n", "\r"))) catch _ {
+    expect not has_own_line
+    return
+  }
+
+  expect aliases.are_same_datum("Pit", "WGS84") and aliases.are_same_datum("Plant", "Shaft #2")
+  expect not aliases.are_same_datum("Pit", "Plant")
+}
