@@ -39,7 +39,8 @@ to a list of your own:
     parameter: FE = false_easting
 
 Lines that share a name are joined. Letter case doesn't matter, and a space is the same as an
-underscore. Ellipsoids and units need no aliases, since their numbers decide.
+underscore. Ellipsoids and units need no aliases, since their numbers decide. A comment needs a line
+of its own.
 
     $ tmp/main compare examples/site.prj examples/drillers.prj --aliases examples/aliases.txt
     equivalent

@@ -48,10 +48,19 @@ pub fn Aliases.standard_and(list: Str) -> Aliases {
 }
 
 fn Aliases.add_list(edit self, list: Str) {
-  var input = scan.new(list, scan.Comments { line: "#" })
+  var input = scan.new(list)
   while input.skip_to_token() is not none {
     start = input.offset()
-    (label, rest) = input.eat_until_one_of(line_ends).cut(':')
+    line = input.eat_until_one_of(line_ends)
+    if line.starts_with("#") { continue }
+    if seems_to_have_comment(line) {
+      fail input.error_at(
+        start,
+        "a comment needs a line of its own (in a name, put _ for a space beside the #)",
+      )
+    }
+
+    (label, rest) = line.cut(':')
     (some(kind), some(names)) = (Kind.from_name(name_key(label)), rest)
       else fail input.error_at(start, "expected datum:, projection: or parameter:")
 
@@ -64,6 +73,17 @@ fn Aliases.add_list(edit self, list: Str) {
 
   labels = @links.labels(@numbers.size)
   for name, number in @numbers { @groups[name] = labels[number] }
+}
+
+// A # with a space beside it looks like a comment, unless it's before a digit, as in Shaft #2.
+fn seems_to_have_comment(line: Str) -> Bool {
+  for at in 1..line.size {
+    if line[at] != '#' { continue }
+    next = line.get(at + 1) else return line[at - 1].is_space()
+    if next.is_space() or (line[at - 1].is_space() and not next.is_digit()) { return true }
+  }
+
+  false
 }
 
 fn Aliases.number_for(edit self, kind: Kind, key: Str) -> Size {

@@ -47,6 +47,9 @@ test "a # inside a line is part of a name" {
   aliases = Aliases.standard_and("datum: WGS84 = Shaft #2")
   expect aliases.are_same_datum("Shaft #2", "WGS84")
   expect aliases.meaning(:datum, "Shaft") is :unfamiliar(_)
+
+  spelled_out = Aliases.standard_and("datum: Shaft_#A = Shaft_#_3 = Shaft#")
+  expect spelled_out.are_same_datum("Shaft #A", each("Shaft # 3", "Shaft#"))
 }
 
 test "a comment after the names is refused, and isn't taken for part of one" {
