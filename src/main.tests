@@ -71,6 +71,17 @@ test "an alias list settles an unfamiliar datum" with scenarios {
   })
 }
 
+test "a second alias list doesn't quietly take the place of the first" with scenarios {
+  with_tool(() => {
+    write_file("a.prj", esri_wgs84)
+    write_file("b.prj", changed(esri_wgs84, "D_WGS_1984", "Pit"))
+    write_file("ours", "datum: Pit = WGS84\n")
+    write_file("theirs", "datum: Pit\n")
+    outcome = run_command("compare a.prj b.prj --aliases ours --aliases theirs")
+    expect outcome.exit_code == 2 and outcome.stdout == "" and outcome.stderr.contains("--aliases")
+  })
+}
+
 test "a definition that makes no sense gets no verdict" with scenarios {
   with_tool(() => {
     write_file("a.prj", esri_wgs84)
