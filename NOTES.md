@@ -54,6 +54,7 @@
   in CS or CRS is taken for a component, and is refused if it can't be compared.
 - A user's alias line may join two datums that the standard list keeps apart. Their numbers are
   still compared.
+- An option that's given twice is refused, so all of a user's aliases go in one file.
 - An alias line is refused if it seems to end in a comment: that's a # with a space beside it and no
   digit straight after it. `Shaft #2` is a name, and `Shaft #A` has to be written `Shaft_#A`.
 - `compare` refuses WKT 2, FITTED_CS, a parameter that's given twice, and a number too large for a

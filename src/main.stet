@@ -87,7 +87,7 @@ fn run(command: Command) -> u8 {
 }
 
 fn main() -> u8 {
-  command = cli.read<Command>("crsdiff") catch e { return cli.report(e) }
+  command = cli.read<Command>("crsdiff", reject_repeats: true) catch e { return cli.report(e) }
   run(command) catch trouble {
     io.report(trouble_exit_code, "crsdiff: {system.unquoted_line(trouble.message)}")
   }
