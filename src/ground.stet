@@ -71,8 +71,8 @@ pub spec fn are_within_tolerance_on_equator(left: [Micrometers], right: [Microme
   }
 }
 
-// It's the gap that's reduced by whole turns, and not each angle, or two that lie on either
-// side of 180 degrees would end up a turn apart.
+// It's the gap that's reduced by whole turns, and not each angle, or two that lie on either side
+// of 180 degrees would end up a turn apart.
 pub fn agree_up_to_turns(left: [Micrometers], right: [Micrometers]) -> Bool {
   claim result == are_within_tolerance_on_equator(left, right)
 

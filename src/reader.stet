@@ -97,7 +97,7 @@ fn read_components(node: Node, known: Aliases) -> List<System> {
   spec first = components[0]
   keep_extras(edit components[0], node, :compound(components.size), component_keywords)
   components[0].unfamiliar_datums += outer_datums
-  proof readings.extras_are_apart(first, components[0], known)
+  proof readings.late_fields_are_apart(first, components[0], known)
   components
 }
 
@@ -110,7 +110,7 @@ fn read_system(node: Node, known: Aliases) -> System {
   spec parts = system
   system.is_on_wgs84 = system.datum.meaning == known.meaning(:datum, "WGS_1984")
   system.unfamiliar_datums = find_unfamiliar_datums(node, known)
-  proof readings.extras_are_apart(parts, system, known)
+  proof readings.late_fields_are_apart(parts, system, known)
   system
 }
 

@@ -263,6 +263,7 @@ pub spec fn components_in_file(nodes: [Node]) -> [Component] {
   nodes.flat_map(node => components_in(plain(node)))
 }
 
+// These fields are worked out in the same way for every kind of system.
 pub spec fn has_its_datums(system: System, component: Component, known: Aliases) -> Bool {
   system.is_on_wgs84 == (system.datum.meaning == known.meaning(:datum, "WGS_1984"))
     and system.unfamiliar_datums.is_empty()
@@ -286,6 +287,7 @@ spec fn has_its_parts(system: System, component: Component, known: Aliases) -> B
     and said_by(system.extras) == extras_in(component.node, known) + component.outer_extras
 }
 
+// This leaves out `has_its_datums`, which is settled once the parts have been read.
 pub spec fn is_read_from(system: System, node: Node, known: Aliases) -> Bool {
   has_its_parts(system, lone_component(plain(node)), known)
 }
@@ -296,7 +298,7 @@ pub spec fn are_readings_of(systems: [System], components: [Component], known: A
 }
 
 // Filling in these fields last changes nothing else that was read.
-pub proof fn extras_are_apart(before: System, after: System, known: Aliases) {
+pub proof fn late_fields_are_apart(before: System, after: System, known: Aliases) {
   require identical(after, System {
     ..before,
     extras: after.extras,
