@@ -10,6 +10,25 @@
   Each number may differ by what amounts to 0.1 mm on the ground.
 - **Who supplies the aliases?** Both sides: a short standard list is built in, and `--aliases` adds
   the user's own.
+- **Should names or AUTHORITY codes that disagree raise a doubt?** Today they're only labels. So two
+  Mercator_1SP grids that differ just in their codes, EPSG 3857 and 3395, are equivalent, though a
+  program that goes by the code would put them kilometers apart. They could be undecidable.
+- **Is an unfamiliar projection the same as one of its name?** Today it is, even if that's "unknown"
+  or empty, and a lone scale of 1 is harmless in it, though its default isn't known. It could need
+  the alias list, as a datum does.
+- **Does the order of nodes that aren't interpreted matter?** Today `ROTATE[30],SHIFT[5]` is
+  equivalent to `SHIFT[5],ROTATE[30]`, and so are two EXTENSIONs in either order. That could be
+  undecidable.
+- **Should axes that only one file gives be checked against the standard's?** For a grid's
+  geographic base they aren't, even if they're swapped or point west. For the grid they are, so a
+  polar grid whose axes both point south is different from one that gives none. Either could be
+  undecidable.
+- **Should the alias list be checked for slips?** Today any name is accepted. So with a typing
+  mistake, as in `datum: Pit = WGS-84`, Pit is different from WGS 84. And one name on two lines
+  joins them without warning, even WGS 84 to MONREF 97, or a false easting to a false northing.
+  Joining two of the standard list's lines could be refused.
+- **Is one grid that's reached by other parameters different?** Today it is, as with a prime meridian
+  of 5 and a central meridian of 100, beside 0 and 105. Telling would take projecting points.
 
 ## Rules that must always hold
 1. Swapped axes always make two definitions different.
@@ -24,8 +43,7 @@
 ## Other rules that a user would notice
 - The 0.1 mm applies to each number by itself. An angle is measured along the equator, a scale or a
   unit over 20,000 km, and a flattening over the earth's radius, which tells GRS 80 from WGS 84.
-- Parts are compared one by one, and nothing is projected. So two definitions that reach one grid by
-  different parameters are different.
+- Parts are compared one by one, and nothing is projected.
 - A longitude, an azimuth or a rectified grid angle may differ by whole turns.
 - Standard parallels may be in either order if either file's projection is a familiar cone, and
   either file gives both.
@@ -37,11 +55,13 @@
 - Axes are swapped if their names change places, even when their directions don't. If directions
   can't tell axes apart and their names don't match, the answer is undecidable.
 - Names of systems, ellipsoids, meridians and units are only labels, and so are AUTHORITY codes.
-  An AUTHORITY that has a node inside it is a part that isn't interpreted.
+  An AUTHORITY that has a node inside it is a part that isn't interpreted, and one that's inside
+  such a part has to match like the rest of it.
 - An unfamiliar projection matches one of the same name, and is undecidable beside any other.
 - An unfamiliar parameter, a node such as EXTENSION, and a vertical or local datum's type have to
   say the same in both files, as many times, or the answer is undecidable. It's also undecidable if
   a grid has one of those and the files use different units of angles.
+- Numbers in those parts are compared as floats, so digits after about the 16th don't count.
 - A datum inside a node that isn't interpreted, such as heights written inside a PROJCS, needs a
   familiar name too. That's any node whose keyword ends in DATUM. Quoted text isn't searched.
 - A node inside a parameter matches only where the parameter's value is the same to the micrometer.

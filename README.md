@@ -69,7 +69,8 @@ inside a number, and keeps the spaces and quotes in a name.
   converted from its own unit to a distance on the ground. The formulas are proved, but how little
   their floats round is only tested.
 - Every other node is kept for the comparison, apart from authority codes. It's kept as a
-  fingerprint, and it's only tested that nodes which say different things have different ones.
+  fingerprint, which holds its numbers to about 16 digits. It's only tested that nodes which say
+  different things have different ones.
 
 **The verdict** ([promises.stet](src/promises.stet)), for any two definitions that have been read:
 - If two axes have exchanged their directions or their names, it's `different`. For the geographic
@@ -83,14 +84,16 @@ inside a number, and keeps the spaces and quotes in a name.
     or a grid angle, and either order of a cone's parallels
   - a number that only one file gives changes nothing, as with a false northing of 0. A zero shift
     to WGS 84 changes nothing only if the datum is WGS 84
-  - the parts that aren't interpreted have the same fingerprints, and if a grid has any, the units of
-    angles are the same.
+  - the parts that aren't interpreted have the same fingerprints, in any order, and if a grid has
+    any, the units of angles are the same.
 - It's `different` exactly when a pair of systems differ in kind, have datums or projections that the
   alias list keeps apart, have axes that differ in number, point other ways or have changed places,
   or both give a number that's over 0.1 mm apart however it's read.
 
 **Laws** ([laws.stet](src/laws.stet)):
 - The verdict is the same whichever file comes first, and a file is never `different` from its copy.
+- A file is never `equivalent` to anything if a datum at any depth of it is unfamiliar. A datum is a
+  node whose keyword ends in DATUM, so this doesn't cover one that's named in a quoted text.
 - Moving a system's parameters, or changing the case of keywords, words and names, doesn't change the
   verdict. That takes names to be alike if they have the same key, and it's only tested that a name
   has one key in either case. It's also only tested that the case of an exponent's E doesn't matter,
