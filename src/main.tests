@@ -1,6 +1,6 @@
 // These tests run the real main on a simulated machine.
 import server/scenarios { CommandResult, run_command, write_file }
-import ./samples { changed, esri_wgs84 }
+import ./samples { changed, esri_wgs84, extended, site_grid }
 
 fn with_tool(scene: fn()) { scenarios.run(main, autostart: false, scene) }
 
@@ -98,5 +98,81 @@ test "a name can't add lines or escapes to a report" with scenarios {
     write_file("b.prj", changed(esri_wgs84, "D_WGS_1984", "\u{1b}[2J\nequivalent"))
     expect run_command("compare a.prj b.prj").stdout
       .ends_with("  b.prj  DATUM[\"\u{fffd}[2J\u{fffd}equivalent\"]\n")
+  })
+}
+
+// Compares a.prj with b.prj. The list, if there is one, is in aliases.txt.
+fn compare_texts(left: Str, right: Str, alias_list: Str = "") -> CommandResult {
+  write_file("a.prj", left)
+  write_file("b.prj", right)
+  if alias_list == "" { return run_command("compare a.prj b.prj") }
+
+  write_file("aliases.txt", alias_list)
+  run_command("compare a.prj b.prj --aliases aliases.txt")
+}
+
+fn with_epsg(text: Str, code: Str) -> Text { extended(text, "AUTHORITY[\"EPSG\",\"{code}\"]") }
+
+const drillers_grid = changed(site_grid, "Site", "Drillers")
+
+test "codes that disagree raise a doubt, and aren't listed as harmless" with scenarios {
+  with_tool(() => {
+    doubt = """
+      undecidable
+
+      undecidable: authority code (the codes disagree, and some programs go by the code)
+        a.prj  AUTHORITY["EPSG","32648"]
+        b.prj  AUTHORITY["EPSG","32647"]
+
+      """
+    ours = with_epsg(site_grid, "32648")
+    expect compare_texts(ours, with_epsg(site_grid, "32647"))
+      == CommandResult { exit_code: 3, stdout: doubt }
+    expect compare_texts(ours, with_epsg(drillers_grid, "32647"))
+      == CommandResult { exit_code: 3, stdout: doubt + "\nharmless: name (--all shows these)\n" }
+
+    names = """
+
+      harmless: name (names and authority codes are only labels)
+        a.prj  PROJCS["Site"]
+        b.prj  PROJCS["Drillers"]
+
+      """
+    expect run_command("compare --all a.prj b.prj")
+      == CommandResult { exit_code: 3, stdout: doubt + names }
+  })
+}
+
+test "each component of a compound has a code of its own" with scenarios {
+  with_tool(() => {
+    heights = `VERT_CS["Heights",VERT_DATUM["Baltic_1977",2005],UNIT["metre",1],AXIS["H",UP]]`
+    ours = "COMPD_CS[\"Site\",{with_epsg(site_grid, "32648")},{with_epsg(heights, "5705")}]"
+    expected = """
+      undecidable
+
+      undecidable: authority code (the codes disagree, and some programs go by the code)
+        a.prj  AUTHORITY["EPSG","5705"]
+        b.prj  AUTHORITY["EPSG","5612"]
+
+      """
+    expect compare_texts(ours, changed(ours, "5705", "5612"))
+      == CommandResult { exit_code: 3, stdout: expected }
+  })
+}
+
+test "codes that agree, come from two authorities or are on a base are labels" with scenarios {
+  with_tool(() => {
+    ours = with_epsg(site_grid, "32648")
+    expect compare_texts(ours, extended(drillers_grid, `AUTHORITY["epsg",32648]`))
+      == CommandResult { stdout: "equivalent\n\nharmless: name (--all shows these)\n" }
+
+    theirs = extended(drillers_grid, `AUTHORITY["ESRI","102048"]`)
+    expect compare_texts(
+      changed(ours, "433]", `433],AUTHORITY["EPSG","4326"]`),
+      changed(theirs, "433]", `433],AUTHORITY["EPSG","4979"]`),
+    )
+      == CommandResult {
+        stdout: "equivalent\n\nharmless: name, name of the geographic base (--all shows these)\n",
+      }
   })
 }

@@ -21,6 +21,14 @@ pub const esri_utm48: Text = `PROJCS["WGS_1984_UTM_Zone_48N",`
   + `PARAMETER["False_Northing",0.0],PARAMETER["Central_Meridian",105.0],`
   + `PARAMETER["Scale_Factor",0.9996],PARAMETER["Latitude_Of_Origin",0.0],UNIT["Meter",1.0]]`
 
+// This is zone 48 again, with no codes or axes.
+pub const site_grid: Text = `PROJCS["Site",GEOGCS["Base",DATUM["WGS_1984",`
+  + `SPHEROID["WGS 84",6378137,298.257223563]],PRIMEM["Greenwich",0],`
+  + `UNIT["degree",0.0174532925199433]],PROJECTION["Transverse_Mercator"],`
+  + `PARAMETER["latitude_of_origin",0],PARAMETER["central_meridian",105],`
+  + `PARAMETER["scale_factor",0.9996],PARAMETER["false_easting",500000],`
+  + `PARAMETER["false_northing",0],UNIT["metre",1]]`
+
 pub const geocentric: Text = `GEOCCS["WGS 84",DATUM["WGS_1984",`
   + `SPHEROID["WGS 84",6378137,298.257223563]],PRIMEM["Greenwich",0],UNIT["metre",1]]`
 
