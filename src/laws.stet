@@ -47,6 +47,24 @@ pub proof fn no_datum_is_assumed(file: [Node], other: [System], known: Aliases) 
   }
 }
 
+// A program that goes by an authority's code finds the same one in two equivalent systems,
+// whichever it picks.
+pub proof fn no_code_is_overlooked(first: [Node], second: [Node], at: Size, known: Aliases) {
+  spec (ours, theirs) = (components_in_file(first), components_in_file(second))
+
+  require at < ours.size, at < theirs.size
+
+  claim if read_nodes(first, known) returns left
+      and read_nodes(second, known) returns right
+      and compare(left, right).verdict == :equivalent {
+    every a in readings.codes_in(ours[at].node) {
+      every b in readings.codes_in(theirs[at].node) {
+        if a.0 == b.0 { a.1 == b.1 }
+      }
+    }
+  }
+}
+
 // A program that's given no shift to WGS 84 picks its own, and only for WGS 84 is that known.
 pub proof fn no_shift_is_assumed(first: [Node], second: [Node], at: Size, known: Aliases) {
   claim if read_nodes(first, known) returns left

@@ -55,11 +55,19 @@ pub table Number   | step: F64 | name_in_gdal: Str                   | name_in_e
 
 pub type Axes = usual | swapped | reversed | one_more
 
+// Each system in a definition has this code, if its style gives codes.
+pub table Code | authority: Str | value: Str {
+  ours         | "Us"           | "1"
+  also_ours    | "Us"           | "2"
+  theirs       | "Them"         | "2"
+}
+
 pub data Definition {
   shape: Shape,
   method: Method,
   datum: Datum = :listed,
   axes: Axes = :usual,
+  code: Code = :ours,
   in_feet: Bool = false,
   has_extension: Bool = false,
   has_tilt: Bool = false,  // This is an unfamiliar parameter.
@@ -74,6 +82,7 @@ pub type Edit =
   | method(Method)
   | datum(Datum)
   | axes(Axes)
+  | code(Code)
   | feet
   | extension
   | tilt
@@ -85,6 +94,7 @@ pub fn all_edits() -> List<Edit> {
     + Method.all.map(method => Edit.method(method))
     + Datum.all.map(datum => Edit.datum(datum))
     + Axes.all.map(axes => Edit.axes(axes))
+    + Code.all.map(code => Edit.code(code))
     + [:feet, :extension, :tilt]
 }
 
@@ -98,6 +108,7 @@ pub fn edited(original: Definition, edits: [Edit]) -> Definition {
       :method(method) => definition.method = method
       :datum(datum) => definition.datum = datum
       :axes(axes) => definition.axes = axes
+      :code(code) => definition.code = code
       :feet => definition.in_feet = not definition.in_feet
       :extension => definition.has_extension = not definition.has_extension
       :tilt => definition.has_tilt = not definition.has_tilt
@@ -119,12 +130,14 @@ pub table AngleUnit | radians: Str          | per_degree: F64 {
 }
 
 pub type Case = mixed | upper | lower
+pub type CodeStyle = quoted | bare | left_out
 pub type Turns = Int where -1 <= it <= 1
 
 pub data Style {
   is_esri: Bool = false,
   angle_unit: AngleUnit = :degree,
   letter_case: Case = :mixed,
+  codes: CodeStyle = :quoted,
   order_seed: u64 = 1,
   turns: Turns = 0,  // These are added to the central meridian, the azimuth and the grid angle.
   is_rounded: Bool = false,
@@ -209,7 +222,13 @@ fn Writer.system(self, kind: Kind) -> Text {
   size = if kind == :geographic { @radians_per_unit() } else { @meters_per_unit() }
   var rest = loose + [node("UNIT", "Unit", ["{size * @value(:unit)}"])] + @axes(kind)
   if @definition.has_extension { rest.push(`EXTENSION["Grid","Site.gsb"]`) }
-  if not @style.is_esri { rest.push(`AUTHORITY["Us","1"]`) }
+
+  code = @definition.code
+  match @style.codes {
+    :quoted => rest.push(node("AUTHORITY", code.authority, ["\"{code.value}\""]))
+    :bare => rest.push("AUTHORITY[{code.authority},{code.value}]")
+    :left_out => {}
+  }
 
   name = "System {@style.order_seed}"
   per_degree = @style.angle_unit.per_degree

@@ -47,6 +47,12 @@ fn expected_for_system(kind: Kind, site: Site, left: File, right: File) -> Verdi
     unless(a.has_extension == b.has_extension and a.has_tilt == b.has_tilt, :undecidable),
   ]
 
+  if left.style.codes != :left_out and right.style.codes != :left_out {
+    verdicts.push(
+      unless(a.code.authority != b.code.authority or a.code.value == b.code.value, :undecidable)
+    )
+  }
+
   if kind == :grid {
     are_familiar = a.method.is_familiar and b.method.is_familiar
     verdicts.push(
@@ -143,6 +149,7 @@ test "each change is noticed by itself, in each kind of system" {
     is_esri: true,
     angle_unit: each(made_up.AngleUnit.all),
     letter_case: :upper,
+    codes: :bare,
     order_seed: 2,
     turns: -1,
     is_rounded: true,

@@ -150,6 +150,28 @@ pub spec fn has_its_names(system: System, node: Node, known: Aliases) -> Bool {
     and has_its_projection(system, node, known)
 }
 
+// The authority codes
+
+// This is a value without its quotes. A plain number still has the case of its exponent.
+spec fn unquoted(item: Item) -> Text {
+  match item {
+    :quoted(text) | :word(text) => text
+    :number(digits) => digits.lower_ascii()
+    :node(_) => ""
+  }
+}
+
+// This is an authority's name, and the code that it gives.
+pub spec fn code_in(node: Node) -> (Text, Text)? {
+  [authority, code, ..] = values_in(node) else return none
+  (aliases.join_words(unquoted(authority)), unquoted(code))
+}
+
+// A node's own codes are those directly inside it.
+pub spec fn codes_in(node: Node) -> [(Text, Text)] {
+  nodes_in(node, "AUTHORITY").filter_map(each => code_in(each))
+}
+
 // The axes
 
 pub spec fn axis_in(node: Node) -> Axis? {

@@ -123,6 +123,38 @@ test "a datum has to be familiar, wherever it is" {
   }
 }
 
+// Returns the keywords of the nodes that are open at each closing bracket, outermost first.
+fn paths_to_brackets(text: Str) -> List<List<Str>> {
+  var paths = List<List<Str>>(), open = List<Str>(), start = 0
+  for at, byte in text.bytes {
+    if byte == '[' { open.push(text[start..at]) }
+    if byte is '[' | ',' { start = at + 1 }
+    if byte == ']' {
+      paths.push(open)
+      _ = open.pop()
+    }
+  }
+
+  paths
+}
+
+test "a code counts in a system's own brackets, and is a label in those of its parts" {
+  text = each(definitions())
+  ours = with_node_planted(text, `AUTHORITY["Us","1E1"]`)
+  agreeing = with_node_planted(text, each("authority[us,1E1]", `AUTHORITY["Them","2"]`))
+  disagreeing = with_node_planted(text, each(`AUTHORITY["Us","2"]`, "authority[US,2]"))
+  for at, path in paths_to_brackets(text) {
+    // Whatever is inside a node that isn't interpreted has to match anyway.
+    if path.has("FIT") or path.has("AUTHORITY") or ours[at].contains(`"tilt",2,`) { continue }
+
+    is_a_system = path.count(keyword => keyword != "COMPD_CS") == 1
+    expect verdict(ours[at], text) == :equivalent
+    expect verdict(ours[at], agreeing[at]) == :equivalent
+    expect verdict(ours[at], disagreeing[at])
+      == if is_a_system { :undecidable } else { :equivalent }
+  }
+}
+
 test "a number that's added is noticed, wherever it is" {
   text = each(definitions()).replace("AUTHORITY", "CODE")
   for planted in with_node_planted(text, "5") { expect verdict(text, planted) != :equivalent }
