@@ -10,9 +10,6 @@
   Each number may differ by what amounts to 0.1 mm on the ground.
 - **Who supplies the aliases?** Both sides: a short standard list is built in, and `--aliases` adds
   the user's own.
-- **Should names or AUTHORITY codes that disagree raise a doubt?** Today they're only labels. So two
-  Mercator_1SP grids that differ just in their codes, EPSG 3857 and 3395, are equivalent, though a
-  program that goes by the code would put them kilometers apart. They could be undecidable.
 - **Is an unfamiliar projection the same as one of its name?** Today it is, even if that's "unknown"
   or empty, and a lone scale of 1 is harmless in it, though its default isn't known. It could need
   the alias list, as a datum does.
@@ -39,6 +36,7 @@
 5. The answer is the same whichever file I name first.
 6. Reprinting keeps every number's original digits.
 7. Two definitions are called different only if some part is known to differ.
+8. Two systems whose own codes from one authority disagree are never called equivalent.
 
 ## Other rules that a user would notice
 - The 0.1 mm applies to each number by itself. An angle is measured along the equator, a scale or a
@@ -54,8 +52,11 @@
   axes of a grid's geographic base are compared only if both files give them.
 - Axes are swapped if their names change places, even when their directions don't. If directions
   can't tell axes apart and their names don't match, the answer is undecidable.
-- Names of systems, ellipsoids, meridians and units are only labels, and so are AUTHORITY codes.
-  An AUTHORITY that has a node inside it is a part that isn't interpreted, and one that's inside
+- Names of systems, ellipsoids, meridians and units are only labels.
+- An AUTHORITY's first value names the authority, and its second is the code. Codes are compared as
+  text, so 32648.0 disagrees with 32648. If a system has several, each counts and all are shown, so
+  one with two codes from one authority is undecidable even beside its copy.
+- An AUTHORITY that has a node inside it is also a part that isn't interpreted, and one that's inside
   such a part has to match like the rest of it.
 - An unfamiliar projection matches one of the same name, and is undecidable beside any other.
 - An unfamiliar parameter, a node such as EXTENSION, and a vertical or local datum's type have to

@@ -26,6 +26,17 @@ Build it with `stet build`, which writes tmp/main.
 It exits with 2 if a file can't be read or understood, and says where. `--all` shows the harmless
 differences in full.
 
+## Authority codes
+
+Some programs go by a system's code, such as `AUTHORITY["EPSG","32648"]`, and ignore its numbers. So
+if two systems have codes from one authority that disagree, the answer is at best `undecidable`. Find
+out which is right, the code or the numbers, and correct the file.
+
+That goes for each component of a compound too. Letter case and quotes don't matter, and codes that
+agree settle nothing. These are only labels: a code that only one file gives, codes from different
+authorities, and codes on a compound itself, a grid's geographic base, a datum, an ellipsoid, a
+meridian, a projection or a unit.
+
 ## Aliases
 
 A datum is only equivalent to another if the alias list says so, even if their names match. A
@@ -64,18 +75,19 @@ white space, quote marks and the shape of brackets. So it's only tested that rep
 inside a number, and keeps the spaces and quotes in a name.
 
 **Reading** ([readings.stet](src/readings.stet) and its parts). For every kind of system:
-- The kind, datum, projection and axes that are compared are those in the text.
+- The kind, authority codes, datum, projection and axes that are compared are those in the text.
 - So are the ellipsoid, shift to WGS 84, prime meridian, units and familiar parameters. Each number is
   converted from its own unit to a distance on the ground. The formulas are proved, but how little
   their floats round is only tested.
-- Every other node is kept for the comparison, apart from authority codes. It's kept as a
-  fingerprint, which holds its numbers to about 16 digits. It's only tested that nodes which say
+- Every other node is kept for the comparison, apart from the codes that are only labels. It's kept
+  as a fingerprint, which holds its numbers to about 16 digits. It's only tested that nodes which say
   different things have different ones.
 
 **The verdict** ([promises.stet](src/promises.stet)), for any two definitions that have been read:
 - If two axes have exchanged their directions or their names, it's `different`. For the geographic
   base of a grid, that's when both files give its axes.
 - It's `equivalent` exactly when they have the same kinds of system, and in each pair of those:
+  - no two of their own codes from one authority disagree
   - the datums are familiar and the same, and the projections are the same
   - no unfamiliar datum is named anywhere else, even in a part that isn't interpreted
   - there are as many axes, pointing the same ways in the same order. No name has changed places, and
@@ -94,6 +106,8 @@ inside a number, and keeps the spaces and quotes in a name.
 - The verdict is the same whichever file comes first, and a file is never `different` from its copy.
 - A file is never `equivalent` to anything if a datum at any depth of it is unfamiliar. A datum is a
   node whose keyword ends in DATUM, so this doesn't cover one that's named in a quoted text.
+- Two files are never `equivalent` if a pair of their systems have codes of their own from one
+  authority that disagree.
 - Moving a system's parameters, or changing the case of keywords, words and names, doesn't change the
   verdict. That takes names to be alike if they have the same key, and it's only tested that a name
   has one key in either case. It's also only tested that the case of an exponent's E doesn't matter,

@@ -4,7 +4,7 @@ import ./ground { Micrometers }
 import ./promises {
   are_interchangeable, are_known_to_differ, extras_agree, have_swapped_axes, numbers_agree,
 }
-import ./systems { Axes, Base, Extra, Measure, Name, Part, System, Topic, not_given }
+import ./systems { Axes, Base, Code, Extra, Measure, Name, Part, System, Topic, not_given }
 
 pub type Verdict = equivalent | undecidable | different
 
@@ -94,16 +94,45 @@ fn compare_systems(left: System, right: System) -> List<Finding> {
   }
 
   named: List<Finding> = [
-    harmless(only_labels).about("name", left.source, right.source),
     judge_datums(left.datum, right.datum).about("datum", left.datum.source, right.datum.source),
     judge_axes(left.axes, right.axes).about("axes", left.axes.source, right.axes.source),
   ]
 
-  named
+  compare_labels(left, right)
+    + named
     + compare_projections(left, right)
     + compare_numbers(left, right)
     + compare_extras(left.extras, right.extras)
     + check_other_datums(left, right)
+}
+
+// Codes that agree settle nothing, so they're shown as a part of the name.
+fn compare_labels(left: System, right: System) -> List<Finding> {
+  claim are_harmless(result) == promises.codes_agree(left.codes.list, right.codes.list)
+  claim not show_a_difference(result)
+
+  if not codes_disagree(left.codes.list, right.codes.list) {
+    return [harmless(only_labels).about("name", left.source, right.source)]
+  }
+
+  doubt = undecidable("the codes disagree, and some programs go by the code")
+  [
+    harmless(only_labels).about("name", left.source_without_codes, right.source_without_codes),
+    doubt.about("authority code", left.codes.source, right.codes.source),
+  ]
+}
+
+// A file may give several codes from one authority, and a program may go by any of them. If any two
+// disagree, then one of them disagrees with the other file's last, so not every pair is tried.
+fn codes_disagree(left: [Code], right: [Code]) -> Bool {
+  claim result == not promises.codes_agree(left, right)
+
+  contradict_last_codes(left, right) or contradict_last_codes(right, left)
+}
+
+fn contradict_last_codes(codes: [Code], others: [Code]) -> Bool {
+  last_values = Map.of(others, code => (code.authority, code.value))
+  codes.any(code => last_values.get(code.authority) is some(value) and value != code.value)
 }
 
 // Nothing but the alias list shows that two datums are one. Unrelated datums can share an

@@ -99,10 +99,37 @@ test "what isn't interpreted has to be there as many times in both" {
     == "undecidable; SHIFT in the system"
 }
 
-test "an authority code is only a label, but a node inside it isn't" {
+test "another authority's code is only a label, but a node inside it isn't" {
   expect outcome(extended(esri_wgs84, `AUTHORITY["Us",1]`), gdal_wgs84) == "equivalent"
   expect outcome(extended(esri_wgs84, `AUTHORITY["Us",1,SHIFT[5]]`), gdal_wgs84)
     == "undecidable; AUTHORITY in the system"
+}
+
+// Adds an AUTHORITY for each of the codes, which are written as in "EPSG,1 ESRI,2".
+fn with_codes(text: Str, codes: Str) -> Text {
+  extended(text, codes.words().map(code => "AUTHORITY[{code}]").join(","))
+}
+
+test "a known difference outweighs codes that disagree, and codes that agree settle nothing" {
+  zone_47 = changed(esri_utm48, "105.0", "99")
+  expect outcome(gdal_utm48, with_codes(zone_47, "EPSG,32647"))
+    == "different; authority code; central meridian"
+  expect outcome(gdal_utm48, with_codes(zone_47, "EPSG,32648")) == "different; central meridian"
+  expect outcome(gdal_wgs84, with_codes(on_datum("Pit"), "EPSG,4326")) == "undecidable; datum"
+}
+
+test "every code of a system counts, if it has several" {
+  ours = with_codes(esri_wgs84, "EPSG,1 ESRI,2")
+  expect outcome(ours, with_codes(esri_wgs84, each("ESRI,2 EPSG,1", "Us,3 EPSG,1 EPSG,1", "EPSG")))
+    == "equivalent"
+
+  disagreeing = each("EPSG,1 ESRI,3", "EPSG,1 EPSG,3", "EPSG,3 EPSG,1", "EPSG,3,1", `"EPSG",""`)
+  expect outcome(ours, with_codes(esri_wgs84, disagreeing)) == "undecidable; authority code"
+}
+
+test "a system with two codes from one authority is in doubt even beside its copy" {
+  torn = with_codes(esri_wgs84, each("EPSG,1 EPSG,2", "EPSG,1 EPSG,2,NOTE[1]"))
+  expect outcome(torn, torn) == "undecidable; authority code"
 }
 
 test "letter case doesn't matter anywhere in what isn't interpreted" {

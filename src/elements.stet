@@ -88,6 +88,10 @@ pub fn summary(node: Node) -> Text {
   Node { keyword: node.keyword, items, offset: node.offset }.print(:one_line)
 }
 
+pub fn summary_without_codes(node: Node) -> Text {
+  Node { keyword: node.keyword, items: values(node), offset: node.offset }.print(:one_line)
+}
+
 // Returns a copy of a node without its letter case or its place in the file.
 pub fn caseless(node: Node) -> Node {
   claim result == plain(node)

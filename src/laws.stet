@@ -14,11 +14,14 @@ pub proof fn file_order_is_ignored(left: [System], right: [System]) {
   claim compare(left, right).verdict == compare(right, left).verdict
 }
 
-// A file is never different from its copy, and is equivalent to it if its datums are familiar.
+// A file is never different from its copy. It's equivalent to it if its datums are familiar, and
+// no system has two codes from one authority.
 pub proof fn a_copy_is_not_different(definition: [System]) {
   claim compare(definition, definition).verdict != :different
   claim (compare(definition, definition).verdict == :equivalent) == every system in definition {
-    system.datum.meaning is :familiar(_) and system.unfamiliar_datums.is_empty()
+    system.datum.meaning is :familiar(_)
+      and system.unfamiliar_datums.is_empty()
+      and promises.codes_agree(system.codes.list, system.codes.list)
   }
 }
 
@@ -59,7 +62,7 @@ pub proof fn no_code_is_overlooked(first: [Node], second: [Node], at: Size, know
       and compare(left, right).verdict == :equivalent {
     every a in readings.codes_in(ours[at].node) {
       every b in readings.codes_in(theirs[at].node) {
-        if a.0 == b.0 { a.1 == b.1 }
+        if a.authority == b.authority { a.value == b.value }
       }
     }
   }

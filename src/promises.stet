@@ -3,7 +3,7 @@
 import ./aliases { Meaning }
 import ./axes { Axis }
 import ./ground { Micrometers, are_within_tolerance, are_within_tolerance_on_equator, true_scale }
-import ./systems { Base, Extra, Measure, Part, System, Topic }
+import ./systems { Base, Code, Extra, Measure, Part, System, Topic }
 
 // This says that two axes have exchanged their directions or their names.
 pub spec fn are_swapped(left: [Axis], right: [Axis]) -> Bool {
@@ -77,6 +77,12 @@ pub spec fn share_a_familiar_datum(left: System, right: System) -> Bool {
 
 pub spec fn name_no_unfamiliar_datum(left: System, right: System) -> Bool {
   left.unfamiliar_datums.is_empty() and right.unfamiliar_datums.is_empty()
+}
+
+pub spec fn codes_agree(left: [Code], right: [Code]) -> Bool {
+  every a in left {
+    every b in right { a.authority != b.authority or a.value == b.value }
+  }
 }
 
 spec fn changes_nothing(part: Part, measure: Measure, giver: System) -> Bool {
@@ -216,6 +222,7 @@ pub spec fn projections_differ(left: System, right: System) -> Bool {
 
 pub spec fn are_interchangeable(left: System, right: System) -> Bool {
   left.kind == right.kind
+    and codes_agree(left.codes.list, right.codes.list)
     and share_a_familiar_datum(left, right)
     and name_no_unfamiliar_datum(left, right)
     and axes_match(left.axes.list, right.axes.list)

@@ -1,5 +1,5 @@
 // Reads the systems that a definition describes, and converts their numbers to shared units.
-part read_axes, read_earth, read_grid, read_heights, read_parameters
+part read_axes, read_codes, read_earth, read_grid, read_heights, read_parameters
 
 import scan
 import ./aliases { Aliases, Meaning }
@@ -10,7 +10,7 @@ import ./readings {
   adds, are_readings_of, datum_in, differ_only_in, holds, is_read_from, name_in, nodes_in, only,
   other_nodes, parameter_in, plain, said_by, strays, typed_datum_in,
 }
-import ./systems { Axes, Base, Extra, Kind, Measure, Name, Part, Place, System, Topic }
+import ./systems { Axes, Base, Code, Codes, Extra, Kind, Measure, Name, Part, Place, System, Topic }
 import ./wkt { Node }
 
 const component_keywords: List<Str> = [
@@ -146,6 +146,7 @@ fn start_system(kind: Kind, node: Node, interpreted: [Str]) -> System {
   claim if succeeds {
     name_in(plain(node)) is not none
       and result.kind == kind
+      and result.codes.list == readings.codes_in(plain(node))
       and result.datum.meaning == :unfamiliar("")
       and result.projection is none
       and not result.is_conic
@@ -163,7 +164,14 @@ fn start_system(kind: Kind, node: Node, interpreted: [Str]) -> System {
   }
 
   _ = elements.name(node)
-  var system = System { kind, source: summary(node), axes: default_axes(kind) }
+  var system = System {
+    kind,
+    source: summary(node),
+    source_without_codes: elements.summary_without_codes(node),
+    codes: read_codes(node),
+    axes: default_axes(kind),
+  }
+
   keep_extras(edit system, node, :system, interpreted)
   if read_axes(edit system, node, kind) is some(given) { system.axes = given }
   system
@@ -261,7 +269,7 @@ fn keep_extras(edit system: System, parent: Node, place: Place, interpreted: [St
   }
 }
 
-// An authority code is only a label, but a node inside one may be anything.
+// An authority code isn't an extra, but a node inside one may be anything.
 fn is_label(node: Node) -> Bool {
   keyword(node) == "AUTHORITY" and node.items.all(item => item is not :node(_))
 }

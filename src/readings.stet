@@ -6,7 +6,7 @@ import ./aliases { Aliases, Meaning }
 import ./axes { Axis, Direction }
 import ./elements
 import ./ground { Micrometers }
-import ./systems { Axes, Extra, Kind, Measure, Part, Place, System, Topic }
+import ./systems { Axes, Code, Extra, Kind, Measure, Part, Place, System, Topic }
 import ./wkt { Item, Node }
 
 // This is a node without its letter case or its place in the file. All the terms below are about
@@ -161,14 +161,13 @@ spec fn unquoted(item: Item) -> Text {
   }
 }
 
-// This is an authority's name, and the code that it gives.
-pub spec fn code_in(node: Node) -> (Text, Text)? {
-  [authority, code, ..] = values_in(node) else return none
-  (aliases.join_words(unquoted(authority)), unquoted(code))
+pub spec fn code_in(node: Node) -> Code? {
+  [authority, value, ..] = values_in(node) else return none
+  Code { authority: aliases.join_words(unquoted(authority)), value: unquoted(value) }
 }
 
 // A node's own codes are those directly inside it.
-pub spec fn codes_in(node: Node) -> [(Text, Text)] {
+pub spec fn codes_in(node: Node) -> [Code] {
   nodes_in(node, "AUTHORITY").filter_map(each => code_in(each))
 }
 
@@ -304,6 +303,7 @@ pub spec fn is_reading_of(system: System, component: Component, known: Aliases) 
 
 spec fn has_its_parts(system: System, component: Component, known: Aliases) -> Bool {
   has_its_names(system, component.node, known)
+    and system.codes.list == codes_in(component.node)
     and has_its_axes(system, component.node, known)
     and has_its_numbers(system, component.node, known)
     and said_by(system.extras) == extras_in(component.node, known) + component.outer_extras

@@ -7,6 +7,8 @@ import ./ground { Micrometers, Quantity }
 pub data System {
   kind: Kind,
   source: Text,
+  source_without_codes: Text,
+  codes: Codes,
   axes: Axes,
   datum: Name = Name { meaning: :unfamiliar(""), source: not_given },
   is_on_wgs84: Bool = false,
@@ -19,6 +21,12 @@ pub data System {
 }
 
 pub type Kind = projected | geographic | geocentric | vertical | local
+
+// These are a system's own, and not those of its parts. Few systems have more than one.
+pub data Codes { list: List<Code>, source: Text }
+
+// What an AUTHORITY says, without its letter case or its quotes.
+pub data Code { authority: Text, value: Text }
 
 pub data Axes { list: List<Axis>, source: Text }
 

@@ -6,10 +6,10 @@ set -eu
 count=100000
 base='GEOGCS["g",DATUM["d0",SPHEROID["s",6378137,298.25]],PRIMEM["p",0],UNIT["d",0.0174532925199433]]'
 
-# Writes a grid with a parameter and an extension for each number on standard input.
+# Writes a grid with a parameter, an extension and a code for each number on standard input.
 write_grid() {
   printf 'PROJCS["p",%s,PROJECTION["Cassini"],UNIT["m",1]' "$base"
-  sed 's/.*/,PARAMETER["p&",&.50],EXTENSION["e",&]/' | tr -d '\n'
+  sed 's/.*/,PARAMETER["p&",&.50],EXTENSION["e",&],AUTHORITY["a&",&]/' | tr -d '\n'
   printf ']\n'
 }
 

@@ -1,0 +1,32 @@
+// Reads the codes that authorities, such as EPSG, have given to a system.
+part of reader
+
+fn read_codes(system: Node) -> Codes {
+  claim result.list == readings.codes_in(plain(system))
+
+  nodes = elements.children(system, "AUTHORITY")
+  spec given = nodes_in(plain(system), "AUTHORITY")
+  var list = List<Code>()
+  for at, node in nodes {
+    invariant list == given[..at].filter_map(each => readings.code_in(each))
+
+    if read_code(node) is some(code) { list.push(code) }
+  }
+
+  Codes { list, source: nodes.map(node => node.print(:one_line)).join(",") }
+}
+
+fn read_code(node: Node) -> Code? {
+  claim result == readings.code_in(plain(node))
+
+  [authority, value, ..] = elements.values(node) else return none
+  Code { authority: aliases.join_words(caseless_value(authority)), value: caseless_value(value) }
+}
+
+fn caseless_value(item: wkt.Item) -> Text {
+  match item {
+    :quoted(text) => aliases.without_case(text)
+    :word(text) | :number(text) => text.lower_ascii()
+    :node(_) => panic("a node isn't a value")
+  }
+}
