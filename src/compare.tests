@@ -363,3 +363,9 @@ test "heights that are written inside a grid need a familiar datum too" {
   expect outcome(pit, pit, "datum: Pit 1977") == "equivalent"
   expect outcome(grid, grid) == "equivalent"
 }
+
+test "a projection inside a part that isn't interpreted needs a familiar name too" {
+  pit = extended(each(esri_wgs84, esri_utm48), `FIT[PROJECTION["Pit"]]`)
+  expect outcome(pit, pit) == "undecidable; projection in a part that isn't interpreted"
+  expect outcome(pit, pit, "projection: Pit") == "equivalent"
+}

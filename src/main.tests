@@ -176,3 +176,23 @@ test "codes that agree, come from two authorities or are on a base are labels" w
       }
   })
 }
+
+test "an unfamiliar projection is in doubt beside its own name, until it's listed" with scenarios {
+  with_tool(() => {
+    name = each("unknown", "", "Mine_Grid")
+    grid = changed(site_grid, "Transverse_Mercator", name)
+    expected = """
+      undecidable
+
+      undecidable: projection (the alias list doesn't say whether these are one method)
+        a.prj  PROJECTION["{name}"]
+        b.prj  PROJECTION["{name}"]
+
+      """
+    expect compare_texts(grid, grid) == CommandResult { exit_code: 3, stdout: expected }
+
+    listed = changed(site_grid, "Transverse_Mercator", "Mine_Grid")
+    expect compare_texts(listed, listed, "projection: Mine_Grid\n")
+      == CommandResult { stdout: "equivalent\n" }
+  })
+}
