@@ -227,7 +227,8 @@ test "projections are told apart by the alias list" {
   expect utm48_with("Transverse_Mercator", "TM", "projection: tm = Gauss Kruger") == "equivalent"
 
   unlisted = changed(esri_utm48, "Transverse_Mercator", "Bonne")
-  expect outcome(unlisted, unlisted.upper_ascii()) == "equivalent"
+  expect outcome(unlisted, unlisted.upper_ascii()) == "undecidable; projection"
+  expect outcome(unlisted, unlisted.upper_ascii(), "projection: Bonne") == "equivalent"
 }
 
 test "an unfamiliar parameter needs an alias, or the same value in the same units" {

@@ -90,7 +90,7 @@ proof fn restyling_keeps_meaning(
   claim every i in 0..first.size { same_meaning(first[i], second[i]) } by {
     reordering_keeps_nodes(left[i].node, right[i].node)
     reordering_keeps_names(first[i], second[i], left[i].node, right[i].node, known)
-    reordering_keeps_datums(left[i].node, right[i].node, known)
+    reordering_keeps_familiarity(left[i].node, right[i].node, known)
     reordering_keeps_axes(first[i], second[i], left[i].node, right[i].node, known)
     reordering_keeps_numbers(first[i], second[i], left[i].node, right[i].node, known)
     reordering_keeps_extras(first[i], second[i], left[i], right[i], known)
@@ -150,10 +150,10 @@ proof fn reordering_keeps_names(x: System, y: System, a: Node, b: Node, known: A
   claim same_names(x, y)
 }
 
-proof fn reordering_keeps_datums(a: Node, b: Node, known: Aliases) {
+proof fn reordering_keeps_familiarity(a: Node, b: Node, known: Aliases) {
   require have_same_nodes(a, b), readings.kind_of(a) is not none
 
-  claim readings.has_only_familiar_datums(a, known) == readings.has_only_familiar_datums(b, known)
+  claim readings.has_only_familiar_names(a, known) == readings.has_only_familiar_names(b, known)
 
   permutation_has_same_items(a.items, b.items)
 }

@@ -37,16 +37,22 @@ pub proof fn equivalent_is_safe(left: [System], right: [System], at: Size) {
   }
 
   claim if is_equivalent {
+    (if first.projection is some(method) { method.meaning is :familiar(_) })
+      and if second.projection is some(method) { method.meaning is :familiar(_) }
+  }
+
+  claim if is_equivalent {
     first.axes.list.size == second.axes.list.size
       and every i, axis in first.axes.list { axis.direction == second.axes.list[i].direction }
   }
 }
 
-// This one is about the whole text, so it doesn't depend on where the reader looks for a datum.
-pub proof fn no_datum_is_assumed(file: [Node], other: [System], known: Aliases) {
+// This one is about the whole text, so it doesn't depend on where the reader looks for a datum or a
+// projection.
+pub proof fn no_name_is_assumed(file: [Node], other: [System], known: Aliases) {
   claim if read_nodes(file, known) returns systems
       and compare(systems, other).verdict == :equivalent {
-    every node in file { readings.has_only_familiar_datums(plain(node), known) }
+    every node in file { readings.has_only_familiar_names(plain(node), known) }
   }
 }
 

@@ -22,7 +22,7 @@ pub table Datum | name_in_gdal: Str | name_in_esri: Str {
   unlisted      | "Pit"             | "Pit"
 }
 
-pub const alias_list = "datum: Өмнөд уурхай"
+pub const alias_list = "datum: Өмнөд уурхай\nprojection: Pit Grid"
 
 pub table Method | name_in_gdal: Str             | name_in_esri: Str         | is_familiar: Bool | is_conic: Bool {
   transverse     | "Transverse_Mercator"         | "Gauss_Kruger"            | true              | false
@@ -30,6 +30,7 @@ pub table Method | name_in_gdal: Str             | name_in_esri: Str         | i
   lambert        | "Lambert_Conformal_Conic_2SP" | "Lambert_Conformal_Conic" | true              | true
   albers         | "Albers_Conic_Equal_Area"     | "Albers"                  | true              | true
   equidistant    | "Equidistant_Conic"           | "Equidistant Conic"       | true              | true
+  listed         | "Pit Grid"                    | "Pit_Grid"                | true              | false
   unlisted       | "Mine Oblique"                | "Mine_Oblique"            | false             | false
   also_unlisted  | "Bonne"                       | "Bonne"                   | false             | false
 }

@@ -56,7 +56,7 @@ fn expected_for_system(kind: Kind, site: Site, left: File, right: File) -> Verdi
   if kind == :grid {
     are_familiar = a.method.is_familiar and b.method.is_familiar
     verdicts.push(
-      unless(a.method == b.method, if are_familiar { :different } else { :undecidable })
+      if are_familiar { unless(a.method == b.method, :different) } else { :undecidable }
     )
 
     // What isn't interpreted might hold an angle.
@@ -121,7 +121,7 @@ test "a number may be left out only if that changes nothing" {
   site = Site { meridian: 0, latitude: 0, has_true_scale: true, has_zero_shift: true }
   definition = Definition {
     shape: each(made_up.Shape.all),
-    method: each(:transverse, :unlisted),
+    method: each(:transverse, :listed, :unlisted),
     datum: each(made_up.Datum.all),
   }
 
@@ -142,7 +142,7 @@ test "each change is noticed by itself, in each kind of system" {
 
   definition = Definition {
     shape: each(made_up.Shape.all),
-    method: each(:transverse, :lambert, :unlisted),
+    method: each(:transverse, :lambert, :listed, :unlisted),
   }
 
   other_style = Style {
@@ -164,5 +164,6 @@ test "each change is noticed by itself, in each kind of system" {
 
   // Latitudes and longitudes in two units are different whatever else is true.
   in_two_units = definition.shape == :geographic and other_style.angle_unit != :degree
-  expect verdicts.size == if in_two_units { 1 } else { 3 }
+  is_in_doubt = definition.shape.kinds().has(:grid) and not definition.method.is_familiar
+  expect verdicts.size == if in_two_units { 1 } else if is_in_doubt { 2 } else { 3 }
 }

@@ -201,11 +201,8 @@ spec fn bases_match(left: Base, right: Base, has_extras: Bool) -> Bool {
 
 pub spec fn projections_match(left: System, right: System) -> Bool {
   has_extras = left.extras.size > 0 or right.extras.size > 0
-  (if left.projection is some(a) and right.projection is some(b) {
-    a.meaning == b.meaning
-  } else {
-    true
-  })
+  left.projection?.meaning == right.projection?.meaning
+    and left.projection?.meaning is not some(:unfamiliar(_))
     and if left.base is some(a) and right.base is some(b) {
       bases_match(a, b, has_extras)
     } else {

@@ -60,7 +60,7 @@ fn read_datum(edit system: System, node: Node, known: Aliases) {
 
 // Looks at every depth, since a part that isn't interpreted may name a datum of its own.
 fn find_unfamiliar_datums(node: Node, known: Aliases) -> List<Name> {
-  claim result.is_empty() == readings.has_only_familiar_datums(plain(node), known)
+  claim result.is_empty() == readings.has_only_familiar_names(plain(node), known)
 
   var found = List<Name>()
   if keyword(node).ends_with("DATUM") {
@@ -76,7 +76,7 @@ fn find_unfamiliar_datums(node: Node, known: Aliases) -> List<Name> {
 }
 
 fn meaning_of_datum(node: Node, known: Aliases) -> Meaning {
-  claim (result is :familiar(_)) == readings.has_familiar_name(plain(node), known)
+  claim (result is :familiar(_)) == readings.has_familiar_name(plain(node), :datum, known)
 
   some(:quoted(name)) = elements.values(node).first() else return :unfamiliar("")
   known.meaning(:datum, name)

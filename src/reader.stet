@@ -38,7 +38,7 @@ pub fn read_nodes(nodes: [Node], known: Aliases) -> List<System> {
   }
 
   claim if succeeds and readings.have_no_unfamiliar_datums(result) {
-    every node in nodes { readings.has_only_familiar_datums(plain(node), known) }
+    every node in nodes { readings.has_only_familiar_names(plain(node), known) }
   }
 
   var systems = List<System>()
@@ -54,7 +54,7 @@ fn read_components(node: Node, known: Aliases) -> List<System> {
   }
 
   claim if succeeds and readings.have_no_unfamiliar_datums(result) {
-    readings.has_only_familiar_datums(plain(node), known)
+    readings.has_only_familiar_names(plain(node), known)
   }
 
   // A compound has no value but its name, so none is dropped.
@@ -73,13 +73,13 @@ fn read_components(node: Node, known: Aliases) -> List<System> {
 
     invariant outer_datums.is_empty() == every each in plain(node).items[..at] {
       if each is :node(inner) and not component_keywords.has(inner.keyword) {
-        readings.has_only_familiar_datums(inner, known)
+        readings.has_only_familiar_names(inner, known)
       }
     }
 
     invariant if outer_datums.is_empty() and readings.have_no_unfamiliar_datums(components) {
       every each in plain(node).items[..at] {
-        if each is :node(inner) { readings.has_only_familiar_datums(inner, known) }
+        if each is :node(inner) { readings.has_only_familiar_names(inner, known) }
       }
     }
 

@@ -111,17 +111,18 @@ spec fn datum_of(node: Node, known: Aliases) -> Meaning? {
   if has_type { typed_datum_in(datum, known) } else { datum_in(datum, known) }
 }
 
-// This says that no datum at any depth of a node has an unfamiliar name, or lacks one.
-pub spec fn has_only_familiar_datums(node: Node, known: Aliases) -> Bool {
-  (not node.keyword.ends_with("DATUM") or has_familiar_name(node, known))
+// This says that no datum or projection at any depth of a node has an unfamiliar name, or lacks
+// one.
+pub spec fn has_only_familiar_names(node: Node, known: Aliases) -> Bool {
+  (not node.keyword.ends_with("DATUM") or has_familiar_name(node, :datum, known))
+    and (node.keyword != "PROJECTION" or has_familiar_name(node, :projection, known))
     and every item in node.items {
-      if item is :node(inner) { has_only_familiar_datums(inner, known) }
+      if item is :node(inner) { has_only_familiar_names(inner, known) }
     }
 }
 
-pub spec fn has_familiar_name(datum: Node, known: Aliases) -> Bool {
-  values_in(datum).first() is some(:quoted(name))
-    and meaning_of(name, :datum, known) is :familiar(_)
+pub spec fn has_familiar_name(node: Node, kind: aliases.Kind, known: Aliases) -> Bool {
+  values_in(node).first() is some(:quoted(name)) and meaning_of(name, kind, known) is :familiar(_)
 }
 
 spec fn is_a_cone(method: Meaning, known: Aliases) -> Bool {
@@ -288,8 +289,8 @@ pub spec fn components_in_file(nodes: [Node]) -> [Component] {
 pub spec fn has_its_datums(system: System, component: Component, known: Aliases) -> Bool {
   system.is_on_wgs84 == (system.datum.meaning == known.meaning(:datum, "WGS_1984"))
     and system.unfamiliar_datums.is_empty()
-      == (has_only_familiar_datums(component.node, known) and every item in component.outer_items {
-        if item is :node(outer) { has_only_familiar_datums(outer, known) }
+      == (has_only_familiar_names(component.node, known) and every item in component.outer_items {
+        if item is :node(outer) { has_only_familiar_names(outer, known) }
       })
 }
 

@@ -8,7 +8,7 @@ import ./samples {
   with_in_datum,
 }
 
-const known = Aliases.standard_and("datum: Shaft 1")
+const known = Aliases.standard_and("datum: Shaft 1\nprojection: Shaft 1")
 const number_bytes = ascii_set("0123456789.-")
 
 fn with_shift(text: Str) -> Text {
@@ -107,13 +107,15 @@ test "a known node is never overlooked, even where it doesn't belong" {
   for planted in with_node_planted(text, node) { expect verdict(text, planted) != :equivalent }
 }
 
-test "a datum has to be familiar, wherever it is" {
+test "a datum or a projection has to be familiar, wherever it is" {
   text = each(definitions())
   node = each(
     `ODD[DATUM["?",SPHEROID["s",9,9]]]`,
     `ODD[vdatum["?"]]`,
     `ODD[1,ODD[VERT_DATUM["?",2005]]]`,
     `ODD[LOCAL_DATUM["?",0]]`,
+    `ODD[PROJECTION["?"]]`,
+    `ODD[1,PROJCS["p",projection["?"]]]`,
   )
 
   for planted in with_node_planted(text, node) {
