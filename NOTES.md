@@ -10,9 +10,6 @@
   Each number may differ by what amounts to 0.1 mm on the ground.
 - **Who supplies the aliases?** Both sides: a short standard list is built in, and `--aliases` adds
   the user's own.
-- **Is an unfamiliar projection the same as one of its name?** Today it is, even if that's "unknown"
-  or empty, and a lone scale of 1 is harmless in it, though its default isn't known. It could need
-  the alias list, as a datum does.
 - **Does the order of nodes that aren't interpreted matter?** Today `ROTATE[30],SHIFT[5]` is
   equivalent to `SHIFT[5],ROTATE[30]`, and so are two EXTENSIONs in either order. That could be
   undecidable.
@@ -37,6 +34,7 @@
 6. Reprinting keeps every number's original digits.
 7. Two definitions are called different only if some part is known to differ.
 8. Two systems whose own codes from one authority disagree are never called equivalent.
+9. A projection with an unfamiliar name is never called equivalent to anything.
 
 ## Other rules that a user would notice
 - The 0.1 mm applies to each number by itself. An angle is measured along the equator, a scale or a
@@ -58,13 +56,13 @@
   one with two codes from one authority is undecidable even beside its copy.
 - An AUTHORITY that has a node inside it is also a part that isn't interpreted, and one that's inside
   such a part has to match like the rest of it.
-- An unfamiliar projection matches one of the same name, and is undecidable beside any other.
 - An unfamiliar parameter, a node such as EXTENSION, and a vertical or local datum's type have to
   say the same in both files, as many times, or the answer is undecidable. It's also undecidable if
   a grid has one of those and the files use different units of angles.
 - Numbers in those parts are compared as floats, so digits after about the 16th don't count.
-- A datum inside a node that isn't interpreted, such as heights written inside a PROJCS, needs a
-  familiar name too. That's any node whose keyword ends in DATUM. Quoted text isn't searched.
+- A datum or a projection inside a node that isn't interpreted, such as heights written inside a
+  PROJCS, needs a familiar name too. That's a PROJECTION, or any node whose keyword ends in DATUM.
+  Quoted text isn't searched.
 - A node inside a parameter matches only where the parameter's value is the same to the micrometer.
 - VERT_CS has no parameters, so one that's written there doesn't match one in Esri's VERTCS.
 - A prime meridian is read in its system's unit. If two agree only when it's read in degrees, as

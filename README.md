@@ -39,14 +39,15 @@ meridian, a projection or a unit.
 
 ## Aliases
 
-A datum is only equivalent to another if the alias list says so, even if their names match. A
-[short list](src/standard_aliases.txt) is built in. Once you've found out what a name means, add it
-to a list of your own:
+A datum or a projection is only equivalent to another if the alias list says so, even if their names
+match. A [short list](src/standard_aliases.txt) is built in. Once you've found out what a name means,
+add it to a list of your own:
 
     # The names on a line stand for one thing, and separate lines for different things.
     datum: D_Site_2010 = WGS_1984
     datum: Shaft 1
     projection: TM = Transverse_Mercator
+    projection: Mine_Grid
     parameter: FE = false_easting
 
 Lines that share a name are joined. Letter case doesn't matter, and a space is the same as an
@@ -88,8 +89,8 @@ inside a number, and keeps the spaces and quotes in a name.
   base of a grid, that's when both files give its axes.
 - It's `equivalent` exactly when they have the same kinds of system, and in each pair of those:
   - no two of their own codes from one authority disagree
-  - the datums are familiar and the same, and the projections are the same
-  - no unfamiliar datum is named anywhere else, even in a part that isn't interpreted
+  - the datums are familiar and the same, and so are the projections
+  - no unfamiliar datum or projection is named anywhere else, even in a part that isn't interpreted
   - there are as many axes, pointing the same ways in the same order. No name has changed places, and
     names match wherever the direction doesn't identify an axis
   - each number is within 0.1 mm on the ground, allowing for whole turns of a longitude, an azimuth
@@ -104,8 +105,9 @@ inside a number, and keeps the spaces and quotes in a name.
 
 **Laws** ([laws.stet](src/laws.stet)):
 - The verdict is the same whichever file comes first, and a file is never `different` from its copy.
-- A file is never `equivalent` to anything if a datum at any depth of it is unfamiliar. A datum is a
-  node whose keyword ends in DATUM, so this doesn't cover one that's named in a quoted text.
+- A file is never `equivalent` to anything if a datum or a projection at any depth of it is
+  unfamiliar. That's a PROJECTION, or a node whose keyword ends in DATUM, so this doesn't cover one
+  that's named in a quoted text.
 - Two files are never `equivalent` if a pair of their systems have codes of their own from one
   authority that disagree.
 - Moving a system's parameters, or changing the case of keywords, words and names, doesn't change the

@@ -1,4 +1,5 @@
 // The rules that decide whether two definitions are equivalent.
+import ./aliases { Meaning }
 import ./axes
 import ./ground { Micrometers }
 import ./promises {
@@ -39,8 +40,8 @@ pub fn compare(left: [System], right: [System]) -> Comparison {
     if have_swapped_axes(left[at], right[at]) { result.verdict == :different }
   }
 
-  // No unfamiliar datum, turned axis, moved number or uninterpreted difference gets through as
-  // equivalent, and nothing else is held against a definition.
+  // No disputed code, unfamiliar datum or projection, turned axis, moved number or uninterpreted
+  // difference gets through as equivalent, and nothing else is held against a definition.
   claim (result.verdict == :equivalent) == promises.are_equivalent(left, right)
 
   // A doubt is never reported as a difference, and never hides one.
@@ -103,7 +104,7 @@ fn compare_systems(left: System, right: System) -> List<Finding> {
     + compare_projections(left, right)
     + compare_numbers(left, right)
     + compare_extras(left.extras, right.extras)
-    + check_other_datums(left, right)
+    + check_other_names(left, right)
 }
 
 // Codes that agree settle nothing, so they're shown as a part of the name.
@@ -150,27 +151,37 @@ fn judge_datums(left: Name, right: Name) -> Ruling {
   }
 }
 
-// Two extras that say the same still may not mean the same, if they name an unfamiliar datum.
-fn check_other_datums(left: System, right: System) -> List<Finding> {
+// Two extras that say the same still may not mean the same, if they name an unfamiliar datum or
+// projection.
+fn check_other_names(left: System, right: System) -> List<Finding> {
   claim not show_a_difference(result)
-  claim if promises.share_a_familiar_datum(left, right) {
-    are_harmless(result) == promises.name_no_unfamiliar_datum(left, right)
+  claim if promises.share_a_familiar_datum(left, right)
+      and promises.projections_match(left, right) {
+    are_harmless(result) == promises.name_nothing_unfamiliar(left, right)
   }
 
-  (first, second) = (other_unfamiliar_datums(left), other_unfamiliar_datums(right))
-  if first is none and second is none { return [] }
+  aliases.Kind.all.filter_map(kind => {
+    (first, second) = (other_unfamiliar_names(left, kind), other_unfamiliar_names(right, kind))
+    if first is none and second is none { return none }
 
-  ruling = undecidable("its name isn't in the alias list")
-  [ruling.about("datum in a part that isn't interpreted", first, second)]
+    ruling = undecidable("its name isn't in the alias list")
+    ruling.about("{kind.name} in a part that isn't interpreted", first, second)
+  })
 }
 
-// The system's own datum is left out, since it has a finding already.
-fn other_unfamiliar_datums(system: System) -> Text? {
-  others = system.unfamiliar_datums.filter(
-    datum => system.datum.meaning is :familiar(_) or datum.meaning != system.datum.meaning
+// The system's own datum and projection are left out, since they have findings already.
+fn other_unfamiliar_names(system: System, kind: aliases.Kind) -> Text? {
+  own: Meaning? = match kind {
+    :datum => system.datum.meaning
+    :projection => system.projection?.meaning
+    :parameter => none
+  }
+
+  others = system.unfamiliar_names.filter(
+    name => name.kind == kind and (own is some(:familiar(_)) or name.meaning != own)
   )
 
-  if others.is_empty() { none } else { others.map(datum => datum.source).join(",") }
+  if others.is_empty() { none } else { others.map(name => name.source).join(",") }
 }
 
 fn compare_projections(left: System, right: System) -> List<Finding> {
@@ -178,8 +189,9 @@ fn compare_projections(left: System, right: System) -> List<Finding> {
   claim show_a_difference(result) == promises.projections_differ(left, right)
 
   var findings = List<Finding>()
-  if left.projection is some(a) and right.projection is some(b) {
-    findings.push(judge_projections(a, b).about("projection", a.source, b.source))
+  if left.projection is not none or right.projection is not none {
+    ruling = judge_projections(left.projection?.meaning, right.projection?.meaning)
+    findings.push(ruling.about("projection", left.projection?.source, right.projection?.source))
   }
 
   if left.base is some(a) and right.base is some(b) {
@@ -193,13 +205,12 @@ fn compare_projections(left: System, right: System) -> List<Finding> {
   findings
 }
 
-fn judge_projections(left: Name, right: Name) -> Ruling {
-  if left.meaning == right.meaning { return harmless("these are names for one method") }
-  if left.meaning is :familiar(_) and right.meaning is :familiar(_) {
-    return different("the alias list has these as separate methods")
-  }
-
-  undecidable("the alias list doesn't say whether these are one method")
+// As with datums, two contractors can give one name to unrelated methods.
+fn judge_projections(left: Meaning?, right: Meaning?) -> Ruling {
+  (some(:familiar(a)), some(:familiar(b))) =
+    (left, right) else return undecidable("the alias list doesn't say whether these are one method")
+  if a == b { return harmless("these are names for one method") }
+  different("the alias list has these as separate methods")
 }
 
 fn compare_bases(left: Base, right: Base, has_extras: Bool) -> List<Finding> {

@@ -34,7 +34,7 @@ spec fn same_meaning(a: System, b: System) -> Bool {
   same_names(a, b)
     and a.codes.list == b.codes.list
     and a.is_on_wgs84 == b.is_on_wgs84
-    and a.unfamiliar_datums.is_empty() == b.unfamiliar_datums.is_empty()
+    and a.unfamiliar_names.is_empty() == b.unfamiliar_names.is_empty()
     and same_axes(a, b)
     and same_numbers(a, b)
     and promises.extras_agree(a.extras, b.extras)

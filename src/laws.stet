@@ -14,13 +14,14 @@ pub proof fn file_order_is_ignored(left: [System], right: [System]) {
   claim compare(left, right).verdict == compare(right, left).verdict
 }
 
-// A file is never different from its copy. It's equivalent to it if its datums are familiar, and
-// no system has two codes from one authority.
+// A file is never different from its copy. It's equivalent to it if its datums and projections are
+// familiar, and no system's codes disagree with each other.
 pub proof fn a_copy_is_not_different(definition: [System]) {
   claim compare(definition, definition).verdict != :different
   claim (compare(definition, definition).verdict == :equivalent) == every system in definition {
     system.datum.meaning is :familiar(_)
-      and system.unfamiliar_datums.is_empty()
+      and system.projection?.meaning is not some(:unfamiliar(_))
+      and system.unfamiliar_names.is_empty()
       and promises.codes_agree(system.codes.list, system.codes.list)
   }
 }

@@ -75,8 +75,8 @@ pub spec fn share_a_familiar_datum(left: System, right: System) -> Bool {
   left.datum.meaning is :familiar(_) and left.datum.meaning == right.datum.meaning
 }
 
-pub spec fn name_no_unfamiliar_datum(left: System, right: System) -> Bool {
-  left.unfamiliar_datums.is_empty() and right.unfamiliar_datums.is_empty()
+pub spec fn name_nothing_unfamiliar(left: System, right: System) -> Bool {
+  left.unfamiliar_names.is_empty() and right.unfamiliar_names.is_empty()
 }
 
 pub spec fn codes_agree(left: [Code], right: [Code]) -> Bool {
@@ -221,7 +221,7 @@ pub spec fn are_interchangeable(left: System, right: System) -> Bool {
   left.kind == right.kind
     and codes_agree(left.codes.list, right.codes.list)
     and share_a_familiar_datum(left, right)
-    and name_no_unfamiliar_datum(left, right)
+    and name_nothing_unfamiliar(left, right)
     and axes_match(left.axes.list, right.axes.list)
     and projections_match(left, right)
     and numbers_agree(left, right)

@@ -58,30 +58,6 @@ fn read_datum(edit system: System, node: Node, known: Aliases) {
   if optional_child(node, "TOWGS84") is some(shift) { read_shift(edit system, shift) }
 }
 
-// Looks at every depth, since a part that isn't interpreted may name a datum of its own.
-fn find_unfamiliar_datums(node: Node, known: Aliases) -> List<Name> {
-  claim result.is_empty() == readings.has_only_familiar_names(plain(node), known)
-
-  var found = List<Name>()
-  if keyword(node).ends_with("DATUM") {
-    meaning = meaning_of_datum(node, known)
-    if meaning is :unfamiliar(_) { found.push(Name { meaning, source: summary(node) }) }
-  }
-
-  for item in node.items {
-    if item is :node(inner) { found += find_unfamiliar_datums(inner, known) }
-  }
-
-  found
-}
-
-fn meaning_of_datum(node: Node, known: Aliases) -> Meaning {
-  claim (result is :familiar(_)) == readings.has_familiar_name(plain(node), :datum, known)
-
-  some(:quoted(name)) = elements.values(node).first() else return :unfamiliar("")
-  known.meaning(:datum, name)
-}
-
 fn read_ellipsoid(edit system: System, node: Node) {
   claim if succeeds {
     holds(system.measures.get(:ellipsoid), readings.ellipsoid_in(plain(node)))

@@ -1,5 +1,5 @@
 // Reads the systems that a definition describes, and converts their numbers to shared units.
-part read_axes, read_codes, read_earth, read_grid, read_heights, read_parameters
+part read_axes, read_codes, read_earth, read_grid, read_heights, read_names, read_parameters
 
 import scan
 import ./aliases { Aliases, Meaning }
@@ -10,7 +10,9 @@ import ./readings {
   adds, are_readings_of, datum_in, differ_only_in, holds, is_read_from, name_in, nodes_in, only,
   other_nodes, parameter_in, plain, said_by, strays, typed_datum_in,
 }
-import ./systems { Axes, Base, Code, Codes, Extra, Kind, Measure, Name, Part, Place, System, Topic }
+import ./systems {
+  Axes, Base, Code, Codes, Extra, Kind, Measure, Mention, Name, Part, Place, System, Topic,
+}
 import ./wkt { Node }
 
 const component_keywords: List<Str> = [
@@ -37,7 +39,7 @@ pub fn read_nodes(nodes: [Node], known: Aliases) -> List<System> {
     are_readings_of(result, readings.components_in_file(nodes), known)
   }
 
-  claim if succeeds and readings.have_no_unfamiliar_datums(result) {
+  claim if succeeds and readings.have_no_unfamiliar_names(result) {
     every node in nodes { readings.has_only_familiar_names(plain(node), known) }
   }
 
@@ -53,7 +55,7 @@ fn read_components(node: Node, known: Aliases) -> List<System> {
     are_readings_of(result, readings.components_in(plain(node)), known)
   }
 
-  claim if succeeds and readings.have_no_unfamiliar_datums(result) {
+  claim if succeeds and readings.have_no_unfamiliar_names(result) {
     readings.has_only_familiar_names(plain(node), known)
   }
 
@@ -63,7 +65,7 @@ fn read_components(node: Node, known: Aliases) -> List<System> {
   if keyword(node) != "COMPD_CS" { return [read_system(node, known)] }
 
   _ = elements.name(node)
-  var components = List<System>(), outer_datums = List<Name>()
+  var components = List<System>(), outer_names = List<Mention>()
   for at, item in node.items {
     invariant are_readings_of(
       components,
@@ -71,13 +73,13 @@ fn read_components(node: Node, known: Aliases) -> List<System> {
       known,
     )
 
-    invariant outer_datums.is_empty() == every each in plain(node).items[..at] {
+    invariant outer_names.is_empty() == every each in plain(node).items[..at] {
       if each is :node(inner) and not component_keywords.has(inner.keyword) {
         readings.has_only_familiar_names(inner, known)
       }
     }
 
-    invariant if outer_datums.is_empty() and readings.have_no_unfamiliar_datums(components) {
+    invariant if outer_names.is_empty() and readings.have_no_unfamiliar_names(components) {
       every each in plain(node).items[..at] {
         if each is :node(inner) { readings.has_only_familiar_names(inner, known) }
       }
@@ -89,14 +91,14 @@ fn read_components(node: Node, known: Aliases) -> List<System> {
     } else if names_a_system(inner) {
       fail unsupported(inner)
     } else {
-      outer_datums += find_unfamiliar_datums(inner, known)
+      outer_names += find_unfamiliar_names(inner, known)
     }
   }
 
   if components.size < 2 { fail invalid(node, "needs two coordinate systems") }
   spec first = components[0]
   keep_extras(edit components[0], node, :compound(components.size), component_keywords)
-  components[0].unfamiliar_datums += outer_datums
+  components[0].unfamiliar_names += outer_names
   proof readings.late_fields_are_apart(first, components[0], known)
   components
 }
@@ -109,7 +111,7 @@ fn read_system(node: Node, known: Aliases) -> System {
   var system = read_parts(node, known)
   spec parts = system
   system.is_on_wgs84 = system.datum.meaning == known.meaning(:datum, "WGS_1984")
-  system.unfamiliar_datums = find_unfamiliar_datums(node, known)
+  system.unfamiliar_names = find_unfamiliar_names(node, known)
   proof readings.late_fields_are_apart(parts, system, known)
   system
 }

@@ -286,20 +286,20 @@ pub spec fn components_in_file(nodes: [Node]) -> [Component] {
 }
 
 // These fields are worked out in the same way for every kind of system.
-pub spec fn has_its_datums(system: System, component: Component, known: Aliases) -> Bool {
+pub spec fn has_its_late_fields(system: System, component: Component, known: Aliases) -> Bool {
   system.is_on_wgs84 == (system.datum.meaning == known.meaning(:datum, "WGS_1984"))
-    and system.unfamiliar_datums.is_empty()
+    and system.unfamiliar_names.is_empty()
       == (has_only_familiar_names(component.node, known) and every item in component.outer_items {
         if item is :node(outer) { has_only_familiar_names(outer, known) }
       })
 }
 
-pub spec fn have_no_unfamiliar_datums(systems: [System]) -> Bool {
-  every system in systems { system.unfamiliar_datums.is_empty() }
+pub spec fn have_no_unfamiliar_names(systems: [System]) -> Bool {
+  every system in systems { system.unfamiliar_names.is_empty() }
 }
 
 pub spec fn is_reading_of(system: System, component: Component, known: Aliases) -> Bool {
-  has_its_parts(system, component, known) and has_its_datums(system, component, known)
+  has_its_parts(system, component, known) and has_its_late_fields(system, component, known)
 }
 
 spec fn has_its_parts(system: System, component: Component, known: Aliases) -> Bool {
@@ -310,7 +310,7 @@ spec fn has_its_parts(system: System, component: Component, known: Aliases) -> B
     and said_by(system.extras) == extras_in(component.node, known) + component.outer_extras
 }
 
-// This leaves out `has_its_datums`, which is settled once the parts have been read.
+// This leaves out `has_its_late_fields`, which is settled once the parts have been read.
 pub spec fn is_read_from(system: System, node: Node, known: Aliases) -> Bool {
   has_its_parts(system, lone_component(plain(node)), known)
 }
@@ -326,7 +326,7 @@ pub proof fn late_fields_are_apart(before: System, after: System, known: Aliases
     ..before,
     extras: after.extras,
     is_on_wgs84: after.is_on_wgs84,
-    unfamiliar_datums: after.unfamiliar_datums,
+    unfamiliar_names: after.unfamiliar_names,
   })
 
   claim every node: Node {

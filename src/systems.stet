@@ -12,7 +12,7 @@ pub data System {
   axes: Axes,
   datum: Name = Name { meaning: :unfamiliar(""), source: not_given },
   is_on_wgs84: Bool = false,
-  unfamiliar_datums: List<Name> = [],  // These come from anywhere in its text, even an extra.
+  unfamiliar_names: List<Mention> = [],  // These come from anywhere in its text, even an extra.
   projection: Name? = none,
   is_conic: Bool = false,  // It doesn't matter which of a cone's standard parallels is the first.
   base: Base? = none,
@@ -31,6 +31,9 @@ pub data Code { authority: Text, value: Text }
 pub data Axes { list: List<Axis>, source: Text }
 
 pub data Name { meaning: Meaning, source: Text }
+
+// A datum or a projection, wherever it's named.
+pub data Mention { kind: aliases.Kind, meaning: Meaning, source: Text }
 
 // The latitudes and longitudes that a projection starts from.
 pub data Base { source: Text, unit: Measure, axes: Axes? }
