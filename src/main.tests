@@ -196,3 +196,30 @@ test "an unfamiliar projection is in doubt beside its own name, until it's liste
       == CommandResult { stdout: "equivalent\n" }
   })
 }
+
+test "a list that joins two built-in datums by accident is refused" with scenarios {
+  with_tool(() => {
+    krassowsky =
+      changed(site_grid, `"WGS 84",6378137,298.257223563`, `"Krassowsky 1940",6378245,298.3`)
+    pulkovo = changed(krassowsky, "WGS_1984", "Pulkovo_1942")
+    beijing = changed(krassowsky, "WGS_1984", "Beijing_1954")
+    list = "datum: Local = Pulkovo_1942\ndatum: Local = Beijing_1954\n"
+    refusal = trouble(
+      "aliases.txt:2:1: with earlier lines, this one joins Pulkovo_1942 and Beijing_1954, which the "
+        + "built-in list keeps apart (if they're one datum, name them all on a single line)"
+    )
+
+    expect compare_texts(pulkovo, beijing, list) == refusal
+    expect compare_texts(site_grid, site_grid, list) == refusal
+  })
+}
+
+test "a single line may join two built-in datums, by any of their names" with scenarios {
+  with_tool(() => {
+    expect compare_texts(
+      changed(site_grid, "WGS_1984", "Pit"),
+      changed(site_grid, "WGS_1984", "MONREF_1997"),
+      "datum: Pit = D_WGS_1984\ndatum: MONREF 97 = WGS84\n",
+    ) == CommandResult { stdout: "equivalent\n\nharmless: datum (--all shows these)\n" }
+  })
+}
