@@ -18,9 +18,7 @@
   polar grid whose axes both point south is different from one that gives none. Either could be
   undecidable.
 - **Should the alias list be checked for slips?** Today any name is accepted. So with a typing
-  mistake, as in `datum: Pit = WGS-84`, Pit is different from WGS 84. And one name on two lines
-  joins them without warning, even WGS 84 to MONREF 97, or a false easting to a false northing.
-  Joining two of the standard list's lines could be refused.
+  mistake, as in `datum: Pit = WGS-84`, Pit is different from WGS 84.
 - **Is one grid that's reached by other parameters different?** Today it is, as with a prime meridian
   of 5 and a central meridian of 100, beside 0 and 105. Telling would take projecting points.
 
@@ -35,6 +33,8 @@
 7. Two definitions are called different only if some part is known to differ.
 8. Two systems whose own codes from one authority disagree are never called equivalent.
 9. A projection with an unfamiliar name is never called equivalent to anything.
+10. Two things that the built-in list keeps apart are treated as one only if a single line of mine
+    says so.
 
 ## Other rules that a user would notice
 - The 0.1 mm applies to each number by itself. An angle is measured along the equator, a scale or a
@@ -71,8 +71,9 @@
   ignored. A component that only one has, such as heights, is undecidable. A node that isn't
   interpreted has to be in a compound of the same components in both files. One whose keyword ends
   in CS or CRS is taken for a component, and is refused if it can't be compared.
-- A user's alias line may join two datums that the standard list keeps apart. Their numbers are
-  still compared.
+- Once a line anywhere in a list names several built-in entries, other lines may link those too.
+  Their numbers are still compared. A list that's refused is reported at the first line that joins
+  too much, with all the entries that it joins.
 - An option that's given twice is refused, so all of a user's aliases go in one file.
 - An alias line is refused if it seems to end in a comment: that's a # with a space beside it and no
   digit straight after it. `Shaft #2` is a name, and `Shaft #A` has to be written `Shaft_#A`.

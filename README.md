@@ -23,8 +23,8 @@ Build it with `stet build`, which writes tmp/main.
 | `different` | 1 | Some part is known to differ, such as the axes, or a number by over 0.1 mm on the ground. |
 | `undecidable` | 3 | Nothing is known to differ, but the files don't show that they match. |
 
-It exits with 2 if a file can't be read or understood, and says where. `--all` shows the harmless
-differences in full.
+It exits with 2 if a file can't be read or understood, or the alias list is refused, and says where.
+`--all` shows the harmless differences in full.
 
 ## Authority codes
 
@@ -53,6 +53,11 @@ add it to a list of your own:
 Lines that share a name are joined. Letter case doesn't matter, and a space is the same as an
 underscore. Ellipsoids and units need no aliases, since their numbers decide. A comment needs a line
 of its own.
+
+Entries that the built-in list keeps apart may be joined only by a single line that names them all,
+each by any of its built-in names, as in `datum: MONREF 97 = WGS84`. A list that joins them in any
+other way is refused, whatever files are being compared. That happens if you have both
+`datum: Local = Pulkovo_1942` and `datum: Local = Beijing_1954`, for instance.
 
     $ tmp/main compare examples/site.prj examples/drillers.prj --aliases examples/aliases.txt
     equivalent
@@ -115,7 +120,8 @@ inside a number, and keeps the spaces and quotes in a name.
   has one key in either case. It's also only tested that the case of an exponent's E doesn't matter,
   nor the order of parameters inside a node that isn't interpreted.
 
-**Only tested** as well are reading the alias lists and looking names up, which files are accepted or
-refused, the report, and the command itself, with its exit codes. The tests check generated
-definitions of every kind against a model, in many styles. They also plant a node in every bracket of
-some samples, change each of their numbers, and run the built program on very large files.
+**Only tested** as well are reading the alias lists, refusing one that joins built-in entries, and
+looking names up. So are which files are accepted or refused, the report, and the command itself, with
+its exit codes. The tests check generated definitions of every kind against a model, in many styles,
+and generated alias lists against another. They also plant a node in every bracket of some samples,
+change each of their numbers, and run the built program on very large files.

@@ -17,7 +17,11 @@ pub type Aliases {
   groups: Map<(Kind, Text), Size>,  // For each name, this has the number of its group.
 }
 
+// A line of an alias list, whose names all stand for one thing.
+data Line { kind: Kind, first_name: Text, keys: List<Text>, offset: Size }
+
 const standard_list: Str = embed "standard_aliases.txt"
+const entries: List<Line> = standard_lines()  // These all stand for different things.
 const separators = ascii_set(" _\t\r\n")
 const line_ends = ascii_set("\r\n")
 
@@ -32,23 +36,64 @@ pub fn join_words(name: Str) -> Text {
   name.split_in(separators).filter(word => not word.is_empty()).join("_")
 }
 
+fn standard_lines() -> List<Line> {
+  parse_list(standard_list) catch _ { panic("the standard alias list is well formed") }
+}
+
 pub fn Aliases.standard() -> Aliases {
   var aliases = Aliases { numbers: Map(), links: graph.UnionFind.new(), groups: Map() }
-  aliases.add_list(standard_list) catch _ { panic("the standard alias list is well formed") }
+  for entry in entries { aliases.link(entry) }
+  aliases.update_groups()
   aliases
 }
 
 // Returns the standard aliases together with the user's, which has lines such as
-// `datum: WGS_1984 = D_WGS_1984`. Lines that share a name are joined. A comment takes a whole line,
-// since a name may have a # in it.
+// `datum: WGS_1984 = D_WGS_1984`. Lines that share a name are joined. That could join standard
+// entries by accident, so it's refused unless some line, early or late, names all of those.
 pub fn Aliases.standard_and(list: Str) -> Aliases {
+  lines = parse_list(list)
+  named_together = Set.of(lines.map(entries_named_by))
   var aliases = Aliases.standard()
-  aliases.add_list(list)
+  for line in lines {
+    aliases.link(line)
+    joined = aliases.entries_linked_to(line)
+    if joined.size > 1 and not named_together.any(named => joined.all(at => named.has(at))) {
+      fail scan.new(list).error_at(line.offset, complaint_about(joined, line.kind))
+    }
+  }
+
+  aliases.update_groups()
   aliases
 }
 
-fn Aliases.add_list(edit self, list: Str) {
-  var input = scan.new(list)
+// Returns the positions of the entries that a line has a standard name for.
+fn entries_named_by(line: Line) -> List<Int> {
+  entries_where(entry => entry.kind == line.kind and entry.keys.any(key => line.keys.has(key)))
+}
+
+fn Aliases.entries_linked_to(edit self, line: Line) -> List<Int> {
+  root = @root_of(line)
+  entries_where(entry => entry.kind == line.kind and @root_of(entry) == root)
+}
+
+fn entries_where(is_wanted: fn(Line) -> Bool) -> List<Int> {
+  var positions = List<Int>()
+  for at, entry in entries {
+    if is_wanted(entry) { positions.push(at) }
+  }
+
+  positions
+}
+
+fn complaint_about(joined: [Int], kind: Kind) -> Text {
+  names = joined.map(at => entries[at].first_name).join(" and ")
+  "with earlier lines, this one joins {names}, which the built-in list keeps apart "
+    + "(if they're one {kind.name}, name them all on a single line)"
+}
+
+// A comment takes a whole line, since a name may have a # in it.
+fn parse_list(list: Str) -> List<Line> {
+  var input = scan.new(list), lines = List<Line>()
   while input.skip_to_token() is not none {
     start = input.offset()
     line = input.eat_until_one_of(line_ends)
@@ -67,12 +112,10 @@ fn Aliases.add_list(edit self, list: Str) {
     keys = names.split('=').map(name => name_key(name))
     if keys.has("") { fail input.error_at(start, "a name on this line is empty") }
 
-    first = @number_for(kind, keys[0])
-    for key in keys[1..] { _ = @links.union(first, @number_for(kind, key)) }
+    lines.push(Line { kind, first_name: names.cut('=').0.trim(), keys, offset: start })
   }
 
-  labels = @links.labels(@numbers.size)
-  for name, number in @numbers { @groups[name] = labels[number] }
+  lines
 }
 
 // A # with a space beside it looks like a comment, unless it's before a digit, as in Shaft #2.
@@ -84,6 +127,21 @@ fn seems_to_have_comment(line: Str) -> Bool {
   }
 
   false
+}
+
+fn Aliases.link(edit self, line: Line) {
+  first = @number_for(line.kind, line.keys[0])
+  for key in line.keys[1..] { _ = @links.union(first, @number_for(line.kind, key)) }
+}
+
+// Two lines have the same root if they've been linked, through however many others.
+fn Aliases.root_of(edit self, line: Line) -> Size {
+  @links.find(@number_for(line.kind, line.keys[0]))
+}
+
+fn Aliases.update_groups(edit self) {
+  labels = @links.labels(@numbers.size)
+  for name, number in @numbers { @groups[name] = labels[number] }
 }
 
 fn Aliases.number_for(edit self, kind: Kind, key: Str) -> Size {

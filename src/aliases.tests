@@ -31,6 +31,10 @@ test "the standard list knows Esri's names, and no near misses" {
   expect aliases.meaning(:projection, "WGS_1984") is :unfamiliar(_)
 }
 
+test "no two lines of the standard list share a name" {
+  for at, entry in entries { expect entries_named_by(entry) == [at] }
+}
+
 test "each parameter's case is named by a key in the standard list" {
   part = each(systems.Part.all.filter(one => one.parameter is not none))
   expect Aliases.standard().meaning_of_key(:parameter, part.name) is :familiar(_)

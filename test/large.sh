@@ -20,6 +20,13 @@ seq "$count" | awk '{ print "datum: d" $1 " = d" $1 - 1 }' > chain.txt
 timeout 60 "$PROGRAM" compare rising.prj falling.prj --aliases chain.txt > out
 [ "$(head -n 1 out)" = equivalent ]
 
+# The chain ties the two datums together, though no line names both.
+{ echo 'datum: d0 = Pulkovo_1942'; cat chain.txt; echo "datum: d$count = Beijing_1954"; } > joins.txt
+code=0
+timeout 60 "$PROGRAM" compare rising.prj falling.prj --aliases joins.txt 2> err || code=$?
+[ "$code" = 2 ]
+grep -q 'joins Pulkovo_1942 and Beijing_1954' err
+
 timeout 60 "$PROGRAM" print rising.prj > indented.prj
 timeout 60 "$PROGRAM" print --one-line indented.prj > again.prj
 cmp rising.prj again.prj
