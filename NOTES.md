@@ -1,26 +1,7 @@
 # Notes
 
 ## Open questions about the spec
-- **Is an unfamiliar datum equivalent to one of the same name?** The spec says that unfamiliar names
-  are *never* assumed equivalent, and two contractors can each have a "Mine Datum". So the answer is
-  undecidable, even for a file and its copy, until the name is put in the alias list.
-- **Is a grid in feet equivalent to the same grid in meters?** No: the same coordinates would name
-  another place. Units are harmless only where they just describe the definition's own numbers.
-- **How close must two numbers be?** The spec gives no tolerance, but programs round differently.
-  Each number may differ by what amounts to 0.1 mm on the ground.
-- **Who supplies the aliases?** Both sides: a short standard list is built in, and `--aliases` adds
-  the user's own.
-- **Does the order of nodes that aren't interpreted matter?** Today `ROTATE[30],SHIFT[5]` is
-  equivalent to `SHIFT[5],ROTATE[30]`, and so are two EXTENSIONs in either order. That could be
-  undecidable.
-- **Should axes that only one file gives be checked against the standard's?** For a grid's
-  geographic base they aren't, even if they're swapped or point west. For the grid they are, so a
-  polar grid whose axes both point south is different from one that gives none. Either could be
-  undecidable.
-- **Should the alias list be checked for slips?** Today any name is accepted. So with a typing
-  mistake, as in `datum: Pit = WGS-84`, Pit is different from WGS 84.
-- **Is one grid that's reached by other parameters different?** Today it is, as with a prime meridian
-  of 5 and a central meridian of 100, beside 0 and 105. Telling would take projecting points.
+None.
 
 ## Rules that must always hold
 1. Swapped axes always make two definitions different.
@@ -39,15 +20,20 @@
 ## Other rules that a user would notice
 - The 0.1 mm applies to each number by itself. An angle is measured along the equator, a scale or a
   unit over 20,000 km, and a flattening over the earth's radius, which tells GRS 80 from WGS 84.
-- Parts are compared one by one, and nothing is projected.
+- Parts are compared one by one, and nothing is projected. So one grid that's reached by other
+  parameters is different, as with a prime meridian of 5 and a central meridian of 100, beside 0
+  and 105.
+- A grid in feet is different from the same grid in meters. Units are harmless only where they just
+  describe the definition's own numbers.
 - A longitude, an azimuth or a rectified grid angle may differ by whole turns.
 - Standard parallels may be in either order if either file's projection is a familiar cone, and
   either file gives both.
 - A parameter or a TOWGS84 that only one file gives is undecidable, unless it's a zero false
   easting, false northing or vertical shift, a scale of 1, or a zero TOWGS84 on WGS 84 itself.
 - Two different TOWGS84s make the definitions different. Matching ones say nothing about the datum.
-- A system with no AXIS has the standard's: east then north, even for longitude and latitude. The
-  axes of a grid's geographic base are compared only if both files give them.
+- A system with no AXIS has the standard's: east then north, even for longitude and latitude. So a
+  polar grid whose axes both point south is different from one that gives none. The axes of a grid's
+  geographic base are compared only if both files give them.
 - Axes are swapped if their names change places, even when their directions don't. If directions
   can't tell axes apart and their names don't match, the answer is undecidable.
 - Names of systems, ellipsoids, meridians and units are only labels.
@@ -57,8 +43,8 @@
 - An AUTHORITY that has a node inside it is also a part that isn't interpreted, and one that's inside
   such a part has to match like the rest of it.
 - An unfamiliar parameter, a node such as EXTENSION, and a vertical or local datum's type have to
-  say the same in both files, as many times, or the answer is undecidable. It's also undecidable if
-  a grid has one of those and the files use different units of angles.
+  say the same in both files, as many times but in any order, or the answer is undecidable. It's
+  also undecidable if a grid has one of those and the files use different units of angles.
 - Numbers in those parts are compared as floats, so digits after about the 16th don't count.
 - A datum or a projection inside a node that isn't interpreted, such as heights written inside a
   PROJCS, needs a familiar name too. That's a PROJECTION, or any node whose keyword ends in DATUM.

@@ -370,3 +370,7 @@ test "a projection inside a part that isn't interpreted needs a familiar name to
   expect outcome(pit, pit) == "undecidable; projection in a part that isn't interpreted"
   expect outcome(pit, pit, "projection: Pit") == "equivalent"
 }
+
+test "a mistyped alias makes one datum look like two, as README.md warns" {
+  expect outcome(esri_wgs84, on_datum("Pit"), "datum: Pit = WGS-84") == "different; datum"
+}
