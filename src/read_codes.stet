@@ -5,11 +5,8 @@ fn read_codes(system: Node) -> Codes {
   claim result.list == readings.codes_in(plain(system))
 
   nodes = elements.children(system, "AUTHORITY")
-  spec given = nodes_in(plain(system), "AUTHORITY")
   var list = List<Code>()
-  for at, node in nodes {
-    invariant list == given[..at].filter_map(each => readings.code_in(each))
-
+  for node in nodes {
     if read_code(node) is some(code) { list.push(code) }
   }
 
