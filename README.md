@@ -54,6 +54,10 @@ Lines that share a name are joined. Letter case doesn't matter, and a space is t
 underscore. Ellipsoids and units need no aliases, since their numbers decide. A comment needs a line
 of its own.
 
+    $ tmp/main compare examples/site.prj examples/drillers.prj --aliases examples/aliases.txt
+    equivalent
+    …
+
 Check your spelling, since a mistyped alias can't be told from a new name, and can make one datum look
 like two. With `datum: Pit = WGS-84`, a file on Pit is `different` from one on WGS 84.
 
@@ -61,10 +65,6 @@ Entries that the built-in list keeps apart may be joined only by a single line t
 each by any of its built-in names, as in `datum: MONREF 97 = WGS84`. A list that joins them in any
 other way is refused, whatever files are being compared. That happens if you have both
 `datum: Local = Pulkovo_1942` and `datum: Local = Beijing_1954`, for instance.
-
-    $ tmp/main compare examples/site.prj examples/drillers.prj --aliases examples/aliases.txt
-    equivalent
-    …
 
 ## Reprinting
 
