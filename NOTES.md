@@ -9,18 +9,21 @@ None.
 3. A number that would move my survey is never called harmless, and nor is a part that the program
    doesn't understand.
 4. Parameter order and letter case never change the answer.
-5. The answer is the same whichever file I name first.
+5. `compare`'s answer is the same whichever file I name first.
 6. Reprinting keeps every number's original digits.
 7. Two definitions are called different only if some part is known to differ.
 8. Two systems whose own codes from one authority disagree are never called equivalent.
 9. A projection with an unfamiliar name is never called equivalent to anything.
 10. Two things that the built-in list keeps apart are treated as one only if a single line of mine
     says so.
+11. `shift` never says `within` unless every point was measured and is inside my tolerance, and
+    nothing that the distances leave out differs or is in doubt.
+12. `shift` says `beyond` if `compare` finds any axes swapped, whatever the distances are.
 
 ## Other rules that a user would notice
 - The 0.1 mm applies to each number by itself. An angle is measured along the equator, a scale or a
   unit over 20,000 km, and a flattening over the earth's radius, which tells GRS 80 from WGS 84.
-- Parts are compared one by one, and nothing is projected. So one grid that's reached by other
+- `compare` takes parts one by one, and projects nothing. So one grid that's reached by other
   parameters is different, as with a prime meridian of 5 and a central meridian of 100, beside 0
   and 105.
 - A grid in feet is different from the same grid in meters. Units are harmless only where they just
@@ -64,6 +67,21 @@ None.
 - An alias line is refused if it seems to end in a comment: that's a # with a space beside it and no
   digit straight after it. `Shaft #2` is a name, and `Shaft #A` has to be written `Shaft_#A`.
 - `compare` refuses WKT 2, FITTED_CS, a parameter that's given twice, and a number too large for a
-  float to hold to the tolerance (9 million km, or a scale of 450). Both commands refuse nesting
+  float to hold to the tolerance (9 million km, or a scale of 450). All commands refuse nesting
   that's 200 deep.
 - Reprinting turns round brackets into square ones, and drops a byte-order mark.
+- `shift` measures only on a grid with exactly two axes, so a third for heights stops it. A node
+  that isn't interpreted stops it anywhere inside the PROJCS, but not in a compound around that.
+- `shift` measures nothing on a grid whose scale isn't above 0, or whose origin is past a pole. Nor
+  does it on an ellipsoid that's flatter than 1 in 50, where its arithmetic may not reach 0.1 mm.
+- `shift` uses each number as `compare` reads it: to the micrometer on the ground, and a prime
+  meridian in its system's unit.
+- Only a file's first system counts as its grid. A difference in a later one, even in a unit, rules
+  out `within`.
+- If `shift` goes through WGS 84, a file on WGS 84 keeps its own ellipsoid, and its TOWGS84 if it
+  has one.
+- The limits of 20 and 84 degrees apply on both grids, and allow for 0.1 mm of rounding. A point
+  whose new coordinates or distance would be over 9e15 is trouble too.
+- In a list of points, a line ends at LF, CR LF or a lone CR, and a comment may be indented. Quotes
+  mean nothing, and a heading or an empty name makes a bad line. Names may repeat. A control
+  character in a name is printed as U+FFFD.
