@@ -1,0 +1,45 @@
+// Reads a surveyor's list of control points.
+import unicode
+
+// Two coordinates, in some grid's axis order and unit.
+pub type Pair = (F64, F64)
+
+pub data Point { name: Text, given: Pair, line: Int }
+
+pub type Points = List<Point> where it.size > 0
+
+// A fault in a list. It has no line if it's about the whole list.
+pub data Problem { line: Int?, message: Text }
+
+pub fn parse(list: Str) -> Points {
+  // If a lone CR didn't end a line, the points after it would be ignored as further fields.
+  text = list.replace("\r\n", "\n").replace("\r", "\n")
+  var points = List<Point>()
+  for at, line in text.lines() {
+    contents = unicode.trim(line)
+    if contents == "" or contents.starts_with("#") { continue }
+    points.push(parse_point(contents, at + 1))
+  }
+
+  Points.of(points) else fail Problem { line: none, message: "the list has no points" }
+}
+
+fn parse_point(text: Str, line: Int) -> Point {
+  fields = text.split(',').list()
+  [name, first, second, ..] = fields else fail Problem {
+    line,
+    message: "expected a name and two coordinates, with commas between them",
+  }
+
+  if unicode.trim(name) == "" { fail Problem { line, message: "this point has no name" } }
+  Point {
+    name: unicode.trim(name),
+    given: (coordinate(first, line), coordinate(second, line)),
+    line,
+  }
+}
+
+fn coordinate(field: Str, line: Int) -> F64 {
+  digits = unicode.trim(field)
+  digits.to_float() else fail Problem { line, message: "\"{digits}\" isn't a coordinate" }
+}

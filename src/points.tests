@@ -1,0 +1,61 @@
+fn point(name: Str, first: F64, second: F64, line: Int) -> Point {
+  Point { name, given: (first, second), line }
+}
+
+test "further fields, spaces, blank lines and comments are ignored" {
+  list =
+    "# name,east,north\nCP1, 650000,\t-4.5 , 1160.2, pillar\n \n  # old\n Шахт #2\u{a0},1e3,+.5"
+  expect parse(list.replace("\n", each("\n", "\r\n", "\r")))
+    == [point("CP1", 650000.0, -4.5, 2), point("Шахт #2", 1000.0, 0.5, 5)]
+}
+
+test "a bad line is refused, with its number" {
+  bad = each(
+    "CP2",
+    "CP2,1",
+    "CP2,1,",
+    "CP2,,1,2",
+    ",1,2",
+    ",,",
+    "CP2;1;2",
+    "name,east,north",
+    "CP2,1 0,2",
+    "CP2,1,2 # pillar",
+    "CP2,nan,2",
+    "CP2,1,inf",
+    "CP2,1e999,2",
+  )
+
+  expect parse("# Pit\r\n\r\nCP1,1,2\r\n{bad}\r\nCP3,1,2") fails Problem { line: some(4), .. }
+}
+
+test "a list needs a point" {
+  expect parse(each("", "\n \n", "# CP1,1,2\n")) fails Problem { line: none, .. }
+}
+
+type Line = point(i32, i32) | point_with_height(i32, i32) | comment | blank
+
+table LineEnd | text: Str {
+  unix        | "\n"
+  windows     | "\r\n"
+  old_mac     | "\r"
+}
+
+test "no point is lost, however the lines end" (lines: List<(Line, LineEnd)>) {
+  var list = "", expected = List<Point>()
+  for at, (line, end) in lines + [(:point(0, 0), :unix)] {
+    list.add(match line {
+      :point(first, second) => "P{at},{first},{second}"
+      :point_with_height(first, second) => "P{at},{first},{second},1160"
+      :comment => "#P{at},1,2"
+      :blank => " "
+    })
+
+    list.add(end.text)
+    if line is :point(first, second) | :point_with_height(first, second) {
+      expected.push(point("P{at}", F64(first), F64(second), at + 1))
+    }
+  }
+
+  expect parse(list) == expected
+}
