@@ -47,6 +47,17 @@ pub fn distance(quantity: Quantity, value: F64) -> Micrometers? {
   exact.round().to_int(-max_exact_float, max_exact_float)
 }
 
+// This is the reverse of `distance`, apart from its rounding.
+pub fn value_of(quantity: Quantity, micrometers: Micrometers) -> F64 {
+  match quantity {
+    :length => F64(micrometers) / F64(per_meter)
+    :angle => F64(micrometers) / F64(per_degree)
+    :scale => F64(micrometers) / F64(half_turn)
+    :flattening => F64(micrometers) / F64(earth_radius)
+    :unit_size => (F64(micrometers) / F64(half_turn)).exp()
+  }
+}
+
 // This says that no pair of distances is more than 0.1 mm apart.
 pub spec fn are_within_tolerance(left: [Micrometers], right: [Micrometers]) -> Bool {
   left.size == right.size and every i in 0..left.size { -100 <= left[i] - right[i] <= 100 }

@@ -40,3 +40,9 @@ test "a value that a float can't compare has no distance" {
 }
 
 expect distance(:scale, 1.0) == true_scale
+
+test "a value is found again from its distance" {
+  (quantity, value) = (each(Quantity.all), each(0.3048, 0.9996, 1.0, 105.0))
+  precision = if quantity is :length { 1e-6 } else { 1e-11 }
+  expect value_of(quantity, distances(quantity, value)[0]).is_near(value, precision)
+}
