@@ -10,7 +10,17 @@ import ./systems { Axes, Base, Code, Extra, Measure, Name, Part, System, Topic, 
 pub type Verdict = equivalent | undecidable | different
 
 // The verdict on one part, with that part as each file gives it.
-pub data Finding { verdict: Verdict, title: Text, reason: Text, left: Text, right: Text }
+pub data Finding {
+  verdict: Verdict,
+  subject: Subject,
+  title: Text,
+  reason: Text,
+  left: Text,
+  right: Text,
+}
+
+// What a finding is about, as far as that matters for measuring a shift.
+pub type Subject = datum | axes(axes.Relation) | numbers(Part) | other
 
 pub data Comparison { verdict: Verdict, findings: List<Finding> }
 
@@ -23,9 +33,10 @@ fn harmless(reason: Str) -> Ruling { Ruling { verdict: :equivalent, reason } }
 fn undecidable(reason: Str) -> Ruling { Ruling { verdict: :undecidable, reason } }
 fn different(reason: Str) -> Ruling { Ruling { verdict: :different, reason } }
 
-fn Ruling.about(self, title: Str, left: Str?, right: Str?) -> Finding {
+fn Ruling.about(self, title: Str, left: Str?, right: Str?, subject: Subject = :other) -> Finding {
   Finding {
     verdict: @verdict,
+    subject,
     title,
     reason: @reason,
     left: left else not_given,
@@ -95,8 +106,9 @@ fn compare_systems(left: System, right: System) -> List<Finding> {
   }
 
   named: List<Finding> = [
-    judge_datums(left.datum, right.datum).about("datum", left.datum.source, right.datum.source),
-    judge_axes(left.axes, right.axes).about("axes", left.axes.source, right.axes.source),
+    judge_datums(left.datum, right.datum)
+      .about("datum", left.datum.source, right.datum.source, :datum),
+    compare_axes("axes", left.axes, right.axes),
   ]
 
   compare_labels(left, right)
@@ -229,20 +241,23 @@ fn compare_bases(left: Base, right: Base, has_extras: Bool) -> List<Finding> {
 
   // Most programs leave these out whatever their order, since no coordinate is given in them.
   if left.axes is some(a) and right.axes is some(b) {
-    findings.push(judge_axes(a, b).about("axes of the geographic base", a.source, b.source))
+    findings.push(compare_axes("axes of the geographic base", a, b))
   }
 
   findings
 }
 
-fn judge_axes(left: Axes, right: Axes) -> Ruling {
-  match axes.relate(left.list, right.list) {
+fn compare_axes(title: Str, left: Axes, right: Axes) -> Finding {
+  relation = axes.relate(left.list, right.list)
+  ruling = match relation {
     :same => harmless("they point the same ways, in the same order")
     :unclear => undecidable("neither their directions nor their names show that they match")
     :swapped => different("they are swapped")
     :redirected => different("they point different ways")
     :other_count => different("one system has more of them")
   }
+
+  ruling.about(title, left.source, right.source, :axes(relation))
 }
 
 // A cone's standard parallels are paired in whichever order fits better. If each file has just one,
@@ -298,7 +313,7 @@ fn compare_measures(left: System, right: System, is_crossed: Bool) -> List<Findi
       (none, none) => continue
     }
 
-    findings.push(ruling.about(part.title, first?.source, second?.source))
+    findings.push(ruling.about(part.title, first?.source, second?.source, :numbers(part)))
   }
 
   findings

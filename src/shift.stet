@@ -1,0 +1,131 @@
+// Measures how far control points would land out, if they were loaded on another grid unconverted.
+import ./aliases { Aliases }
+import ./compare { Finding }
+import ./earth
+import ./grids { Grid, Obstacle }
+import ./points { Point, Points, Problem }
+import ./systems { Part, System, not_given }
+
+pub type Answer = within | beyond | undecidable
+
+pub type Tolerance = F64 where it >= 0.001 and it.is_finite(), "has to be at least 0.001"
+
+// Numbers are rounded once, so that they're judged as they're printed.
+pub type Rounded = Decimal(3)
+
+// A point's coordinates on the second grid, and how many meters those are from the given ones.
+pub data Row { name: Text, coordinates: (Rounded, Rounded), distance: Rounded }
+
+pub data Shift {
+  answer: Answer,
+  rows: List<Row>,  // This is empty if nothing was measured.
+  has_used_towgs84: Bool,
+  left_obstacles: List<Obstacle>,
+  right_obstacles: List<Obstacle>,
+  objections: List<Finding>,  // These rule out `within`, whatever the distances are.
+}
+
+// Each definition begins with its grid, and the points are on the left one.
+pub fn measure(
+  left: [System],
+  right: [System],
+  list: Points,
+  tolerance: Tolerance,
+  known: Aliases,
+) -> Shift {
+  require left.size > 0, right.size > 0
+
+  of_grids = compare.compare(left[..1], right[..1]).findings
+  of_others = compare.compare(left[1..], right[1..]).findings
+  objections = of_grids.filter(finding => is_fault(finding) and not is_in_the_distances(finding))
+    + of_others.filter(is_fault)
+
+  is_through_wgs84 = of_grids.any(is_fault_with_datums)
+  left_obstacles = obstacles(left[0], right[0], is_through_wgs84, known)
+  right_obstacles = obstacles(right[0], left[0], is_through_wgs84, known)
+  can_measure = left_obstacles.is_empty() and right_obstacles.is_empty()
+  rows = if can_measure {
+    measure_points(list, Grid(left[0]), Grid(right[0]), is_through_wgs84)
+  } else {
+    []
+  }
+
+  Shift {
+    answer: judge(rows, objections, tolerance),
+    rows,
+    has_used_towgs84: can_measure and is_through_wgs84,
+    left_obstacles,
+    right_obstacles,
+    objections,
+  }
+}
+
+fn is_fault(finding: Finding) -> Bool { finding.verdict != :equivalent }
+
+fn is_fault_with_datums(finding: Finding) -> Bool {
+  is_fault(finding) and finding.subject is :datum | :numbers(:wgs84_shift)
+}
+
+// A TOWGS84 goes into the distances too, but it's only good to meters.
+fn is_in_the_distances(finding: Finding) -> Bool {
+  finding.verdict == :different and finding.subject is :numbers(part) and part != :wgs84_shift
+}
+
+fn obstacles(
+  system: System,
+  other: System,
+  is_through_wgs84: Bool,
+  known: Aliases,
+) -> List<Obstacle> {
+  var found = grids.obstacles_in(system, known)
+
+  // An unfamiliar datum is an obstacle already, and may turn out to be the same as the other one.
+  are_familiar = system.datum.meaning is :familiar(_) and other.datum.meaning is :familiar(_)
+  has_way_to_wgs84 = system.is_on_wgs84 or system.measures.has(:wgs84_shift)
+  if is_through_wgs84 and are_familiar and not has_way_to_wgs84 {
+    found.push(Obstacle {
+      title: Part.wgs84_shift.title,
+      reason: "it takes a TOWGS84 to reach the other grid",
+      source: not_given,
+    })
+  }
+
+  found
+}
+
+fn measure_points(list: [Point], from: Grid, to: Grid, is_through_wgs84: Bool) -> List<Row> {
+  list.map(point => measure_point(point, from, to, is_through_wgs84))
+}
+
+fn measure_point(point: Point, from: Grid, to: Grid, is_through_wgs84: Bool) -> Row {
+  start = from.locate(point.given) else fail off_the_grid(point, "first")
+  end = if is_through_wgs84 { earth.through_wgs84(start, from.datum, to.datum) } else { start }
+  found = to.coordinates(end) else fail off_the_grid(point, "second")
+  Row {
+    name: point.name,
+    coordinates: (rounded(found.0, point), rounded(found.1, point)),
+    distance: rounded(to.meters_between(point.given, found), point),
+  }
+}
+
+fn off_the_grid(point: Point, which: Str) -> Problem {
+  Problem {
+    line: point.line,
+    message: "{point.name} is over 20 degrees from the {which} grid's central meridian, or over 84 "
+      + "from the equator (are the list's columns the wrong way round?)",
+  }
+}
+
+fn rounded(number: F64, point: Point) -> Rounded {
+  Rounded.from_float(number, :half_up)
+    else fail Problem { line: point.line, message: "{point.name} lands too far out to be measured" }
+}
+
+fn judge(rows: [Row], objections: [Finding], tolerance: Tolerance) -> Answer {
+  if rows.any(row => F64(row.distance) > tolerance) { return :beyond }
+  if objections.any(finding => finding.subject == :axes(:swapped)) { return :beyond }
+  if rows.size > 0 and objections.is_empty() { :within } else { :undecidable }
+}
+
+// A tie goes to the earliest.
+pub fn worst(rows: [Row]) -> Row? { rows.max_by(row => row.distance) }
