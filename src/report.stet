@@ -1,9 +1,11 @@
-// Writes a comparison out for a person: the verdict, and then the parts behind it, worst first.
+// Writes a comparison or a shift out for a person.
 import printf
 import unicode
 import ./compare { Comparison, Finding, Verdict }
+import ./grids { Obstacle }
+import ./shift { Shift }
 
-pub data Options { left_file: Text, right_file: Text, shows_harmless_parts: Bool }
+pub data Options { left_file: Text, right_file: Text, shows_harmless_parts: Bool = false }
 
 table heading(verdict: Verdict) -> Str {
   :different   => "different"
@@ -11,6 +13,7 @@ table heading(verdict: Verdict) -> Str {
   :equivalent  => "harmless"
 }
 
+// This is the verdict, and then the parts behind it, worst first.
 pub fn render(comparison: Comparison, options: Options) -> Text {
   var out = "{comparison.verdict.name}\n"
   for verdict in [Verdict.different, Verdict.undecidable] {
@@ -45,4 +48,36 @@ fn details(finding: Finding, options: Options) -> Text {
 // A name comes from someone else's file, so it mustn't be able to add a line or move the cursor.
 fn excerpt_line(file: Str, width: Int, excerpt: Str) -> Text {
   printf.replace_control_chars("  {unicode.pad_end(file, width)}  {excerpt}") + "\n"
+}
+
+pub fn render_shift(outcome: Shift) -> Text {
+  var out = "{outcome.answer.name}\n"
+  worst = shift.worst(outcome.rows) else return out
+  out.add("\n")
+  for row in outcome.rows {
+    name = printf.replace_control_chars(row.name)
+    out.add("{name},{row.coordinates.0},{row.coordinates.1},{row.distance}\n")
+  }
+
+  out + "\nworst: {printf.replace_control_chars(worst.name)}, {worst.distance} m\n"
+}
+
+// This says what stopped the measuring or rules out `within`, and whether a TOWGS84 was used.
+pub fn explain_shift(outcome: Shift, options: Options) -> Text {
+  var out = ""
+  for obstacle in outcome.left_obstacles { out.add(obstacle_details(obstacle, options.left_file)) }
+  for obstacle in outcome.right_obstacles {
+    out.add(obstacle_details(obstacle, options.right_file))
+  }
+
+  for finding in outcome.objections { out.add(details(finding, options)) }
+  if outcome.has_used_towgs84 {
+    out.add("\nnote: a TOWGS84 was used, which is only good to meters\n")
+  }
+
+  out
+}
+
+fn obstacle_details(obstacle: Obstacle, file: Str) -> Text {
+  "\nnot measured: {obstacle.title} ({obstacle.reason})\n" + excerpt_line(file, 0, obstacle.source)
 }
