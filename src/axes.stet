@@ -1,5 +1,6 @@
 // The axes of a coordinate system, and how two lists of them relate.
 import ./promises
+import ./shift_promises
 
 pub type Direction = north | south | east | west | up | down | other
 
@@ -12,6 +13,7 @@ pub type Relation = same | unclear | swapped | redirected | other_count
 
 pub fn relate(left: [Axis], right: [Axis]) -> Relation {
   claim if promises.are_swapped(left, right) { result == :swapped }
+  claim (result == :swapped) == shift_promises.are_out_of_place(left, right)
   claim if left == right { result == :same }
   claim (result == :same) == promises.axes_match(left, right)
   claim (result is :swapped | :redirected | :other_count) == promises.axes_differ(left, right)

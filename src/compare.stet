@@ -5,6 +5,7 @@ import ./ground { Micrometers }
 import ./promises {
   are_interchangeable, are_known_to_differ, extras_agree, have_swapped_axes, numbers_agree,
 }
+import ./shift_promises { is_accounted_for }
 import ./systems { Axes, Base, Code, Extra, Measure, Name, Part, System, Topic, not_given }
 
 pub type Verdict = equivalent | undecidable | different
@@ -58,6 +59,9 @@ pub fn compare(left: [System], right: [System]) -> Comparison {
   // A doubt is never reported as a difference, and never hides one.
   claim (result.verdict == :different) == promises.are_different(left, right)
 
+  claim are_harmless(result.findings) == promises.are_equivalent(left, right)
+  claim show_a_swap(result.findings) == shift_promises.have_any_axes_out_of_place(left, right)
+
   var findings = List<Finding>()
   for at in 0..max(left.size, right.size) {
     invariant are_harmless(findings)
@@ -65,6 +69,9 @@ pub fn compare(left: [System], right: [System]) -> Comparison {
         and every i in 0..at { are_interchangeable(left[i], right[i]) })
     invariant show_a_difference(findings)
       == any i in 0..min(at, min(left.size, right.size)) { are_known_to_differ(left[i], right[i]) }
+    invariant show_a_swap(findings) == any i in 0..min(at, min(left.size, right.size)) {
+      shift_promises.have_axes_out_of_place(left[i], right[i])
+    }
 
     if at < left.size and at < right.size {
       findings += compare_systems(left[at], right[at])
@@ -85,6 +92,29 @@ spec fn show_a_difference(findings: [Finding]) -> Bool {
   any finding in findings { finding.verdict == :different }
 }
 
+spec fn show_a_swap(findings: [Finding]) -> Bool {
+  any finding in findings { finding.subject == :axes(:swapped) }
+}
+
+spec fn fault_the_datums(findings: [Finding]) -> Bool {
+  any finding in findings {
+    finding.verdict != :equivalent and finding.subject is :datum | :numbers(:wgs84_shift)
+  }
+}
+
+spec fn fault_only_measured_parts(findings: [Finding]) -> Bool {
+  every finding in findings {
+    finding.verdict == :equivalent
+      or (finding.verdict == :different
+        and finding.subject is :numbers(part)
+        and part != :wgs84_shift)
+  }
+}
+
+spec fn have_no_subject(findings: [Finding]) -> Bool {
+  every finding in findings { finding.subject == :other }
+}
+
 // One part that's known to differ settles the matter, whatever else is in doubt.
 fn overall_verdict(findings: [Finding]) -> Verdict {
   claim (result == :different) == show_a_difference(findings)
@@ -95,10 +125,16 @@ fn overall_verdict(findings: [Finding]) -> Verdict {
   :equivalent
 }
 
-fn compare_systems(left: System, right: System) -> List<Finding> {
+pub fn compare_systems(left: System, right: System) -> List<Finding> {
   claim if have_swapped_axes(left, right) { show_a_difference(result) }
   claim are_harmless(result) == are_interchangeable(left, right)
   claim show_a_difference(result) == are_known_to_differ(left, right)
+  claim show_a_swap(result) == shift_promises.have_axes_out_of_place(left, right)
+  claim if left.kind == right.kind and not promises.may_cross_parallels(left, right) {
+    fault_the_datums(result) == not shift_promises.positions_carry_over(left, right)
+      and fault_only_measured_parts(result)
+        == shift_promises.differ_only_in_measured_parts(left, right)
+  }
 
   if left.kind != right.kind {
     ruling = different("one is {left.kind.name}, and the other is {right.kind.name}")
@@ -123,6 +159,7 @@ fn compare_systems(left: System, right: System) -> List<Finding> {
 fn compare_labels(left: System, right: System) -> List<Finding> {
   claim are_harmless(result) == promises.codes_agree(left.codes.list, right.codes.list)
   claim not show_a_difference(result)
+  claim have_no_subject(result)
 
   if not codes_disagree(left.codes.list, right.codes.list) {
     return [harmless(only_labels).about("name", left.source, right.source)]
@@ -167,6 +204,7 @@ fn judge_datums(left: Name, right: Name) -> Ruling {
 // projection.
 fn check_other_names(left: System, right: System) -> List<Finding> {
   claim not show_a_difference(result)
+  claim have_no_subject(result)
   claim if promises.share_a_familiar_datum(left, right)
       and promises.projections_match(left, right) {
     are_harmless(result) == promises.name_nothing_unfamiliar(left, right)
@@ -199,6 +237,8 @@ fn other_unfamiliar_names(system: System, kind: aliases.Kind) -> Text? {
 fn compare_projections(left: System, right: System) -> List<Finding> {
   claim are_harmless(result) == promises.projections_match(left, right)
   claim show_a_difference(result) == promises.projections_differ(left, right)
+  claim show_a_swap(result) == shift_promises.have_base_axes_out_of_place(left, right)
+  claim every finding in result { finding.subject is :axes(_) | :other }
 
   var findings = List<Finding>()
   if left.projection is not none or right.projection is not none {
@@ -265,6 +305,12 @@ fn compare_axes(title: Str, left: Axes, right: Axes) -> Finding {
 fn compare_numbers(left: System, right: System) -> List<Finding> {
   claim are_harmless(result) == numbers_agree(left, right)
   claim show_a_difference(result) == promises.numbers_differ(left, right)
+  claim every finding in result { finding.subject is :numbers(_) }
+  claim if not promises.may_cross_parallels(left, right) {
+    fault_the_datums(result) == not promises.part_agrees(:wgs84_shift, left, right, false)
+      and fault_only_measured_parts(result)
+        == every part: Part { is_accounted_for(part, left, right) }
+  }
 
   in_order = compare_measures(left, right, is_crossed: false)
   has_a_pair = has_both_parallels(left) or has_both_parallels(right)
@@ -295,6 +341,11 @@ fn compare_measures(left: System, right: System, is_crossed: Bool) -> List<Findi
   claim are_harmless(result) == promises.all_parts_agree(left, right, is_crossed)
   claim show_a_difference(result)
     == promises.some_part_differs(left.measures, right.measures, is_crossed)
+  claim every finding in result { finding.subject is :numbers(_) }
+  claim fault_the_datums(result) == not promises.part_agrees(:wgs84_shift, left, right, false)
+  claim if not is_crossed {
+    fault_only_measured_parts(result) == every part: Part { is_accounted_for(part, left, right) }
+  }
 
   var findings = List<Finding>()
   for at, part in Part.all {
@@ -302,6 +353,13 @@ fn compare_measures(left: System, right: System, is_crossed: Bool) -> List<Findi
       == every i in 0..at { promises.part_agrees(Part.all[i], left, right, is_crossed) }
     invariant show_a_difference(findings) == any i in 0..at {
       promises.part_differs(Part.all[i], left.measures, right.measures, is_crossed)
+    }
+
+    invariant fault_the_datums(findings)
+      == (at > Int(Part.wgs84_shift) and not promises.part_agrees(:wgs84_shift, left, right, false))
+    invariant if not is_crossed {
+      fault_only_measured_parts(findings)
+        == every i in 0..at { is_accounted_for(Part.all[i], left, right) }
     }
 
     first: read Measure? = left.measures.get(part)
@@ -350,6 +408,7 @@ fn judge_lone_measure(part: Part, only: Measure, giver: System) -> Ruling {
 fn compare_extras(left: [Extra], right: [Extra]) -> List<Finding> {
   claim are_harmless(result) == extras_agree(left, right)
   claim not show_a_difference(result)
+  claim have_no_subject(result)
 
   disputed = disputed_topics(left, right)
   (left_sources, right_sources) = (sources_by_topic(left), sources_by_topic(right))

@@ -6,6 +6,7 @@ import ./earth { Datum, Ellipsoid, Helmert, Position }
 import ./ground { Quantity }
 import ./mercator { Projection }
 import ./points { Pair }
+import ./shift_promises
 import ./systems { Part, System, not_given }
 
 // A part that stops the measuring, with that part as its file gives it.
@@ -20,7 +21,9 @@ const needed_parameters: List<Part> = [
 ]
 
 pub fn obstacles_in(system: System, known: Aliases) -> List<Obstacle> {
-  method = system.projection else return [
+  claim result.is_empty() == shift_promises.is_measurable_grid(system, known)
+
+  (:projected, some(method)) = (system.kind, system.projection) else return [
     obstacle("kind of system", "it has to be a Transverse Mercator grid", system.source),
   ]
 
@@ -37,13 +40,23 @@ pub fn obstacles_in(system: System, known: Aliases) -> List<Obstacle> {
     found.push(obstacle("axes", "there have to be two, east and north", system.axes.source))
   }
 
-  for part in Part.all {
+  spec has_named_obstacles = found.size > 0
+  for at, part in Part.all {
+    invariant found.is_empty()
+      == (not has_named_obstacles
+        and every i in 0..at { shift_promises.is_usable(Part.all[i], system) })
+
     if fault_in(part, system.measures.get(part)?.distances) is some(reason) {
       found.push(obstacle(part.title, reason, system.measures.get(part)?.source else not_given))
     }
   }
 
-  for extra in system.extras {
+  spec has_other_obstacles = found.size > 0
+  for at, extra in system.extras {
+    invariant found.is_empty()
+      == (not has_other_obstacles
+        and every each in system.extras[..at] { each.topic is :element(_, :compound(_)) })
+
     // A compound's extras are kept with its first system, but aren't a part of that.
     if extra.topic is :element(_, :compound(_)) { continue }
     found.push(obstacle(extra.topic.title(), "it isn't interpreted", extra.source))

@@ -3,9 +3,11 @@ part law_lemmas
 
 import ./aliases { Aliases }
 import ./compare { compare }
+import ./points { Points }
 import ./promises
 import ./reader { read_nodes }
 import ./readings { Component, components_in_file, is_reading_of, nodes_in, only, plain }
+import ./shift { Tolerance }
 import ./systems { Extra, Measure, Part, Place, System, Topic }
 import ./wkt { Item, Layout, Node, marks }
 
@@ -83,6 +85,48 @@ pub proof fn no_shift_is_assumed(first: [Node], second: [Node], at: Size, known:
       and at < left.size
       and left[at].datum.meaning != known.meaning(:datum, "WGS_1984") {
     left[at].measures.has(:wgs84_shift) == right[at].measures.has(:wgs84_shift)
+  }
+}
+
+// These are the harms of a wrong `within`, again without the terms that define the answer.
+pub proof fn within_is_safe(
+  left: [System],
+  right: [System],
+  list: Points,
+  tolerance: Tolerance,
+  known: Aliases,
+) {
+  require left.size > 0, right.size > 0
+
+  claim if shift.measure(left, right, list, tolerance, known) returns outcome
+      and outcome.answer == :within {
+    outcome.rows.size == list.size
+      and (every row in outcome.rows { F64(row.distance) <= tolerance })
+      and not outcome.has_used_towgs84
+      and left.size == right.size
+      and every at in 0..left.size {
+        left[at].datum.meaning is :familiar(_)
+          and left[at].datum.meaning == right[at].datum.meaning
+          and promises.point_the_same_ways(left[at].axes.list, right[at].axes.list)
+          and promises.codes_agree(left[at].codes.list, right[at].codes.list)
+      }
+  }
+}
+
+// Swapped axes are beyond any tolerance, in any pair of systems that are of one kind.
+pub proof fn swapped_axes_are_beyond(
+  left: [System],
+  right: [System],
+  at: Size,
+  list: Points,
+  tolerance: Tolerance,
+  known: Aliases,
+) {
+  require at < left.size, at < right.size, left[at].kind == right[at].kind
+
+  claim if promises.have_swapped_axes(left[at], right[at])
+      and shift.measure(left, right, list, tolerance, known) returns outcome {
+    outcome.answer == :beyond
   }
 }
 

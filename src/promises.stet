@@ -20,7 +20,7 @@ pub spec fn are_swapped(left: [Axis], right: [Axis]) -> Bool {
 }
 
 // This says that what the left has in place `i`, the right has in place `j` instead.
-spec fn changes_place<T: Exact>(left_i: T, left_j: T, right_i: T, right_j: T) -> Bool {
+pub spec fn changes_place<T: Exact>(left_i: T, left_j: T, right_i: T, right_j: T) -> Bool {
   left_i == right_j and left_i != right_i and left_j != right_j
 }
 
@@ -111,7 +111,7 @@ spec fn opposite(part: Part, is_crossed: Bool) -> Part {
   part
 }
 
-spec fn may_cross_parallels(left: System, right: System) -> Bool {
+pub spec fn may_cross_parallels(left: System, right: System) -> Bool {
   (left.is_conic or right.is_conic) and (gives_two_parallels(left) or gives_two_parallels(right))
 }
 

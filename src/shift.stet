@@ -4,6 +4,8 @@ import ./compare { Finding }
 import ./earth
 import ./grids { Grid, Obstacle }
 import ./points { Point, Points, Problem }
+import ./promises
+import ./shift_promises { can_be_measured }
 import ./systems { Part, System, not_given }
 
 pub type Answer = within | beyond | undecidable
@@ -35,15 +37,51 @@ pub fn measure(
 ) -> Shift {
   require left.size > 0, right.size > 0
 
-  of_grids = compare.compare(left[..1], right[..1]).findings
+  // Either every point is measured, in the list's order, or none is.
+  claim if succeeds {
+    result.rows.size == (if can_be_measured(left[0], right[0], known) { list.size } else { 0 })
+      and every at, row in result.rows { row.name == list[at].name }
+  }
+
+  claim if fails { can_be_measured(left[0], right[0], known) }
+
+  claim if succeeds {
+    (result.answer == :beyond)
+      == (not (every row in result.rows { F64(row.distance) <= tolerance })
+        or shift_promises.have_any_axes_out_of_place(left, right))
+  }
+
+  claim if succeeds {
+    (result.answer == :within)
+      == (can_be_measured(left[0], right[0], known)
+        and (every row in result.rows { F64(row.distance) <= tolerance })
+        and shift_promises.differ_only_in_measured_parts(left[0], right[0])
+        and promises.are_equivalent(left[1..], right[1..]))
+  }
+
+  claim if succeeds {
+    result.has_used_towgs84
+      == (result.rows.size > 0 and not shift_promises.positions_carry_over(left[0], right[0]))
+  }
+
+  of_grids = compare.compare_systems(left[0], right[0])
   of_others = compare.compare(left[1..], right[1..]).findings
   objections = of_grids.filter(finding => is_fault(finding) and not is_in_the_distances(finding))
     + of_others.filter(is_fault)
 
+  has_swapped_axes = of_grids.any(is_swap) or of_others.any(is_swap)
   is_through_wgs84 = of_grids.any(is_fault_with_datums)
   left_obstacles = obstacles(left[0], right[0], is_through_wgs84, known)
   right_obstacles = obstacles(right[0], left[0], is_through_wgs84, known)
   can_measure = left_obstacles.is_empty() and right_obstacles.is_empty()
+  prove if can_measure { not promises.may_cross_parallels(left[0], right[0]) }
+  prove can_measure == can_be_measured(left[0], right[0], known)
+  prove if can_measure {
+    objections.is_empty()
+      == (shift_promises.differ_only_in_measured_parts(left[0], right[0])
+        and promises.are_equivalent(left[1..], right[1..]))
+  }
+
   rows = if can_measure {
     measure_points(list, Grid(left[0]), Grid(right[0]), is_through_wgs84)
   } else {
@@ -51,7 +89,7 @@ pub fn measure(
   }
 
   Shift {
-    answer: judge(rows, objections, tolerance),
+    answer: judge(rows, objections, has_swapped_axes, tolerance),
     rows,
     has_used_towgs84: can_measure and is_through_wgs84,
     left_obstacles,
@@ -61,6 +99,8 @@ pub fn measure(
 }
 
 fn is_fault(finding: Finding) -> Bool { finding.verdict != :equivalent }
+
+fn is_swap(finding: Finding) -> Bool { finding.subject == :axes(:swapped) }
 
 fn is_fault_with_datums(finding: Finding) -> Bool {
   is_fault(finding) and finding.subject is :datum | :numbers(:wgs84_shift)
@@ -94,10 +134,16 @@ fn obstacles(
 }
 
 fn measure_points(list: [Point], from: Grid, to: Grid, is_through_wgs84: Bool) -> List<Row> {
+  claim if succeeds {
+    result.size == list.size and every at, row in result { row.name == list[at].name }
+  }
+
   list.map(point => measure_point(point, from, to, is_through_wgs84))
 }
 
 fn measure_point(point: Point, from: Grid, to: Grid, is_through_wgs84: Bool) -> Row {
+  claim if succeeds { result.name == point.name }
+
   start = from.locate(point.given) else fail off_the_grid(point, "first")
   end = if is_through_wgs84 { earth.through_wgs84(start, from.datum, to.datum) } else { start }
   found = to.coordinates(end) else fail off_the_grid(point, "second")
@@ -121,11 +167,27 @@ fn rounded(number: F64, point: Point) -> Rounded {
     else fail Problem { line: point.line, message: "{point.name} lands too far out to be measured" }
 }
 
-fn judge(rows: [Row], objections: [Finding], tolerance: Tolerance) -> Answer {
-  if rows.any(row => F64(row.distance) > tolerance) { return :beyond }
-  if objections.any(finding => finding.subject == :axes(:swapped)) { return :beyond }
+fn judge(
+  rows: [Row],
+  objections: [Finding],
+  has_swapped_axes: Bool,
+  tolerance: Tolerance,
+) -> Answer {
+  if has_swapped_axes or not rows.all(row => F64(row.distance) <= tolerance) { return :beyond }
   if rows.size > 0 and objections.is_empty() { :within } else { :undecidable }
 }
 
 // A tie goes to the earliest.
-pub fn worst(rows: [Row]) -> Row? { rows.max_by(row => row.distance) }
+pub fn worst(rows: [Row]) -> Row? {
+  claim if result is some(found) {
+    any at, row in rows {
+      row == found
+        and (every other in rows { other.distance <= row.distance })
+        and every earlier in rows[..at] { earlier.distance < row.distance }
+    }
+  } else {
+    rows.size == 0
+  }
+
+  rows.max_by(row => row.distance)
+}
