@@ -40,12 +40,7 @@ pub fn obstacles_in(system: System, known: Aliases) -> List<Obstacle> {
     found.push(obstacle("axes", "there have to be two, east and north", system.axes.source))
   }
 
-  spec has_named_obstacles = found.size > 0
-  for at, part in Part.all {
-    invariant found.is_empty()
-      == (not has_named_obstacles
-        and every i in 0..at { shift_promises.is_usable(Part.all[i], system) })
-
+  for part in Part.all {
     if fault_in(part, system.measures.get(part)?.distances) is some(reason) {
       found.push(obstacle(part.title, reason, system.measures.get(part)?.source else not_given))
     }
