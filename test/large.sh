@@ -36,3 +36,26 @@ code=0
 timeout 60 "$PROGRAM" print deep.prj 2> err || code=$?
 [ "$code" = 2 ]
 grep -q 'nested too deeply' err
+
+parameters='PARAMETER["latitude_of_origin",0],PARAMETER["central_meridian",105],'
+parameters=$parameters'PARAMETER["scale_factor",1],PARAMETER["false_easting",0],PARAMETER["false_northing",0]'
+make_measurable() { sed "s/Cassini\"]/Gauss_Kruger\"],$parameters/"; }
+
+write_grid < /dev/null | make_measurable > grid.prj
+sed 's/"scale_factor",1/&.00000001/' grid.prj > scaled.prj
+
+# Only the last of these points is far enough north for the change of scale to matter.
+{ seq "$count" | sed 's/.*/P&,&,&.5/'; echo 'Far,0,5000000'; } > points.csv
+code=0
+timeout 60 "$PROGRAM" shift grid.prj scaled.prj points.csv --aliases chain.txt > out || code=$?
+[ "$code" = 1 ]
+[ "$(wc -l < out)" -eq $((count + 5)) ]
+[ "$(tail -n 1 out)" = 'worst: Far, 0.050 m' ]
+
+# Each part that isn't interpreted is named.
+make_measurable < rising.prj > crowded.prj
+code=0
+timeout 60 "$PROGRAM" shift crowded.prj grid.prj points.csv --aliases chain.txt > out 2> err || code=$?
+[ "$code" = 3 ]
+[ "$(cat out)" = undecidable ]
+[ "$(grep -c '^not measured' err)" -eq $((count * 2)) ]
