@@ -1,8 +1,9 @@
 # crsdiff
 
 Compares two coordinate systems that are written in well-known text (WKT 1, as in a .prj file), and
-tells harmless differences in names and units from those that would move a survey. It reads the
-standard's form, as GDAL writes it, and Esri's. Files have to be UTF-8.
+tells harmless differences in names and units from those that would move a survey. It can also say how
+far your control points would move. It reads the standard's form, as GDAL writes it, and Esri's. Files
+have to be UTF-8.
 
 Build it with `stet build`, which writes tmp/main.
 
@@ -66,6 +67,53 @@ each by any of its built-in names, as in `datum: MONREF 97 = WGS84`. A list that
 other way is refused, whatever files are being compared. That happens if you have both
 `datum: Local = Pulkovo_1942` and `datum: Local = Beijing_1954`, for instance.
 
+## Measuring how far points would move
+
+    $ cat examples/control.csv
+    # name,east,north,height
+    CP1,650000,4765000,1160.2
+    CP2,652151.871,4768346.866,1171.9
+    $ tmp/main shift examples/site.prj examples/earthworks.prj examples/control.csv
+    beyond
+
+    CP1,650060.024,4766906.763,1907.707
+    CP2,652212.756,4770254.968,1909.073
+
+    worst: CP2, 1909.073 m
+
+Each point is `name,coordinate,coordinate`, in the first file's axis order and unit, so here the files'
+order matters. Further fields, spaces around fields, blank lines and lines that begin with # are
+ignored. A row gives the point's coordinates in the second file's axis order and unit, and then how
+many meters out it would land if it were loaded there unconverted. The arithmetic is good to 0.1 mm.
+
+`--tolerance METERS` is 0.01 unless it's given, and can't be under 0.001. Distances are judged as
+they're printed. `--aliases` is as for `compare`. The answer is the first of these that fits:
+
+| First line | Exit code | Meaning |
+|-|-|-|
+| `beyond` | 1 | A distance is over the tolerance, or `compare` finds any axes swapped, even if nothing is measured. |
+| `within` | 0 | The points were measured, and `compare` finds nothing undecidable, and nothing different except the grids' ellipsoids, prime meridians, units or parameters. |
+| `undecidable` | 3 | Anything else, such as heights that differ or codes that disagree. |
+
+Standard error names each part that stopped the measuring or rules out `within`, and says when a
+TOWGS84 was used.
+
+**Limits**
+- Nothing is measured unless each file is, or begins with, a Transverse Mercator grid, under any listed
+  name. The grid needs a familiar datum, its five parameters and no others, just an east and a north
+  axis in either order, and no part that isn't interpreted. Its scale has to be above 0, its origin
+  not past a pole, and its ellipsoid no flatter than 1 in 50.
+- If `compare` finds no fault with the grids' datums or their TOWGS84s, latitude and longitude carry
+  over, even between unlike ellipsoids. Otherwise the points go through WGS 84, from zero height, by
+  the first file's TOWGS84 (position vector) and the exact reverse of the second's. A file on WGS 84
+  needs none, and if another lacks one, nothing is measured. A TOWGS84 is only good to meters, so an
+  answer that uses one is never `within`.
+- A point that's measured has to be within 20 degrees of both central meridians, and 84 of the equator.
+  If it isn't, check that the list's columns are the right way round.
+
+It exits with 2 and prints no answer for such a point, a bad line, a list with no points, a bad
+tolerance, or whatever `compare` refuses. For a line or a point, it names the list and the line.
+
 ## Reprinting
 
     $ tmp/main print examples/drillers.prj
@@ -111,8 +159,23 @@ inside a number, and keeps the spaces and quotes in a name.
   alias list keeps apart, have axes that differ in number, point other ways or have changed places,
   or both give a number that's over 0.1 mm apart however it's read.
 
+**The answer of `shift`** ([shift.stet](src/shift.stet), in the terms of
+[shift_promises.stet](src/shift_promises.stet)), for any two definitions and list that have been read:
+- If the grids meet the limits above, every point gets a row, in the list's order. If not, none does.
+- It's `beyond` exactly when a row's distance is over the tolerance, or axes have changed places in a
+  pair of systems of one kind.
+- It's `within` exactly when every point has a row that's inside the tolerance, the grids would be
+  `equivalent` but for known differences in their ellipsoids, prime meridians, units and parameters,
+  and the files' other systems are `equivalent`. So it's never `within` if the grids' datums or
+  TOWGS84s differ or are in doubt.
+- The worst point is the earliest with the greatest distance.
+
+The coordinates and distances themselves are only tested, against values that were worked out to 25
+digits by another method, and by round trips. So are the limits of 20 and 84 degrees, reading the list,
+and what standard error says.
+
 **Laws** ([laws.stet](src/laws.stet)):
-- The verdict is the same whichever file comes first, and a file is never `different` from its copy.
+- The verdict of `compare` is the same whichever file comes first, and a file is never `different` from its copy.
 - A file is never `equivalent` to anything if a datum or a projection at any depth of it is
   unfamiliar. That's a PROJECTION, or a node whose keyword ends in DATUM, so this doesn't cover one
   that's named in a quoted text.
