@@ -1,5 +1,4 @@
 // The grids that points can be measured on, and what keeps any other system from being one.
-import arrays
 import vectors { vec2, vec3 }
 import ./aliases { Aliases }
 import ./earth { Datum, Ellipsoid, Helmert, Position }
@@ -121,12 +120,11 @@ pub fn Grid.new(system: System) -> Grid {
 fn shift_to_wgs84(system: System) -> Helmert {
   if not system.measures.has(:wgs84_shift) { return earth.no_shift }
 
-  [x, y, z] = arrays.map([0, 1, 2], at => number(system, :wgs84_shift, :length, at))
-  [about_x, about_y, about_z] =
-    arrays.map([3, 4, 5], at => number(system, :wgs84_shift, :angle, at).to_radians())
+  meters = [0, 1, 2].map(at => number(system, :wgs84_shift, :length, at))
+  radians = [3, 4, 5].map(at => number(system, :wgs84_shift, :angle, at).to_radians())
   Helmert {
-    offset: vec3(x, y, z),
-    rotation: vec3(about_x, about_y, about_z),
+    offset: vec3(meters[0], meters[1], meters[2]),
+    rotation: vec3(radians[0], radians[1], radians[2]),
     scale: 1.0 + number(system, :wgs84_shift, :scale, 6),
   }
 }
