@@ -1,7 +1,10 @@
 # Notes
 
 ## Open questions about the spec
-None.
+- May `shift --skip-bad` say `within` when it has skipped a line? Its ticket takes the answer from the
+  points that are left, but rule 11 needs every point to be measured, and the ticket doesn't lift that.
+  So rule 11 stands: where the points that are left would be `within`, the answer is `undecidable`.
+  That goes for a heading too, which can't be told from a mistyped point. A # before it cures that.
 
 ## Rules that must always hold
 1. Swapped axes always make two definitions different.
@@ -19,6 +22,9 @@ None.
 11. `shift` never says `within` unless every point was measured and is inside my tolerance, and
     nothing that the distances leave out differs or is in doubt.
 12. `shift` says `beyond` if `compare` finds any axes swapped, whatever the distances are.
+13. No line of my list is skipped without being named on standard error.
+14. A point that isn't skipped gets the row that it would have in a list by itself.
+15. With nothing to skip, `--skip-bad` changes nothing. Without it, no line is skipped.
 
 ## Other rules that a user would notice
 - The 0.1 mm applies to each number by itself. An angle is measured along the equator, a scale or a
@@ -81,7 +87,12 @@ None.
 - If `shift` goes through WGS 84, a file on WGS 84 keeps its own ellipsoid, and its TOWGS84 if it
   has one.
 - The limits of 20 and 84 degrees apply on both grids, and allow for 0.1 mm of rounding. A point
-  whose new coordinates or distance would be over 9e15 is trouble too.
+  whose new coordinates or distance would be over 9e15 lands too far out, and is treated like one
+  that's over those limits.
 - In a list of points, a line ends at LF, CR LF or a lone CR, and a comment may be indented. Quotes
   mean nothing, and a heading or an empty name makes a bad line. Names may repeat. A control
   character in a name is printed as U+FFFD.
+- `--skip-bad` names the skipped lines before it prints the answer, so they're named even if the
+  output is cut short.
+- If no point is left, that's trouble even when the grids can't be measured on, or their axes are
+  swapped. So is a list that isn't UTF-8, even in just one line.
