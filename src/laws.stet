@@ -3,7 +3,7 @@ part law_lemmas
 
 import ./aliases { Aliases }
 import ./compare { compare }
-import ./points { Points }
+import ./points { Entries }
 import ./promises
 import ./reader { read_nodes }
 import ./readings { Component, components_in_file, is_reading_of, nodes_in, only, plain }
@@ -92,7 +92,7 @@ pub proof fn no_shift_is_assumed(first: [Node], second: [Node], at: Size, known:
 pub proof fn within_is_safe(
   left: [System],
   right: [System],
-  list: Points,
+  list: Entries,
   tolerance: Tolerance,
   known: Aliases,
 ) {
@@ -118,7 +118,7 @@ pub proof fn swapped_axes_are_beyond(
   left: [System],
   right: [System],
   at: Size,
-  list: Points,
+  list: Entries,
   tolerance: Tolerance,
   known: Aliases,
 ) {

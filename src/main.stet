@@ -5,10 +5,10 @@ import scan
 import system
 import ./aliases { Aliases }
 import ./compare { Verdict }
-import ./points
+import ./points { Problem }
 import ./reader
 import ./report
-import ./shift { Answer, Tolerance }
+import ./shift { Answer, NothingLeft, Tolerance }
 import ./wkt
 
 // Compares coordinate systems that are written in well-known text (WKT 1).
@@ -31,7 +31,8 @@ data PrintOptions {
 
 data ShiftOptions {
   tolerance: Tolerance = 0.01,  // how far a point may move
-  aliases: cli.File?,           // more names, as for compare
+  aliases: cli.File?,  // more names, as for compare
+  skip_bad: Bool,  // name bad lines and carry on (this rules out within, if there are any)
 }
 
 Command is cli.Cli
@@ -98,16 +99,40 @@ fn compare_files(first: cli.File, second: cli.File, options: CompareOptions) -> 
   exit_code(comparison.verdict)
 }
 
+fn with_place(problem: Problem, list: cli.File) -> Text {
+  place = if problem.line is some(line) { ":{line}" } else { "" }
+  "{list.text()}{place}: {problem.message}"
+}
+
+fn name_skipped(skipped: [Problem], list: cli.File) {
+  for problem in skipped {
+    io.print_error("skipped: {system.unquoted_line(with_place(problem, list))}")
+  }
+}
+
 fn shift_points(first: cli.File, second: cli.File, list: cli.File, options: ShiftOptions) -> u8 {
   known = load_aliases(options.aliases)
   left = load(first, text => reader.read_systems(text, known))
   right = load(second, text => reader.read_systems(text, known))
   text = read_text(list)
-  outcome = shift.measure(left, right, points.parse(text), options.tolerance, known) catch problem {
-    place = if problem.line is some(line) { ":{line}" } else { "" }
-    fail Trouble { message: "{list.text()}{place}: {problem.message}" }
+  outcome = shift.measure(
+    left,
+    right,
+    points.parse(text, keeps_bad_lines: options.skip_bad),
+    options.tolerance,
+    known,
+  ) catch e {
+    match e {
+      Problem(problem) => fail Trouble { message: with_place(problem, list) }
+      NothingLeft(nothing) => {
+        name_skipped(nothing.skipped, list)
+        fail Trouble { message: "{list.text()}: no point is left" }
+      }
+    }
   }
 
+  // This comes first, since the program ends if its output is cut short.
+  name_skipped(outcome.skipped, list)
   write(report.render_shift(outcome))
   layout = report.Options { left_file: first.text(), right_file: second.text() }
   explanation = report.explain_shift(outcome, layout)

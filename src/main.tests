@@ -400,3 +400,110 @@ test "a row never reads -0.000, and its name can't move the cursor" with scenari
       == CommandResult { stdout: one_row("within", "\u{fffd}[2J", "0.000,-0.001", "0.000") }
   })
 }
+
+const cp1 = "CP1,650000,4765000\n"
+const cp7 = "CP7,destroyed,\n"
+const cp2_turned = "CP2,4768346.866,652151.871\n"
+const skipping_note = "note: skipped lines rule out within (mend them, or begin them with #)\n"
+
+fn cp7_skipped(line: Int) -> Text {
+  "skipped: points.csv:{line}: \"destroyed\" isn't a coordinate\n"
+}
+
+test "bad lines are named and counted with --skip-bad, and are trouble without it" with scenarios {
+  with_tool(() => {
+    list = "Point,East,North\n{cp1}# north pit\n{cp7}\nCP2,652151.871,4768346.866\n"
+    stdout = """
+      beyond
+
+      CP1,650060.024,4766906.763,1907.707
+      CP2,652212.756,4770254.968,1909.073
+
+      worst: CP2, 1909.073 m
+      skipped: 2
+
+      """
+    stderr = "skipped: points.csv:1: \"East\" isn't a coordinate\n" + cp7_skipped(4)
+    expect shift_texts(site_grid, scale_of_one, list, "--skip-bad")
+      == CommandResult { exit_code: 1, stdout, stderr }
+
+    // A bad line is reported ahead of an earlier point that's over the limits.
+    expect shift_texts(site_grid, scale_of_one, each(cp1, cp2_turned) + cp7)
+      == trouble(`points.csv:2: "destroyed" isn't a coordinate`)
+  })
+}
+
+test "blank lines and comments don't count as skipped" with scenarios {
+  with_tool(() => {
+    list = "# name,east,north\n{cp1}\nCP2,652151.871,4768346.866\n"
+    stdout = """
+      within
+
+      CP1,650000.004,4765000.000,0.004
+      CP2,652151.875,4768346.866,0.004
+
+      worst: CP1, 0.004 m
+
+      """
+    expect shift_texts(site_grid, changed(site_grid, "500000", "500000.004"), list, "--skip-bad")
+      == CommandResult { stdout }
+  })
+}
+
+test "a skipped line rules out within, whether or not anything else does" with scenarios {
+  with_tool(() => {
+    stdout = one_row("undecidable", "CP1", "650000.000,4765000.000", "0.000") + "skipped: 1\n"
+    expect shift_texts(site_grid, site_grid, cp1 + cp7, "--skip-bad")
+      == CommandResult { exit_code: 3, stdout, stderr: cp7_skipped(2) + skipping_note }
+
+    (ours, theirs) = (with_epsg(site_grid, "32648"), with_epsg(site_grid, "32647"))
+    outcome = shift_texts(ours, theirs, cp1 + cp7, "--skip-bad")
+    expect outcome.exit_code == 3 and outcome.stdout == stdout
+    expect outcome.stderr.starts_with(cp7_skipped(2) + "undecidable: authority code")
+  })
+}
+
+test "if nothing is measured, only the bad lines are named, with no count" with scenarios {
+  with_tool(() => {
+    theirs = changed(drillers_grid, "WGS_1984", "D_Site_2010")
+    outcome = shift_texts(site_grid, theirs, cp1 + cp2_turned + cp7, "--skip-bad")
+    expect outcome.exit_code == 3 and outcome.stdout == "undecidable\n"
+    expect outcome.stderr == cp7_skipped(3) + shift_texts(site_grid, theirs, cp1).stderr
+  })
+}
+
+const nothing_left = "crsdiff: points.csv: no point is left\n"
+
+test "a list of nothing but bad lines is trouble, whatever the grids are" with scenarios {
+  with_tool(() => {
+    theirs = each(site_grid, esri_wgs84, extended(site_grid, north_first))
+    expect shift_texts(site_grid, theirs, cp7 + cp7, "--skip-bad")
+      == CommandResult { exit_code: 2, stderr: cp7_skipped(1) + cp7_skipped(2) + nothing_left }
+  })
+}
+
+test "other trouble isn't skipped" with scenarios {
+  with_tool(() => {
+    expect shift_texts(site_grid, site_grid, "# CP1,1,2\n", "--skip-bad")
+      == trouble("points.csv: the list has no points")
+
+    outcome = shift_texts(site_grid, site_grid, cp1 + cp7, "--skip-bad --tolerance 0")
+    expect outcome.exit_code == 2 and outcome.stdout == ""
+
+    write_file("cp1251.csv", concat([cp1, [0xd3, 0xf3]]))
+    expect run_command("shift a.prj b.prj cp1251.csv --skip-bad")
+      == trouble("cp1251.csv: it isn't UTF-8 text")
+    expect run_command("shift a.prj b.prj gone.csv --skip-bad")
+      == trouble("gone.csv: no such file or folder")
+  })
+}
+
+test "a skipped line can't move the cursor, any more than one that's trouble" with scenarios {
+  with_tool(() => {
+    list = "CP7,\u{1b}[2J\u{1b}[8m\u{202e},\n"
+    refusal = shift_texts(site_grid, site_grid, list).stderr
+    expect not refusal.contains("\u{1b}")
+    expect shift_texts(site_grid, site_grid, list, "--skip-bad").stderr
+      == changed(refusal, "crsdiff:", "skipped:") + nothing_left
+  })
+}

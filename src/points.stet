@@ -6,22 +6,29 @@ pub type Pair = (F64, F64)
 
 pub data Point { name: Text, given: Pair, line: Int }
 
-pub type Points = List<Point> where it.size > 0
-
 // A fault in a list. It has no line if it's about the whole list.
 pub data Problem { line: Int?, message: Text }
 
-pub fn parse(list: Str) -> Points {
+// A line that's neither blank nor a comment.
+pub type Entry = point(Point) | bad(Problem)
+
+pub type Entries = List<Entry> where it.size > 0
+
+// This fails at the first bad line, unless it's told to keep those.
+pub fn parse(list: Str, keeps_bad_lines: Bool = false) -> Entries {
   // If a lone CR didn't end a line, the points after it would be ignored as further fields.
   text = list.replace("\r\n", "\n").replace("\r", "\n")
-  var points = List<Point>()
+  var entries = List<Entry>()
   for at, line in text.lines() {
     contents = unicode.trim(line)
     if contents == "" or contents.starts_with("#") { continue }
-    points.push(parse_point(contents, at + 1))
+    entries.push(:point(parse_point(contents, at + 1))) catch problem {
+      if not keeps_bad_lines { fail problem }
+      entries.push(:bad(problem))
+    }
   }
 
-  Points.of(points) else fail Problem { line: none, message: "the list has no points" }
+  Entries.of(entries) else fail Problem { line: none, message: "the list has no points" }
 }
 
 fn parse_point(text: Str, line: Int) -> Point {

@@ -1,5 +1,5 @@
-fn point(name: Str, first: F64, second: F64, line: Int) -> Point {
-  Point { name, given: (first, second), line }
+fn point(name: Str, first: F64, second: F64, line: Int) -> Entry {
+  :point(Point { name, given: (first, second), line })
 }
 
 test "further fields, spaces, blank lines and comments are ignored" {
@@ -9,7 +9,7 @@ test "further fields, spaces, blank lines and comments are ignored" {
     == [point("CP1", 650000.0, -4.5, 2), point("Шахт #2", 1000.0, 0.5, 5)]
 }
 
-test "a bad line is refused, with its number" {
+test "a bad line is refused, or else kept in its place, with its number" {
   bad = each(
     "CP2",
     "CP2,1",
@@ -26,11 +26,14 @@ test "a bad line is refused, with its number" {
     "CP2,1e999,2",
   )
 
-  expect parse("# Pit\r\n\r\nCP1,1,2\r\n{bad}\r\nCP3,1,2") fails Problem { line: some(4), .. }
+  list = "# Pit\r\n\r\nCP1,1,2\r\n{bad}\r\nCP3,1,2"
+  expect parse(list) fails Problem { line: some(4), .. }
+  expect parse(list, keeps_bad_lines: true)
+    is [:point(_), :bad(Problem { line: some(4), .. }), :point(_)]
 }
 
 test "a list needs a point" {
-  expect parse(each("", "\n \n", "# CP1,1,2\n")) fails Problem { line: none, .. }
+  expect parse(each("", "\n \n", "# CP1,1,2\n"), each(false, true)) fails Problem { line: none, .. }
 }
 
 type Line = point(i32, i32) | point_with_height(i32, i32) | comment | blank
@@ -42,7 +45,7 @@ table LineEnd | text: Str {
 }
 
 test "no point is lost, however the lines end" (lines: List<(Line, LineEnd)>) {
-  var list = "", expected = List<Point>()
+  var list = "", expected = List<Entry>()
   for at, (line, end) in lines + [(:point(0, 0), :unix)] {
     list.add(match line {
       :point(first, second) => "P{at},{first},{second}"

@@ -59,7 +59,9 @@ pub fn render_shift(outcome: Shift) -> Text {
     out.add("{name},{row.coordinates.0},{row.coordinates.1},{row.distance}\n")
   }
 
-  out + "\nworst: {printf.replace_control_chars(worst.name)}, {worst.distance} m\n"
+  out.add("\nworst: {printf.replace_control_chars(worst.name)}, {worst.distance} m\n")
+  if not outcome.skipped.is_empty() { out.add("skipped: {outcome.skipped.size}\n") }
+  out
 }
 
 // This says what stopped the measuring or rules out `within`, and whether a TOWGS84 was used.
@@ -71,6 +73,10 @@ pub fn explain_shift(outcome: Shift, options: Options) -> Text {
   }
 
   for finding in outcome.objections { out.add(details(finding, options)) }
+  if outcome.answer == :undecidable and outcome.rows.size > 0 and outcome.skipped.size > 0 {
+    out.add("\nnote: skipped lines rule out within (mend them, or begin them with #)\n")
+  }
+
   if outcome.has_used_towgs84 {
     out.add("\nnote: a TOWGS84 was used, which is only good to meters\n")
   }

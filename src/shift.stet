@@ -3,7 +3,7 @@ import ./aliases { Aliases }
 import ./compare { Finding }
 import ./earth
 import ./grids { Grid, Obstacle }
-import ./points { Point, Points, Problem }
+import ./points { Entries, Entry, Point, Problem }
 import ./promises
 import ./shift_promises { can_be_measured }
 import ./systems { Part, System, not_given }
@@ -21,29 +21,38 @@ pub data Row { name: Text, coordinates: (Rounded, Rounded), distance: Rounded }
 pub data Shift {
   answer: Answer,
   rows: List<Row>,  // This is empty if nothing was measured.
+  skipped: List<Problem>,
   has_used_towgs84: Bool,
   left_obstacles: List<Obstacle>,
   right_obstacles: List<Obstacle>,
   objections: List<Finding>,  // These rule out `within`, whatever the distances are.
 }
 
+// The failure when every line of a list is skipped.
+pub data NothingLeft { skipped: List<Problem> }
+
+// The way from one grid to the other.
+data Route { from: Grid, to: Grid, is_through_wgs84: Bool }
+
 // Each definition begins with its grid, and the points are on the left one.
 pub fn measure(
   left: [System],
   right: [System],
-  list: Points,
+  list: Entries,
   tolerance: Tolerance,
   known: Aliases,
 ) -> Shift {
   require left.size > 0, right.size > 0
 
-  // Either every point is measured, in the list's order, or none is.
-  claim if succeeds {
+  // With nothing skipped, either every point is measured, in the list's order, or none is.
+  claim if succeeds and result.skipped.is_empty() {
     result.rows.size == (if can_be_measured(left[0], right[0], known) { list.size } else { 0 })
-      and every at, row in result.rows { row.name == list[at].name }
+      and every at, row in result.rows { list[at] is :point(point) and row.name == point.name }
   }
 
-  claim if fails { can_be_measured(left[0], right[0], known) }
+  claim if fails {
+    can_be_measured(left[0], right[0], known) or every entry in list { entry is :bad(_) }
+  }
 
   claim if succeeds {
     (result.answer == :beyond)
@@ -54,6 +63,7 @@ pub fn measure(
   claim if succeeds {
     (result.answer == :within)
       == (can_be_measured(left[0], right[0], known)
+        and result.rows.size == list.size
         and (every row in result.rows { F64(row.distance) <= tolerance })
         and shift_promises.differ_only_in_measured_parts(left[0], right[0])
         and promises.are_equivalent(left[1..], right[1..]))
@@ -82,15 +92,19 @@ pub fn measure(
         and promises.are_equivalent(left[1..], right[1..]))
   }
 
-  rows = if can_measure {
-    measure_points(list, Grid(left[0]), Grid(right[0]), is_through_wgs84)
+  route: Route? = if can_measure {
+    Route { from: Grid(left[0]), to: Grid(right[0]), is_through_wgs84 }
   } else {
-    []
+    none
   }
 
+  (rows, skipped) = measure_points(list, route)
+  if skipped.size == list.size { fail NothingLeft { skipped } }
+
   Shift {
-    answer: judge(rows, objections, has_swapped_axes, tolerance),
+    answer: judge(rows, skipped, objections, has_swapped_axes, tolerance),
     rows,
+    skipped,
     has_used_towgs84: can_measure and is_through_wgs84,
     left_obstacles,
     right_obstacles,
@@ -133,17 +147,28 @@ fn obstacles(
   found
 }
 
-fn measure_points(list: [Point], from: Grid, to: Grid, is_through_wgs84: Bool) -> List<Row> {
-  claim if succeeds {
-    result.size == list.size and every at, row in result { row.name == list[at].name }
+// Returns the rows, and the lines that were skipped. With no route, there are no rows.
+fn measure_points(list: [Entry], route: Route?) -> (List<Row>, List<Problem>) {
+  claim if succeeds and route is not none and result.1.is_empty() {
+    result.0.size == list.size
+      and every at, row in result.0 { list[at] is :point(point) and row.name == point.name }
   }
 
-  list.map(point => measure_point(point, from, to, is_through_wgs84))
+  var rows = List<Row>(), skipped = List<Problem>()
+  for entry in list {
+    match entry {
+      :bad(problem) => skipped.push(problem)
+      :point(point) => if route is some(way) { rows.push(measure_point(point, way)) }
+    }
+  }
+
+  (rows, skipped)
 }
 
-fn measure_point(point: Point, from: Grid, to: Grid, is_through_wgs84: Bool) -> Row {
+fn measure_point(point: Point, route: Route) -> Row {
   claim if succeeds { result.name == point.name }
 
+  Route { from, to, is_through_wgs84 } = route
   start = from.locate(point.given) else fail off_the_grid(point, "first")
   end = if is_through_wgs84 { earth.through_wgs84(start, from.datum, to.datum) } else { start }
   found = to.coordinates(end) else fail off_the_grid(point, "second")
@@ -169,12 +194,19 @@ fn rounded(number: F64, point: Point) -> Rounded {
 
 fn judge(
   rows: [Row],
+  skipped: [Problem],
   objections: [Finding],
   has_swapped_axes: Bool,
   tolerance: Tolerance,
 ) -> Answer {
   if has_swapped_axes or not rows.all(row => F64(row.distance) <= tolerance) { return :beyond }
-  if rows.size > 0 and objections.is_empty() { :within } else { :undecidable }
+
+  // A line that was skipped may be the very point that would move too far.
+  if rows.size > 0 and skipped.is_empty() and objections.is_empty() {
+    :within
+  } else {
+    :undecidable
+  }
 }
 
 // A tie goes to the earliest.

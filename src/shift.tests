@@ -43,7 +43,7 @@ test "a distance is never over a tolerance that has the same digits" {
   for millimeters in 1..5000 {
     row = Row { name: "CP1", coordinates: (0, 0), distance: Rounded.units(millimeters) }
     digits = "{row.distance}".to_float() else panic("a distance is a number")
-    expect judge([row], [], false, digits) == :within
+    expect judge([row], [], [], false, digits) == :within
   }
 }
 
