@@ -95,10 +95,11 @@ pub proof fn within_is_safe(
   list: Entries,
   tolerance: Tolerance,
   known: Aliases,
+  skips_bad: Bool,
 ) {
   require left.size > 0, right.size > 0
 
-  claim if shift.measure(left, right, list, tolerance, known) returns outcome
+  claim if shift.measure(left, right, list, tolerance, known, skips_bad) returns outcome
       and outcome.answer == :within {
     outcome.rows.size == list.size
       and (every row in outcome.rows { F64(row.distance) <= tolerance })
@@ -121,11 +122,12 @@ pub proof fn swapped_axes_are_beyond(
   list: Entries,
   tolerance: Tolerance,
   known: Aliases,
+  skips_bad: Bool,
 ) {
   require at < left.size, at < right.size, left[at].kind == right[at].kind
 
   claim if promises.have_swapped_axes(left[at], right[at])
-      and shift.measure(left, right, list, tolerance, known) returns outcome {
+      and shift.measure(left, right, list, tolerance, known, skips_bad) returns outcome {
     outcome.answer == :beyond
   }
 }

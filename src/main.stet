@@ -31,8 +31,8 @@ data PrintOptions {
 
 data ShiftOptions {
   tolerance: Tolerance = 0.01,  // how far a point may move
-  aliases: cli.File?,  // more names, as for compare
-  skip_bad: Bool,  // name bad lines and carry on (this rules out within, if there are any)
+  aliases: cli.File?,           // more names, as for compare
+  skip_bad: Bool,               // carry on past bad lines, though any rules out within
 }
 
 Command is cli.Cli
@@ -121,6 +121,7 @@ fn shift_points(first: cli.File, second: cli.File, list: cli.File, options: Shif
     points.parse(text, keeps_bad_lines: options.skip_bad),
     options.tolerance,
     known,
+    skips_bad: options.skip_bad,
   ) catch e {
     match e {
       Problem(problem) => fail Trouble { message: with_place(problem, list) }

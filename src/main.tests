@@ -507,3 +507,64 @@ test "a skipped line can't move the cursor, any more than one that's trouble" wi
       == changed(refusal, "crsdiff:", "skipped:") + nothing_left
   })
 }
+
+fn off_the_grid(line: Int, name: Str, which: Str) -> Text {
+  "skipped: points.csv:{line}: {name} is over 20 degrees from the {which} grid's central meridian, "
+    + "or over 84 from the equator (are the list's columns the wrong way round?)\n"
+}
+
+test "points over the limits are skipped too, and all are named in order" with scenarios {
+  with_tool(() => {
+    list = cp1 + cp2_turned + "CP3,640000\n,640000,4760000\nCP5,640000,4760000,1150.5\n"
+    stdout = """
+      beyond
+
+      CP1,650060.024,4766906.763,1907.707
+      CP5,640056.022,4761904.762,1905.586
+
+      worst: CP1, 1907.707 m
+      skipped: 3
+
+      """
+    stderr = off_the_grid(2, "CP2", "first")
+      + "skipped: points.csv:3: expected a name and two coordinates, with commas between them\n"
+      + "skipped: points.csv:4: this point has no name\n"
+    expect shift_texts(site_grid, scale_of_one, list, "--skip-bad")
+      == CommandResult { exit_code: 1, stdout, stderr }
+  })
+}
+
+test "a point is skipped if it's over the second grid's limits" with scenarios {
+  with_tool(() => {
+    theirs = changed(site_grid, "105", "123")
+    stdout = one_row("beyond", "CP1", "-817641.027,4891903.985", "1473117.377") + "skipped: 1\n"
+    expect shift_texts(site_grid, theirs, "W1,250000,4765000\n" + cp1, "--skip-bad --tolerance 5")
+      == CommandResult { exit_code: 1, stdout, stderr: off_the_grid(1, "W1", "second") }
+  })
+}
+
+test "a skipped point may be the one that's beyond, so the rest aren't within" with scenarios {
+  with_tool(() => {
+    near = "Near,500000,1000\n"
+    expect shift_texts(site_grid, scale_of_one, near, "--tolerance 1").exit_code == 0
+    expect shift_texts(site_grid, scale_of_one, near + cp2_turned, "--tolerance 1 --skip-bad")
+      == CommandResult {
+        exit_code: 3,
+        stdout: one_row("undecidable", "Near", "500000.000,1000.400", "0.400") + "skipped: 1\n",
+        stderr: off_the_grid(2, "CP2", "first") + skipping_note,
+      }
+  })
+}
+
+test "it's trouble if no point is left once they've been measured" with scenarios {
+  with_tool(() => {
+    stderr = cp7_skipped(1) + off_the_grid(2, "CP2", "first") + nothing_left
+    expect shift_texts(site_grid, scale_of_one, cp7 + cp2_turned, "--skip-bad")
+      == CommandResult { exit_code: 2, stderr }
+
+    specks = changed(site_grid, `"metre",1`, `"speck",1e-20`)
+    too_far = "skipped: points.csv:1: CP1 lands too far out to be measured\n"
+    expect shift_texts(site_grid, specks, cp1, "--skip-bad")
+      == CommandResult { exit_code: 2, stderr: too_far + nothing_left }
+  })
+}

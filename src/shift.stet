@@ -41,6 +41,7 @@ pub fn measure(
   list: Entries,
   tolerance: Tolerance,
   known: Aliases,
+  skips_bad: Bool = false,
 ) -> Shift {
   require left.size > 0, right.size > 0
 
@@ -51,7 +52,12 @@ pub fn measure(
   }
 
   claim if fails {
-    can_be_measured(left[0], right[0], known) or every entry in list { entry is :bad(_) }
+    can_be_measured(left[0], right[0], known)
+      or if skips_bad {
+        every entry in list { entry is :bad(_) }
+      } else {
+        any entry in list { entry is :bad(_) }
+      }
   }
 
   claim if succeeds {
@@ -98,7 +104,7 @@ pub fn measure(
     none
   }
 
-  (rows, skipped) = measure_points(list, route)
+  (rows, skipped) = measure_points(list, route, skips_bad)
   if skipped.size == list.size { fail NothingLeft { skipped } }
 
   Shift {
@@ -148,7 +154,7 @@ fn obstacles(
 }
 
 // Returns the rows, and the lines that were skipped. With no route, there are no rows.
-fn measure_points(list: [Entry], route: Route?) -> (List<Row>, List<Problem>) {
+fn measure_points(list: [Entry], route: Route?, skips_bad: Bool) -> (List<Row>, List<Problem>) {
   claim if succeeds and route is not none and result.1.is_empty() {
     result.0.size == list.size
       and every at, row in result.0 { list[at] is :point(point) and row.name == point.name }
@@ -156,13 +162,23 @@ fn measure_points(list: [Entry], route: Route?) -> (List<Row>, List<Problem>) {
 
   var rows = List<Row>(), skipped = List<Problem>()
   for entry in list {
-    match entry {
-      :bad(problem) => skipped.push(problem)
-      :point(point) => if route is some(way) { rows.push(measure_point(point, way)) }
+    row = row_for(entry, route) catch problem {
+      if not skips_bad { fail problem }
+      skipped.push(problem)
+      continue
     }
+
+    if take row is some(found) { rows.push(found) }
   }
 
   (rows, skipped)
+}
+
+fn row_for(entry: Entry, route: Route?) -> Row? {
+  match entry {
+    :point(point) => measure_point(point, try route)
+    :bad(problem) => fail problem
+  }
 }
 
 fn measure_point(point: Point, route: Route) -> Row {

@@ -155,3 +155,62 @@ test "the worst point is the earliest of those that tie as printed" {
   rows = shift_of(site_grid, changed(site_grid, "0.9996", "0.99960001"), list).rows
   expect worst(rows)?.name == "First"
 }
+
+table Line | text: Str               | is_ignored: Bool {
+  near     | "Near,500000,1000"      | false
+  pit      | "Pit,650000,4765000"    | false
+  west     | "West,250000,4765000"   | false
+  turned   | "Turned,4765000,650000" | false
+  gone     | "Gone,destroyed,"       | false
+  heading  | "Point,East,North"      | false
+  comment  | "# Pit,650000,4765000"  | true
+  blank    | ""                      | true
+}
+
+type Lines = List<Line> where it.size <= 8
+
+const other_grids: List<Text> = [
+  site_grid,
+  changed(site_grid, "0.9996", "1"),
+  changed(site_grid, "105", "123"),
+  changed(site_grid, `"metre",1`, `"speck",1e-10`),
+  on_datum("WGS_1984", "0,0,1"),
+  on_datum("Pit"),
+  extended(gdal_utm48, `EXTENSION["a"]`),
+  extended(site_grid, `AXIS["N",NORTH],AXIS["E",EAST]`),
+]
+
+// The model is shift without skipping: on each line by itself, and then on the lines that passed.
+test "skipping is like deleting the lines that are trouble, but is never within" (
+  lines: Lines,
+  last: Line,
+) {
+  if last.is_ignored { return }
+
+  right = other_grids[each(0..other_grids.size)]
+  var list = "", kept = "", rows = List<Row>(), skipped = List<Problem>()
+  for at, line in lines + [last] {
+    list.add("{line.text}\n")
+    if line.is_ignored { continue }
+
+    alone = shift_of(site_grid, right, "\n".repeat(at) + line.text, 1.0) catch Problem(problem) {
+      skipped.push(problem)
+      continue
+    }
+
+    rows += alone.rows
+    kept.add("{line.text}\n")
+  }
+
+  (first, second) = (reader.read_systems(site_grid, known), reader.read_systems(right, known))
+  entries = points.parse(list, keeps_bad_lines: true)
+  found = measure(first, second, entries, 1.0, known, skips_bad: true) catch NothingLeft(nothing) {
+    expect kept == "" and nothing.skipped == skipped
+    return
+  }
+
+  usual = shift_of(site_grid, right, kept, 1.0)
+  is_in_doubt = usual.answer == :within and skipped.size > 0
+  answer: Answer = if is_in_doubt { :undecidable } else { usual.answer }
+  expect found == Shift { ..usual, answer, rows, skipped }
+}
