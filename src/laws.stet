@@ -3,7 +3,7 @@ part law_lemmas
 
 import ./aliases { Aliases }
 import ./compare { compare }
-import ./points { Entries }
+import ./points { Entries, Problem }
 import ./promises
 import ./reader { read_nodes }
 import ./readings { Component, components_in_file, is_reading_of, nodes_in, only, plain }
@@ -102,6 +102,7 @@ pub proof fn within_is_safe(
   claim if shift.measure(left, right, list, tolerance, known, skips_bad) returns outcome
       and outcome.answer == :within {
     outcome.rows.size == list.size
+      and outcome.skipped.is_empty()
       and (every row in outcome.rows { F64(row.distance) <= tolerance })
       and not outcome.has_used_towgs84
       and left.size == right.size
@@ -129,6 +130,58 @@ pub proof fn swapped_axes_are_beyond(
   claim if promises.have_swapped_axes(left[at], right[at])
       and shift.measure(left, right, list, tolerance, known, skips_bad) returns outcome {
     outcome.answer == :beyond
+  }
+}
+
+// What becomes of a line is what would in a list by itself, with no skipping: it gets the same row,
+// or else it's skipped for what would have been the trouble.
+pub proof fn lines_are_independent(
+  left: [System],
+  right: [System],
+  list: Entries,
+  at: Size,
+  alone: Entries,
+  tolerance: Tolerance,
+  known: Aliases,
+) {
+  require left.size > 0, right.size > 0
+  require at < list.size, alone.size == 1, identical(alone[0], list[at])
+
+  claim if shift.measure(left, right, list, tolerance, known, true) returns outcome
+      and shift.measure(left, right, alone, tolerance, known, false) returns usual {
+    every row in usual.rows { outcome.rows.has(row) }
+  }
+
+  claim if shift.measure(left, right, list, tolerance, known, true) returns outcome
+      and shift.measure(left, right, alone, tolerance, known, false) fails Problem(problem) {
+    outcome.skipped.has(problem)
+  }
+}
+
+// With nothing to skip, it makes no difference whether skipping was asked for.
+pub proof fn skipping_nothing_changes_nothing(
+  left: [System],
+  right: [System],
+  list: Entries,
+  tolerance: Tolerance,
+  known: Aliases,
+) {
+  require left.size > 0, right.size > 0
+
+  claim if shift.measure(left, right, list, tolerance, known, true) returns outcome
+      and shift.measure(left, right, list, tolerance, known, false) returns usual {
+    outcome.answer == usual.answer and outcome.rows == usual.rows and outcome.skipped.is_empty()
+  }
+
+  claim if shift.measure(left, right, list, tolerance, known, true) returns outcome
+      and shift.measure(left, right, list, tolerance, known, false) fails _ {
+    not outcome.skipped.is_empty()
+  }
+
+  // Asking for it never turns an answer into trouble.
+  claim if shift.measure(left, right, list, tolerance, known, true) fails _
+      and shift.measure(left, right, list, tolerance, known, false) returns _ {
+    false
   }
 }
 

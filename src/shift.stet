@@ -34,7 +34,8 @@ pub data NothingLeft { skipped: List<Problem> }
 // The way from one grid to the other.
 data Route { from: Grid, to: Grid, is_through_wgs84: Bool }
 
-// Each definition begins with its grid, and the points are on the left one.
+// Each definition begins with its grid, and the points are on the left one. A bad line, or a point
+// that can't be measured, is a failure unless those are skipped.
 pub fn measure(
   left: [System],
   right: [System],
@@ -50,6 +51,27 @@ pub fn measure(
     result.rows.size == (if can_be_measured(left[0], right[0], known) { list.size } else { 0 })
       and every at, row in result.rows { list[at] is :point(point) and row.name == point.name }
   }
+
+  claim if succeeds and not skips_bad { result.skipped.is_empty() }
+
+  // Some point is left, and no line goes missing.
+  claim if succeeds {
+    result.skipped.size < list.size
+      and if can_be_measured(left[0], right[0], known) {
+        result.rows.size + result.skipped.size == list.size
+      } else {
+        result.rows.size == 0 and result.skipped.size == list.count(entry => entry is :bad(_))
+      }
+  }
+
+  // What becomes of a line depends only on that line and the grids.
+  spec way = route_between(left[0], right[0], known)
+  claim if succeeds { accounts_for(list, way, result.rows, result.skipped) }
+  claim if fails NothingLeft(nothing) {
+    nothing.skipped.size == list.size and accounts_for(list, way, [], nothing.skipped)
+  }
+
+  claim if fails Problem(problem) { not skips_bad and has_problem(list, way, problem) }
 
   claim if fails {
     can_be_measured(left[0], right[0], known)
@@ -98,12 +120,8 @@ pub fn measure(
         and promises.are_equivalent(left[1..], right[1..]))
   }
 
-  route: Route? = if can_measure {
-    Route { from: Grid(left[0]), to: Grid(right[0]), is_through_wgs84 }
-  } else {
-    none
-  }
-
+  route = if can_measure { route_of(left[0], right[0], is_through_wgs84) } else { none }
+  prove identical(route, way)
   (rows, skipped) = measure_points(list, route, skips_bad)
   if skipped.size == list.size { fail NothingLeft { skipped } }
 
@@ -153,15 +171,33 @@ fn obstacles(
   found
 }
 
+fn route_of(left: System, right: System, is_through_wgs84: Bool) -> Route? {
+  Route { from: Grid(left), to: Grid(right), is_through_wgs84 }
+}
+
 // Returns the rows, and the lines that were skipped. With no route, there are no rows.
 fn measure_points(list: [Entry], route: Route?, skips_bad: Bool) -> (List<Row>, List<Problem>) {
+  claim if succeeds { accounts_for(list, route, result.0, result.1) }
+  claim if succeeds and not skips_bad { result.1.is_empty() }
+  claim if fails problem { not skips_bad and has_problem(list, route, problem) }
+
+  claim if succeeds {
+    if route is none {
+      result.0.size == 0 and result.1.size == list.count(entry => entry is :bad(_))
+    } else {
+      result.0.size + result.1.size == list.size
+    }
+  }
+
   claim if succeeds and route is not none and result.1.is_empty() {
-    result.0.size == list.size
-      and every at, row in result.0 { list[at] is :point(point) and row.name == point.name }
+    every at, row in result.0 { list[at] is :point(point) and row.name == point.name }
   }
 
   var rows = List<Row>(), skipped = List<Problem>()
-  for entry in list {
+  for at, entry in list {
+    invariant accounts_for(list[..at], route, rows, skipped)
+    invariant skips_bad or skipped.is_empty()
+
     row = row_for(entry, route) catch problem {
       if not skips_bad { fail problem }
       skipped.push(problem)
@@ -238,4 +274,29 @@ pub fn worst(rows: [Row]) -> Row? {
   }
 
   rows.max_by(row => row.distance)
+}
+
+// The rest are terms for the claims above. They take what becomes of one line from `row_for`, so
+// they say where each row and problem ends up, and not that its numbers are right.
+spec fn route_between(left: System, right: System, known: Aliases) -> Route? {
+  if not can_be_measured(left, right, known) { return none }
+  route_of(left, right, not shift_promises.positions_carry_over(left, right))
+}
+
+spec fn accounts_for(list: [Entry], route: Route?, rows: [Row], skipped: [Problem]) -> Bool {
+  rows == list.filter_map(entry => row_of(entry, route))
+    and skipped == list.filter_map(entry => problem_with(entry, route))
+}
+
+spec fn has_problem(list: [Entry], route: Route?, problem: Problem) -> Bool {
+  any entry in list { problem_with(entry, route) == problem }
+}
+
+fn row_of(entry: Entry, route: Route?) -> Row? {
+  row_for(entry, route) catch _ { none }
+}
+
+fn problem_with(entry: Entry, route: Route?) -> Problem? {
+  _ = row_for(entry, route) catch problem { return problem }
+  none
 }
