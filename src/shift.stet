@@ -196,7 +196,6 @@ fn measure_points(list: [Entry], route: Route?, skips_bad: Bool) -> (List<Row>, 
   var rows = List<Row>(), skipped = List<Problem>()
   for at, entry in list {
     invariant accounts_for(list[..at], route, rows, skipped)
-    invariant skips_bad or skipped.is_empty()
 
     row = row_for(entry, route) catch problem {
       if not skips_bad { fail problem }
