@@ -52,6 +52,24 @@ timeout 60 "$PROGRAM" shift grid.prj scaled.prj points.csv --aliases chain.txt >
 [ "$(wc -l < out)" -eq $((count + 5)) ]
 [ "$(tail -n 1 out)" = 'worst: Far, 0.050 m' ]
 
+# Each point is followed by a bad line and a point that's off the grid, and those are named in order.
+awk '{ print; print "Gone,destroyed,"; print "Turned,5000000,0" }' points.csv > register.csv
+seq $((3 * (count + 1))) | awk '$1 % 3 != 1 { print "skipped: register.csv:" $1 }' > places
+{ cat out; echo "skipped: $((2 * (count + 1)))"; } > expected
+skip_bad() {
+  timeout 60 "$PROGRAM" shift grid.prj scaled.prj register.csv --aliases chain.txt --skip-bad 2> err
+}
+
+code=0
+skip_bad > out || code=$?
+[ "$code" = 1 ]
+cmp out expected
+cut -d : -f 1-3 err | cmp - places
+
+# They're named even if the rows are never read.
+[ "$(skip_bad | head -n 1)" = beyond ]
+cut -d : -f 1-3 err | cmp - places
+
 # Each part that isn't interpreted is named.
 make_measurable < rising.prj > crowded.prj
 code=0
