@@ -92,8 +92,8 @@ they're printed. `--aliases` is as for `compare`. The answer is the first of the
 | First line | Exit code | Meaning |
 |-|-|-|
 | `beyond` | 1 | A distance is over the tolerance, or `compare` finds any axes swapped, even if nothing is measured. |
-| `within` | 0 | The points were measured, and `compare` finds nothing undecidable, and nothing different except the grids' ellipsoids, prime meridians, units or parameters. |
-| `undecidable` | 3 | Anything else, such as heights that differ or codes that disagree. |
+| `within` | 0 | Every point was measured, no line was skipped, and `compare` finds nothing undecidable, and nothing different except the grids' ellipsoids, prime meridians, units or parameters. |
+| `undecidable` | 3 | Anything else, such as heights that differ, codes that disagree or a skipped line. |
 
 Standard error names each part that stopped the measuring or rules out `within`, and says when a
 TOWGS84 was used.
@@ -110,9 +110,41 @@ TOWGS84 was used.
   answer that uses one is never `within`.
 - A point that's measured has to be within 20 degrees of both central meridians, and 84 of the equator.
   If it isn't, check that the list's columns are the right way round.
+- A list can't have decimal commas. `CP1,650000,5,4765000,2` is read as the point 650000, 5 with two
+  further fields, so it isn't refused or skipped as a bad line.
+- A prime meridian is read in its system's unit, though GDAL and Esri write it in degrees. So check a
+  grid whose angles are in another unit, such as grads, and whose prime meridian isn't Greenwich.
 
-It exits with 2 and prints no answer for such a point, a bad line, a list with no points, a bad
-tolerance, or whatever `compare` refuses. For a line or a point, it names the list and the line.
+It exits with 2 and prints no answer for a point that's over those 20 or 84 degrees or lands too far
+out, a bad line, a list with no points, a bad tolerance, or whatever `compare` refuses. For a line or a
+point, it names the list and the line.
+
+### Skipping bad lines
+
+With `--skip-bad`, it carries on past such a point, and past a bad line, such as a heading or one that
+lacks a name or two numbers. Standard error names each of them, in the list's order.
+
+    $ cat examples/register.csv
+    Point,East,North
+    CP1,650000,4765000
+    # north pit
+    CP7,destroyed,
+    $ tmp/main shift examples/site.prj examples/earthworks.prj examples/register.csv --skip-bad
+    skipped: examples/register.csv:1: "East" isn't a coordinate
+    skipped: examples/register.csv:4: "destroyed" isn't a coordinate
+    beyond
+
+    CP1,650060.024,4766906.763,1907.707
+
+    worst: CP1, 1907.707 m
+    skipped: 2
+
+The rows, the worst point and the answer come from the points that are left. But **if anything was
+skipped, the answer is never `within`**, since that line may be the point that would move too far. It's
+`undecidable` instead, until you mend those lines or begin them with #.
+
+Blank lines and comments aren't counted. If the grids can't be measured on, only bad lines are skipped,
+and there's no count. If no point is left, it names the lines, prints no answer and exits with 2.
 
 ## Reprinting
 
@@ -161,18 +193,23 @@ inside a number, and keeps the spaces and quotes in a name.
 
 **The answer of `shift`** ([shift.stet](src/shift.stet), in the terms of
 [shift_promises.stet](src/shift_promises.stet)), for any two definitions and list that have been read:
-- If the grids meet the limits above, every point gets a row, in the list's order. If not, none does.
+- If the grids meet the limits above, every point that isn't skipped gets a row, in the list's order.
+  If not, none does.
+- Nothing is skipped without `--skip-bad`. With it, each line gets the row that it would in a list by
+  itself, or is put among the skipped lines, in order, for what would have been the trouble. If nothing
+  is skipped, the answer and the rows are the same as without it. There's no answer if no point is left.
 - It's `beyond` exactly when a row's distance is over the tolerance, or axes have changed places in a
   pair of systems of one kind.
-- It's `within` exactly when every point has a row that's inside the tolerance, the grids would be
-  `equivalent` but for known differences in their ellipsoids, prime meridians, units and parameters,
-  and the files' other systems are `equivalent`. So it's never `within` if the grids' datums or
-  TOWGS84s differ or are in doubt.
+- It's `within` exactly when no line is skipped, every point has a row that's inside the tolerance, the
+  grids would be `equivalent` but for known differences in their ellipsoids, prime meridians, units and
+  parameters, and the files' other systems are `equivalent`. So it's never `within` if the grids' datums
+  or TOWGS84s differ or are in doubt.
 - The worst point is the earliest with the greatest distance.
 
 The coordinates and distances themselves are only tested, against values that were worked out to 25
-digits by another method, and by round trips. So are the limits of 20 and 84 degrees, reading the list,
-and what standard error says.
+digits by another method, and by round trips. So are the limits of 20 and 84 degrees, reading the list
+and telling which lines are bad, the printed count, and what standard error says, including that it
+names every skipped line.
 
 **Laws** ([laws.stet](src/laws.stet)):
 - The verdict of `compare` is the same whichever file comes first, and a file is never `different` from its copy.
