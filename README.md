@@ -168,9 +168,13 @@ inside a number, and keeps the spaces and quotes in a name.
 - So are the ellipsoid, shift to WGS 84, prime meridian, units and familiar parameters. Each number is
   converted from its own unit to a distance on the ground. The formulas are proved, but how little
   their floats round is only tested.
-- Every other node is kept for the comparison, apart from the codes that are only labels. It's kept
-  as a fingerprint, which holds its numbers to about 16 digits. It's only tested that nodes which say
-  different things have different ones.
+- Every other node, apart from an AUTHORITY, is kept for the comparison. It's kept as a fingerprint:
+  its text without letter case, and with its numbers to about 16 digits. It's only tested that nodes
+  which say different things have different fingerprints.
+
+Here and below, a code means the first two values of an AUTHORITY. One with a single value, such as
+`AUTHORITY["EPSG:32647"]`, is ignored, and so is a third value. So those can disagree in files that are
+called `equivalent` or `within`.
 
 **The verdict** ([promises.stet](src/promises.stet)), for any two definitions that have been read:
 - If two axes have exchanged their directions or their names, it's `different`. For the geographic
@@ -189,17 +193,20 @@ inside a number, and keeps the spaces and quotes in a name.
     any, the units of angles are the same.
 - It's `different` exactly when a pair of systems differ in kind, have datums or projections that the
   alias list keeps apart, have axes that differ in number, point other ways or have changed places,
-  or both give a number that's over 0.1 mm apart however it's read.
+  or both give a number and are over 0.1 mm apart on it. That allows for whole turns and a cone's
+  parallels as above, and for a prime meridian that may be in degrees.
 
 **The answer of `shift`** ([shift.stet](src/shift.stet), in the terms of
 [shift_promises.stet](src/shift_promises.stet)), for any two definitions and list that have been read:
 - If the grids meet the limits above, every point that isn't skipped gets a row, in the list's order.
   If not, none does.
 - Nothing is skipped without `--skip-bad`. With it, each line gets the row that it would in a list by
-  itself, or is put among the skipped lines, in order, for what would have been the trouble. If nothing
-  is skipped, the answer and the rows are the same as without it. There's no answer if no point is left.
+  itself. A line that would be refused there is skipped for the same reason, in the list's order.
+- If `--skip-bad` skips nothing, the answer and the rows are the same as without it. If it leaves no
+  point, there's no answer.
 - It's `beyond` exactly when a row's distance is over the tolerance, or axes have changed places in a
-  pair of systems of one kind.
+  pair of systems of one kind, with as many axes each. So a swap isn't noticed if only one of them has
+  a third axis, though the answer is then never `within`.
 - It's `within` exactly when no line is skipped, every point has a row that's inside the tolerance, the
   grids would be `equivalent` but for known differences in their ellipsoids, prime meridians, units and
   parameters, and the files' other systems are `equivalent`. So it's never `within` if the grids' datums
@@ -219,9 +226,8 @@ names every skipped line.
 - Two files are never `equivalent` if a pair of their systems have codes of their own from one
   authority that disagree.
 - Moving a system's parameters, or changing the case of keywords, words and names, doesn't change the
-  verdict. That takes names to be alike if they have the same key, and it's only tested that a name
-  has one key in either case. It's also only tested that the case of an exponent's E doesn't matter,
-  nor the order of parameters inside a node that isn't interpreted.
+  verdict. Three parts of that are only tested: matching a name's capitals with their small letters,
+  the case of an exponent's E, and the order of parameters inside a node that isn't interpreted.
 
 **Only tested** as well are reading the alias lists, refusing one that joins built-in entries, and
 looking names up. So are which files are accepted or refused, the report, and the command itself, with
