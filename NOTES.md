@@ -1,10 +1,7 @@
 # Notes
 
 ## Open questions about the spec
-- May `shift --skip-bad` say `within` when it has skipped a line? Its ticket takes the answer from the
-  points that are left, but rule 11 needs every point to be measured, and the ticket doesn't lift that.
-  So rule 11 stands: where the points that are left would be `within`, the answer is `undecidable`.
-  That goes for a heading too, which can't be told from a mistyped point. A # before it cures that.
+None.
 
 ## Rules that must always hold
 1. Swapped axes always make two definitions different.
@@ -20,7 +17,8 @@
 10. Two things that the built-in list keeps apart are treated as one only if a single line of mine
     says so.
 11. `shift` never says `within` unless every point was measured and is inside my tolerance, and
-    nothing that the distances leave out differs or is in doubt.
+    nothing that the distances leave out differs or is in doubt. So any skipped line, even a
+    heading, rules it out.
 12. `shift` says `beyond` if `compare` finds any axes swapped, whatever the distances are.
 13. No line of my list is skipped without being named on standard error.
 14. A point that isn't skipped gets the row that it would have in a list by itself.
