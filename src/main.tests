@@ -568,3 +568,34 @@ test "it's trouble if no point is left once they've been measured" with scenario
       == CommandResult { exit_code: 2, stderr: too_far + nothing_left }
   })
 }
+
+// Adds an east and then a north axis, with these names.
+fn with_axis_names(text: Str, east: Str, north: Str) -> Text {
+  extended(text, "AXIS[\"{east}\",EAST],AXIS[\"{north}\",NORTH]")
+}
+
+const named_grid = with_axis_names(site_grid, "Easting", "Northing")
+
+test "swapped axis names are noticed, though the other file spells them otherwise" with scenarios {
+  with_tool(() => {
+    expected = """
+      different
+
+      different: axes (they are swapped)
+        a.prj  AXIS["Easting",EAST],AXIS["Northing",NORTH]
+        b.prj  AXIS["North",EAST],AXIS["East",NORTH]
+
+      """
+    expect compare_texts(named_grid, with_axis_names(site_grid, "North", "East"))
+      == CommandResult { exit_code: 1, stdout: expected }
+  })
+}
+
+test "swapped axis names are beyond, though the other file gives no axes" with scenarios {
+  with_tool(() => {
+    outcome = shift_texts(site_grid, with_axis_names(site_grid, "Northing", "Easting"), cp1)
+    expect outcome.exit_code == 1
+    expect outcome.stdout == one_row("beyond", "CP1", "650000.000,4765000.000", "0.000")
+    expect outcome.stderr.starts_with("different: axes (they are swapped)")
+  })
+}
