@@ -4,9 +4,13 @@ import ./shift_promises
 
 pub type Direction = north | south | east | west | up | down | other
 
+// The two names that have several spellings, such as E, East and Longitude.
+pub type CommonName = easting | northing
+
 pub data Axis {
   name: Text,  // This is a `name_key`. It's empty for an axis that a file leaves to the default.
   direction: Direction,
+  common_name: CommonName? = none,  // This can show a swap, but never that two axes match.
 }
 
 pub type Relation = same | unclear | swapped | redirected | other_count

@@ -77,6 +77,41 @@ pub proof fn no_code_is_overlooked(first: [Node], second: [Node], at: Size, know
   }
 }
 
+const east_names: List<Str> = ["e", "east", "easting", "lon", "long", "longitude"]
+const north_names: List<Str> = ["n", "north", "northing", "lat", "latitude"]
+
+// This says that a system's text gives one of these names to the axis in some place.
+spec fn names_axis(system: Node, place: Size, names: [Str]) -> Bool {
+  given = nodes_in(system, "AXIS")
+  if given.size == 0 {
+    return system.keyword is "PROJCS" | "GEOGCS" | "LOCAL_CS"
+      and ((place == 0 and names.has("east")) or (place == 1 and names.has("north")))
+  }
+
+  place < given.size and readings.axis_in(given[place]) is some(axis) and names.has(axis.name)
+}
+
+// A program that goes by the names of axes would exchange two coordinates, so the files differ,
+// however the names are spelled and wherever the axes point.
+pub proof fn no_swap_is_overlooked(
+  first: [Node],
+  second: [Node],
+  at: Size,
+  i: Size,
+  j: Size,
+  known: Aliases,
+) {
+  spec (ours, theirs) = (components_in_file(first), components_in_file(second))
+
+  require at < ours.size, at < theirs.size
+  require names_axis(ours[at].node, i, east_names), names_axis(ours[at].node, j, north_names)
+  require names_axis(theirs[at].node, i, north_names), names_axis(theirs[at].node, j, east_names)
+
+  claim if read_nodes(first, known) returns left and read_nodes(second, known) returns right {
+    compare(left, right).verdict == :different
+  }
+}
+
 // A program that's given no shift to WGS 84 picks its own, and only for WGS 84 is that known.
 pub proof fn no_shift_is_assumed(first: [Node], second: [Node], at: Size, known: Aliases) {
   claim if read_nodes(first, known) returns left

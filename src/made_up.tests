@@ -54,7 +54,8 @@ pub table Number   | step: F64 | name_in_gdal: Str                   | name_in_e
   height_shift     | 0.002     | ""                                  | "Vertical_Shift"
 }
 
-pub type Axes = usual | swapped | reversed | one_more
+// Misnamed axes point the usual ways, but each has the other's name.
+pub type Axes = usual | swapped | misnamed | reversed | one_more
 
 // Each system in a definition has this code, if its style gives codes.
 pub table Code | authority: Str | value: Str {
@@ -130,6 +131,8 @@ pub table AngleUnit | radians: Str          | per_degree: F64 {
   radian            | "1"                   | 0.017453292519943295
 }
 
+pub type EastName = easting | e | east | lon | long | longitude
+pub type NorthName = northing | n | north | lat | latitude
 pub type Case = mixed | upper | lower
 pub type CodeStyle = quoted | bare | left_out
 pub type Turns = Int where -1 <= it <= 1
@@ -137,6 +140,8 @@ pub type Turns = Int where -1 <= it <= 1
 pub data Style {
   is_esri: Bool = false,
   angle_unit: AngleUnit = :degree,
+  east_name: EastName = :easting,
+  north_name: NorthName = :northing,
   letter_case: Case = :mixed,
   codes: CodeStyle = :quoted,
   order_seed: u64 = 1,
@@ -147,7 +152,7 @@ pub data Style {
 
 // A change that a kind of system can't have leaves it with the usual axes.
 pub fn Definition.axes_of(self, kind: Kind) -> Axes {
-  if (kind, @axes) is (:heights, :swapped | :one_more) | (:geocentric, :one_more) {
+  if (kind, @axes) is (:heights, :swapped | :misnamed | :one_more) | (:geocentric, :one_more) {
     :usual
   } else {
     @axes
@@ -299,7 +304,8 @@ fn Writer.parameters(self, kind: Kind) -> List<Text> {
 }
 
 fn Writer.axes(self, kind: Kind) -> List<Text> {
-  (east, north) = (`AXIS["Easting",East]`, `AXIS["Northing",North]`)
+  (east_name, north_name) = (@style.east_name.name, @style.north_name.name)
+  (east, north) = (node("AXIS", east_name, ["East"]), node("AXIS", north_name, ["North"]))
   first: List<Text> = if kind == :geocentric { [`AXIS["X",Other]`] } else { [] }
   match (kind, @definition.axes_of(kind), @style.is_esri) {
     (:heights, :reversed, true) => [`PARAMETER["Direction",-1]`]
@@ -309,6 +315,8 @@ fn Writer.axes(self, kind: Kind) -> List<Text> {
     (:grid | :geographic | :local, :usual, true) => []
     (_, :usual, _) => first + [east, north]
     (_, :swapped, _) => first + [north, east]
+    (_, :misnamed, _) =>
+      first + [node("AXIS", north_name, ["East"]), node("AXIS", east_name, ["North"])]
     (_, :reversed, _) => first + [`AXIS["Westing",West]`, `AXIS["Southing",South]`]
     (_, :one_more, _) => [east, north, `AXIS["Height",Up]`]
   }

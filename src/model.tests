@@ -148,6 +148,8 @@ test "each change is noticed by itself, in each kind of system" {
   other_style = Style {
     is_esri: true,
     angle_unit: each(made_up.AngleUnit.all),
+    east_name: :lon,
+    north_name: :n,
     letter_case: :upper,
     codes: :bare,
     order_seed: 2,

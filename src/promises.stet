@@ -15,6 +15,9 @@ pub spec fn are_swapped(left: [Axis], right: [Axis]) -> Bool {
         or (left[i].name != left[j].name
           and right[i].name == left[j].name
           and right[j].name == left[i].name)
+        or (left[i].common_name != left[j].common_name
+          and right[i].common_name == left[j].common_name
+          and right[j].common_name == left[i].common_name)
     }
   }
 }
@@ -24,6 +27,15 @@ pub spec fn changes_place<T: Exact>(left_i: T, left_j: T, right_i: T, right_j: T
   left_i == right_j and left_i != right_i and left_j != right_j
 }
 
+// A name counts both as it's spelled and as the common name that it stands for.
+pub spec fn name_changes_place(left_i: Axis, left_j: Axis, right_i: Axis, right_j: Axis) -> Bool {
+  (left_i.name != "" and changes_place(left_i.name, left_j.name, right_i.name, right_j.name))
+    or (left_i.common_name is not none
+      and changes_place(
+        left_i.common_name, left_j.common_name, right_i.common_name, right_j.common_name,
+      ))
+}
+
 // An empty name and the direction OTHER say nothing, so they can't show a difference.
 pub spec fn axes_differ(left: [Axis], right: [Axis]) -> Bool {
   left.size != right.size or any i in 0..left.size {
@@ -31,8 +43,7 @@ pub spec fn axes_differ(left: [Axis], right: [Axis]) -> Bool {
         and left[i].direction != :other
         and right[i].direction != :other)
       or any j in 0..left.size {
-        (left[i].name != ""
-            and changes_place(left[i].name, left[j].name, right[i].name, right[j].name))
+        name_changes_place(left[i], left[j], right[i], right[j])
           or (left[i].direction != :other
             and changes_place(
               left[i].direction,

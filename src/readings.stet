@@ -3,7 +3,7 @@
 part stated_extras, stated_numbers
 
 import ./aliases { Aliases, Meaning }
-import ./axes { Axis, Direction }
+import ./axes { Axis, CommonName, Direction }
 import ./elements
 import ./ground { Micrometers }
 import ./systems { Axes, Code, Extra, Kind, Measure, Part, Place, System, Topic }
@@ -187,7 +187,16 @@ pub spec fn axis_in(node: Node) -> Axis? {
     else => return none
   }
 
-  Axis { name: aliases.join_words(name), direction }
+  key = aliases.join_words(name)
+  Axis { name: key, direction, common_name: common_name_for(key) }
+}
+
+spec fn common_name_for(key: Str) -> CommonName? {
+  match key {
+    "e" | "east" | "easting" | "lon" | "long" | "longitude" => :easting
+    "n" | "north" | "northing" | "lat" | "latitude" => :northing
+    else => none
+  }
 }
 
 // This says that these are the axes that a node gives, in its order, or none if it gives none.
@@ -204,7 +213,10 @@ pub spec fn has_given_or_usual_axes(system: System, node: Node) -> Bool {
   if nodes_in(node, "AXIS").size > 0 { return are_given_axes(system.axes, node) }
 
   match system.kind {
-    :projected | :geographic | :local => system.axes.list == [unnamed(:east), unnamed(:north)]
+    :projected | :geographic | :local => system.axes.list == [
+      Axis { name: "", direction: :east, common_name: :easting },
+      Axis { name: "", direction: :north, common_name: :northing },
+    ]
     :geocentric => system.axes.list == [unnamed(:other), unnamed(:east), unnamed(:north)]
     :vertical => system.axes.list == [unnamed(:up)]
   }

@@ -3,15 +3,14 @@
 import ./aliases { Aliases }
 import ./axes { Axis }
 import ./ground
-import ./promises { changes_place, part_agrees, part_differs }
+import ./promises { changes_place, name_changes_place, part_agrees, part_differs }
 import ./systems { Part, System }
 
 // This says that a name or a direction is in another place.
 pub spec fn are_out_of_place(left: [Axis], right: [Axis]) -> Bool {
   left.size == right.size and any i in 0..left.size {
     any j in 0..left.size {
-      (left[i].name != ""
-          and changes_place(left[i].name, left[j].name, right[i].name, right[j].name))
+      name_changes_place(left[i], left[j], right[i], right[j])
         or (left[i].direction != :other
           and changes_place(
             left[i].direction,
