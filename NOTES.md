@@ -4,7 +4,7 @@
 None.
 
 ## Rules that must always hold
-1. Swapped axes always make two definitions different.
+1. Swapped axes always make two definitions different, in any of the spellings that README.md lists.
 2. A datum with an unfamiliar name is never called equivalent to anything.
 3. A number that would move my survey is never called harmless, and nor is a part that the program
    doesn't understand.
@@ -41,8 +41,11 @@ None.
 - A system with no AXIS has the standard's: east then north, even for longitude and latitude. So a
   polar grid whose axes both point south is different from one that gives none. The axes of a grid's
   geographic base are compared only if both files give them.
-- Axes are swapped if their names change places, even when their directions don't. If directions
-  can't tell axes apart and their names don't match, the answer is undecidable.
+- One name that changes place is enough for a swap, and so are two spellings of a name, such as E and
+  Lon, that change places. If directions can't tell axes apart and their names aren't spelled alike,
+  the answer is undecidable.
+- Missing axes get no names in a geocentric system or a grid's geographic base, and nor does an AXIS
+  whose name is empty.
 - Names of systems, ellipsoids, meridians and units are only labels.
 - An AUTHORITY's first value names the authority, and its second is the code. Codes are compared as
   text, so 32648.0 disagrees with 32648. If a system has several, each counts and all are shown, so

@@ -27,6 +27,19 @@ Build it with `stet build`, which writes tmp/main.
 It exits with 2 if a file can't be read or understood, or the alias list is refused, and says where.
 `--all` shows the harmless differences in full.
 
+## Swapped axes
+
+Axes are swapped if their directions change places, or if their names do, since some programs go by the
+names. So `AXIS["North",EAST],AXIS["East",NORTH]` is `different` from
+`AXIS["Easting",EAST],AXIS["Northing",NORTH]`. In looking for a swap:
+- E, East, Easting, Lon, Long and Longitude count as one name.
+- N, North, Northing, Lat and Latitude count as another.
+- A system whose missing axes mean east then north has those two names.
+
+That only finds swaps, and never makes two axes match. **Other names aren't recognized,** and count
+only as they're spelled. So `AXIS["Y",EAST],AXIS["X",NORTH]` is swapped beside a file that has X and
+then Y, but not beside one that has Easting and Northing, or no AXIS.
+
 ## Authority codes
 
 Some programs go by a system's code, such as `AUTHORITY["EPSG","32648"]`, and ignore its numbers. So
@@ -177,8 +190,8 @@ Here and below, a code means the first two values of an AUTHORITY. One with a si
 called `equivalent` or `within`.
 
 **The verdict** ([promises.stet](src/promises.stet)), for any two definitions that have been read:
-- If two axes have exchanged their directions or their names, it's `different`. For the geographic
-  base of a grid, that's when both files give its axes.
+- If two axes have exchanged their directions or their names, in any of the spellings above, it's
+  `different`. For the geographic base of a grid, that's when both files give its axes.
 - It's `equivalent` exactly when they have the same kinds of system, and in each pair of those:
   - no two of their own codes from one authority disagree
   - the datums are familiar and the same, and so are the projections
@@ -223,6 +236,8 @@ names every skipped line.
 - A file is never `equivalent` to anything if a datum or a projection at any depth of it is
   unfamiliar. That's a PROJECTION, or a node whose keyword ends in DATUM, so this doesn't cover one
   that's named in a quoted text.
+- Two files are `different` if an east name and a north name have changed places between a pair of
+  their systems, however the names are spelled, and even if one system gives no AXIS.
 - Two files are never `equivalent` if a pair of their systems have codes of their own from one
   authority that disagree.
 - Moving a system's parameters, or changing the case of keywords, words and names, doesn't change the

@@ -2,7 +2,8 @@
 fn axes(text: Str) -> List<Axis> {
   text.split_text(", ").map(axis => {
     (name, some(word)) = axis.cut(' ') else panic("an axis has a name and a direction")
-    Axis { name, direction: Direction.from_name(word) else panic("the direction is known") }
+    direction = Direction.from_name(word) else panic("the direction is known")
+    Axis { name, direction, common_name: common_name_of(name) }
   })
 }
 
@@ -23,6 +24,21 @@ test "names that change places are swapped axes too" {
   expect relation("x east, y north", "y east, x north") == :swapped
   expect relation("e south, n south", "n south, e south") == :swapped
   expect relation("x other, y other, z other", "y other, z other, x other") == :swapped
+}
+
+test "names change places in any of their spellings" {
+  east = each("e", "east", "easting", "lon", "long", "longitude")
+  north = each("n", "north", "northing", "lat", "latitude")
+  misnamed = "{north} east, {east} north"
+  expect relation("{east} east, {north} north", "e east, n north") == :same
+  expect relation(misnamed, each("e east, n north", "lon east, y north", "x east, lat north"))
+    == :swapped
+  expect relation(misnamed, each("x east, y north", "east_m east, north_m north")) == :same
+}
+
+test "two spellings of a name can change places, and don't make axes match" {
+  expect relation("e east, lon north", "lon east, e north") == :swapped
+  expect relation("e south, n south", "easting south, northing south") == :unclear
 }
 
 test "axes that their directions don't identify have to be alike" {

@@ -146,6 +146,28 @@ test "axes that aren't given are the standard's" {
   expect outcome(lat_lon, each(lon_lat, esri_wgs84)) == "different; axes"
 }
 
+test "axes that aren't given have names, if they mean east then north" {
+  bare = each(esri_utm48, esri_wgs84, `LOCAL_CS["Pit",LOCAL_DATUM["WGS84",0],UNIT["m",1]]`)
+  for (first, second) in [("LAT", " Long_"), ("N", "X"), ("", "East")] {
+    misnamed = extended(bare, "AXIS[\"{first}\",EAST],AXIS[\"{second}\",NORTH]")
+    expect outcome(bare, misnamed) == "different; axes"
+    expect outcome(misnamed, misnamed) == "equivalent"
+  }
+
+  for (first, second) in [("Y", "X"), ("", ""), ("E", "East"), ("North", "N")] {
+    named = extended(bare, "AXIS[\"{first}\",EAST],AXIS[\"{second}\",NORTH]")
+    expect outcome(bare, named) == "equivalent"
+  }
+}
+
+test "no other axes get names from their directions" {
+  misnamed = `AXIS["N",EAST],AXIS["E",NORTH]`
+  nameless = `AXIS["",EAST],AXIS["",NORTH]`
+  expect outcome(extended(esri_utm48, nameless), extended(esri_utm48, misnamed)) == "equivalent"
+  expect outcome(geocentric, extended(geocentric, `AXIS["",OTHER],` + misnamed)) == "equivalent"
+  expect outcome(esri_utm48, changed(esri_utm48, "433]", "433],{misnamed}")) == "equivalent"
+}
+
 test "axes that point other ways, or differ in number, are different" {
   turned = each(
     `AXIS["Lon",WEST],AXIS["Lat",NORTH]`,
@@ -301,6 +323,9 @@ test "swapped axes differ in a grid, and in its base if both give them" {
   lon_lat = changed(esri_utm48, "433]", `433],AXIS["Lon",EAST],AXIS["Lat",NORTH]`)
   expect outcome(lat_lon, lon_lat) == "different; axes of the geographic base"
   expect outcome(lat_lon, gdal_utm48) == "equivalent"
+
+  misnamed = changed(esri_utm48, "433]", `433],AXIS["Longitude",NORTH],AXIS["Latitude",EAST]`)
+  expect outcome(lat_lon, misnamed) == "different; axes of the geographic base"
 }
 
 test "heights compare across the two forms" {

@@ -110,6 +110,26 @@ pub proof fn no_swap_is_overlooked(
   claim if read_nodes(first, known) returns left and read_nodes(second, known) returns right {
     compare(left, right).verdict == :different
   }
+
+  if read_nodes(first, known) returns left and read_nodes(second, known) returns right {
+    names_are_read(left[at], ours[at], i, j, known)
+    names_are_read(right[at], theirs[at], j, i, known)
+  }
+}
+
+proof fn names_are_read(
+  system: System,
+  component: Component,
+  east: Size,
+  north: Size,
+  known: Aliases,
+) {
+  require is_reading_of(system, component, known)
+  require names_axis(component.node, east, east_names),
+    names_axis(component.node, north, north_names)
+
+  claim east < system.axes.list.size and system.axes.list[east].common_name == :easting
+  claim north < system.axes.list.size and system.axes.list[north].common_name == :northing
 }
 
 // A program that's given no shift to WGS 84 picks its own, and only for WGS 84 is that known.

@@ -2,10 +2,14 @@
 part of reader
 
 // These are the standard's, for a system that has no AXIS.
-table default_directions(kind: Kind) -> List<Direction> {
-  :projected or :geographic or :local => [:east, :north]
-  :geocentric                         => [:other, :east, :north]
-  :vertical                           => [:up]
+table usual_axes(kind: Kind) -> List<Axis> {
+  :projected or :geographic or :local => [implied(:east, :easting), implied(:north, :northing)]
+  :geocentric                         => [implied(:other), implied(:east), implied(:north)]
+  :vertical                           => [implied(:up)]
+}
+
+fn implied(direction: Direction, common_name: axes.CommonName? = none) -> Axis {
+  Axis { name: "", direction, common_name }
 }
 
 table allows_axis_count(kind: Kind, count: Int) -> Bool {
@@ -17,12 +21,9 @@ table allows_axis_count(kind: Kind, count: Int) -> Bool {
 }
 
 fn default_axes(kind: Kind) -> Axes {
-  directions = default_directions(kind)
-  words = directions.map(direction => direction.name.upper_ascii()).join(", ")
-  Axes {
-    list: directions.map(direction => Axis { name: "", direction }),
-    source: "(not given, which means {words})",
-  }
+  list = usual_axes(kind)
+  words = list.map(axis => axis.direction.name.upper_ascii()).join(", ")
+  Axes { list, source: "(not given, which means {words})" }
 }
 
 fn read_axes(edit system: System, parent: Node, kind: Kind) -> Axes? {
@@ -56,5 +57,6 @@ fn read_axis(node: Node) -> Axis {
   spelling = word.lower_ascii()
   direction = Direction.from_name(if spelling == "unknown" { "other" } else { spelling })
     else fail invalid(node, "can't point {word}")
-  Axis { name: aliases.name_key(name), direction }
+  key = aliases.name_key(name)
+  Axis { name: key, direction, common_name: axes.common_name_of(key) }
 }
