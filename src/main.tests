@@ -599,3 +599,31 @@ test "swapped axis names are beyond, though the other file gives no axes" with s
     expect outcome.stderr.starts_with("different: axes (they are swapped)")
   })
 }
+
+test "an AUTHORITY with one value isn't taken for a label" with scenarios {
+  with_tool(() => {
+    expected = """
+      undecidable
+
+      undecidable: AUTHORITY in the system (it isn't interpreted, and they don't say the same)
+        a.prj  AUTHORITY["EPSG:32647"]
+        b.prj  (not given)
+
+      harmless: name (--all shows these)
+
+      """
+    expect compare_texts(
+      extended(named_grid, `AUTHORITY["EPSG:32647"]`),
+      with_epsg(named_grid, "32648"),
+    ) == CommandResult { exit_code: 3, stdout: expected }
+  })
+}
+
+test "nothing is measured on a grid whose AUTHORITY has a third value" with scenarios {
+  with_tool(() => {
+    ours = extended(named_grid, `AUTHORITY["EPSG","32648","32647"]`)
+    outcome = shift_texts(ours, with_epsg(named_grid, "32648"), cp1)
+    expect outcome.exit_code == 3 and outcome.stdout == "undecidable\n"
+    expect outcome.stderr.starts_with("not measured: AUTHORITY in the system")
+  })
+}
