@@ -7,8 +7,11 @@ pub spec fn said_by(extras: [Extra]) -> [(Topic, Text)] {
   extras.map(extra => (extra.topic, extra.contents))
 }
 
+// A label says nothing but its code.
 spec fn is_label(node: Node) -> Bool {
-  node.keyword == "AUTHORITY" and every item in node.items { item is not :node(_) }
+  node.keyword == "AUTHORITY"
+    and node.items.size == 2
+    and every item in node.items { item is not :node(_) }
 }
 
 pub spec fn stray(item: Item, place: Place, interpreted: [Str]) -> [(Topic, Text)] {

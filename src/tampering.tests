@@ -157,9 +157,25 @@ test "a code counts in a system's own brackets, and is a label in those of its p
   }
 }
 
-test "a number that's added is noticed, wherever it is" {
-  text = each(definitions()).replace("AUTHORITY", "CODE")
-  for planted in with_node_planted(text, "5") { expect verdict(text, planted) != :equivalent }
+test "an AUTHORITY that isn't just a code has to say the same in both, wherever it is" {
+  text = each(definitions())
+  (values, others) =
+    each((`"Us:1"`, `"Us:2"`), ("1", "2"), (`"Us","1","2"`, `"Us","1","3"`), ("us,1,2,3", "us,1,2"))
+
+  (ours, theirs) =
+    (with_node_planted(text, "AUTHORITY[{values}]"), with_node_planted(text, "AUTHORITY[{others}]"))
+  for at, planted in ours {
+    expect verdict(planted, planted.upper_ascii()) == :equivalent
+    expect verdict(planted, text) == :undecidable
+    expect verdict(planted, theirs[at]) == :undecidable
+  }
+}
+
+test "a value that's added is noticed, wherever it is" {
+  text = each(definitions())
+  for planted in with_node_planted(text, each("5", `"five"`, "five")) {
+    expect verdict(text, planted) != :equivalent
+  }
 }
 
 test "no number can change unnoticed" {
