@@ -50,8 +50,7 @@ None.
 - An AUTHORITY's first value names the authority, and its second is the code. Codes are compared as
   text, so 32648.0 disagrees with 32648. If a system has several, each counts and all are shown, so
   one with two codes from one authority is undecidable even beside its copy.
-- An AUTHORITY that has a node inside it is also a part that isn't interpreted, and one that's inside
-  such a part has to match like the rest of it.
+- An AUTHORITY that's inside a part that isn't interpreted has to match like the rest of it.
 - An unfamiliar parameter, a node such as EXTENSION, and a vertical or local datum's type have to
   say the same in both files, as many times but in any order, or the answer is undecidable. It's
   also undecidable if a grid has one of those and the files use different units of angles.

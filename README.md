@@ -51,6 +51,11 @@ agree settle nothing. These are only labels: a code that only one file gives, co
 authorities, and codes on a compound itself, a grid's geographic base, a datum, an ellipsoid, a
 meridian, a projection or a unit.
 
+Wherever it stands, an AUTHORITY that hasn't exactly two values, such as `AUTHORITY["EPSG:32647"]`, or
+that has a node inside, is a part that isn't interpreted. So the answer is at best `undecidable` unless
+both files say the same there, and `shift` measures nothing on a grid that has one. If it has more than
+two values, the first two still count as its code.
+
 ## Aliases
 
 A datum or a projection is only equivalent to another if the alias list says so, even if their names
@@ -181,13 +186,9 @@ inside a number, and keeps the spaces and quotes in a name.
 - So are the ellipsoid, shift to WGS 84, prime meridian, units and familiar parameters. Each number is
   converted from its own unit to a distance on the ground. The formulas are proved, but how little
   their floats round is only tested.
-- Every other node, apart from an AUTHORITY, is kept for the comparison. It's kept as a fingerprint:
-  its text without letter case, and with its numbers to about 16 digits. It's only tested that nodes
-  which say different things have different fingerprints.
-
-Here and below, a code means the first two values of an AUTHORITY. One with a single value, such as
-`AUTHORITY["EPSG:32647"]`, is ignored, and so is a third value. So those can disagree in files that are
-called `equivalent` or `within`.
+- Every other node, apart from an AUTHORITY of just two values, is kept for the comparison. It's kept as
+  a fingerprint: its text without letter case, and with its numbers to about 16 digits. It's only tested
+  that nodes which say different things have different fingerprints.
 
 **The verdict** ([promises.stet](src/promises.stet)), for any two definitions that have been read:
 - If two axes have exchanged their directions or their names, in any of the spellings above, it's

@@ -120,15 +120,23 @@ test "a known difference outweighs codes that disagree, and codes that agree set
 
 test "every code of a system counts, if it has several" {
   ours = with_codes(esri_wgs84, "EPSG,1 ESRI,2")
-  expect outcome(ours, with_codes(esri_wgs84, each("ESRI,2 EPSG,1", "Us,3 EPSG,1 EPSG,1", "EPSG")))
+  expect outcome(ours, with_codes(esri_wgs84, each("ESRI,2 EPSG,1", "Us,3 EPSG,1 EPSG,1")))
     == "equivalent"
 
-  disagreeing = each("EPSG,1 ESRI,3", "EPSG,1 EPSG,3", "EPSG,3 EPSG,1", "EPSG,3,1", `"EPSG",""`)
+  disagreeing = each("EPSG,1 ESRI,3", "EPSG,1 EPSG,3", "EPSG,3 EPSG,1", `"EPSG",""`)
   expect outcome(ours, with_codes(esri_wgs84, disagreeing)) == "undecidable; authority code"
 }
 
+test "an AUTHORITY of another shape isn't interpreted, but its first two values are a code" {
+  ours = with_codes(esri_wgs84, "EPSG,1 ESRI,2")
+  expect outcome(ours, with_codes(esri_wgs84, each("EPSG", "EPSG,1,3")))
+    == "undecidable; AUTHORITY in the system"
+  expect outcome(ours, with_codes(esri_wgs84, "EPSG,3,1"))
+    == "undecidable; authority code; AUTHORITY in the system"
+}
+
 test "a system with two codes from one authority is in doubt even beside its copy" {
-  torn = with_codes(esri_wgs84, each("EPSG,1 EPSG,2", "EPSG,1 EPSG,2,NOTE[1]"))
+  torn = with_codes(esri_wgs84, each("EPSG,1 EPSG,2", "EPSG,1 EPSG,2,1", "EPSG,1 EPSG,2,NOTE[1]"))
   expect outcome(torn, torn) == "undecidable; authority code"
 }
 

@@ -271,7 +271,9 @@ fn keep_extras(edit system: System, parent: Node, place: Place, interpreted: [St
   }
 }
 
-// An authority code isn't an extra, but a node inside one may be anything.
+// An authority and its code aren't an extra, but an AUTHORITY of any other shape may mean anything.
 fn is_label(node: Node) -> Bool {
-  keyword(node) == "AUTHORITY" and node.items.all(item => item is not :node(_))
+  keyword(node) == "AUTHORITY"
+    and node.items.size == 2
+    and node.items.all(item => item is not :node(_))
 }
