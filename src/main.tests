@@ -627,3 +627,37 @@ test "nothing is measured on a grid whose AUTHORITY has a third value" with scen
     expect outcome.stderr.starts_with("not measured: AUTHORITY in the system")
   })
 }
+
+const joined_points = "CP1,650000,4765000,1160.2CP2,652151.871,4768346.866,1171.9\n"
+const two_on_one_line = "this looks like two points on one line"
+
+test "a line that has two points on it is trouble" with scenarios {
+  with_tool(() => {
+    expect shift_texts(named_grid, named_grid, joined_points)
+      == trouble("points.csv:1: {two_on_one_line}")
+  })
+}
+
+test "such a line is skipped with --skip-bad, and other further fields are ignored" with scenarios {
+  with_tool(() => {
+    list = "CP0,649000,4764000,1150.5,0.005,0.005\n"
+      + joined_points
+      + "CP3,640000,4760000,1150.5,101\n"
+      + "CP4,641000,4761000,1150.5,99.9,2018,peg,300\n"
+      + "CP5,642000,4762000,1150.5,pegCP6, -100,100\n"
+    stdout = """
+      undecidable
+
+      CP0,649000.000,4764000.000,0.000
+      CP3,640000.000,4760000.000,0.000
+      CP4,641000.000,4761000.000,0.000
+
+      worst: CP0, 0.000 m
+      skipped: 2
+
+      """
+    stderr = "skipped: points.csv:2: {two_on_one_line}\nskipped: points.csv:5: {two_on_one_line}\n"
+    expect shift_texts(named_grid, named_grid, list, "--skip-bad")
+      == CommandResult { exit_code: 3, stdout, stderr: stderr + skipping_note }
+  })
+}
