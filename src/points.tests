@@ -62,3 +62,44 @@ test "no point is lost, however the lines end" (lines: List<(Line, LineEnd)>) {
 
   expect parse(list) == expected
 }
+
+// Two points on a line can't be told from one if the second's coordinates are smaller than this.
+data Coordinate { size: Hundreds, is_negative: Bool, is_padded: Bool }
+type Hundreds = Int where 100 <= it <= 100_000_000
+
+fn Coordinate.field(self) -> Text {
+  digits = "{if @is_negative { -@size } else { @size }}"
+  if @is_padded { " {digits}.0\t" } else { digits }
+}
+
+table Further | text: Str {
+  nothing     | ""
+  comma       | ","
+  height      | ",1160.2"
+  code        | ",1160.2,101"
+  errors      | ",1160.2,0.005,0.005"
+  remarks     | ",1160.2,peg,2018,"
+}
+
+data Mark { first: Coordinate, second: Coordinate, further: Further, has_line_end: Bool }
+
+test "no point is lost without a word, even if line ends are missing" (marks: List<Mark>) {
+  var list = "P,0,0\n", lines: List<List<Text>> = [["P"], []]
+  for at, mark in marks {
+    list.add("P{at},{mark.first.field()},{mark.second.field()}{mark.further.text}")
+    lines[lines.size - 1].push("P{at}")
+    if mark.has_line_end {
+      list.add("\n")
+      lines.push([])
+    }
+  }
+
+  entries = parse(list, keeps_bad_lines: true)
+  expect entries.size == lines.count(names => not names.is_empty())
+  for at, entry in entries {
+    match entry {
+      :point(found) => expect lines[at] == [found.name]
+      :bad(problem) => expect lines[at].size > 1 and problem.line == at + 1
+    }
+  }
+}
