@@ -92,6 +92,7 @@ None.
 - In a list of points, a line ends at LF, CR LF or a lone CR, and a comment may be indented. Quotes
   mean nothing, and a heading or an empty name makes a bad line. Names may repeat. A control
   character in a name is printed as U+FFFD.
+- A line that looks like two points is reported as that, even if its name or a coordinate is bad too.
 - `--skip-bad` names the skipped lines before it prints the answer, so they're named even if the
   output is cut short.
 - If no point is left, that's trouble even when the grids can't be measured on, or their axes are

@@ -104,6 +104,10 @@ order matters. Further fields, spaces around fields, blank lines and lines that 
 ignored. A row gives the point's coordinates in the second file's axis order and unit, and then how
 many meters out it would land if it were loaded there unconverted. The arithmetic is good to 0.1 mm.
 
+A line is bad if two neighboring fields, both after its fourth, are numbers of 100 or more, whatever
+their signs. That looks like two points on one line, as when a list with no final line end is joined to
+another: `CP1,650000,4765000,1160.2CP2,652151.871,4768346.866,1171.9`.
+
 `--tolerance METERS` is 0.01 unless it's given, and can't be under 0.001. Distances are judged as
 they're printed. `--aliases` is as for `compare`. The answer is the first of these that fits:
 
@@ -130,6 +134,10 @@ TOWGS84 was used.
   If it isn't, check that the list's columns are the right way round.
 - A list can't have decimal commas. `CP1,650000,5,4765000,2` is read as the point 650000, 5 with two
   further fields, so it isn't refused or skipped as a bad line.
+- Nor can it have commas between thousands. `CP1,650,000.5,4,765,000.2` is read as the point 650, 0.5.
+- A joined line can still be misread if its second point has a coordinate under 100, or if that point's
+  name is a number and runs into the first's last coordinate. A point that's joined to a comment is
+  ignored with it. So end each list with a line end before you join them.
 - A prime meridian is read in its system's unit, though GDAL and Esri write it in degrees. So check a
   grid whose angles are in another unit, such as grads, and whose prime meridian isn't Greenwich.
 

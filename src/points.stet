@@ -38,6 +38,10 @@ fn parse_point(text: Str, line: Int) -> Point {
     message: "expected a name and two coordinates, with commas between them",
   }
 
+  if seems_to_have_second_point(fields) {
+    fail Problem { line, message: "this looks like two points on one line" }
+  }
+
   if unicode.trim(name) == "" { fail Problem { line, message: "this point has no name" } }
   Point {
     name: unicode.trim(name),
@@ -46,7 +50,23 @@ fn parse_point(text: Str, line: Int) -> Point {
   }
 }
 
-fn coordinate(field: Str, line: Int) -> F64 {
-  digits = unicode.trim(field)
-  digits.to_float() else fail Problem { line, message: "\"{digits}\" isn't a coordinate" }
+// If a list with no final line end is joined to another, a name runs into the fourth field or a
+// later one, and the two coordinates after it would be ignored as further fields.
+fn seems_to_have_second_point(fields: [Str]) -> Bool {
+  for at in 5..fields.size {
+    if is_large_number(fields[at - 1]) and is_large_number(fields[at]) { return true }
+  }
+
+  false
 }
+
+fn is_large_number(field: Str) -> Bool {
+  number_in(field) is some(number) and number.abs() >= 100.0
+}
+
+fn coordinate(field: Str, line: Int) -> F64 {
+  number_in(field)
+    else fail Problem { line, message: "\"{unicode.trim(field)}\" isn't a coordinate" }
+}
+
+fn number_in(field: Str) -> F64? { unicode.trim(field).to_float() }

@@ -32,6 +32,28 @@ test "a bad line is refused, or else kept in its place, with its number" {
     is [:point(_), :bad(Problem { line: some(4), .. }), :point(_)]
 }
 
+test "two neighboring numbers of 100 or more, after the fourth field, look like another point" {
+  further = each("h,100,100", "h,-100,+1e2", ", 100.0\u{a0},\t-4765000", "h,a,,1,100,100,b")
+  expect parse("{each("CP1,1,2", "CP1,1,2CP2", ",1,2")},{further}") fails Problem {
+    line: some(1),
+    message: "this looks like two points on one line",
+  }
+}
+
+test "smaller numbers don't, nor ones that are apart or earlier, nor what isn't a coordinate" {
+  further = each(
+    "100,100",
+    "h,100",
+    "h,99.999,100",
+    "h,100,-99.999",
+    "h,100,,100",
+    "h,100,inf",
+    "h,1e999,100",
+    "h,100 m,100",
+  )
+  expect parse("CP1,100,100,{further}\n#CP2,1,2,h,100,100") == [point("CP1", 100.0, 100.0, 1)]
+}
+
 test "a list needs a point" {
   expect parse(each("", "\n \n", "# CP1,1,2\n"), each(false, true)) fails Problem { line: none, .. }
 }

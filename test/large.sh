@@ -70,6 +70,13 @@ cut -d : -f 1-3 err | cmp - places
 [ "$(skip_bad | head -n 1)" = beyond ]
 cut -d : -f 1-3 err | cmp - places
 
+# A second point is found at the end of a very long line.
+{ printf 'P,1,1'; seq "$count" | sed 's/.*/,500,5/' | tr -d '\n'; echo 'Q,500,500'; } > joined.csv
+code=0
+timeout 60 "$PROGRAM" shift grid.prj grid.prj joined.csv --aliases chain.txt 2> err || code=$?
+[ "$code" = 2 ]
+grep -q 'joined.csv:1: .*two points on one line' err
+
 # Each part that isn't interpreted is named.
 make_measurable < rising.prj > crowded.prj
 code=0
