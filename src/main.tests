@@ -197,10 +197,11 @@ test "an unfamiliar projection is in doubt beside its own name, until it's liste
   })
 }
 
+const krassowsky =
+  changed(site_grid, `"WGS 84",6378137,298.257223563`, `"Krassowsky 1940",6378245,298.3`)
+
 test "a list that joins two built-in datums by accident is refused" with scenarios {
   with_tool(() => {
-    krassowsky =
-      changed(site_grid, `"WGS 84",6378137,298.257223563`, `"Krassowsky 1940",6378245,298.3`)
     pulkovo = changed(krassowsky, "WGS_1984", "Pulkovo_1942")
     beijing = changed(krassowsky, "WGS_1984", "Beijing_1954")
     list = "datum: Local = Pulkovo_1942\ndatum: Local = Beijing_1954\n"
@@ -659,5 +660,25 @@ test "such a line is skipped with --skip-bad, and other further fields are ignor
     stderr = "skipped: points.csv:2: {two_on_one_line}\nskipped: points.csv:5: {two_on_one_line}\n"
     expect shift_texts(named_grid, named_grid, list, "--skip-bad")
       == CommandResult { exit_code: 3, stdout, stderr: stderr + skipping_note }
+  })
+}
+
+test "two alias lines that have run together are refused" with scenarios {
+  with_tool(() => {
+    expect compare_texts(
+      changed(krassowsky, "WGS_1984", "Pit"),
+      changed(krassowsky, "WGS_1984", "Beijing_1954"),
+      "# ours\ndatum: Pit = Pulkovo_1942datum: Camp = Beijing_1954\n",
+    ) == trouble("aliases.txt:2:1: this looks like two lines in one, since it has a second label")
+  })
+}
+
+test "other colons, labels in comments, and axes named Y and X are harmless" with scenarios {
+  with_tool(() => {
+    theirs = with_axis_names(changed(site_grid, "WGS_1984", "EPSG:6326"), "Y", "X")
+    list = "# datum: Old = WGS_1972 datum: Camp\ndatum: EPSG:6326 = WGS_1984\n"
+      + "parameter: Sense = Direction\n"
+    expect compare_texts(site_grid, theirs, list)
+      == CommandResult { stdout: "equivalent\n\nharmless: datum, axes (--all shows these)\n" }
   })
 }
