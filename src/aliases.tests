@@ -187,3 +187,38 @@ test "a comment never changes what a list means, though it may get it refused" {
   expect aliases.are_same_datum("Pit", "WGS84") and aliases.are_same_datum("Plant", "Shaft #2")
   expect not aliases.are_same_datum("Pit", "Plant")
 }
+
+// These are put around a label. Not all of them leave it a label.
+table Padding | text: Str {
+  nothing     | ""
+  space       | " "
+  tab         | "\t"
+  underscore  | "_"
+  no_break    | "\u{a0}"
+  dash        | "-"
+}
+
+type Paddings = List<Padding> where it.size <= 2
+data Label { kind: Kind, capitals: u16, before: Paddings, after: Paddings }
+
+fn Label.text(self) -> Text {
+  var text = @before.map(padding => padding.text).join("")
+  for at, letter in @kind.name.bytes {
+    text.push_char(
+      Char(if (Int(@capitals) >> at) % 2 == 1 { letter.upper_ascii() } else { letter })
+    )
+  }
+
+  text + @after.map(padding => padding.text).join("")
+}
+
+test "whatever is a line by itself is refused at the end of another" (kind: Kind, label: Label) {
+  second = "{label.text()}: Camp = Plant"
+  if complaint(second) != "parsed" { return }
+
+  for names in ["Pit", "Pit = Shaft 1 ", "Pit = EPSG:6326", "Pit = Shaft:", "Pit;", "Pit\u{feff}"] {
+    first = "# Ours\n{kind.name}: {names}"
+    expect complaint("{first}\n{second}") == "parsed"
+    expect complaint(first + second).starts_with("2: ")
+  }
+}
