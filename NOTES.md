@@ -72,6 +72,7 @@ None.
 - An option that's given twice is refused, so all of a user's aliases go in one file.
 - An alias line is refused if it seems to end in a comment: that's a # with a space beside it and no
   digit straight after it. `Shaft #2` is a name, and `Shaft #A` has to be written `Shaft_#A`.
+- An underscore before a second label's colon counts as a space, as it does in a line's own label.
 - `compare` refuses WKT 2, FITTED_CS, a parameter that's given twice, and a number too large for a
   float to hold to the tolerance (9 million km, or a scale of 450). All commands refuse nesting
   that's 200 deep.

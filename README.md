@@ -77,6 +77,11 @@ of its own.
     equivalent
     …
 
+A line is refused if it has datum, projection or parameter, followed by a colon, anywhere after its own
+label, as when a list with no final line end is joined to another. That's in any letter case, with or
+without spaces before the colon. Comment lines may have those, and other colons, as in `EPSG:6326`, are
+allowed.
+
 Check your spelling, since a mistyped alias can't be told from a new name, and can make one datum look
 like two. With `datum: Pit = WGS-84`, a file on Pit is `different` from one on WGS 84.
 

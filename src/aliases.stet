@@ -109,6 +109,10 @@ fn parse_list(list: Str) -> List<Line> {
     (some(kind), some(names)) = (Kind.from_name(name_key(label)), rest)
       else fail input.error_at(start, "expected datum:, projection: or parameter:")
 
+    if has_label(names) {
+      fail input.error_at(start, "this looks like two lines in one, since it has a second label")
+    }
+
     keys = names.split('=').map(name => name_key(name))
     if keys.has("") { fail input.error_at(start, "a name on this line is empty") }
 
@@ -116,6 +120,13 @@ fn parse_list(list: Str) -> List<Line> {
   }
 
   lines
+}
+
+// If a list with no final line end is joined to another, a label runs into the name before it.
+fn has_label(names: Str) -> Bool {
+  (before_last_colon, some(_)) = names.cut_last(':') else return false
+  before_last_colon.split(':')
+    .any(text => Kind.all.any(kind => name_key(text).ends_with(kind.name)))
 }
 
 // A # with a space beside it looks like a comment, unless it's before a digit, as in Shaft #2.

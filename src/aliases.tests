@@ -72,6 +72,14 @@ test "a bad line is refused" {
   expect complaint("datum:\ndatum: a") == "1: a name on this line is empty"
 }
 
+test "a second label is refused even with no names, but other colons are part of a name" {
+  expect complaint(each("datum:datum:", "datum: a = b DATUM :", "parameter: a = Projection:: b"))
+    == "1: this looks like two lines in one, since it has a second label"
+
+  name = each("EPSG:6326", "Pit datum", "Datum 1: Pit", "Datums: Pit", "Pit:datum")
+  expect Aliases.standard_and("datum: {name} = WGS84").are_same_datum(name, "WGS84")
+}
+
 type Site = north | south | east | west | pit
 
 test "two names are one datum just when a chain of lines links them" (lines: List<(Site, Site)>) {
