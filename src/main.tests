@@ -682,3 +682,18 @@ test "other colons, labels in comments, and axes named Y and X are harmless" wit
       == CommandResult { stdout: "equivalent\n\nharmless: datum, axes (--all shows these)\n" }
   })
 }
+
+test "a list that joins Direction to another parameter by accident is refused" with scenarios {
+  with_tool(() => {
+    heights = `VERTCS["h",VDATUM["Baltic_1977"],PARAMETER["Direction",1],UNIT["Meter",1]]`
+    expect compare_texts(
+      heights,
+      changed(heights, "Direction", "Vertical_Shift"),
+      "parameter: X = Direction\nparameter: X = vertical_shift\n",
+    )
+      == trouble(
+        "aliases.txt:2:1: with earlier lines, this one joins vertical_shift and Direction, which the "
+          + "built-in list keeps apart (if they're one parameter, name them all on a single line)"
+      )
+  })
+}
