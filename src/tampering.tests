@@ -1,5 +1,6 @@
 // Changes each kind of definition at every place in its text, and checks that it's noticed. These
 // tests know the notation, but nothing of where the reader looks.
+import scan
 import ./aliases { Aliases }
 import ./compare { Verdict }
 import ./reader
@@ -190,4 +191,33 @@ test "no number can change unnoticed" {
   }
 
   expect changes >= 2
+}
+
+// Finds the parameters that are interpreted, since only their values can make two files different.
+fn interpreted_parameters() -> List<Text> {
+  var names = Set<Text>()
+  for text in definitions() {
+    for rest in text.split_text(`PARAMETER["`)[1..] {
+      (name, _) = rest.cut('"')
+      if verdict(text, changed(text, rest.cut(']').0, "{name}\",-1")) == :different {
+        names.add(name)
+      }
+    }
+  }
+
+  names.keys()
+}
+
+test "no two parameters that are interpreted can be joined by accident" {
+  names = interpreted_parameters()
+  expect names.size == 11
+  for at, name in names {
+    for other in names[..at] {
+      chain = "parameter: X = {name}\nparameter: X = {other}\n"
+      expect Aliases.standard_and(chain) fails scan.ParseError { line: 2, .. }
+
+      on_purpose = Aliases.standard_and(chain + "parameter: {name} = {other}")
+      expect on_purpose.meaning(:parameter, name) == on_purpose.meaning(:parameter, other)
+    }
+  }
 }
