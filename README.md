@@ -88,7 +88,8 @@ like two. With `datum: Pit = WGS-84`, a file on Pit is `different` from one on W
 Entries that the built-in list keeps apart may be joined only by a single line that names them all,
 each by any of its built-in names, as in `datum: MONREF 97 = WGS84`. A list that joins them in any
 other way is refused, whatever files are being compared. That happens if you have both
-`datum: Local = Pulkovo_1942` and `datum: Local = Beijing_1954`, for instance.
+`datum: Local = Pulkovo_1942` and `datum: Local = Beijing_1954`, for instance. The parameter Direction, of
+Esri's heights, is an entry of its own.
 
 ## Measuring how far points would move
 

@@ -34,3 +34,4 @@ parameter: standard_parallel_2 = Latitude of 2nd standard parallel
 parameter: azimuth
 parameter: rectified_grid_angle
 parameter: vertical_shift
+parameter: Direction
