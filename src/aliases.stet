@@ -125,8 +125,8 @@ fn parse_list(list: Str) -> List<Line> {
 // If a list with no final line end is joined to another, a label runs into the name before it.
 fn has_label(names: Str) -> Bool {
   (before_last_colon, some(_)) = names.cut_last(':') else return false
-  before_last_colon.split(':')
-    .any(text => Kind.all.any(kind => name_key(text).ends_with(kind.name)))
+  keys = before_last_colon.split(':').map(text => name_key(text))
+  keys.any(key => Kind.all.any(kind => key.ends_with(kind.name)))
 }
 
 // A # with a space beside it looks like a comment, unless it's before a digit, as in Shaft #2.
