@@ -252,15 +252,16 @@ names every skipped line.
   unfamiliar. That's a PROJECTION, or a node whose keyword ends in DATUM, so this doesn't cover one
   that's named in a quoted text.
 - Two files are `different` if an east name and a north name have changed places between a pair of
-  their systems, however the names are spelled, and even if one system gives no AXIS.
+  their systems, in any of the spellings above, and even if one system gives no AXIS.
 - Two files are never `equivalent` if a pair of their systems have codes of their own from one
   authority that disagree.
 - Moving a system's parameters, or changing the case of keywords, words and names, doesn't change the
   verdict. Three parts of that are only tested: matching a name's capitals with their small letters,
   the case of an exponent's E, and the order of parameters inside a node that isn't interpreted.
 
-**Only tested** as well are reading the alias lists, refusing one that joins built-in entries, and
-looking names up. So are which files are accepted or refused, the report, and the command itself, with
-its exit codes. The tests check generated definitions of every kind against a model, in many styles,
-and generated alias lists against another. They also plant a node in every bracket of some samples,
-change each of their numbers, and run the built program on very large files.
+**Only tested** as well are reading the alias lists, refusing one that joins built-in entries or has
+a second label on a line, and looking names up. So are which files are accepted or refused, the report,
+and the command itself, with its exit codes. The tests check generated definitions of every kind against
+a model, in many styles, and generated alias lists against another. They also plant a node in every
+bracket of some samples, change each of their numbers, leave line ends out of both kinds of list, and
+run the built program on very large files.

@@ -92,7 +92,7 @@ spec fn names_axis(system: Node, place: Size, names: [Str]) -> Bool {
 }
 
 // A program that goes by the names of axes would exchange two coordinates, so the files differ,
-// however the names are spelled and wherever the axes point.
+// in any of these spellings and wherever the axes point.
 pub proof fn no_swap_is_overlooked(
   first: [Node],
   second: [Node],
