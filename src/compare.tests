@@ -2,7 +2,7 @@ import ./aliases { Aliases }
 import ./reader
 import ./samples {
   changed, esri_baltic, esri_utm48, esri_wgs84, extended, gdal_baltic, gdal_utm48, gdal_wgs84,
-  geocentric, mine_grid, with_in_datum,
+  geocentric, geographic_on, mine_grid, with_axis_names, with_codes, with_in_base, with_in_datum,
 }
 
 // Returns the verdict, and the titles of the parts that aren't harmless. It also checks that the
@@ -22,29 +22,27 @@ fn outcome(left: Str, right: Str, alias_list: Str = "") -> Text {
   text
 }
 
-fn on_datum(name: Str) -> Text { changed(esri_wgs84, "D_WGS_1984", name) }
-
 expect outcome(gdal_wgs84, esri_wgs84) == "equivalent"
 expect outcome(gdal_wgs84, geocentric) == "different; kind of system"
 expect outcome(gdal_wgs84, "{gdal_wgs84},{geocentric}") == "undecidable; added system"
 
 test "familiar datums are told apart by the alias list" {
-  expect outcome(esri_wgs84, on_datum("MONREF 97")) == "different; datum"
-  expect outcome(esri_wgs84, on_datum("Pit"), "datum: Pit") == "different; datum"
-  expect outcome(esri_wgs84, on_datum("Pit"), "datum: Pit = WGS84") == "equivalent"
-  expect outcome(on_datum("Уурхай"), on_datum("УУРХАЙ"), "datum: уурхай") == "equivalent"
+  expect outcome(esri_wgs84, geographic_on("MONREF 97")) == "different; datum"
+  expect outcome(esri_wgs84, geographic_on("Pit"), "datum: Pit") == "different; datum"
+  expect outcome(esri_wgs84, geographic_on("Pit"), "datum: Pit = WGS84") == "equivalent"
+  expect outcome(geographic_on("Уурхай"), geographic_on("УУРХАЙ"), "datum: уурхай") == "equivalent"
 }
 
 test "an unfamiliar datum is never equivalent, even to itself" {
-  pit = on_datum(each("Pit", "unknown", "", "WGS_1984_G1150"))
-  expect outcome(pit, each(pit, esri_wgs84, on_datum("Plant"))) == "undecidable; datum"
+  pit = geographic_on(each("Pit", "unknown", "", "WGS_1984_G1150"))
+  expect outcome(pit, each(pit, esri_wgs84, geographic_on("Plant"))) == "undecidable; datum"
 
   shifted = with_in_datum(pit, "TOWGS84[1,2,3]")
   expect outcome(shifted, shifted) == "undecidable; datum"
 }
 
 test "a known difference outweighs a doubt, and an alias doesn't hide it" {
-  grs80 = changed(on_datum("Pit"), "298.257223563", "298.257222101")
+  grs80 = changed(geographic_on("Pit"), "298.257223563", "298.257222101")
   expect outcome(esri_wgs84, grs80) == "different; datum; ellipsoid"
   expect outcome(esri_wgs84, grs80, "datum: Pit = WGS84") == "different; ellipsoid"
 }
@@ -59,7 +57,7 @@ test "shifts to WGS 84" {
 }
 
 test "a zero shift says that the datum is WGS 84, which is news for any other" {
-  datum = on_datum(each("Pulkovo_1942", "MONREF 97"))
+  datum = geographic_on(each("Pulkovo_1942", "MONREF 97"))
   zero = with_in_datum(datum, "TOWGS84[0,0,0,0,0,0,0]")
   expect outcome(zero, datum) == "undecidable; shift to WGS 84"
   expect outcome(zero, zero) == "equivalent"
@@ -105,17 +103,12 @@ test "another authority's code is only a label, but a node inside it isn't" {
     == "undecidable; AUTHORITY in the system"
 }
 
-// Adds an AUTHORITY for each of the codes, which are written as in "EPSG,1 ESRI,2".
-fn with_codes(text: Str, codes: Str) -> Text {
-  extended(text, codes.words().map(code => "AUTHORITY[{code}]").join(","))
-}
-
 test "a known difference outweighs codes that disagree, and codes that agree settle nothing" {
   zone_47 = changed(esri_utm48, "105.0", "99")
   expect outcome(gdal_utm48, with_codes(zone_47, "EPSG,32647"))
     == "different; authority code; central meridian"
   expect outcome(gdal_utm48, with_codes(zone_47, "EPSG,32648")) == "different; central meridian"
-  expect outcome(gdal_wgs84, with_codes(on_datum("Pit"), "EPSG,4326")) == "undecidable; datum"
+  expect outcome(gdal_wgs84, with_codes(geographic_on("Pit"), "EPSG,4326")) == "undecidable; datum"
 }
 
 test "every code of a system counts, if it has several" {
@@ -157,13 +150,13 @@ test "axes that aren't given are the standard's" {
 test "axes that aren't given have names, if they mean east then north" {
   bare = each(esri_utm48, esri_wgs84, `LOCAL_CS["Pit",LOCAL_DATUM["WGS84",0],UNIT["m",1]]`)
   for (first, second) in [("LAT", " Long_"), ("N", "X"), ("", "East")] {
-    misnamed = extended(bare, "AXIS[\"{first}\",EAST],AXIS[\"{second}\",NORTH]")
+    misnamed = with_axis_names(bare, first, second)
     expect outcome(bare, misnamed) == "different; axes"
     expect outcome(misnamed, misnamed) == "equivalent"
   }
 
   for (first, second) in [("Y", "X"), ("", ""), ("E", "East"), ("North", "N")] {
-    named = extended(bare, "AXIS[\"{first}\",EAST],AXIS[\"{second}\",NORTH]")
+    named = with_axis_names(bare, first, second)
     expect outcome(bare, named) == "equivalent"
   }
 }
@@ -173,7 +166,7 @@ test "no other axes get names from their directions" {
   nameless = `AXIS["",EAST],AXIS["",NORTH]`
   expect outcome(extended(esri_utm48, nameless), extended(esri_utm48, misnamed)) == "equivalent"
   expect outcome(geocentric, extended(geocentric, `AXIS["",OTHER],` + misnamed)) == "equivalent"
-  expect outcome(esri_utm48, changed(esri_utm48, "433]", "433],{misnamed}")) == "equivalent"
+  expect outcome(esri_utm48, with_in_base(esri_utm48, misnamed)) == "equivalent"
 }
 
 test "axes that point other ways, or differ in number, are different" {
@@ -327,12 +320,12 @@ test "swapped axes differ in a grid, and in its base if both give them" {
   expect outcome(gdal_utm48, extended(esri_utm48, `AXIS["X",NORTH],AXIS["Y",EAST]`))
     == "different; axes"
 
-  lat_lon = changed(esri_utm48, "433]", `433],AXIS["Lat",NORTH],AXIS["Lon",EAST]`)
-  lon_lat = changed(esri_utm48, "433]", `433],AXIS["Lon",EAST],AXIS["Lat",NORTH]`)
+  lat_lon = with_in_base(esri_utm48, `AXIS["Lat",NORTH],AXIS["Lon",EAST]`)
+  lon_lat = with_in_base(esri_utm48, `AXIS["Lon",EAST],AXIS["Lat",NORTH]`)
   expect outcome(lat_lon, lon_lat) == "different; axes of the geographic base"
   expect outcome(lat_lon, gdal_utm48) == "equivalent"
 
-  misnamed = changed(esri_utm48, "433]", `433],AXIS["Longitude",NORTH],AXIS["Latitude",EAST]`)
+  misnamed = with_in_base(esri_utm48, `AXIS["Longitude",NORTH],AXIS["Latitude",EAST]`)
   expect outcome(lat_lon, misnamed) == "different; axes of the geographic base"
 }
 
@@ -405,5 +398,5 @@ test "a projection inside a part that isn't interpreted needs a familiar name to
 }
 
 test "a mistyped alias makes one datum look like two, as README.md warns" {
-  expect outcome(esri_wgs84, on_datum("Pit"), "datum: Pit = WGS-84") == "different; datum"
+  expect outcome(esri_wgs84, geographic_on("Pit"), "datum: Pit = WGS-84") == "different; datum"
 }

@@ -12,7 +12,7 @@ fn obstacles(text: Str, alias_list: Str = "") -> Text {
 
 fn grid(text: Str) -> Grid { Grid(reader.read_systems(text, Aliases.standard())[0]) }
 
-const north_first = extended(site_grid, `AXIS["X",NORTH],AXIS["Y",EAST]`)
+const north_first_grid = extended(site_grid, `AXIS["X",NORTH],AXIS["Y",EAST]`)
 
 test "a file has to be a grid, or begin with one" {
   expect obstacles(each(gdal_utm48, esri_utm48, "{esri_utm48},{esri_baltic}")) == ""
@@ -37,9 +37,9 @@ test "it needs its five parameters, even those that would change nothing, and no
 }
 
 test "it needs two axes, east and north in either order" {
-  expect obstacles(north_first) == ""
-  expect obstacles(changed(north_first, "EAST", each("WEST", "NORTH", "OTHER"))) == "axes"
-  expect obstacles(extended(north_first, `AXIS["H",UP]`)) == "axes"
+  expect obstacles(north_first_grid) == ""
+  expect obstacles(changed(north_first_grid, "EAST", each("WEST", "NORTH", "OTHER"))) == "axes"
+  expect obstacles(extended(north_first_grid, `AXIS["H",UP]`)) == "axes"
 }
 
 test "a part that isn't interpreted stops it, unless it's outside the grid" {
@@ -64,7 +64,7 @@ test "coordinates are in the grid's own axis order and unit, and longitudes from
     changed(changed(site_grid, `"metre",1`, `"foot",0.3048`), "500000", "{500000.0 / 0.3048}")
   (text, expected) = each(
     (site_grid, (east, north)),
-    (north_first, (north, east)),
+    (north_first_grid, (north, east)),
     (in_feet, (east / 0.3048, north / 0.3048)),
     (changed(changed(site_grid, `"Greenwich",0`, `"Ours",5`), "105", "-260"), (east, north)),
   )

@@ -1,6 +1,9 @@
 // These tests run the real main on a simulated machine.
 import server/scenarios { CommandResult, run_command, write_file }
-import ./samples { changed, esri_wgs84, extended, site_grid, with_in_datum }
+import ./samples {
+  changed, cp1, cp2_turned, cp7_destroyed, esri_wgs84, extended, geographic_on, north_first_axes,
+  site_grid, site_on, with_axis_names, with_codes, with_in_base, with_in_datum, with_krassowsky,
+}
 
 fn with_tool(scene: fn()) { scenarios.run(main, autostart: false, scene) }
 
@@ -30,7 +33,7 @@ test "a file that can't be read is named" with scenarios {
 
 test "compare gives the verdict, and then the parts that aren't alike, worst first" with scenarios {
   with_tool(() => {
-    pit = changed(changed(esri_wgs84, "D_WGS_1984", "Pit"), "GCS_WGS_1984", "Уурхай")
+    pit = changed(geographic_on("Pit"), "GCS_WGS_1984", "Уурхай")
     write_file("a.prj", esri_wgs84)
     write_file("pit.prj", changed(pit, "6378137.0", "6378245"))
     expected = """
@@ -59,7 +62,7 @@ test "compare gives the verdict, and then the parts that aren't alike, worst fir
 
 test "an alias list settles an unfamiliar datum" with scenarios {
   with_tool(() => {
-    write_file("a.prj", changed(esri_wgs84, "D_WGS_1984", "Pit"))
+    write_file("a.prj", geographic_on("Pit"))
     write_file("names", "\u{feff}datum: Pit\n")
     write_file("typo", "# Ours\ndatun: Pit\n")
     unsure = run_command("compare a.prj a.prj")
@@ -74,7 +77,7 @@ test "an alias list settles an unfamiliar datum" with scenarios {
 test "a second alias list doesn't quietly take the place of the first" with scenarios {
   with_tool(() => {
     write_file("a.prj", esri_wgs84)
-    write_file("b.prj", changed(esri_wgs84, "D_WGS_1984", "Pit"))
+    write_file("b.prj", geographic_on("Pit"))
     write_file("ours", "datum: Pit = WGS84\n")
     write_file("theirs", "datum: Pit\n")
     outcome = run_command("compare a.prj b.prj --aliases ours --aliases theirs")
@@ -95,7 +98,7 @@ test "a definition that makes no sense gets no verdict" with scenarios {
 test "a name can't add lines or escapes to a report" with scenarios {
   with_tool(() => {
     write_file("a.prj", esri_wgs84)
-    write_file("b.prj", changed(esri_wgs84, "D_WGS_1984", "\u{1b}[2J\nequivalent"))
+    write_file("b.prj", geographic_on("\u{1b}[2J\nequivalent"))
     expect run_command("compare a.prj b.prj").stdout
       .ends_with("  b.prj  DATUM[\"\u{fffd}[2J\u{fffd}equivalent\"]\n")
   })
@@ -111,8 +114,6 @@ fn compare_texts(left: Str, right: Str, alias_list: Str = "") -> CommandResult {
   run_command("compare a.prj b.prj --aliases aliases.txt")
 }
 
-fn with_epsg(text: Str, code: Str) -> Text { extended(text, "AUTHORITY[\"EPSG\",\"{code}\"]") }
-
 const drillers_grid = changed(site_grid, "Site", "Drillers")
 
 test "codes that disagree raise a doubt, and aren't listed as harmless" with scenarios {
@@ -125,10 +126,10 @@ test "codes that disagree raise a doubt, and aren't listed as harmless" with sce
         b.prj  AUTHORITY["EPSG","32647"]
 
       """
-    ours = with_epsg(site_grid, "32648")
-    expect compare_texts(ours, with_epsg(site_grid, "32647"))
+    ours = with_codes(site_grid, `"EPSG","32648"`)
+    expect compare_texts(ours, with_codes(site_grid, `"EPSG","32647"`))
       == CommandResult { exit_code: 3, stdout: doubt }
-    expect compare_texts(ours, with_epsg(drillers_grid, "32647"))
+    expect compare_texts(ours, with_codes(drillers_grid, `"EPSG","32647"`))
       == CommandResult { exit_code: 3, stdout: doubt + "\nharmless: name (--all shows these)\n" }
 
     names = """
@@ -146,7 +147,8 @@ test "codes that disagree raise a doubt, and aren't listed as harmless" with sce
 test "each component of a compound has a code of its own" with scenarios {
   with_tool(() => {
     heights = `VERT_CS["Heights",VERT_DATUM["Baltic_1977",2005],UNIT["metre",1],AXIS["H",UP]]`
-    ours = "COMPD_CS[\"Site\",{with_epsg(site_grid, "32648")},{with_epsg(heights, "5705")}]"
+    grid = with_codes(site_grid, `"EPSG","32648"`)
+    ours = "COMPD_CS[\"Site\",{grid},{with_codes(heights, `"EPSG","5705"`)}]"
     expected = """
       undecidable
 
@@ -162,14 +164,14 @@ test "each component of a compound has a code of its own" with scenarios {
 
 test "codes that agree, come from two authorities or are on a base are labels" with scenarios {
   with_tool(() => {
-    ours = with_epsg(site_grid, "32648")
+    ours = with_codes(site_grid, `"EPSG","32648"`)
     expect compare_texts(ours, extended(drillers_grid, `AUTHORITY["epsg",32648]`))
       == CommandResult { stdout: "equivalent\n\nharmless: name (--all shows these)\n" }
 
     theirs = extended(drillers_grid, `AUTHORITY["ESRI","102048"]`)
     expect compare_texts(
-      changed(ours, "433]", `433],AUTHORITY["EPSG","4326"]`),
-      changed(theirs, "433]", `433],AUTHORITY["EPSG","4979"]`),
+      with_in_base(ours, `AUTHORITY["EPSG","4326"]`),
+      with_in_base(theirs, `AUTHORITY["EPSG","4979"]`),
     )
       == CommandResult {
         stdout: "equivalent\n\nharmless: name, name of the geographic base (--all shows these)\n",
@@ -197,13 +199,10 @@ test "an unfamiliar projection is in doubt beside its own name, until it's liste
   })
 }
 
-const krassowsky =
-  changed(site_grid, `"WGS 84",6378137,298.257223563`, `"Krassowsky 1940",6378245,298.3`)
-
 test "a list that joins two built-in datums by accident is refused" with scenarios {
   with_tool(() => {
-    pulkovo = changed(krassowsky, "WGS_1984", "Pulkovo_1942")
-    beijing = changed(krassowsky, "WGS_1984", "Beijing_1954")
+    pulkovo = with_krassowsky(site_on("Pulkovo_1942"))
+    beijing = with_krassowsky(site_on("Beijing_1954"))
     list = "datum: Local = Pulkovo_1942\ndatum: Local = Beijing_1954\n"
     refusal = trouble(
       "aliases.txt:2:1: with earlier lines, this one joins Pulkovo_1942 and Beijing_1954, which the "
@@ -218,8 +217,8 @@ test "a list that joins two built-in datums by accident is refused" with scenari
 test "a single line may join two built-in datums, by any of their names" with scenarios {
   with_tool(() => {
     expect compare_texts(
-      changed(site_grid, "WGS_1984", "Pit"),
-      changed(site_grid, "WGS_1984", "MONREF_1997"),
+      site_on("Pit"),
+      site_on("MONREF_1997"),
       "datum: Pit = D_WGS_1984\ndatum: MONREF 97 = WGS84\n",
     ) == CommandResult { stdout: "equivalent\n\nharmless: datum (--all shows these)\n" }
   })
@@ -235,7 +234,6 @@ fn shift_texts(left: Str, right: Str, list: Str, options: Str = "") -> CommandRe
 
 const two_points = "CP1,650000,4765000\nCP2,652140.250,4768310.500\n"
 const scale_of_one = changed(site_grid, "0.9996", "1")
-const north_first = `AXIS["Northing",NORTH],AXIS["Easting",EAST]`
 const towgs84_note = "note: a TOWGS84 was used, which is only good to meters\n"
 
 test "shift is within a centimeter, under any listed names" with scenarios {
@@ -287,8 +285,9 @@ fn one_row(answer: Str, name: Str, coordinates: Str, distance: Str) -> Text {
 test "coordinates are in the second grid's unit, and distances in meters" with scenarios {
   with_tool(() => {
     var theirs = changed(changed(site_grid, "105", "111"), "500000", "1640419.947506562")
-    theirs = with_epsg(changed(theirs, `"metre",1`, `"foot",0.3048`), "32649")
-    outcome = shift_texts(with_epsg(site_grid, "32648"), theirs, "CP1,745017.704,4765160.119\n")
+    theirs = with_codes(changed(theirs, `"metre",1`, `"foot",0.3048`), `"EPSG","32649"`)
+    outcome =
+      shift_texts(with_codes(site_grid, `"EPSG","32648"`), theirs, "CP1,745017.704,4765160.119\n")
     expect outcome.exit_code == 1
     expect outcome.stdout == one_row("beyond", "CP1", "839727.028,15633614.089", "3312830.545")
     expect outcome.stderr.starts_with("undecidable: authority code")
@@ -298,9 +297,9 @@ test "coordinates are in the second grid's unit, and distances in meters" with s
 test "points go from one datum to another by a TOWGS84, in either direction" with scenarios {
   with_tool(() => {
     var pulkovo = changed(changed(scale_of_one, "WGS_1984", "Pulkovo_1942"), "500000", "18500000")
-    pulkovo = changed(pulkovo, `"WGS 84",6378137,298.257223563`, `"Krassowsky 1940",6378245,298.3`)
-    pulkovo = with_in_datum(pulkovo, "TOWGS84[23.92,-141.27,-80.9,0,0.35,0.82,-0.12]")
-    (theirs, ours) = (extended(pulkovo, north_first), extended(site_grid, north_first))
+    pulkovo =
+      with_in_datum(with_krassowsky(pulkovo), "TOWGS84[23.92,-141.27,-80.9,0,0.35,0.82,-0.12]")
+    (theirs, ours) = (extended(pulkovo, north_first_axes), extended(site_grid, north_first_axes))
 
     there = shift_texts(theirs, ours, "Trig 7,4767143.688,18650066.191\n")
     expect there.exit_code == 1 and there.stderr.ends_with(towgs84_note)
@@ -313,7 +312,7 @@ test "points go from one datum to another by a TOWGS84, in either direction" wit
 
 test "a TOWGS84 never vouches for a point" with scenarios {
   with_tool(() => {
-    monref = with_in_datum(changed(site_grid, "WGS_1984", "MONREF_1997"), "TOWGS84[0,0,0,0,0,0,0]")
+    monref = site_on("MONREF_1997", "0,0,0,0,0,0,0")
     stdout = """
       undecidable
 
@@ -341,7 +340,7 @@ test "a TOWGS84 never vouches for a point" with scenarios {
 
 test "nothing is measured on an unfamiliar datum" with scenarios {
   with_tool(() => {
-    local = changed(site_grid, "WGS_1984", "Local")
+    local = site_on("Local")
     obstacles = """
       not measured: datum (its name isn't in the alias list)
         a.prj  DATUM["Local"]
@@ -360,7 +359,7 @@ test "nothing is measured on an unfamiliar datum" with scenarios {
 test "swapped axes are beyond, even for a point that doesn't move" with scenarios {
   with_tool(() => {
     ours = changed(site_grid, "500000", "4500000")
-    outcome = shift_texts(ours, extended(ours, north_first), "Diagonal,4700000,4700000\n")
+    outcome = shift_texts(ours, extended(ours, north_first_axes), "Diagonal,4700000,4700000\n")
     expect outcome.exit_code == 1
     expect outcome.stdout == one_row("beyond", "Diagonal", "4700000.000,4700000.000", "0.000")
     expect outcome.stderr.starts_with("different: axes (they are swapped)")
@@ -402,9 +401,6 @@ test "a row never reads -0.000, and its name can't move the cursor" with scenari
   })
 }
 
-const cp1 = "CP1,650000,4765000\n"
-const cp7 = "CP7,destroyed,\n"
-const cp2_turned = "CP2,4768346.866,652151.871\n"
 const skipping_note = "note: skipped lines rule out within (mend them, or begin them with #)\n"
 
 fn cp7_skipped(line: Int) -> Text {
@@ -413,7 +409,7 @@ fn cp7_skipped(line: Int) -> Text {
 
 test "bad lines are named and counted with --skip-bad, and are trouble without it" with scenarios {
   with_tool(() => {
-    list = "Point,East,North\n{cp1}# north pit\n{cp7}\nCP2,652151.871,4768346.866\n"
+    list = "Point,East,North\n{cp1}# north pit\n{cp7_destroyed}\nCP2,652151.871,4768346.866\n"
     stdout = """
       beyond
 
@@ -429,7 +425,7 @@ test "bad lines are named and counted with --skip-bad, and are trouble without i
       == CommandResult { exit_code: 1, stdout, stderr }
 
     // A bad line is reported ahead of an earlier point that's over the limits.
-    expect shift_texts(site_grid, scale_of_one, each(cp1, cp2_turned) + cp7)
+    expect shift_texts(site_grid, scale_of_one, each(cp1, cp2_turned) + cp7_destroyed)
       == trouble(`points.csv:2: "destroyed" isn't a coordinate`)
   })
 }
@@ -454,11 +450,12 @@ test "blank lines and comments don't count as skipped" with scenarios {
 test "a skipped line rules out within, whether or not anything else does" with scenarios {
   with_tool(() => {
     stdout = one_row("undecidable", "CP1", "650000.000,4765000.000", "0.000") + "skipped: 1\n"
-    expect shift_texts(site_grid, site_grid, cp1 + cp7, "--skip-bad")
+    expect shift_texts(site_grid, site_grid, cp1 + cp7_destroyed, "--skip-bad")
       == CommandResult { exit_code: 3, stdout, stderr: cp7_skipped(2) + skipping_note }
 
-    (ours, theirs) = (with_epsg(site_grid, "32648"), with_epsg(site_grid, "32647"))
-    outcome = shift_texts(ours, theirs, cp1 + cp7, "--skip-bad")
+    (ours, theirs) =
+      (with_codes(site_grid, `"EPSG","32648"`), with_codes(site_grid, `"EPSG","32647"`))
+    outcome = shift_texts(ours, theirs, cp1 + cp7_destroyed, "--skip-bad")
     expect outcome.exit_code == 3 and outcome.stdout == stdout
     expect outcome.stderr.starts_with(cp7_skipped(2) + "undecidable: authority code")
   })
@@ -467,7 +464,7 @@ test "a skipped line rules out within, whether or not anything else does" with s
 test "if nothing is measured, only the bad lines are named, with no count" with scenarios {
   with_tool(() => {
     theirs = changed(drillers_grid, "WGS_1984", "D_Site_2010")
-    outcome = shift_texts(site_grid, theirs, cp1 + cp2_turned + cp7, "--skip-bad")
+    outcome = shift_texts(site_grid, theirs, cp1 + cp2_turned + cp7_destroyed, "--skip-bad")
     expect outcome.exit_code == 3 and outcome.stdout == "undecidable\n"
     expect outcome.stderr == cp7_skipped(3) + shift_texts(site_grid, theirs, cp1).stderr
   })
@@ -477,8 +474,8 @@ const nothing_left = "crsdiff: points.csv: no point is left\n"
 
 test "a list of nothing but bad lines is trouble, whatever the grids are" with scenarios {
   with_tool(() => {
-    theirs = each(site_grid, esri_wgs84, extended(site_grid, north_first))
-    expect shift_texts(site_grid, theirs, cp7 + cp7, "--skip-bad")
+    theirs = each(site_grid, esri_wgs84, extended(site_grid, north_first_axes))
+    expect shift_texts(site_grid, theirs, cp7_destroyed + cp7_destroyed, "--skip-bad")
       == CommandResult { exit_code: 2, stderr: cp7_skipped(1) + cp7_skipped(2) + nothing_left }
   })
 }
@@ -488,7 +485,7 @@ test "other trouble isn't skipped" with scenarios {
     expect shift_texts(site_grid, site_grid, "# CP1,1,2\n", "--skip-bad")
       == trouble("points.csv: the list has no points")
 
-    outcome = shift_texts(site_grid, site_grid, cp1 + cp7, "--skip-bad --tolerance 0")
+    outcome = shift_texts(site_grid, site_grid, cp1 + cp7_destroyed, "--skip-bad --tolerance 0")
     expect outcome.exit_code == 2 and outcome.stdout == ""
 
     write_file("cp1251.csv", concat([cp1, [0xd3, 0xf3]]))
@@ -560,7 +557,7 @@ test "a skipped point may be the one that's beyond, so the rest aren't within" w
 test "it's trouble if no point is left once they've been measured" with scenarios {
   with_tool(() => {
     stderr = cp7_skipped(1) + off_the_grid(2, "CP2", "first") + nothing_left
-    expect shift_texts(site_grid, scale_of_one, cp7 + cp2_turned, "--skip-bad")
+    expect shift_texts(site_grid, scale_of_one, cp7_destroyed + cp2_turned, "--skip-bad")
       == CommandResult { exit_code: 2, stderr }
 
     specks = changed(site_grid, `"metre",1`, `"speck",1e-20`)
@@ -568,11 +565,6 @@ test "it's trouble if no point is left once they've been measured" with scenario
     expect shift_texts(site_grid, specks, cp1, "--skip-bad")
       == CommandResult { exit_code: 2, stderr: too_far + nothing_left }
   })
-}
-
-// Adds an east and then a north axis, with these names.
-fn with_axis_names(text: Str, east: Str, north: Str) -> Text {
-  extended(text, "AXIS[\"{east}\",EAST],AXIS[\"{north}\",NORTH]")
 }
 
 const named_grid = with_axis_names(site_grid, "Easting", "Northing")
@@ -615,7 +607,7 @@ test "an AUTHORITY with one value isn't taken for a label" with scenarios {
       """
     expect compare_texts(
       extended(named_grid, `AUTHORITY["EPSG:32647"]`),
-      with_epsg(named_grid, "32648"),
+      with_codes(named_grid, `"EPSG","32648"`),
     ) == CommandResult { exit_code: 3, stdout: expected }
   })
 }
@@ -623,7 +615,7 @@ test "an AUTHORITY with one value isn't taken for a label" with scenarios {
 test "nothing is measured on a grid whose AUTHORITY has a third value" with scenarios {
   with_tool(() => {
     ours = extended(named_grid, `AUTHORITY["EPSG","32648","32647"]`)
-    outcome = shift_texts(ours, with_epsg(named_grid, "32648"), cp1)
+    outcome = shift_texts(ours, with_codes(named_grid, `"EPSG","32648"`), cp1)
     expect outcome.exit_code == 3 and outcome.stdout == "undecidable\n"
     expect outcome.stderr.starts_with("not measured: AUTHORITY in the system")
   })
@@ -666,8 +658,8 @@ test "such a line is skipped with --skip-bad, and other further fields are ignor
 test "two alias lines that have run together are refused" with scenarios {
   with_tool(() => {
     expect compare_texts(
-      changed(krassowsky, "WGS_1984", "Pit"),
-      changed(krassowsky, "WGS_1984", "Beijing_1954"),
+      with_krassowsky(site_on("Pit")),
+      with_krassowsky(site_on("Beijing_1954")),
       "# ours\ndatum: Pit = Pulkovo_1942datum: Camp = Beijing_1954\n",
     ) == trouble("aliases.txt:2:1: this looks like two lines in one, since it has a second label")
   })
@@ -675,7 +667,7 @@ test "two alias lines that have run together are refused" with scenarios {
 
 test "other colons, labels in comments, and axes named Y and X are harmless" with scenarios {
   with_tool(() => {
-    theirs = with_axis_names(changed(site_grid, "WGS_1984", "EPSG:6326"), "Y", "X")
+    theirs = with_axis_names(site_on("EPSG:6326"), "Y", "X")
     list = "# datum: Old = WGS_1972 datum: Camp\ndatum: EPSG:6326 = WGS_1984\n"
       + "parameter: Sense = Direction\n"
     expect compare_texts(site_grid, theirs, list)

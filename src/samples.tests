@@ -1,4 +1,4 @@
-// Definitions for the tests, as GDAL and Esri's programs write them.
+// Definitions for the tests, as GDAL and Esri's programs write them, and ways to change them.
 
 pub const gdal_wgs84: Text = `GEOGCS["WGS 84",DATUM["WGS_1984",`
   + `SPHEROID["WGS 84",6378137,298.257223563,AUTHORITY["EPSG","7030"]]],PRIMEM["Greenwich",0],`
@@ -41,6 +41,14 @@ pub const esri_baltic: Text = `VERTCS["Baltic",VDATUM["Baltic_1977"],`
 pub const mine_grid: Text = `LOCAL_CS["Mine grid",LOCAL_DATUM["Shaft 1",0],UNIT["metre",1],`
   + `AXIS["X",NORTH],AXIS["Y",EAST]]`
 
+// Axes to add to a definition, in the reverse of the usual order.
+pub const north_first_axes = `AXIS["Northing",NORTH],AXIS["Easting",EAST]`
+
+// Lines for a list of points on the site's grid. Only the first can be measured.
+pub const cp1 = "CP1,650000,4765000\n"
+pub const cp2_turned = "CP2,4768346.866,652151.871\n"
+pub const cp7_destroyed = "CP7,destroyed,\n"
+
 // Replaces a piece of a definition, which has to be there.
 pub fn changed(text: Str, from: Str, to: Str) -> Text {
   require text.contains(from)
@@ -54,4 +62,33 @@ pub fn extended(text: Str, nodes: Str) -> Text { "{text[..text.size - 1]},{nodes
 // Adds nodes to the datum.
 pub fn with_in_datum(text: Str, nodes: Str) -> Text {
   changed(text, "],PRIMEM", ",{nodes}],PRIMEM")
+}
+
+// Adds nodes to a grid's geographic base, which ends where the projection begins.
+pub fn with_in_base(text: Str, nodes: Str) -> Text {
+  changed(text, "],PROJECTION", ",{nodes}],PROJECTION")
+}
+
+// Adds an AUTHORITY for each of the codes, which are written as in `EPSG,1 "ESRI","2"`.
+pub fn with_codes(text: Str, codes: Str) -> Text {
+  extended(text, codes.words().map(code => "AUTHORITY[{code}]").join(","))
+}
+
+// Adds an east and then a north axis, with these names.
+pub fn with_axis_names(text: Str, east: Str, north: Str) -> Text {
+  extended(text, "AXIS[\"{east}\",EAST],AXIS[\"{north}\",NORTH]")
+}
+
+// Returns `esri_wgs84` on another datum.
+pub fn geographic_on(datum: Str) -> Text { changed(esri_wgs84, "D_WGS_1984", datum) }
+
+// Returns `site_grid` on another datum, with a TOWGS84 if its numbers are given.
+pub fn site_on(datum: Str, towgs84: Str = "") -> Text {
+  renamed = changed(site_grid, "WGS_1984", datum)
+  if towgs84 == "" { renamed } else { with_in_datum(renamed, "TOWGS84[{towgs84}]") }
+}
+
+// Puts the ellipsoid of Pulkovo 1942 and Beijing 1954 in place of the site's.
+pub fn with_krassowsky(text: Str) -> Text {
+  changed(text, `"WGS 84",6378137,298.257223563`, `"Krassowsky 1940",6378245,298.3`)
 }

@@ -1,11 +1,10 @@
 import ./reader
 import ./samples {
-  changed, esri_baltic, esri_utm48, extended, gdal_baltic, gdal_utm48, gdal_wgs84, site_grid,
-  with_in_datum,
+  changed, cp1, esri_baltic, esri_utm48, extended, gdal_baltic, gdal_utm48, gdal_wgs84, site_grid,
+  site_on, with_in_base,
 }
 
 const known = Aliases.standard()
-const cp1 = "CP1,650000,4765000"
 
 fn shift_of(left: Str, right: Str, list: Str = cp1, tolerance: Tolerance = 0.01) -> Shift {
   (first, second) = (reader.read_systems(left, known), reader.read_systems(right, known))
@@ -25,11 +24,6 @@ fn outcome(left: Str, right: Str, list: Str = cp1, tolerance: Tolerance = 0.01) 
 }
 
 fn with_easting(easting: Str) -> Text { changed(site_grid, "500000", easting) }
-
-fn on_datum(name: Str, towgs84: Str = "") -> Text {
-  renamed = changed(site_grid, "WGS_1984", name)
-  if towgs84 == "" { renamed } else { with_in_datum(renamed, "TOWGS84[{towgs84}]") }
-}
 
 expect outcome(gdal_utm48, esri_utm48) == "within; 0.000"
 
@@ -57,28 +51,28 @@ test "the distances account for ellipsoids, prime meridians, units and parameter
 }
 
 test "one datum's latitudes and longitudes carry over, and its TOWGS84 isn't used" {
-  ours = on_datum("Pulkovo_1942", each("", "24,-141,-81"))
+  ours = site_on("Pulkovo_1942", each("", "24,-141,-81"))
   expect outcome(ours, changed(ours, "6378137", "6378245"), tolerance: 100.0) == "within; 80.725"
 }
 
 test "a TOWGS84 can put a point beyond the tolerance, but never within it" {
-  expect outcome(on_datum("Pulkovo_1942", "1,2,3"), on_datum("Beijing_1954", "1,2,3"))
+  expect outcome(site_on("Pulkovo_1942", "1,2,3"), site_on("Beijing_1954", "1,2,3"))
     == "undecidable; 0.000; by TOWGS84; datum"
-  expect outcome(on_datum("Pulkovo_1942", "0,0,1"), on_datum("Pulkovo_1942", "0,0,1.002"))
+  expect outcome(site_on("Pulkovo_1942", "0,0,1"), site_on("Pulkovo_1942", "0,0,1.002"))
     == "undecidable; 0.001; by TOWGS84; shift to WGS 84"
-  expect outcome(site_grid, on_datum("WGS_1984", "0,0,1"))
+  expect outcome(site_grid, site_on("WGS_1984", "0,0,1"))
     == "beyond; 0.731; by TOWGS84; shift to WGS 84"
-  expect outcome(site_grid, on_datum("WGS_1984", "0,0,0")) == "within; 0.000"
+  expect outcome(site_grid, site_on("WGS_1984", "0,0,0")) == "within; 0.000"
 }
 
 test "nothing is measured without a TOWGS84 that's needed" {
-  pulkovo = on_datum("Pulkovo_1942")
+  pulkovo = site_on("Pulkovo_1942")
   expect outcome(site_grid, pulkovo) == "undecidable; right shift to WGS 84; datum"
-  expect outcome(pulkovo, on_datum("Beijing_1954"))
+  expect outcome(pulkovo, site_on("Beijing_1954"))
     == "undecidable; left shift to WGS 84; right shift to WGS 84; datum"
-  expect outcome(pulkovo, on_datum("Pulkovo_1942", "0,0,0"))
+  expect outcome(pulkovo, site_on("Pulkovo_1942", "0,0,0"))
     == "undecidable; left shift to WGS 84; shift to WGS 84"
-  expect outcome(pulkovo, on_datum("Pit", "0,0,0"))
+  expect outcome(pulkovo, site_on("Pit", "0,0,0"))
     == "undecidable; right datum; datum; shift to WGS 84"
 }
 
@@ -87,13 +81,11 @@ test "swapped axes are beyond, wherever they are, and whether or not anything is
   expect outcome(named, extended(site_grid, `AXIS["Y",EAST],AXIS["X",NORTH]`))
     == "beyond; 0.000; axes"
 
-  (east_first, north_first) = (`AXIS["E",EAST],AXIS["N",NORTH]`, `AXIS["N",NORTH],AXIS["E",EAST]`)
-  expect outcome(
-    changed(site_grid, "433]", "433],{east_first}"),
-    changed(site_grid, "433]", "433],{north_first}"),
-  ) == "beyond; 0.000; axes of the geographic base"
+  (e_then_n, n_then_e) = (`AXIS["E",EAST],AXIS["N",NORTH]`, `AXIS["N",NORTH],AXIS["E",EAST]`)
+  expect outcome(with_in_base(site_grid, e_then_n), with_in_base(site_grid, n_then_e))
+    == "beyond; 0.000; axes of the geographic base"
 
-  swapped = extended(gdal_wgs84, north_first)
+  swapped = extended(gdal_wgs84, n_then_e)
   expect outcome(gdal_wgs84, swapped) == "beyond; left kind of system; right kind of system; axes"
   expect outcome("{site_grid},{gdal_wgs84}", "{site_grid},{swapped}") == "beyond; 0.000; axes"
   expect outcome(named, changed(named, "EAST", "WEST")) == "undecidable; right axes; axes"
@@ -132,14 +124,14 @@ test "equivalent files that can't be measured are undecidable" {
 }
 
 test "a point has to be within reach of both grids" {
-  on_meridian = "{cp1}\nCP2,500000,4765000"
+  on_meridian = "{cp1}CP2,500000,4765000"
   expect shift_of(site_grid, changed(site_grid, "105", "125"), on_meridian).rows.size == 2
   expect shift_of(site_grid, changed(site_grid, "105", "125.001"), on_meridian) fails Problem {
     line: some(2),
     ..,
   }
 
-  expect shift_of(site_grid, site_grid, "#\n{cp1}\nPole,500000,9400000") fails Problem {
+  expect shift_of(site_grid, site_grid, "#\n{cp1}Pole,500000,9400000") fails Problem {
     line: some(3),
     ..,
   }
@@ -174,8 +166,8 @@ const other_grids: List<Text> = [
   changed(site_grid, "0.9996", "1"),
   changed(site_grid, "105", "123"),
   changed(site_grid, `"metre",1`, `"speck",1e-10`),
-  on_datum("WGS_1984", "0,0,1"),
-  on_datum("Pit"),
+  site_on("WGS_1984", "0,0,1"),
+  site_on("Pit"),
   extended(gdal_utm48, `EXTENSION["a"]`),
   extended(site_grid, `AXIS["N",NORTH],AXIS["E",EAST]`),
 ]
