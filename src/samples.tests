@@ -29,6 +29,10 @@ pub const site_grid: Text = `PROJCS["Site",GEOGCS["Base",DATUM["WGS_1984",`
   + `PARAMETER["scale_factor",0.9996],PARAMETER["false_easting",500000],`
   + `PARAMETER["false_northing",0],UNIT["metre",1]]`
 
+pub const drillers_grid = changed(site_grid, "Site", "Drillers")
+pub const site_with_axes = with_axis_names(site_grid, "Easting", "Northing")
+pub const site_at_scale_one = changed(site_grid, "0.9996", "1")
+
 pub const geocentric: Text = `GEOCCS["WGS 84",DATUM["WGS_1984",`
   + `SPHEROID["WGS 84",6378137,298.257223563]],PRIMEM["Greenwich",0],UNIT["metre",1]]`
 
