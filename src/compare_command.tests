@@ -37,6 +37,48 @@ test "compare gives the verdict, and then the parts that aren't alike, worst fir
   })
 }
 
+test "--all shows a number that was converted in both of its units" with scenarios {
+  with_tool(() => {
+    ours = changed(site_grid, `PARAMETER["false_northing",0],`, "")
+    var theirs = changed(changed(ours, "WGS_1984", "D_Site_2010"), "500000", "1640419.9478")
+    theirs = changed(theirs, `"metre",1`, `"foot",0.3048`)
+    expected = """
+      different
+
+      different: unit of the coordinates (the values differ by more than 0.1 mm on the ground)
+        a.prj  UNIT["metre",1]
+        b.prj  UNIT["foot",0.3048]
+
+      undecidable: datum (the second name isn't in the alias list)
+        a.prj  DATUM["WGS_1984"]
+        b.prj  DATUM["D_Site_2010"]
+
+      harmless: false easting (the values agree to 0.1 mm on the ground)
+        a.prj  PARAMETER["false_easting",500000]
+        b.prj  PARAMETER["false_easting",1640419.9478] = 500000.00008944 meters
+
+      """
+    write_file("a.prj", ours)
+    write_file("b.prj", theirs)
+    expect run_command("compare a.prj b.prj --all")
+      == CommandResult { exit_code: 1, stdout: expected }
+  })
+}
+
+test "each part of a cone that's only written another way is listed as harmless" with scenarios {
+  with_tool(() => {
+    start = changed(site_grid.cut_text("PROJECTION").0, "Site", "Gobi")
+    ours = `PROJECTION["Albers_Conic_Equal_Area"],PARAMETER["standard_parallel_1",44],`
+      + `PARAMETER["standard_parallel_2",50],PARAMETER["central_meridian",105],`
+      + `PARAMETER["false_northing",0],UNIT["metre",1]]`
+    theirs = `projection["ALBERS"],PARAMETER["Central_Meridian",-255],`
+      + `PARAMETER["STANDARD_PARALLEL_2",44],PARAMETER["Standard_Parallel_1",50],UNIT["metre",1]]`
+    stdout = "equivalent\n\nharmless: projection, central meridian, first standard parallel, "
+      + "second standard parallel, false northing (--all shows these)\n"
+    expect compare_texts(start + ours, start + theirs) == CommandResult { stdout }
+  })
+}
+
 test "a definition that makes no sense gets no verdict" with scenarios {
   with_tool(() => {
     write_file("a.prj", esri_wgs84)
@@ -77,6 +119,26 @@ test "axes named Y and X aren't swapped beside a file that gives no axes" with s
   with_tool(() => {
     expect compare_texts(site_grid, with_axis_names(site_grid, "Y", "X"))
       == CommandResult { stdout: "equivalent\n\nharmless: axes (--all shows these)\n" }
+  })
+}
+
+test "Esri's Direction is shown as the axis of its heights" with scenarios {
+  with_tool(() => {
+    ours = `VERT_CS["Baltic",VERT_DATUM["Baltic_1977",2005],UNIT["metre",1],AXIS["Height",UP]]`
+    theirs = `VERTCS["Baltic",VDATUM["Baltic_1977"],PARAMETER["Direction",-1],UNIT["metre",1]]`
+    expected = """
+      different
+
+      different: axes (they point different ways)
+        a.prj  AXIS["Height",UP]
+        b.prj  PARAMETER["Direction",-1]
+
+      harmless: name, datum (--all shows these)
+
+      """
+    compound = "COMPD_CS[\"Site and heights\",{site_grid},{ours}]"
+    expect compare_texts(compound, "{site_grid},{theirs}")
+      == CommandResult { exit_code: 1, stdout: expected }
   })
 }
 
@@ -177,6 +239,22 @@ test "an alias list settles an unfamiliar datum" with scenarios {
       == CommandResult { stdout: "equivalent\n" }
     expect run_command("compare a.prj a.prj --aliases typo")
       == trouble("typo:2:1: expected datum:, projection: or parameter:")
+  })
+}
+
+test "a system's own name doesn't stand in for a datum that it lacks" with scenarios {
+  with_tool(() => {
+    adrift = `LOCAL_CS["Shaft 1",UNIT["metre",1]]`
+    expected = """
+      undecidable
+
+      undecidable: datum (neither has a name that's in the alias list)
+        a.prj  (not given)
+        b.prj  (not given)
+
+      """
+    expect compare_texts(adrift, adrift, "datum: Shaft 1\n")
+      == CommandResult { exit_code: 3, stdout: expected }
   })
 }
 

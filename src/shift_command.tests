@@ -169,6 +169,18 @@ test "nothing is measured on a grid whose AUTHORITY has a third value" with scen
   })
 }
 
+test "a node in a compound around the grid rules out within, but not the measuring" with scenarios {
+  with_tool(() => {
+    heights = `VERT_CS["Baltic",VERT_DATUM["Baltic_1977",2005],UNIT["metre",1]]`
+    compound = "COMPD_CS[\"Site\",{site_grid},{heights}]"
+    outcome =
+      shift_texts(extended(compound, "EPOCH[2020]"), changed(compound, "500000", "500000.004"), cp1)
+    expect outcome.exit_code == 3
+    expect outcome.stdout == one_row("undecidable", "CP1", "650000.004,4765000.000", "0.004")
+    expect outcome.stderr.starts_with("undecidable: EPOCH in the compound system")
+  })
+}
+
 // Trouble
 
 test "trouble with a list names it, and the line" with scenarios {
@@ -202,7 +214,8 @@ test "a line that has two points on it is trouble" with scenarios {
 test "a bad line is reported ahead of an earlier point, even one that's over the limits"
     with scenarios {
   with_tool(() => {
-    expect shift_texts(site_grid, site_at_scale_one, each(cp1, cp2_turned) + cp7_destroyed)
+    earlier = each(cp1, cp2_turned, "CP1,4765000,650000\n")
+    expect shift_texts(site_grid, site_at_scale_one, earlier + cp7_destroyed)
       == trouble(`points.csv:2: "destroyed" isn't a coordinate`)
   })
 }
