@@ -59,7 +59,7 @@ two values, the first two still count as its code.
 ## Aliases
 
 A datum or a projection is only equivalent to another if the alias list says so, even if their names
-match. A [short list](src/standard_aliases.txt) is built in. Once you've found out what a name means,
+match. A [short list](src/built_in_aliases.txt) is built in. Once you've found out what a name means,
 add it to a list of your own:
 
     # The names on a line stand for one thing, and separate lines for different things.

@@ -20,8 +20,8 @@ pub type Aliases {
 // A line of an alias list, whose names all stand for one thing.
 data Line { kind: Kind, first_name: Text, keys: List<Text>, offset: Size }
 
-const standard_list: Str = embed "standard_aliases.txt"
-const entries: List<Line> = standard_lines()  // These all stand for different things.
+const built_in_list: Str = embed "built_in_aliases.txt"
+const entries: List<Line> = built_in_lines()  // These all stand for different things.
 const separators = ascii_set(" _\t\r\n")
 const line_ends = ascii_set("\r\n")
 
@@ -36,24 +36,24 @@ pub fn join_words(name: Str) -> Text {
   name.split_in(separators).filter(word => not word.is_empty()).join("_")
 }
 
-fn standard_lines() -> List<Line> {
-  parse_list(standard_list) catch _ { panic("the standard alias list is well formed") }
+fn built_in_lines() -> List<Line> {
+  parse_list(built_in_list) catch _ { panic("the built-in alias list is well formed") }
 }
 
-pub fn Aliases.standard() -> Aliases {
+pub fn Aliases.built_in() -> Aliases {
   var aliases = Aliases { numbers: Map(), links: graph.UnionFind.new(), groups: Map() }
   for entry in entries { aliases.link(entry) }
   aliases.update_groups()
   aliases
 }
 
-// Returns the standard aliases together with the user's, which has lines such as
-// `datum: WGS_1984 = D_WGS_1984`. Lines that share a name are joined. That could join standard
+// Returns the built-in aliases together with the user's, which has lines such as
+// `datum: WGS_1984 = D_WGS_1984`. Lines that share a name are joined. That could join built-in
 // entries by accident, so it's refused unless some line, early or late, names all of those.
-pub fn Aliases.standard_and(list: Str) -> Aliases {
+pub fn Aliases.built_in_and(list: Str) -> Aliases {
   lines = parse_list(list)
   named_together = Set.of(lines.map(entries_named_by))
-  var aliases = Aliases.standard()
+  var aliases = Aliases.built_in()
   for line in lines {
     aliases.link(line)
     joined = aliases.entries_linked_to(line)
@@ -66,7 +66,7 @@ pub fn Aliases.standard_and(list: Str) -> Aliases {
   aliases
 }
 
-// Returns the positions of the entries that a line has a standard name for.
+// Returns the positions of the entries that a line has a built-in name for.
 fn entries_named_by(line: Line) -> List<Int> {
   entries_where(entry => entry.kind == line.kind and entry.keys.any(key => line.keys.has(key)))
 }

@@ -5,7 +5,7 @@ fn Aliases.are_same_datum(self, left: Str, right: Str) -> Bool {
 }
 
 fn complaint(list: Str) -> Text {
-  _ = Aliases.standard_and(list) catch e { return "{e.line}: {e.message}" }
+  _ = Aliases.built_in_and(list) catch e { return "{e.line}: {e.message}" }
   "parsed"
 }
 
@@ -22,8 +22,8 @@ test "every letter that has two cases has one key" {
   }
 }
 
-test "the standard list knows Esri's names, and no near misses" {
-  aliases = Aliases.standard()
+test "the built-in list knows Esri's names, and no near misses" {
+  aliases = Aliases.built_in()
   expect aliases.are_same_datum("d_wgs_1984", "WGS 84")
   expect not aliases.are_same_datum("WGS_1984", "MONREF_1997")
   expect aliases.meaning(:datum, "Pulkovo_1942_58") == :unfamiliar("pulkovo_1942_58")
@@ -31,28 +31,28 @@ test "the standard list knows Esri's names, and no near misses" {
   expect aliases.meaning(:projection, "WGS_1984") is :unfamiliar(_)
 }
 
-test "no two lines of the standard list share a name" {
+test "no two lines of the built-in list share a name" {
   for at, entry in entries { expect entries_named_by(entry) == [at] }
 }
 
-test "each parameter's case is named by a key in the standard list" {
+test "each parameter's case is named by a key in the built-in list" {
   part = each(systems.Part.all.filter(one => one.parameter is not none))
-  expect Aliases.standard().meaning_of_key(:parameter, part.name) is :familiar(_)
+  expect Aliases.built_in().meaning_of_key(:parameter, part.name) is :familiar(_)
 }
 
-test "the user's list adds to the standard one" {
-  aliases = Aliases.standard_and("# Ours\r\n\r\nDatum: СК-42 = Pulkovo 1942\r\ndatum: Pit")
+test "the user's list adds to the built-in one" {
+  aliases = Aliases.built_in_and("# Ours\r\n\r\nDatum: СК-42 = Pulkovo 1942\r\ndatum: Pit")
   expect aliases.are_same_datum("ск-42", "D_Pulkovo_1942")
   expect aliases.are_same_datum("pit", "PIT")
   expect not aliases.are_same_datum("Pit", "СК-42")
 }
 
 test "a # inside a line is part of a name" {
-  aliases = Aliases.standard_and("datum: WGS84 = Shaft #2")
+  aliases = Aliases.built_in_and("datum: WGS84 = Shaft #2")
   expect aliases.are_same_datum("Shaft #2", "WGS84")
   expect aliases.meaning(:datum, "Shaft") is :unfamiliar(_)
 
-  spelled_out = Aliases.standard_and("datum: Shaft_#A = Shaft_#_3 = Shaft#")
+  spelled_out = Aliases.built_in_and("datum: Shaft_#A = Shaft_#_3 = Shaft#")
   expect spelled_out.are_same_datum("Shaft #A", each("Shaft # 3", "Shaft#"))
 }
 
@@ -62,7 +62,7 @@ test "a comment after the names is refused, and isn't taken for part of one" {
 }
 
 test "a comment ends at a lone carriage return, as any other line does" {
-  expect Aliases.standard_and("# Ours\rdatum: Pit = WGS84\r").are_same_datum("Pit", "WGS84")
+  expect Aliases.built_in_and("# Ours\rdatum: Pit = WGS84\r").are_same_datum("Pit", "WGS84")
 }
 
 test "a bad line is refused" {
@@ -77,13 +77,13 @@ test "a second label is refused even with no names, but other colons are part of
     == "1: this looks like two lines in one, since it has a second label"
 
   name = each("EPSG:6326", "Pit datum", "Datum 1: Pit", "Datums: Pit", "Pit:datum")
-  expect Aliases.standard_and("datum: {name} = WGS84").are_same_datum(name, "WGS84")
+  expect Aliases.built_in_and("datum: {name} = WGS84").are_same_datum(name, "WGS84")
 }
 
 type Site = north | south | east | west | pit
 
 test "two names are one datum just when a chain of lines links them" (lines: List<(Site, Site)>) {
-  aliases = Aliases.standard_and(lines.map(((a, b)) => "datum: {a.name} = {b.name}\n").join(""))
+  aliases = Aliases.built_in_and(lines.map(((a, b)) => "datum: {a.name} = {b.name}\n").join(""))
   for start in Site.all {
     var reached = Set<Site>()
     for _ in Site.all {
@@ -142,7 +142,7 @@ fn check_list(kind: Kind, lines: [List<Word>]) {
     entries.size < 2 or lines.any(line => Set.of(line.filter_map(word => word.entry)) == entries)
   })
 
-  aliases = Aliases.standard_and(list) catch e {
+  aliases = Aliases.built_in_and(list) catch e {
     expect not is_sound and e.message.contains("joins")
     expect [Word.a, :b, :c].count(word => e.message.contains(word.spelling(kind))) >= 2
     return
@@ -187,7 +187,7 @@ test "a comment never changes what a list means, though it may get it refused" {
   has_own_line = lines[at].is_empty()
   lines[at].add(comment)
 
-  aliases = Aliases.standard_and(lines.join(each("\n", "\r\n", "\r"))) catch _ {
+  aliases = Aliases.built_in_and(lines.join(each("\n", "\r\n", "\r"))) catch _ {
     expect not has_own_line
     return
   }

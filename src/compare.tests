@@ -8,7 +8,7 @@ import ./samples {
 // Returns the verdict, and the titles of the parts that aren't harmless. It also checks that the
 // order of the files doesn't change the verdict.
 fn outcome(left: Str, right: Str, alias_list: Str = "") -> Text {
-  known = Aliases.standard_and(alias_list)
+  known = Aliases.built_in_and(alias_list)
   first = reader.read_systems(left, known)
   second = reader.read_systems(right, known)
   comparison = compare(first, second)

@@ -6,11 +6,11 @@ import ./samples {
 
 // Returns the titles of the obstacles in a file's first system.
 fn obstacles(text: Str, alias_list: Str = "") -> Text {
-  known = Aliases.standard_and(alias_list)
+  known = Aliases.built_in_and(alias_list)
   obstacles_in(reader.read_systems(text, known)[0], known).map(each => each.title).join("; ")
 }
 
-fn grid(text: Str) -> Grid { Grid(reader.read_systems(text, Aliases.standard())[0]) }
+fn grid(text: Str) -> Grid { Grid(reader.read_systems(text, Aliases.built_in())[0]) }
 
 const north_first_grid = extended(site_grid, `AXIS["X",NORTH],AXIS["Y",EAST]`)
 

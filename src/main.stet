@@ -79,8 +79,8 @@ fn write(text: Str) {
 
 fn load_aliases(list: cli.File?) -> Aliases {
   match list {
-    some(file) => load(file, text => Aliases.standard_and(text))
-    none => Aliases.standard()
+    some(file) => load(file, text => Aliases.built_in_and(text))
+    none => Aliases.built_in()
   }
 }
 

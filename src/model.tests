@@ -6,7 +6,7 @@ import ./compare { Verdict }
 import ./made_up { Definition, Edit, Kind, Number, Site, Style, alias_list, edited }
 import ./reader
 
-const known = Aliases.standard_and(alias_list)
+const known = Aliases.built_in_and(alias_list)
 
 // A definition, as one contractor has written it.
 data File { definition: Definition, style: Style }

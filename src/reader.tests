@@ -1,6 +1,6 @@
 import ./samples { changed, esri_baltic, esri_utm48, esri_wgs84, extended, with_in_datum }
 
-fn read_one(text: Str) -> System { read_systems(text, Aliases.standard())[0] }
+fn read_one(text: Str) -> System { read_systems(text, Aliases.built_in())[0] }
 
 fn complaint(text: Str) -> Text {
   _ = read_one(text) catch e { return e.message }

@@ -4,7 +4,7 @@ import ./samples {
   site_on, with_in_base,
 }
 
-const known = Aliases.standard()
+const known = Aliases.built_in()
 
 fn shift_of(left: Str, right: Str, list: Str = cp1, tolerance: Tolerance = 0.01) -> Shift {
   (first, second) = (reader.read_systems(left, known), reader.read_systems(right, known))

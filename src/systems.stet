@@ -39,7 +39,7 @@ pub data Mention { kind: aliases.Kind, meaning: Meaning, source: Text }
 pub data Base { source: Text, unit: Measure, axes: Axes? }
 
 // The parts of a system that are compared by their numbers, in the order of a report. A parameter's
-// case is named as in the standard alias list.
+// case is named as in the built-in alias list.
 pub table Part         | title: Str                 | parameter: Quantity? {
   ellipsoid            | "ellipsoid"                | none
   wgs84_shift          | "shift to WGS 84"          | none

@@ -9,7 +9,7 @@ import ./samples {
   with_in_datum,
 }
 
-const known = Aliases.standard_and("datum: Shaft 1\nprojection: Shaft 1")
+const known = Aliases.built_in_and("datum: Shaft 1\nprojection: Shaft 1")
 const number_bytes = ascii_set("0123456789.-")
 
 fn with_shift(text: Str) -> Text {
@@ -214,9 +214,9 @@ test "no two parameters that are interpreted can be joined by accident" {
   for at, name in names {
     for other in names[..at] {
       chain = "parameter: X = {name}\nparameter: X = {other}\n"
-      expect Aliases.standard_and(chain) fails scan.ParseError { line: 2, .. }
+      expect Aliases.built_in_and(chain) fails scan.ParseError { line: 2, .. }
 
-      on_purpose = Aliases.standard_and(chain + "parameter: {name} = {other}")
+      on_purpose = Aliases.built_in_and(chain + "parameter: {name} = {other}")
       expect on_purpose.meaning(:parameter, name) == on_purpose.meaning(:parameter, other)
     }
   }
