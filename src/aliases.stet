@@ -1,7 +1,7 @@
 // Which names are familiar, and which of them stand for the same thing.
 import graph
 import scan
-import unicode
+import ./name_keys { name_key }
 
 // Other names, such as those of ellipsoids and units, need no aliases, since their numbers decide.
 pub type Kind = datum | projection | parameter
@@ -22,19 +22,7 @@ data Line { kind: Kind, first_name: Text, keys: List<Text>, offset: Size }
 
 const built_in_list: Str = embed "built_in_aliases.txt"
 const entries: List<Line> = built_in_lines()  // These all stand for different things.
-const separators = ascii_set(" _\t\r\n")
 const line_ends = ascii_set("\r\n")
-
-// Unicode's key keeps a dotless ı apart from i, though the capital of both is I.
-pub fn without_case(name: Str) -> Text { unicode.name_key(name.replace("ı", "i")) }
-
-// Returns what's left of a name when letter case is ignored, and a run of spaces or underscores
-// counts as one separator.
-pub fn name_key(name: Str) -> Text { join_words(without_case(name)) }
-
-pub fn join_words(name: Str) -> Text {
-  name.split_in(separators).filter(word => not word.is_empty()).join("_")
-}
 
 fn built_in_lines() -> List<Line> {
   parse_list(built_in_list) catch _ { panic("the built-in alias list is well formed") }

@@ -1,8 +1,8 @@
 // Takes the nodes of a parsed definition apart, and rejects those of the wrong shape.
-import ./aliases
 import ./ground { Micrometers, Quantity }
 import ./readings { name_and_number_in, name_in, nodes_in, only, plain, plain_item, values_in }
 import ./wkt { Item, Node }
+import ./name_keys
 
 // A definition that parses, but makes no sense.
 pub data Invalid { offset: Size, message: Text }
@@ -50,7 +50,7 @@ pub fn values(node: Node) -> List<Item> {
 }
 
 pub fn name(node: Node) -> Text {
-  claim if succeeds { name_in(plain(node)) == aliases.without_case(result) }
+  claim if succeeds { name_in(plain(node)) == name_keys.without_case(result) }
 
   [:quoted(text)] = values(node) else fail invalid(node, "needs a quoted name, and no other value")
   text
@@ -59,7 +59,7 @@ pub fn name(node: Node) -> Text {
 pub fn name_and_number(node: Node) -> (Text, F64) {
   claim if succeeds {
     name_and_number_in(plain(node)) is some((name, value))
-      and name == aliases.without_case(result.0)
+      and name == name_keys.without_case(result.0)
       and identical(value, result.1)
   }
 
@@ -99,7 +99,7 @@ pub fn caseless(node: Node) -> Node {
   var items = List<Item>()
   for item in node.items {
     items.push(match item {
-      :quoted(text) => :quoted(aliases.without_case(text))
+      :quoted(text) => :quoted(name_keys.without_case(text))
       :word(word) => :word(word.lower_ascii())
       :number(digits) => :number(digits)
       :node(inner) => :node(caseless(inner))

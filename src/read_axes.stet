@@ -57,6 +57,6 @@ fn read_axis(node: Node) -> Axis {
   spelling = word.lower_ascii()
   direction = Direction.from_name(if spelling == "unknown" { "other" } else { spelling })
     else fail invalid(node, "can't point {word}")
-  key = aliases.name_key(name)
+  key = name_keys.name_key(name)
   Axis { name: key, direction, common_name: axes.common_name_of(key) }
 }

@@ -17,12 +17,12 @@ fn read_code(node: Node) -> Code? {
   claim result == readings.code_in(plain(node))
 
   [authority, value, ..] = elements.values(node) else return none
-  Code { authority: aliases.join_words(caseless_value(authority)), value: caseless_value(value) }
+  Code { authority: name_keys.join_words(caseless_value(authority)), value: caseless_value(value) }
 }
 
 fn caseless_value(item: wkt.Item) -> Text {
   match item {
-    :quoted(text) => aliases.without_case(text)
+    :quoted(text) => name_keys.without_case(text)
     :word(text) | :number(text) => text.lower_ascii()
     :node(_) => panic("a node isn't a value")
   }

@@ -6,6 +6,7 @@ import ./aliases { Aliases, Meaning }
 import ./axes { Axis, Direction }
 import ./elements { child, distance, invalid, keyword, optional_child, summary }
 import ./ground
+import ./name_keys
 import ./readings {
   adds, are_readings_of, datum_in, differ_only_in, holds, is_read_from, name_in, nodes_in, only,
   other_nodes, parameter_in, plain, said_by, strays, typed_datum_in,

@@ -8,6 +8,7 @@ import ./elements
 import ./ground { Micrometers }
 import ./systems { Axes, Code, Extra, Kind, Measure, Part, Place, System, Topic }
 import ./wkt { Item, Node }
+import ./name_keys
 
 // This is a node without its letter case or its place in the file. All the terms below are about
 // such nodes, so nothing that they settle can depend on either.
@@ -25,7 +26,7 @@ pub spec fn plain(node: Node) -> Node {
 
 pub spec fn plain_item(item: Item) -> Item {
   match item {
-    :quoted(text) => :quoted(aliases.without_case(text))
+    :quoted(text) => :quoted(name_keys.without_case(text))
     :word(word) => :word(word.lower_ascii())
     :number(_) => item
     :node(node) => :node(plain(node))
@@ -67,7 +68,7 @@ pub spec fn name_and_number_in(node: Node) -> (Text, F64)? {
 }
 
 pub spec fn meaning_of(name: Str, kind: aliases.Kind, known: Aliases) -> Meaning {
-  known.meaning_of_key(kind, aliases.join_words(name))
+  known.meaning_of_key(kind, name_keys.join_words(name))
 }
 
 // The kind, the datum and the projection
@@ -164,7 +165,7 @@ spec fn unquoted(item: Item) -> Text {
 
 pub spec fn code_in(node: Node) -> Code? {
   [authority, value, ..] = values_in(node) else return none
-  Code { authority: aliases.join_words(unquoted(authority)), value: unquoted(value) }
+  Code { authority: name_keys.join_words(unquoted(authority)), value: unquoted(value) }
 }
 
 // A node's own codes are those directly inside it.
@@ -187,7 +188,7 @@ pub spec fn axis_in(node: Node) -> Axis? {
     else => return none
   }
 
-  key = aliases.join_words(name)
+  key = name_keys.join_words(name)
   Axis { name: key, direction, common_name: common_name_for(key) }
 }
 
