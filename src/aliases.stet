@@ -1,6 +1,7 @@
 // Which names are familiar, and which of them stand for the same thing.
 import graph
 import scan
+import ./alias_lists { Line }
 import ./name_keys { name_key }
 
 // Other names, such as those of ellipsoids and units, need no aliases, since their numbers decide.
@@ -17,16 +18,7 @@ pub type Aliases {
   groups: Map<(Kind, Text), Size>,  // For each name, this has the number of its group.
 }
 
-// A line of an alias list, whose names all stand for one thing.
-data Line { kind: Kind, first_name: Text, keys: List<Text>, offset: Size }
-
-const built_in_list: Str = embed "built_in_aliases.txt"
-const entries: List<Line> = built_in_lines()  // These all stand for different things.
-const line_ends = ascii_set("\r\n")
-
-fn built_in_lines() -> List<Line> {
-  parse_list(built_in_list) catch _ { panic("the built-in alias list is well formed") }
-}
+const entries: List<Line> = alias_lists.built_in_lines()  // These all stand for different things.
 
 pub fn Aliases.built_in() -> Aliases {
   var aliases = Aliases { numbers: Map(), links: graph.UnionFind.new(), groups: Map() }
@@ -39,7 +31,7 @@ pub fn Aliases.built_in() -> Aliases {
 // `datum: WGS_1984 = D_WGS_1984`. Lines that share a name are joined. That could join built-in
 // entries by accident, so it's refused unless some line, early or late, names all of those.
 pub fn Aliases.built_in_and(list: Str) -> Aliases {
-  lines = parse_list(list)
+  lines = alias_lists.parse(list)
   named_together = Set.of(lines.map(entries_named_by))
   var aliases = Aliases.built_in()
   for line in lines {
@@ -77,55 +69,6 @@ fn complaint_about(joined: [Int], kind: Kind) -> Text {
   names = joined.map(at => entries[at].first_name).join(" and ")
   "with earlier lines, this one joins {names}, which the built-in list keeps apart "
     + "(if they're one {kind.name}, name them all on a single line)"
-}
-
-// A comment takes a whole line, since a name may have a # in it.
-fn parse_list(list: Str) -> List<Line> {
-  var input = scan.new(list), lines = List<Line>()
-  while input.skip_to_token() is not none {
-    start = input.offset()
-    line = input.eat_until_one_of(line_ends)
-    if line.starts_with("#") { continue }
-    if seems_to_have_comment(line) {
-      fail input.error_at(
-        start,
-        "a comment needs a line of its own (in a name, put _ for a space beside the #)",
-      )
-    }
-
-    (label, rest) = line.cut(':')
-    (some(kind), some(names)) = (Kind.from_name(name_key(label)), rest)
-      else fail input.error_at(start, "expected datum:, projection: or parameter:")
-
-    if has_label(names) {
-      fail input.error_at(start, "this looks like two lines in one, since it has a second label")
-    }
-
-    keys = names.split('=').map(name => name_key(name))
-    if keys.has("") { fail input.error_at(start, "a name on this line is empty") }
-
-    lines.push(Line { kind, first_name: names.cut('=').0.trim(), keys, offset: start })
-  }
-
-  lines
-}
-
-// If a list with no final line end is joined to another, a label runs into the name before it.
-fn has_label(names: Str) -> Bool {
-  (before_last_colon, some(_)) = names.cut_last(':') else return false
-  keys = before_last_colon.split(':').map(text => name_key(text))
-  keys.any(key => Kind.all.any(kind => key.ends_with(kind.name)))
-}
-
-// A # with a space beside it looks like a comment, unless it's before a digit, as in Shaft #2.
-fn seems_to_have_comment(line: Str) -> Bool {
-  for at in 1..line.size {
-    if line[at] != '#' { continue }
-    next = line.get(at + 1) else return line[at - 1].is_space()
-    if next.is_space() or (line[at - 1].is_space() and not next.is_digit()) { return true }
-  }
-
-  false
 }
 
 fn Aliases.link(edit self, line: Line) {

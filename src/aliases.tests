@@ -1,21 +1,17 @@
 import ./systems
 
-fn Aliases.are_same_datum(self, left: Str, right: Str) -> Bool {
-  @meaning(:datum, left) is :familiar(_) and @meaning(:datum, left) == @meaning(:datum, right)
-}
-
-fn complaint(list: Str) -> Text {
-  _ = Aliases.built_in_and(list) catch e { return "{e.line}: {e.message}" }
-  "parsed"
+pub fn are_same_datum(known: Aliases, left: Str, right: Str) -> Bool {
+  meaning = known.meaning(:datum, left)
+  meaning is :familiar(_) and meaning == known.meaning(:datum, right)
 }
 
 test "the built-in list knows Esri's names, and no near misses" {
-  aliases = Aliases.built_in()
-  expect aliases.are_same_datum("d_wgs_1984", "WGS 84")
-  expect not aliases.are_same_datum("WGS_1984", "MONREF_1997")
-  expect aliases.meaning(:datum, "Pulkovo_1942_58") == :unfamiliar("pulkovo_1942_58")
-  expect aliases.meaning(:datum, "") == :unfamiliar("")
-  expect aliases.meaning(:projection, "WGS_1984") is :unfamiliar(_)
+  known = Aliases.built_in()
+  expect are_same_datum(known, "d_wgs_1984", "WGS 84")
+  expect not are_same_datum(known, "WGS_1984", "MONREF_1997")
+  expect known.meaning(:datum, "Pulkovo_1942_58") == :unfamiliar("pulkovo_1942_58")
+  expect known.meaning(:datum, "") == :unfamiliar("")
+  expect known.meaning(:projection, "WGS_1984") is :unfamiliar(_)
 }
 
 test "no two lines of the built-in list share a name" {
@@ -28,49 +24,16 @@ test "each parameter's case is named by a key in the built-in list" {
 }
 
 test "the user's list adds to the built-in one" {
-  aliases = Aliases.built_in_and("# Ours\r\n\r\nDatum: СК-42 = Pulkovo 1942\r\ndatum: Pit")
-  expect aliases.are_same_datum("ск-42", "D_Pulkovo_1942")
-  expect aliases.are_same_datum("pit", "PIT")
-  expect not aliases.are_same_datum("Pit", "СК-42")
-}
-
-test "a # inside a line is part of a name" {
-  aliases = Aliases.built_in_and("datum: WGS84 = Shaft #2")
-  expect aliases.are_same_datum("Shaft #2", "WGS84")
-  expect aliases.meaning(:datum, "Shaft") is :unfamiliar(_)
-
-  spelled_out = Aliases.built_in_and("datum: Shaft_#A = Shaft_#_3 = Shaft#")
-  expect spelled_out.are_same_datum("Shaft #A", each("Shaft # 3", "Shaft#"))
-}
-
-test "a comment after the names is refused, and isn't taken for part of one" {
-  expect complaint("\ndatum: Pit = WGS84 # The drillers said so.")
-    == "2: a comment needs a line of its own (in a name, put _ for a space beside the #)"
-}
-
-test "a comment ends at a lone carriage return, as any other line does" {
-  expect Aliases.built_in_and("# Ours\rdatum: Pit = WGS84\r").are_same_datum("Pit", "WGS84")
-}
-
-test "a bad line is refused" {
-  expect complaint("\nunit: metre = meter") == "2: expected datum:, projection: or parameter:"
-  expect complaint("a = b") == "1: expected datum:, projection: or parameter:"
-  expect complaint("datum: a = ") == "1: a name on this line is empty"
-  expect complaint("datum:\ndatum: a") == "1: a name on this line is empty"
-}
-
-test "a second label is refused even with no names, but other colons are part of a name" {
-  expect complaint(each("datum:datum:", "datum: a = b DATUM :", "parameter: a = Projection:: b"))
-    == "1: this looks like two lines in one, since it has a second label"
-
-  name = each("EPSG:6326", "Pit datum", "Datum 1: Pit", "Datums: Pit", "Pit:datum")
-  expect Aliases.built_in_and("datum: {name} = WGS84").are_same_datum(name, "WGS84")
+  known = Aliases.built_in_and("# Ours\r\n\r\nDatum: СК-42 = Pulkovo 1942\r\ndatum: Pit")
+  expect are_same_datum(known, "ск-42", "D_Pulkovo_1942")
+  expect are_same_datum(known, "pit", "PIT")
+  expect not are_same_datum(known, "Pit", "СК-42")
 }
 
 type Site = north | south | east | west | pit
 
 test "two names are one datum just when a chain of lines links them" (lines: List<(Site, Site)>) {
-  aliases = Aliases.built_in_and(lines.map(((a, b)) => "datum: {a.name} = {b.name}\n").join(""))
+  known = Aliases.built_in_and(lines.map(((a, b)) => "datum: {a.name} = {b.name}\n").join(""))
   for start in Site.all {
     var reached = Set<Site>()
     for _ in Site.all {
@@ -80,7 +43,7 @@ test "two names are one datum just when a chain of lines links them" (lines: Lis
     }
 
     for end in Site.all {
-      expect aliases.are_same_datum(start.name, end.name) == reached.has(end)
+      expect are_same_datum(known, start.name, end.name) == reached.has(end)
     }
   }
 }
@@ -129,7 +92,7 @@ fn check_list(kind: Kind, lines: [List<Word>]) {
     entries.size < 2 or lines.any(line => Set.of(line.filter_map(word => word.entry)) == entries)
   })
 
-  aliases = Aliases.built_in_and(list) catch e {
+  known = Aliases.built_in_and(list) catch e {
     expect not is_sound and e.message.contains("joins")
     expect [Word.a, :b, :c].count(word => e.message.contains(word.spelling(kind))) >= 2
     return
@@ -137,8 +100,8 @@ fn check_list(kind: Kind, lines: [List<Word>]) {
 
   expect is_sound
   for start in Word.all {
-    meaning = aliases.meaning(kind, start.spelling(kind))
-    expect Set.of(Word.all.filter(end => aliases.meaning(kind, end.spelling(kind)) == meaning))
+    meaning = known.meaning(kind, start.spelling(kind))
+    expect Set.of(Word.all.filter(end => known.meaning(kind, end.spelling(kind)) == meaning))
       == reached_from(start, lines)
   }
 }
@@ -165,55 +128,4 @@ test "that holds for any three of these lines, in any order" {
   ]
 
   check_list(each(Kind.all), [each(lines), each(lines), each(lines)])
-}
-
-test "a comment never changes what a list means, though it may get it refused" {
-  comment = each("# Ours", " # Ours", "\t#ours", " #", "# 2010", " ## a = b", " # datum: Plant")
-  var lines: List<Text> = ["", "datum: Pit = WGS84", "", "datum: Plant = Shaft #2", ""]
-  at = each(0..lines.size)
-  has_own_line = lines[at].is_empty()
-  lines[at].add(comment)
-
-  aliases = Aliases.built_in_and(lines.join(each("\n", "\r\n", "\r"))) catch _ {
-    expect not has_own_line
-    return
-  }
-
-  expect aliases.are_same_datum("Pit", "WGS84") and aliases.are_same_datum("Plant", "Shaft #2")
-  expect not aliases.are_same_datum("Pit", "Plant")
-}
-
-// These are put around a label. Not all of them leave it a label.
-table Padding | text: Str {
-  nothing     | ""
-  space       | " "
-  tab         | "\t"
-  underscore  | "_"
-  no_break    | "\u{a0}"
-  dash        | "-"
-}
-
-type Paddings = List<Padding> where it.size <= 2
-data Label { kind: Kind, capitals: u16, before: Paddings, after: Paddings }
-
-fn Label.text(self) -> Text {
-  var text = @before.map(padding => padding.text).join("")
-  for at, letter in @kind.name.bytes {
-    text.push_char(
-      Char(if (Int(@capitals) >> at) % 2 == 1 { letter.upper_ascii() } else { letter })
-    )
-  }
-
-  text + @after.map(padding => padding.text).join("")
-}
-
-test "whatever is a line by itself is refused at the end of another" (kind: Kind, label: Label) {
-  second = "{label.text()}: Camp = Plant"
-  if complaint(second) != "parsed" { return }
-
-  for names in ["Pit", "Pit = Shaft 1 ", "Pit = EPSG:6326", "Pit = Shaft:", "Pit;", "Pit\u{feff}"] {
-    first = "# Ours\n{kind.name}: {names}"
-    expect complaint("{first}\n{second}") == "parsed"
-    expect complaint(first + second).starts_with("2: ")
-  }
 }
