@@ -1,6 +1,5 @@
 // The axes of a coordinate system, and how two lists of them relate.
-import ./promises
-import ./shift_promises
+import ./axis_promises { are_exchanged, are_out_of_place, axes_differ, axes_match }
 
 pub type Direction = north | south | east | west | up | down | other
 
@@ -22,11 +21,11 @@ pub data Axis {
 pub type Relation = same | unclear | swapped | redirected | other_count
 
 pub fn relate(left: [Axis], right: [Axis]) -> Relation {
-  claim if promises.are_swapped(left, right) { result == :swapped }
-  claim (result == :swapped) == shift_promises.are_out_of_place(left, right)
+  claim if are_exchanged(left, right) { result == :swapped }
+  claim (result == :swapped) == are_out_of_place(left, right)
   claim if left == right { result == :same }
-  claim (result == :same) == promises.axes_match(left, right)
-  claim (result is :swapped | :redirected | :other_count) == promises.axes_differ(left, right)
+  claim (result == :same) == axes_match(left, right)
+  claim (result is :swapped | :redirected | :other_count) == axes_differ(left, right)
 
   if left.size != right.size { return :other_count }
 

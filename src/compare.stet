@@ -1,10 +1,9 @@
 // The rules that decide whether two definitions are equivalent.
 import ./aliases { Meaning }
 import ./axes
+import ./axis_promises { have_exchanged_axes }
 import ./ground { Micrometers }
-import ./promises {
-  are_interchangeable, are_known_to_differ, extras_agree, have_swapped_axes, numbers_agree,
-}
+import ./promises { are_interchangeable, are_known_to_differ, extras_agree, numbers_agree }
 import ./shift_promises { is_accounted_for }
 import ./systems { Axes, Base, Code, Extra, Measure, Name, Part, System, Topic, not_given }
 
@@ -49,7 +48,7 @@ fn Ruling.about(self, title: Str, left: Str?, right: Str?, subject: Subject = :o
 pub fn compare(left: [System], right: [System]) -> Comparison {
   // Swapped axes always make two definitions different.
   claim every at in 0..min(left.size, right.size) {
-    if have_swapped_axes(left[at], right[at]) { result.verdict == :different }
+    if have_exchanged_axes(left[at], right[at]) { result.verdict == :different }
   }
 
   // No disputed code, unfamiliar datum or projection, turned axis, moved number or uninterpreted
@@ -60,7 +59,7 @@ pub fn compare(left: [System], right: [System]) -> Comparison {
   claim (result.verdict == :different) == promises.are_different(left, right)
 
   claim are_harmless(result.findings) == promises.are_equivalent(left, right)
-  claim show_a_swap(result.findings) == shift_promises.have_any_axes_out_of_place(left, right)
+  claim show_a_swap(result.findings) == axis_promises.have_any_axes_out_of_place(left, right)
 
   var findings = List<Finding>()
   for at in 0..max(left.size, right.size) {
@@ -70,7 +69,7 @@ pub fn compare(left: [System], right: [System]) -> Comparison {
     invariant show_a_difference(findings)
       == any i in 0..min(at, min(left.size, right.size)) { are_known_to_differ(left[i], right[i]) }
     invariant show_a_swap(findings) == any i in 0..min(at, min(left.size, right.size)) {
-      shift_promises.have_axes_out_of_place(left[i], right[i])
+      axis_promises.have_axes_out_of_place(left[i], right[i])
     }
 
     if at < left.size and at < right.size {
@@ -126,10 +125,10 @@ fn overall_verdict(findings: [Finding]) -> Verdict {
 }
 
 pub fn compare_systems(left: System, right: System) -> List<Finding> {
-  claim if have_swapped_axes(left, right) { show_a_difference(result) }
+  claim if have_exchanged_axes(left, right) { show_a_difference(result) }
   claim are_harmless(result) == are_interchangeable(left, right)
   claim show_a_difference(result) == are_known_to_differ(left, right)
-  claim show_a_swap(result) == shift_promises.have_axes_out_of_place(left, right)
+  claim show_a_swap(result) == axis_promises.have_axes_out_of_place(left, right)
   claim if left.kind == right.kind and not promises.may_cross_parallels(left, right) {
     fault_the_datums(result) == not shift_promises.positions_carry_over(left, right)
       and fault_only_measured_parts(result)
@@ -237,7 +236,7 @@ fn other_unfamiliar_names(system: System, kind: aliases.Kind) -> Text? {
 fn compare_projections(left: System, right: System) -> List<Finding> {
   claim are_harmless(result) == promises.projections_match(left, right)
   claim show_a_difference(result) == promises.projections_differ(left, right)
-  claim show_a_swap(result) == shift_promises.have_base_axes_out_of_place(left, right)
+  claim show_a_swap(result) == axis_promises.have_base_axes_out_of_place(left, right)
   claim every finding in result { finding.subject is :axes(_) | :other }
 
   var findings = List<Finding>()

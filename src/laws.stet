@@ -2,6 +2,7 @@
 part law_lemmas
 
 import ./aliases { Aliases }
+import ./axis_promises
 import ./compare { compare }
 import ./points { Entries, Problem }
 import ./promises
@@ -164,7 +165,7 @@ pub proof fn within_is_safe(
       and every at in 0..left.size {
         left[at].datum.meaning is :familiar(_)
           and left[at].datum.meaning == right[at].datum.meaning
-          and promises.point_the_same_ways(left[at].axes.list, right[at].axes.list)
+          and axis_promises.point_the_same_ways(left[at].axes.list, right[at].axes.list)
           and promises.codes_agree(left[at].codes.list, right[at].codes.list)
       }
   }
@@ -182,7 +183,7 @@ pub proof fn swapped_axes_are_beyond(
 ) {
   require at < left.size, at < right.size, left[at].kind == right[at].kind
 
-  claim if promises.have_swapped_axes(left[at], right[at])
+  claim if axis_promises.have_exchanged_axes(left[at], right[at])
       and shift.measure(left, right, list, tolerance, known, skips_bad) returns outcome {
     outcome.answer == :beyond
   }

@@ -1,86 +1,9 @@
 // The terms in which `compare` makes its claims. They're written from the spec, and are kept apart
 // from the code that they judge.
 import ./aliases { Meaning }
-import ./axes { Axis }
+import ./axis_promises { axes_differ, axes_match }
 import ./ground { Micrometers, are_within_tolerance, are_within_tolerance_on_equator, true_scale }
 import ./systems { Base, Code, Extra, Measure, Part, System, Topic }
-
-// This says that two axes have exchanged their directions or their names.
-pub spec fn are_swapped(left: [Axis], right: [Axis]) -> Bool {
-  left.size == right.size and any i in 0..left.size {
-    any j in 0..left.size {
-      (left[i].direction != left[j].direction
-          and right[i].direction == left[j].direction
-          and right[j].direction == left[i].direction)
-        or (left[i].name != left[j].name
-          and right[i].name == left[j].name
-          and right[j].name == left[i].name)
-        or (left[i].common_name != left[j].common_name
-          and right[i].common_name == left[j].common_name
-          and right[j].common_name == left[i].common_name)
-    }
-  }
-}
-
-// This says that what the left has in place `i`, the right has in place `j` instead.
-pub spec fn changes_place<T: Exact>(left_i: T, left_j: T, right_i: T, right_j: T) -> Bool {
-  left_i == right_j and left_i != right_i and left_j != right_j
-}
-
-// A name counts both as it's spelled and as the common name that it stands for.
-pub spec fn name_changes_place(left_i: Axis, left_j: Axis, right_i: Axis, right_j: Axis) -> Bool {
-  (left_i.name != "" and changes_place(left_i.name, left_j.name, right_i.name, right_j.name))
-    or (left_i.common_name is not none
-      and changes_place(
-        left_i.common_name, left_j.common_name, right_i.common_name, right_j.common_name,
-      ))
-}
-
-// An empty name and the direction OTHER say nothing, so they can't show a difference.
-pub spec fn axes_differ(left: [Axis], right: [Axis]) -> Bool {
-  left.size != right.size or any i in 0..left.size {
-    (left[i].direction != right[i].direction
-        and left[i].direction != :other
-        and right[i].direction != :other)
-      or any j in 0..left.size {
-        name_changes_place(left[i], left[j], right[i], right[j])
-          or (left[i].direction != :other
-            and changes_place(
-              left[i].direction,
-              left[j].direction,
-              right[i].direction,
-              right[j].direction,
-            ))
-      }
-  }
-}
-
-pub spec fn point_the_same_ways(left: [Axis], right: [Axis]) -> Bool {
-  left.size == right.size and every i in 0..left.size { left[i].direction == right[i].direction }
-}
-
-spec fn is_known_by_direction(axes: [Axis], at: Int) -> Bool {
-  0 <= at < axes.size
-    and axes[at].direction != :other
-    and axes.count(axis => axis.direction == axes[at].direction) == 1
-}
-
-// Two axes may have different names only where their direction says which axis they are.
-pub spec fn axes_match(left: [Axis], right: [Axis]) -> Bool {
-  point_the_same_ways(left, right) and not axes_differ(left, right) and every i in 0..left.size {
-    left[i].name == right[i].name
-      or (is_known_by_direction(left, i) and is_known_by_direction(right, i))
-  }
-}
-
-pub spec fn have_swapped_axes(left: System, right: System) -> Bool {
-  are_swapped(left.axes.list, right.axes.list)
-    or (left.base is some(a)
-      and right.base is some(b)
-      and a.axes is some(x)
-      and b.axes is some(y)
-      and are_swapped(x.list, y.list))
-}
 
 pub spec fn share_a_familiar_datum(left: System, right: System) -> Bool {
   left.datum.meaning is :familiar(_) and left.datum.meaning == right.datum.meaning

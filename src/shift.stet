@@ -1,5 +1,6 @@
 // Measures how far control points would land out, if they were loaded on another grid unconverted.
 import ./aliases { Aliases }
+import ./axis_promises
 import ./compare { Finding }
 import ./earth
 import ./grids { Grid, Obstacle }
@@ -85,7 +86,7 @@ pub fn measure(
   claim if succeeds {
     (result.answer == :beyond)
       == (not (every row in result.rows { F64(row.distance) <= tolerance })
-        or shift_promises.have_any_axes_out_of_place(left, right))
+        or axis_promises.have_any_axes_out_of_place(left, right))
   }
 
   claim if succeeds {

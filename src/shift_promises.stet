@@ -1,41 +1,10 @@
 // The terms in which `shift` makes its claims. Like those for `compare`, they're written from the
 // requirements, and are kept apart from the code that they judge.
 import ./aliases { Aliases }
-import ./axes { Axis }
+import ./axis_promises
 import ./ground
-import ./promises { changes_place, name_changes_place, part_agrees, part_differs }
+import ./promises { part_agrees, part_differs }
 import ./systems { Part, System }
-
-// This says that a name or a direction is in another place.
-pub spec fn are_out_of_place(left: [Axis], right: [Axis]) -> Bool {
-  left.size == right.size and any i in 0..left.size {
-    any j in 0..left.size {
-      name_changes_place(left[i], left[j], right[i], right[j])
-        or (left[i].direction != :other
-          and changes_place(
-            left[i].direction,
-            left[j].direction,
-            right[i].direction,
-            right[j].direction,
-          ))
-    }
-  }
-}
-
-pub spec fn have_base_axes_out_of_place(left: System, right: System) -> Bool {
-  left.base?.axes is some(a) and right.base?.axes is some(b) and are_out_of_place(a.list, b.list)
-}
-
-// The axes of two kinds of system aren't compared.
-pub spec fn have_axes_out_of_place(left: System, right: System) -> Bool {
-  left.kind == right.kind
-    and (are_out_of_place(left.axes.list, right.axes.list)
-      or have_base_axes_out_of_place(left, right))
-}
-
-pub spec fn have_any_axes_out_of_place(left: [System], right: [System]) -> Bool {
-  any at in 0..min(left.size, right.size) { have_axes_out_of_place(left[at], right[at]) }
-}
 
 pub spec fn is_usable(part: Part, system: System) -> Bool {
   given = system.measures.get(part)?.distances
@@ -87,7 +56,7 @@ pub spec fn differ_only_in_measured_parts(left: System, right: System) -> Bool {
     and promises.codes_agree(left.codes.list, right.codes.list)
     and promises.share_a_familiar_datum(left, right)
     and promises.name_nothing_unfamiliar(left, right)
-    and promises.axes_match(left.axes.list, right.axes.list)
+    and axis_promises.axes_match(left.axes.list, right.axes.list)
     and promises.projections_match(left, right)
     and promises.extras_agree(left.extras, right.extras)
     and every part: Part { is_accounted_for(part, left, right) }
