@@ -5,7 +5,7 @@ import ./axis_promises { have_exchanged_axes }
 import ./ground { Micrometers }
 import ./promises { are_interchangeable, are_known_to_differ, extras_agree, numbers_agree }
 import ./shift_promises { is_accounted_for }
-import ./systems { Axes, Base, Code, Extra, Measure, Name, Part, System, Topic, not_given }
+import ./systems { Axes, Code, Extra, Measure, Name, Part, System, Topic, not_given }
 
 pub type Verdict = equivalent | undecidable | different
 
@@ -146,16 +146,17 @@ pub fn compare_systems(left: System, right: System) -> List<Finding> {
     compare_axes("axes", left.axes, right.axes),
   ]
 
-  compare_labels(left, right)
+  compare_names_and_codes(left, right)
     + named
     + compare_projections(left, right)
+    + compare_bases(left, right)
     + compare_numbers(left, right)
     + compare_extras(left.extras, right.extras)
-    + check_other_names(left, right)
+    + check_extras_for_unfamiliar_names(left, right)
 }
 
 // Codes that agree settle nothing, so they're shown as a part of the name.
-fn compare_labels(left: System, right: System) -> List<Finding> {
+fn compare_names_and_codes(left: System, right: System) -> List<Finding> {
   claim are_harmless(result) == promises.codes_agree(left.codes.list, right.codes.list)
   claim not show_a_difference(result)
   claim have_no_subject(result)
@@ -201,7 +202,7 @@ fn judge_datums(left: Name, right: Name) -> Ruling {
 
 // Two extras that say the same still may not mean the same, if they name an unfamiliar datum or
 // projection.
-fn check_other_names(left: System, right: System) -> List<Finding> {
+fn check_extras_for_unfamiliar_names(left: System, right: System) -> List<Finding> {
   claim not show_a_difference(result)
   claim have_no_subject(result)
   claim if promises.share_a_familiar_datum(left, right)
@@ -210,7 +211,8 @@ fn check_other_names(left: System, right: System) -> List<Finding> {
   }
 
   aliases.Kind.all.filter_map(kind => {
-    (first, second) = (other_unfamiliar_names(left, kind), other_unfamiliar_names(right, kind))
+    first = unfamiliar_names_in_extras(left, kind)
+    second = unfamiliar_names_in_extras(right, kind)
     if first is none and second is none { return none }
 
     ruling = undecidable("its name isn't in the alias list")
@@ -219,7 +221,7 @@ fn check_other_names(left: System, right: System) -> List<Finding> {
 }
 
 // The system's own datum and projection are left out, since they have findings already.
-fn other_unfamiliar_names(system: System, kind: aliases.Kind) -> Text? {
+fn unfamiliar_names_in_extras(system: System, kind: aliases.Kind) -> Text? {
   own: Meaning? = match kind {
     :datum => system.datum.meaning
     :projection => system.projection?.meaning
@@ -236,24 +238,12 @@ fn other_unfamiliar_names(system: System, kind: aliases.Kind) -> Text? {
 fn compare_projections(left: System, right: System) -> List<Finding> {
   claim are_harmless(result) == promises.projections_match(left, right)
   claim show_a_difference(result) == promises.projections_differ(left, right)
-  claim show_a_swap(result) == axis_promises.have_base_axes_out_of_place(left, right)
-  claim every finding in result { finding.subject is :axes(_) | :other }
+  claim have_no_subject(result)
 
-  var findings = List<Finding>()
-  if left.projection is not none or right.projection is not none {
-    ruling = judge_projections(left.projection?.meaning, right.projection?.meaning)
-    findings.push(ruling.about("projection", left.projection?.source, right.projection?.source))
-  }
+  if left.projection is none and right.projection is none { return [] }
 
-  if left.base is some(a) and right.base is some(b) {
-    findings += compare_bases(
-      a,
-      b,
-      has_extras: not (left.extras.is_empty() and right.extras.is_empty()),
-    )
-  }
-
-  findings
+  ruling = judge_projections(left.projection?.meaning, right.projection?.meaning)
+  [ruling.about("projection", left.projection?.source, right.projection?.source)]
 }
 
 // As with datums, two contractors can give one name to unrelated methods.
@@ -264,8 +254,18 @@ fn judge_projections(left: Meaning?, right: Meaning?) -> Ruling {
   different("the alias list has these as separate methods")
 }
 
-fn compare_bases(left: Base, right: Base, has_extras: Bool) -> List<Finding> {
-  unit_ruling = if ground.agree(left.unit.distances, right.unit.distances) {
+// A base's datum and numbers are kept as its grid's, so this leaves its name, its unit and its
+// axes.
+fn compare_bases(left: System, right: System) -> List<Finding> {
+  claim are_harmless(result) == promises.bases_match(left, right)
+  claim show_a_difference(result) == promises.bases_differ(left, right)
+  claim show_a_swap(result) == axis_promises.have_base_axes_out_of_place(left, right)
+  claim every finding in result { finding.subject is :axes(_) | :other }
+
+  first = left.base else return []
+  second = right.base else return []
+  has_extras = not (left.extras.is_empty() and right.extras.is_empty())
+  unit_ruling = if ground.agree(first.unit.distances, second.unit.distances) {
     harmless("it's the same size")
   } else if has_extras {
     undecidable("a part that isn't interpreted may hold an angle, which can't be converted")
@@ -274,12 +274,12 @@ fn compare_bases(left: Base, right: Base, has_extras: Bool) -> List<Finding> {
   }
 
   var findings: List<Finding> = [
-    harmless(only_labels).about("name of the geographic base", left.source, right.source),
-    unit_ruling.about("unit of angles", left.unit.source, right.unit.source),
+    harmless(only_labels).about("name of the geographic base", first.source, second.source),
+    unit_ruling.about("unit of angles", first.unit.source, second.unit.source),
   ]
 
   // Most programs leave these out whatever their order, since no coordinate is given in them.
-  if left.axes is some(a) and right.axes is some(b) {
+  if first.axes is some(a) and second.axes is some(b) {
     findings.push(compare_axes("axes of the geographic base", a, b))
   }
 

@@ -3,7 +3,7 @@
 import ./aliases { Meaning }
 import ./axis_promises { axes_differ, axes_match }
 import ./ground { Micrometers, are_within_tolerance, are_within_tolerance_on_equator, true_scale }
-import ./systems { Base, Code, Extra, Measure, Part, System, Topic }
+import ./systems { Code, Extra, Measure, Part, System, Topic }
 
 pub spec fn share_a_familiar_datum(left: System, right: System) -> Bool {
   left.datum.meaning is :familiar(_) and left.datum.meaning == right.datum.meaning
@@ -123,32 +123,32 @@ spec fn are_listed_apart(left: Meaning, right: Meaning) -> Bool {
   left is :familiar(_) and right is :familiar(_) and left != right
 }
 
+pub spec fn projections_match(left: System, right: System) -> Bool {
+  left.projection?.meaning == right.projection?.meaning
+    and left.projection?.meaning is not some(:unfamiliar(_))
+}
+
+pub spec fn projections_differ(left: System, right: System) -> Bool {
+  left.projection is some(a)
+    and right.projection is some(b)
+    and are_listed_apart(a.meaning, b.meaning)
+}
+
 // An angle in a part that isn't interpreted can't be converted, so the units have to be alike.
-spec fn bases_match(left: Base, right: Base, has_extras: Bool) -> Bool {
-  (not has_extras or are_within_tolerance(left.unit.distances, right.unit.distances))
-    and if left.axes is some(a) and right.axes is some(b) {
+pub spec fn bases_match(left: System, right: System) -> Bool {
+  first = left.base else return true
+  second = right.base else return true
+  has_extras = left.extras.size > 0 or right.extras.size > 0
+  (not has_extras or are_within_tolerance(first.unit.distances, second.unit.distances))
+    and if first.axes is some(a) and second.axes is some(b) {
       axes_match(a.list, b.list)
     } else {
       true
     }
 }
 
-pub spec fn projections_match(left: System, right: System) -> Bool {
-  has_extras = left.extras.size > 0 or right.extras.size > 0
-  left.projection?.meaning == right.projection?.meaning
-    and left.projection?.meaning is not some(:unfamiliar(_))
-    and if left.base is some(a) and right.base is some(b) {
-      bases_match(a, b, has_extras)
-    } else {
-      true
-    }
-}
-
-pub spec fn projections_differ(left: System, right: System) -> Bool {
-  (left.projection is some(a)
-      and right.projection is some(b)
-      and are_listed_apart(a.meaning, b.meaning))
-    or (left.base?.axes is some(a) and right.base?.axes is some(b) and axes_differ(a.list, b.list))
+pub spec fn bases_differ(left: System, right: System) -> Bool {
+  left.base?.axes is some(a) and right.base?.axes is some(b) and axes_differ(a.list, b.list)
 }
 
 pub spec fn are_interchangeable(left: System, right: System) -> Bool {
@@ -158,6 +158,7 @@ pub spec fn are_interchangeable(left: System, right: System) -> Bool {
     and name_nothing_unfamiliar(left, right)
     and axes_match(left.axes.list, right.axes.list)
     and projections_match(left, right)
+    and bases_match(left, right)
     and numbers_agree(left, right)
     and extras_agree(left.extras, right.extras)
 }
@@ -167,6 +168,7 @@ pub spec fn are_known_to_differ(left: System, right: System) -> Bool {
     or are_listed_apart(left.datum.meaning, right.datum.meaning)
     or axes_differ(left.axes.list, right.axes.list)
     or projections_differ(left, right)
+    or bases_differ(left, right)
     or numbers_differ(left, right)
 }
 

@@ -58,6 +58,7 @@ pub spec fn differ_only_in_measured_parts(left: System, right: System) -> Bool {
     and promises.name_nothing_unfamiliar(left, right)
     and axis_promises.axes_match(left.axes.list, right.axes.list)
     and promises.projections_match(left, right)
+    and promises.bases_match(left, right)
     and promises.extras_agree(left.extras, right.extras)
     and every part: Part { is_accounted_for(part, left, right) }
 }
