@@ -9,6 +9,7 @@ pub type Kind = datum | projection | parameter
 pub type Meaning =
   | familiar(Size)    // The number is shared by all of the name's aliases.
   | unfamiliar(Text)  // The text is the name's `name_key`.
+  | nameless          // The name is missing or blank, so no list can make it familiar.
 
 pub type Aliases { groups: Groups }
 
@@ -24,5 +25,6 @@ pub fn Aliases.meaning(self, kind: Kind, name: Str) -> Meaning {
 }
 
 pub fn Aliases.meaning_of_key(self, kind: Kind, key: Str) -> Meaning {
-  if @groups.get((kind, key)) is some(group) { :familiar(group) } else { :unfamiliar(key) }
+  if @groups.get((kind, key)) is some(group) { return :familiar(group) }
+  if key == "" { :nameless } else { :unfamiliar(key) }
 }

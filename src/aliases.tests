@@ -10,7 +10,7 @@ test "the built-in list knows Esri's names, and no near misses" {
   expect are_same_datum(known, "d_wgs_1984", "WGS 84")
   expect not are_same_datum(known, "WGS_1984", "MONREF_1997")
   expect known.meaning(:datum, "Pulkovo_1942_58") == :unfamiliar("pulkovo_1942_58")
-  expect known.meaning(:datum, "") == :unfamiliar("")
+  expect known.meaning(:datum, "") == :nameless
   expect known.meaning(:projection, "WGS_1984") is :unfamiliar(_)
 }
 

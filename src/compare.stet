@@ -191,12 +191,12 @@ fn judge_datums(left: Name, right: Name) -> Ruling {
   match (left.meaning, right.meaning) {
     (:familiar(a), :familiar(b)) if a == b => harmless("these are names for one datum")
     (:familiar(_), :familiar(_)) => different("the alias list has these as separate datums")
-    (:familiar(_), :unfamiliar(_)) => undecidable("the second name isn't in the alias list")
-    (:unfamiliar(_), :familiar(_)) => undecidable("the first name isn't in the alias list")
-    (:unfamiliar(a), :unfamiliar(b)) if a == b and a != "" => {
+    (:familiar(_), _) => undecidable("the second name isn't in the alias list")
+    (_, :familiar(_)) => undecidable("the first name isn't in the alias list")
+    (:unfamiliar(a), :unfamiliar(b)) if a == b => {
       undecidable("the names match, but they aren't in the alias list, so may not mean one datum")
     }
-    (:unfamiliar(_), :unfamiliar(_)) => undecidable("neither has a name that's in the alias list")
+    else => undecidable("neither has a name that's in the alias list")
   }
 }
 

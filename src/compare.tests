@@ -104,6 +104,14 @@ test "a local grid needs its datum in the alias list" {
   expect outcome(adrift, adrift, "datum: Shaft 1") == "undecidable; datum"
 }
 
+test "a datum's name may be missing or blank, and that's one doubt however often it's so" {
+  nameless = each(`LOCAL_CS["Pit",UNIT["metre",1]]`, geographic_on(""), geographic_on(" _"))
+  inner = each("FIT[DATUM[5]]", `FIT[DATUM[""]]`)
+  expect outcome(extended(nameless, inner), extended(nameless, inner)) == "undecidable; datum"
+  expect outcome(extended(esri_wgs84, inner), extended(esri_wgs84, inner))
+    == "undecidable; datum in a part that isn't interpreted"
+}
+
 test "a mistyped alias makes one datum look like two, as README.md warns" {
   expect outcome(esri_wgs84, geographic_on("Pit"), "datum: Pit = WGS-84") == "different; datum"
 }

@@ -27,7 +27,7 @@ pub fn obstacles_in(system: System, known: Aliases) -> List<Obstacle> {
   ]
 
   var found = List<Obstacle>()
-  if system.datum.meaning is :unfamiliar(_) {
+  if system.datum.meaning is not :familiar(_) {
     found.push(obstacle("datum", "its name isn't in the alias list", system.datum.source))
   }
 

@@ -23,7 +23,7 @@ pub proof fn a_copy_is_not_different(definition: [System]) {
   claim compare(definition, definition).verdict != :different
   claim (compare(definition, definition).verdict == :equivalent) == every system in definition {
     system.datum.meaning is :familiar(_)
-      and system.projection?.meaning is not some(:unfamiliar(_))
+      and system.projection?.meaning is none | some(:familiar(_))
       and system.unfamiliar_names.is_empty()
       and promises.codes_agree(system.codes.list, system.codes.list)
   }

@@ -125,7 +125,7 @@ spec fn are_listed_apart(left: Meaning, right: Meaning) -> Bool {
 
 pub spec fn projections_match(left: System, right: System) -> Bool {
   left.projection?.meaning == right.projection?.meaning
-    and left.projection?.meaning is not some(:unfamiliar(_))
+    and left.projection?.meaning is none | some(:familiar(_))
 }
 
 pub spec fn projections_differ(left: System, right: System) -> Bool {

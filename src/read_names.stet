@@ -8,7 +8,7 @@ fn find_unfamiliar_names(node: Node, known: Aliases) -> List<Mention> {
   var found = List<Mention>()
   if kind_named_by(node) is some(kind) {
     meaning = meaning_of_name(node, kind, known)
-    if meaning is :unfamiliar(_) { found.push(Mention { kind, meaning, source: summary(node) }) }
+    if meaning is not :familiar(_) { found.push(Mention { kind, meaning, source: summary(node) }) }
   }
 
   for item in node.items {
@@ -27,6 +27,6 @@ fn kind_named_by(node: Node) -> aliases.Kind? {
 fn meaning_of_name(node: Node, kind: aliases.Kind, known: Aliases) -> Meaning {
   claim (result is :familiar(_)) == readings.has_familiar_name(plain(node), kind, known)
 
-  some(:quoted(name)) = elements.values(node).first() else return :unfamiliar("")
+  some(:quoted(name)) = elements.values(node).first() else return :nameless
   known.meaning(kind, name)
 }

@@ -150,7 +150,7 @@ fn start_system(kind: Kind, node: Node, interpreted: [Str]) -> System {
     name_in(plain(node)) is not none
       and result.kind == kind
       and result.codes.list == readings.codes_in(plain(node))
-      and result.datum.meaning == :unfamiliar("")
+      and result.datum.meaning == :nameless
       and result.projection is none
       and not result.is_conic
   }
@@ -200,7 +200,7 @@ fn read_geocentric(node: Node, known: Aliases) -> System {
   system
 }
 
-// GDAL writes these with no datum, which leaves the datum unfamiliar.
+// GDAL writes these with no datum, which leaves the datum nameless.
 fn read_local(node: Node, known: Aliases) -> System {
   proved require keyword(node) == "LOCAL_CS"
   claim if succeeds { is_read_from(result, node, known) }

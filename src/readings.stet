@@ -103,9 +103,7 @@ pub spec fn typed_datum_in(datum: Node, known: Aliases) -> Meaning? {
 }
 
 spec fn datum_of(node: Node, known: Aliases) -> Meaning? {
-  if node.keyword == "LOCAL_CS" and nodes_in(node, "LOCAL_DATUM").size == 0 {
-    return :unfamiliar("")
-  }
+  if node.keyword == "LOCAL_CS" and nodes_in(node, "LOCAL_DATUM").size == 0 { return :nameless }
 
   datum = try datum_node(node)
   has_type = node.keyword is "VERT_CS" | "LOCAL_CS"

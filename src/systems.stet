@@ -10,7 +10,7 @@ pub data System {
   source_without_codes: Text,
   codes: Codes,
   axes: Axes,
-  datum: Name = Name { meaning: :unfamiliar(""), source: not_given },
+  datum: Name = Name { meaning: :nameless, source: not_given },
   is_on_wgs84: Bool = false,
   unfamiliar_names: List<Mention> = [],  // These come from anywhere in its text, even an extra.
   projection: Name? = none,
