@@ -100,7 +100,7 @@ fn read_components(node: Node, known: Aliases) -> List<System> {
   spec first = components[0]
   keep_extras(edit components[0], node, :compound(components.size), component_keywords)
   components[0].unfamiliar_names += outer_names
-  proof readings.late_fields_are_apart(first, components[0], known)
+  proof readings.names_axes_and_numbers_are_kept(first, components[0], known)
   components
 }
 
@@ -113,7 +113,7 @@ fn read_system(node: Node, known: Aliases) -> System {
   spec parts = system
   system.is_on_wgs84 = system.datum.meaning == known.meaning(:datum, "WGS_1984")
   system.unfamiliar_names = find_unfamiliar_names(node, known)
-  proof readings.late_fields_are_apart(parts, system, known)
+  proof readings.names_axes_and_numbers_are_kept(parts, system, known)
   system
 }
 

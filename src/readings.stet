@@ -296,13 +296,15 @@ pub spec fn components_in_file(nodes: [Node]) -> [Component] {
   nodes.flat_map(node => components_in(plain(node)))
 }
 
-// These fields are worked out in the same way for every kind of system.
-pub spec fn has_its_late_fields(system: System, component: Component, known: Aliases) -> Bool {
+spec fn knows_if_on_wgs84(system: System, known: Aliases) -> Bool {
   system.is_on_wgs84 == (system.datum.meaning == known.meaning(:datum, "WGS_1984"))
-    and system.unfamiliar_names.is_empty()
-      == (has_only_familiar_names(component.node, known) and every item in component.outer_items {
-        if item is :node(outer) { has_only_familiar_names(outer, known) }
-      })
+}
+
+spec fn notes_unfamiliar_names(system: System, component: Component, known: Aliases) -> Bool {
+  system.unfamiliar_names.is_empty()
+    == (has_only_familiar_names(component.node, known) and every item in component.outer_items {
+      if item is :node(outer) { has_only_familiar_names(outer, known) }
+    })
 }
 
 pub spec fn have_no_unfamiliar_names(systems: [System]) -> Bool {
@@ -310,7 +312,9 @@ pub spec fn have_no_unfamiliar_names(systems: [System]) -> Bool {
 }
 
 pub spec fn is_reading_of(system: System, component: Component, known: Aliases) -> Bool {
-  has_its_parts(system, component, known) and has_its_late_fields(system, component, known)
+  has_its_parts(system, component, known)
+    and knows_if_on_wgs84(system, known)
+    and notes_unfamiliar_names(system, component, known)
 }
 
 spec fn has_its_parts(system: System, component: Component, known: Aliases) -> Bool {
@@ -321,7 +325,8 @@ spec fn has_its_parts(system: System, component: Component, known: Aliases) -> B
     and said_by(system.extras) == extras_in(component.node, known) + component.outer_extras
 }
 
-// This leaves out `has_its_late_fields`, which is settled once the parts have been read.
+// This is what the reader of each kind of system answers for. Whether it's on WGS 84, and which
+// names are unfamiliar, are worked out in the same way for them all.
 pub spec fn is_read_from(system: System, node: Node, known: Aliases) -> Bool {
   has_its_parts(system, lone_component(plain(node)), known)
 }
@@ -331,8 +336,8 @@ pub spec fn are_readings_of(systems: [System], components: [Component], known: A
     and every i in 0..systems.size { is_reading_of(systems[i], components[i], known) }
 }
 
-// Filling in these fields last changes nothing else that was read.
-pub proof fn late_fields_are_apart(before: System, after: System, known: Aliases) {
+// The terms for a system's names, axes and numbers don't depend on these fields.
+pub proof fn names_axes_and_numbers_are_kept(before: System, after: System, known: Aliases) {
   require identical(after, System {
     ..before,
     extras: after.extras,
