@@ -3,7 +3,7 @@ import ./aliases { Meaning }
 import ./axes
 import ./axis_promises { have_exchanged_axes }
 import ./ground { Micrometers }
-import ./promises { are_interchangeable, are_known_to_differ, extras_agree, numbers_agree }
+import ./promises { are_interchangeable, are_known_to_differ, numbers_agree }
 import ./shift_promises { is_accounted_for }
 import ./systems { Axes, Code, Extra, Measure, Name, Part, System, Topic, not_given }
 
@@ -151,7 +151,7 @@ pub fn compare_systems(left: System, right: System) -> List<Finding> {
     + compare_projections(left, right)
     + compare_bases(left, right)
     + compare_numbers(left, right)
-    + compare_extras(left.extras, right.extras)
+    + compare_extras(left, right)
     + check_extras_for_unfamiliar_names(left, right)
 }
 
@@ -264,10 +264,9 @@ fn compare_bases(left: System, right: System) -> List<Finding> {
 
   first = left.base else return []
   second = right.base else return []
-  has_extras = not (left.extras.is_empty() and right.extras.is_empty())
   unit_ruling = if ground.agree(first.unit.distances, second.unit.distances) {
     harmless("it's the same size")
-  } else if has_extras {
+  } else if left.has_extras() or right.has_extras() {
     undecidable("a part that isn't interpreted may hold an angle, which can't be converted")
   } else {
     harmless("the angles were converted to degrees")
@@ -404,16 +403,19 @@ fn judge_lone_measure(part: Part, only: Measure, giver: System) -> Ruling {
   undecidable("only one gives it, so the other depends on the program that reads it")
 }
 
-fn compare_extras(left: [Extra], right: [Extra]) -> List<Finding> {
-  claim are_harmless(result) == extras_agree(left, right)
+fn compare_extras(left: System, right: System) -> List<Finding> {
+  claim are_harmless(result) == promises.all_extras_agree(left, right)
   claim not show_a_difference(result)
   claim have_no_subject(result)
 
-  disputed = disputed_topics(left, right)
+  disputed = disputed_topics(left.extras, right.extras)
+    .union(disputed_topics(left.compound_extras, right.compound_extras))
   (left_sources, right_sources) = (sources_by_topic(left), sources_by_topic(right))
-  topics = Set.of(left.map(extra => extra.topic) + right.map(extra => extra.topic))
-  prove every extra in left { topics.has(extra.topic) }
-  prove every extra in right { topics.has(extra.topic) }
+  topics = Set.of(left_sources.keys() + right_sources.keys())
+  prove every extra in left.extras { topics.has(extra.topic) }
+  prove every extra in right.extras { topics.has(extra.topic) }
+  prove every extra in left.compound_extras { topics.has(extra.topic) }
+  prove every extra in right.compound_extras { topics.has(extra.topic) }
   prove every topic in disputed { topics.has(topic) }
 
   var findings = List<Finding>()
@@ -470,13 +472,20 @@ fn disputed_topics(left: [Extra], right: [Extra]) -> Set<Topic> {
   disputed
 }
 
-fn sources_by_topic(extras: [Extra]) -> Map<Topic, Text> {
+fn sources_by_topic(system: System) -> Map<Topic, Text> {
   var sources = Map<Topic, Text>()
+  add_sources(edit sources, system.extras)
+  add_sources(edit sources, system.compound_extras)
+  sources
+}
+
+fn add_sources(edit sources: Map<Topic, Text>, extras: [Extra]) {
+  claim every extra in extras { sources.has(extra.topic) }
+  claim every topic, _ in old sources { sources.has(topic) }
+
   for extra in extras {
     edit joined = sources.get_or_insert(extra.topic, "")
     if not joined.is_empty() { joined.push(',') }
     joined.add(extra.source)
   }
-
-  sources
 }

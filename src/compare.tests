@@ -382,6 +382,13 @@ test "what isn't interpreted in a compound stays with the systems that it's abou
   expect outcome(about_two, about_three).starts_with("undecidable; SHIFT in ")
 }
 
+test "a compound's extras count as its grid's do, and each file's are reported together" {
+  ours = "COMPD_CS[\"Site\",{esri_utm48},{gdal_baltic},EPOCH[2020]]"
+  expect outcome(ours, in_grads(ours)) == "undecidable; unit of angles"
+  expect outcome(ours, "{extended(esri_utm48, "SHIFT[5]")},{gdal_baltic}")
+    == "undecidable; EPOCH in the compound system; SHIFT in the system"
+}
+
 test "letter case doesn't matter anywhere in what isn't interpreted" {
   (lower, upper) =
     each(("1e999", "1E999"), (`"ışık"`, `"IŞIK"`), ("on", "ON"), ("b[1e2]", "B[1E2]"))

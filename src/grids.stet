@@ -45,14 +45,7 @@ pub fn obstacles_in(system: System, known: Aliases) -> List<Obstacle> {
     }
   }
 
-  spec has_other_obstacles = found.size > 0
-  for at, extra in system.extras {
-    invariant found.is_empty()
-      == (not has_other_obstacles
-        and every each in system.extras[..at] { each.topic is :element(_, :compound(_)) })
-
-    // A compound's extras are kept with its first system, but aren't a part of that.
-    if extra.topic is :element(_, :compound(_)) { continue }
+  for extra in system.extras {
     found.push(obstacle(extra.topic.title(), "it isn't interpreted", extra.source))
   }
 

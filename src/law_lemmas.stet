@@ -37,7 +37,7 @@ spec fn same_meaning(a: System, b: System) -> Bool {
     and a.unfamiliar_names.is_empty() == b.unfamiliar_names.is_empty()
     and same_axes(a, b)
     and same_numbers(a, b)
-    and promises.extras_agree(a.extras, b.extras)
+    and promises.all_extras_agree(a, b)
 }
 
 proof fn meaning_decides(first: [System], second: [System], other: [System]) {
@@ -63,17 +63,19 @@ proof fn meaning_decides_system(a: System, b: System, other: System) {
 
   claim are_judged_alike(a, b, other)
 
-  if a.extras.first() is some(extra) {
-    prove promises.copies(a.extras, extra.topic, extra.contents) > 0
-  }
-
-  if b.extras.first() is some(extra) {
-    prove promises.copies(b.extras, extra.topic, extra.contents) > 0
-  }
-
-  prove (a.extras.size > 0) == (b.extras.size > 0)
+  both_or_neither_is_empty(a.extras, b.extras)
+  both_or_neither_is_empty(a.compound_extras, b.compound_extras)
   prove promises.numbers_agree(a, other) == promises.numbers_agree(b, other)
   prove promises.numbers_differ(a, other) == promises.numbers_differ(b, other)
+}
+
+proof fn both_or_neither_is_empty(a: [Extra], b: [Extra]) {
+  require promises.extras_agree(a, b)
+
+  claim (a.size > 0) == (b.size > 0)
+
+  if a.first() is some(extra) { prove promises.copies(a, extra.topic, extra.contents) > 0 }
+  if b.first() is some(extra) { prove promises.copies(b, extra.topic, extra.contents) > 0 }
 }
 
 proof fn restyling_keeps_meaning(
@@ -94,6 +96,7 @@ proof fn restyling_keeps_meaning(
     reordering_keeps_axes(first[i], second[i], left[i].node, right[i].node, known)
     reordering_keeps_numbers(first[i], second[i], left[i].node, right[i].node, known)
     reordering_keeps_extras(first[i], second[i], left[i], right[i], known)
+    extras_that_say_the_same_agree(first[i].compound_extras, second[i].compound_extras)
   }
 }
 
@@ -207,7 +210,7 @@ proof fn reordering_keeps_parameters(
 }
 
 proof fn reordering_keeps_extras(x: System, y: System, a: Component, b: Component, known: Aliases) {
-  require have_same_nodes(a.node, b.node), a.outer_extras == b.outer_extras
+  require have_same_nodes(a.node, b.node)
   require is_reading_of(x, a, known), is_reading_of(y, b, known)
 
   claim every topic: Topic {
@@ -236,7 +239,19 @@ proof fn extras_add_up(system: System, component: Component, said: (Topic, Text)
       + readings.all_axis_extras(node).count_of(said)
       + readings.inner_extras(node).count_of(said)
       + readings.all_parameter_extras(node, known).count_of(said)
-      + component.outer_extras.count_of(said)
+}
+
+proof fn extras_that_say_the_same_agree(a: [Extra], b: [Extra]) {
+  require readings.said_by(a) == readings.said_by(b)
+
+  claim every topic: Topic {
+    every contents: Text {
+      promises.copies(a, topic, contents) == promises.copies(b, topic, contents)
+    }
+  } by {
+    copies_are_counted(a, topic, contents)
+    copies_are_counted(b, topic, contents)
+  }
 }
 
 proof fn copies_are_counted(extras: [Extra], topic: Topic, contents: Text) {

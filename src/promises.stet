@@ -118,6 +118,13 @@ pub spec fn extras_agree(left: [Extra], right: [Extra]) -> Bool {
   }
 }
 
+pub spec fn all_extras_agree(left: System, right: System) -> Bool {
+  extras_agree(left.extras, right.extras)
+    and extras_agree(left.compound_extras, right.compound_extras)
+}
+
+spec fn count_extras(system: System) -> Int { system.extras.size + system.compound_extras.size }
+
 // Only the alias list shows that two names stand for different things.
 spec fn are_listed_apart(left: Meaning, right: Meaning) -> Bool {
   left is :familiar(_) and right is :familiar(_) and left != right
@@ -138,7 +145,7 @@ pub spec fn projections_differ(left: System, right: System) -> Bool {
 pub spec fn bases_match(left: System, right: System) -> Bool {
   first = left.base else return true
   second = right.base else return true
-  has_extras = left.extras.size > 0 or right.extras.size > 0
+  has_extras = count_extras(left) > 0 or count_extras(right) > 0
   (not has_extras or are_within_tolerance(first.unit.distances, second.unit.distances))
     and if first.axes is some(a) and second.axes is some(b) {
       axes_match(a.list, b.list)
@@ -160,7 +167,7 @@ pub spec fn are_interchangeable(left: System, right: System) -> Bool {
     and projections_match(left, right)
     and bases_match(left, right)
     and numbers_agree(left, right)
-    and extras_agree(left.extras, right.extras)
+    and all_extras_agree(left, right)
 }
 
 pub spec fn are_known_to_differ(left: System, right: System) -> Bool {

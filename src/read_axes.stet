@@ -41,7 +41,7 @@ fn read_axes(edit system: System, parent: Node, kind: Kind) -> Axes? {
   for at, node in nodes {
     invariant adds(old system.extras, system.extras, readings.axis_extras(plain(parent), at))
 
-    keep_extras(edit system, node, :axis(at, keyword(parent)))
+    keep_extras(edit system.extras, node, :axis(at, keyword(parent)))
   }
 
   Axes { list: nodes.map(read_axis), source: nodes.map(summary).join(",") }

@@ -25,7 +25,7 @@ fn read_earth_model(edit system: System, parent: Node, degrees_per_unit: F64, kn
 
   read_datum(edit system, child(parent, "DATUM"), known)
   node = child(parent, "PRIMEM")
-  keep_extras(edit system, node, :part(:prime_meridian))
+  keep_extras(edit system.extras, node, :part(:prime_meridian))
   system.measures[:prime_meridian] = read_meridian(node, degrees_per_unit)
 }
 
@@ -53,7 +53,7 @@ fn read_datum(edit system: System, node: Node, known: Aliases) {
   }
 
   system.datum = Name { meaning: known.meaning(:datum, elements.name(node)), source: summary(node) }
-  keep_extras(edit system, node, :datum, ["SPHEROID", "TOWGS84"])
+  keep_extras(edit system.extras, node, :datum, ["SPHEROID", "TOWGS84"])
   read_ellipsoid(edit system, child(node, "SPHEROID"))
   if optional_child(node, "TOWGS84") is some(shift) { read_shift(edit system, shift) }
 }
@@ -78,7 +78,7 @@ fn read_ellipsoid(edit system: System, node: Node) {
   if radius <= 0.0 or not (is_sphere or inverse > 1.0) { fail elements.out_of_range(node) }
 
   flattening = if is_sphere { 0.0 } else { 1.0 / inverse }
-  keep_extras(edit system, node, :part(:ellipsoid))
+  keep_extras(edit system.extras, node, :part(:ellipsoid))
   system.measures[:ellipsoid] = Measure {
     distances: [distance(node, :length, radius), distance(node, :flattening, flattening)],
     source: summary(node),
@@ -115,6 +115,6 @@ fn read_shift(edit system: System, node: Node) {
     })
   }
 
-  keep_extras(edit system, node, :part(:wgs84_shift))
+  keep_extras(edit system.extras, node, :part(:wgs84_shift))
   system.measures[:wgs84_shift] = Measure { distances, source: summary(node) }
 }

@@ -17,7 +17,7 @@ fn read_projected(node: Node, known: Aliases) -> System {
   meaning = known.meaning(:projection, elements.name(method))
   system.projection = Name { meaning, source: summary(method) }
   system.is_conic = conic_projections.any(name => known.meaning(:projection, name) == meaning)
-  keep_extras(edit system, method, :projection)
+  keep_extras(edit system.extras, method, :projection)
 
   read_parameters(edit system, node, meters_per_unit, degrees_per_unit, known)
 
@@ -60,7 +60,7 @@ fn read_base(edit system: System, node: Node, known: Aliases) -> F64 {
   }
 
   _ = elements.name(node)
-  keep_extras(edit system, node, :base, geographic_parts)
+  keep_extras(edit system.extras, node, :base, geographic_parts)
   (unit, radians) = read_unit(edit system, node, :base_unit)
   read_earth_model(edit system, node, radians.to_degrees(), known)
 

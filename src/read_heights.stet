@@ -22,7 +22,7 @@ fn read_typed_datum(edit system: System, node: Node, known: Aliases) {
 
   (name, datum_type) = elements.name_and_number(node)
   system.datum = Name { meaning: known.meaning(:datum, name), source: summary(node) }
-  keep_extras(edit system, node, :datum)
+  keep_extras(edit system.extras, node, :datum)
   if datum_type != geoid_datum_type {
     system.extras.push(Extra {
       topic: :datum_type,
@@ -46,7 +46,7 @@ fn read_esri_vertical(node: Node, known: Aliases) -> System {
       source: summary(datum),
     }
 
-    keep_extras(edit system, datum, :datum)
+    keep_extras(edit system.extras, datum, :datum)
   } else {
     read_datum(edit system, child(node, "DATUM"), known)
   }

@@ -76,7 +76,7 @@ fn read_direction(edit system: System, node: Node) {
   if sign.abs() != 1.0 { fail invalid(node, "\"{name}\" has to be 1 or -1") }
   axis = Axis { name: "", direction: if sign > 0.0 { :up } else { :down } }
   system.axes = Axes { list: [axis], source: summary(node) }
-  keep_extras(edit system, node, :direction)
+  keep_extras(edit system.extras, node, :direction)
 }
 
 // A parameter can't be given twice, since programs disagree on which value counts.
@@ -158,7 +158,7 @@ fn read_parameter(
     var source = summary(node)
     if not factor.is_near(1.0, 1e-12) { source.add(" = {converted.round_to(10)} {shared_unit}") }
     system.measures[part] = Measure { distances, source }
-    keep_extras(edit system, node, :parameter(part, distances[0]))
+    keep_extras(edit system.extras, node, :parameter(part, distances[0]))
     return
   }
 

@@ -98,7 +98,8 @@ fn read_components(node: Node, known: Aliases) -> List<System> {
 
   if components.size < 2 { fail invalid(node, "needs two coordinate systems") }
   spec first = components[0]
-  keep_extras(edit components[0], node, :compound(components.size), component_keywords)
+  place = Place.compound(components.size)
+  keep_extras(edit components[0].compound_extras, node, place, component_keywords)
   components[0].unfamiliar_names += outer_names
   proof readings.names_axes_and_numbers_are_kept(first, components[0], known)
   components
@@ -160,7 +161,9 @@ fn start_system(kind: Kind, node: Node, interpreted: [Str]) -> System {
       == other_nodes(plain(node), :system, interpreted) + readings.all_axis_extras(plain(node))
   }
 
-  claim if succeeds { result.measures.size == 0 }
+  claim if succeeds {
+    result.measures.size == 0 and result.compound_extras.size == 0
+  }
 
   claim if succeeds {
     readings.has_given_or_usual_axes(result, plain(node)) and result.base is none
@@ -175,7 +178,7 @@ fn start_system(kind: Kind, node: Node, interpreted: [Str]) -> System {
     axes: default_axes(kind),
   }
 
-  keep_extras(edit system, node, :system, interpreted)
+  keep_extras(edit system.extras, node, :system, interpreted)
   if read_axes(edit system, node, kind) is some(given) { system.axes = given }
   system
 }
@@ -246,25 +249,25 @@ fn read_unit(edit system: System, parent: Node, place: Place) -> (Measure, F64) 
 
   node = child(parent, "UNIT")
   (_, size) = elements.name_and_number(node)
-  keep_extras(edit system, node, place)
+  keep_extras(edit system.extras, node, place)
   (Measure { distances: [distance(node, :unit_size, size)], source: summary(node) }, size)
 }
 
 // Keeps each node inside `parent` that the caller doesn't interpret.
-fn keep_extras(edit system: System, parent: Node, place: Place, interpreted: [Str] = []) {
-  claim adds(old system.extras, system.extras, other_nodes(plain(parent), place, interpreted))
+fn keep_extras(edit extras: List<Extra>, parent: Node, place: Place, interpreted: [Str] = []) {
+  claim adds(old extras, extras, other_nodes(plain(parent), place, interpreted))
 
   for at, item in parent.items {
     invariant adds(
-      old system.extras,
-      system.extras,
+      old extras,
+      extras,
       plain(parent).items[..at].flat_map(each => readings.stray(each, place, interpreted)),
     )
 
     :node(node) = item else continue
     word = keyword(node)
     if interpreted.has(word) or is_label(node) { continue }
-    system.extras.push(Extra {
+    extras.push(Extra {
       topic: :element(word, place),
       contents: elements.fingerprint(elements.caseless(node)),
       source: node.print(:one_line),

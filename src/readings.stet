@@ -322,7 +322,8 @@ spec fn has_its_parts(system: System, component: Component, known: Aliases) -> B
     and system.codes.list == codes_in(component.node)
     and has_its_axes(system, component.node, known)
     and has_its_numbers(system, component.node, known)
-    and said_by(system.extras) == extras_in(component.node, known) + component.outer_extras
+    and said_by(system.extras) == extras_in(component.node, known)
+    and said_by(system.compound_extras) == component.outer_extras
 }
 
 // This is what the reader of each kind of system answers for. Whether it's on WGS 84, and which
@@ -340,7 +341,7 @@ pub spec fn are_readings_of(systems: [System], components: [Component], known: A
 pub proof fn names_axes_and_numbers_are_kept(before: System, after: System, known: Aliases) {
   require identical(after, System {
     ..before,
-    extras: after.extras,
+    compound_extras: after.compound_extras,
     is_on_wgs84: after.is_on_wgs84,
     unfamiliar_names: after.unfamiliar_names,
   })

@@ -28,7 +28,7 @@ pub spec fn is_measurable_grid(system: System, known: Aliases) -> Bool {
     and (any axis in system.axes.list { axis.direction == :east })
     and (any axis in system.axes.list { axis.direction == :north })
     and (every part: Part { is_usable(part, system) })
-    and every extra in system.extras { extra.topic is :element(_, :compound(_)) }
+    and system.extras.size == 0
 }
 
 pub spec fn positions_carry_over(left: System, right: System) -> Bool {
@@ -59,6 +59,6 @@ pub spec fn differ_only_in_measured_parts(left: System, right: System) -> Bool {
     and axis_promises.axes_match(left.axes.list, right.axes.list)
     and promises.projections_match(left, right)
     and promises.bases_match(left, right)
-    and promises.extras_agree(left.extras, right.extras)
+    and promises.all_extras_agree(left, right)
     and every part: Part { is_accounted_for(part, left, right) }
 }

@@ -4,6 +4,8 @@ import ./aliases { Meaning }
 import ./axes { Axis }
 import ./ground { Micrometers, Quantity }
 
+// A compound system has no record of its own. It's read as a list of these, and the first of them
+// carries the rest of it, in `compound_extras` and `unfamiliar_names`.
 pub data System {
   kind: Kind,
   source: Text,
@@ -12,13 +14,16 @@ pub data System {
   axes: Axes,
   datum: Name = Name { meaning: :nameless, source: not_given },
   is_on_wgs84: Bool = false,
-  unfamiliar_names: List<Mention> = [],  // These come from anywhere in its text, even an extra.
   projection: Name? = none,
   is_conic: Bool = false,  // It doesn't matter which of a cone's standard parallels is the first.
   base: Base? = none,
   measures: Map<Part, Measure> = Map(),
   extras: List<Extra> = [],
+  compound_extras: List<Extra> = [],     // These are in the compounds that begin with this system.
+  unfamiliar_names: List<Mention> = [],  // These are anywhere in its text, or in those extras.
 }
+
+pub fn System.has_extras(self) -> Bool { not (@extras.is_empty() and @compound_extras.is_empty()) }
 
 pub type Kind = projected | geographic | geocentric | vertical | local
 
