@@ -4,7 +4,7 @@ part law_lemmas
 import ./aliases { Aliases }
 import ./axis_promises
 import ./compare { compare }
-import ./points { Entries, Problem }
+import ./points { Entries, PointList, Problem }
 import ./promises
 import ./reader { read_nodes }
 import ./readings { Component, components_in_file, is_reading_of, nodes_in, only, plain }
@@ -148,16 +148,15 @@ pub proof fn no_shift_is_assumed(first: [Node], second: [Node], at: Size, known:
 pub proof fn within_is_safe(
   left: [System],
   right: [System],
-  list: Entries,
+  list: PointList,
   tolerance: Tolerance,
   known: Aliases,
-  skips_bad: Bool,
 ) {
   require left.size > 0, right.size > 0
 
-  claim if shift.measure(left, right, list, tolerance, known, skips_bad) returns outcome
+  claim if shift.measure(left, right, list, tolerance, known) returns outcome
       and outcome.answer == :within {
-    outcome.rows.size == list.size
+    outcome.rows.size == list.entries.size
       and outcome.skipped.is_empty()
       and (every row in outcome.rows { F64(row.distance) <= tolerance })
       and not outcome.has_used_towgs84
@@ -176,15 +175,14 @@ pub proof fn swapped_axes_are_beyond(
   left: [System],
   right: [System],
   at: Size,
-  list: Entries,
+  list: PointList,
   tolerance: Tolerance,
   known: Aliases,
-  skips_bad: Bool,
 ) {
   require at < left.size, at < right.size, left[at].kind == right[at].kind
 
   claim if axis_promises.have_exchanged_axes(left[at], right[at])
-      and shift.measure(left, right, list, tolerance, known, skips_bad) returns outcome {
+      and shift.measure(left, right, list, tolerance, known) returns outcome {
     outcome.answer == :beyond
   }
 }
@@ -203,13 +201,15 @@ pub proof fn lines_are_independent(
   require left.size > 0, right.size > 0
   require at < list.size, alone.size == 1, identical(alone[0], list[at])
 
-  claim if shift.measure(left, right, list, tolerance, known, true) returns outcome
-      and shift.measure(left, right, alone, tolerance, known, false) returns usual {
+  spec skipping = PointList { entries: list, skips_bad: true }
+  spec strict = PointList { entries: alone, skips_bad: false }
+  claim if shift.measure(left, right, skipping, tolerance, known) returns outcome
+      and shift.measure(left, right, strict, tolerance, known) returns usual {
     every row in usual.rows { outcome.rows.has(row) }
   }
 
-  claim if shift.measure(left, right, list, tolerance, known, true) returns outcome
-      and shift.measure(left, right, alone, tolerance, known, false) fails Problem(problem) {
+  claim if shift.measure(left, right, skipping, tolerance, known) returns outcome
+      and shift.measure(left, right, strict, tolerance, known) fails Problem(problem) {
     outcome.skipped.has(problem)
   }
 }
@@ -224,19 +224,21 @@ pub proof fn skipping_nothing_changes_nothing(
 ) {
   require left.size > 0, right.size > 0
 
-  claim if shift.measure(left, right, list, tolerance, known, true) returns outcome
-      and shift.measure(left, right, list, tolerance, known, false) returns usual {
+  spec skipping = PointList { entries: list, skips_bad: true }
+  spec strict = PointList { entries: list, skips_bad: false }
+  claim if shift.measure(left, right, skipping, tolerance, known) returns outcome
+      and shift.measure(left, right, strict, tolerance, known) returns usual {
     outcome.answer == usual.answer and outcome.rows == usual.rows and outcome.skipped.is_empty()
   }
 
-  claim if shift.measure(left, right, list, tolerance, known, true) returns outcome
-      and shift.measure(left, right, list, tolerance, known, false) fails _ {
+  claim if shift.measure(left, right, skipping, tolerance, known) returns outcome
+      and shift.measure(left, right, strict, tolerance, known) fails _ {
     not outcome.skipped.is_empty()
   }
 
   // Asking for it never turns an answer into trouble.
-  claim if shift.measure(left, right, list, tolerance, known, true) fails _
-      and shift.measure(left, right, list, tolerance, known, false) returns _ {
+  claim if shift.measure(left, right, skipping, tolerance, known) fails _
+      and shift.measure(left, right, strict, tolerance, known) returns _ {
     false
   }
 }

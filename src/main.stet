@@ -115,14 +115,10 @@ fn shift_points(first: cli.File, second: cli.File, list: cli.File, options: Shif
   left = load(first, text => reader.read_systems(text, known))
   right = load(second, text => reader.read_systems(text, known))
   text = read_text(list)
-  outcome = shift.measure(
-    left,
-    right,
-    points.parse(text, keeps_bad_lines: options.skip_bad),
-    options.tolerance,
-    known,
-    skips_bad: options.skip_bad,
-  ) catch e {
+  outcome = {
+    parsed = points.parse(text, skips_bad: options.skip_bad)
+    shift.measure(left, right, parsed, options.tolerance, known)
+  } catch e {
     match e {
       Problem(problem) => fail Trouble { message: with_place(problem, list) }
       NothingLeft(nothing) => {

@@ -14,8 +14,20 @@ pub type Entry = point(Point) | bad(Problem)
 
 pub type Entries = List<Entry> where it.size > 0
 
-// This fails at the first bad line, unless it's told to keep those.
-pub fn parse(list: Str, keeps_bad_lines: Bool = false) -> Entries {
+// A list carries the choice that it was parsed with, so that it's measured with the same one.
+pub data PointList {
+  entries: Entries,
+  skips_bad: Bool,  // Bad lines, and points that can't be measured, are skipped instead of failing.
+}
+
+// Without skipping, this fails at the first bad line. So that's reported ahead of an earlier point
+// that's over the limits, which only measuring would find.
+pub fn parse(list: Str, skips_bad: Bool = false) -> PointList {
+  claim if succeeds { result.skips_bad == skips_bad }
+  claim if succeeds and not skips_bad {
+    every entry in result.entries { entry is :point(_) }
+  }
+
   // If a lone CR didn't end a line, the points after it would be ignored as further fields.
   text = list.replace("\r\n", "\n").replace("\r", "\n")
   var entries = List<Entry>()
@@ -23,12 +35,13 @@ pub fn parse(list: Str, keeps_bad_lines: Bool = false) -> Entries {
     contents = unicode.trim(line)
     if contents == "" or contents.starts_with("#") { continue }
     entries.push(:point(parse_point(contents, at + 1))) catch problem {
-      if not keeps_bad_lines { fail problem }
+      if not skips_bad { fail problem }
       entries.push(:bad(problem))
     }
   }
 
-  Entries.of(entries) else fail Problem { line: none, message: "the list has no points" }
+  found = Entries.of(entries) else fail Problem { line: none, message: "the list has no points" }
+  PointList { entries: found, skips_bad }
 }
 
 fn parse_point(text: Str, line: Int) -> Point {

@@ -5,7 +5,7 @@ fn point(name: Str, first: F64, second: F64, line: Int) -> Entry {
 test "further fields, spaces, blank lines and comments are ignored" {
   list =
     "# name,east,north\nCP1, 650000,\t-4.5 , 1160.2, pillar\n \n  # old\n Шахт #2\u{a0},1e3,+.5"
-  expect parse(list.replace("\n", each("\n", "\r\n", "\r")))
+  expect parse(list.replace("\n", each("\n", "\r\n", "\r"))).entries
     == [point("CP1", 650000.0, -4.5, 2), point("Шахт #2", 1000.0, 0.5, 5)]
 }
 
@@ -28,7 +28,7 @@ test "a bad line is refused, or else kept in its place, with its number" {
 
   list = "# Pit\r\n\r\nCP1,1,2\r\n{bad}\r\nCP3,1,2"
   expect parse(list) fails Problem { line: some(4), .. }
-  expect parse(list, keeps_bad_lines: true)
+  expect parse(list, skips_bad: true).entries
     is [:point(_), :bad(Problem { line: some(4), .. }), :point(_)]
 }
 
@@ -51,7 +51,8 @@ test "smaller numbers don't, nor ones that are apart or earlier, nor what isn't 
     "h,1e999,100",
     "h,100 m,100",
   )
-  expect parse("CP1,100,100,{further}\n#CP2,1,2,h,100,100") == [point("CP1", 100.0, 100.0, 1)]
+  expect parse("CP1,100,100,{further}\n#CP2,1,2,h,100,100").entries
+    == [point("CP1", 100.0, 100.0, 1)]
 }
 
 test "a list needs a point" {
@@ -82,7 +83,7 @@ test "no point is lost, however the lines end" (lines: List<(Line, LineEnd)>) {
     }
   }
 
-  expect parse(list) == expected
+  expect parse(list).entries == expected
 }
 
 // Two points on a line can't be told from one if the second's coordinates are smaller than this.
@@ -116,7 +117,7 @@ test "no point is lost without a word, even if line ends are missing" (marks: Li
     }
   }
 
-  entries = parse(list, keeps_bad_lines: true)
+  entries = parse(list, skips_bad: true).entries
   expect entries.size == lines.count(names => not names.is_empty())
   for at, entry in entries {
     match entry {

@@ -4,7 +4,7 @@ import ./axis_promises
 import ./compare { Finding }
 import ./earth
 import ./grids { Grid, Obstacle }
-import ./points { Entries, Entry, Point, Problem }
+import ./points { Entry, Point, PointList, Problem }
 import ./promises
 import ./shift_promises { can_be_measured }
 import ./systems { Part, System, not_given }
@@ -40,46 +40,52 @@ data Route { from: Grid, to: Grid, is_through_wgs84: Bool }
 pub fn measure(
   left: [System],
   right: [System],
-  list: Entries,
+  list: PointList,
   tolerance: Tolerance,
   known: Aliases,
-  skips_bad: Bool = false,
 ) -> Shift {
   require left.size > 0, right.size > 0
 
   // With nothing skipped, either every point is measured, in the list's order, or none is.
   claim if succeeds and result.skipped.is_empty() {
-    result.rows.size == (if can_be_measured(left[0], right[0], known) { list.size } else { 0 })
-      and every at, row in result.rows { list[at] is :point(point) and row.name == point.name }
+    result.rows.size
+        == (if can_be_measured(left[0], right[0], known) { list.entries.size } else { 0 })
+      and every at, row in result.rows {
+        list.entries[at] is :point(point) and row.name == point.name
+      }
   }
 
-  claim if succeeds and not skips_bad { result.skipped.is_empty() }
+  claim if succeeds and not list.skips_bad { result.skipped.is_empty() }
 
   // Some point is left, and no line goes missing.
   claim if succeeds {
-    result.skipped.size < list.size
+    result.skipped.size < list.entries.size
       and if can_be_measured(left[0], right[0], known) {
-        result.rows.size + result.skipped.size == list.size
+        result.rows.size + result.skipped.size == list.entries.size
       } else {
-        result.rows.size == 0 and result.skipped.size == list.count(entry => entry is :bad(_))
+        result.rows.size == 0
+          and result.skipped.size == list.entries.count(entry => entry is :bad(_))
       }
   }
 
   // What becomes of a line depends only on that line and the grids.
   spec way = route_between(left[0], right[0], known)
-  claim if succeeds { accounts_for(list, way, result.rows, result.skipped) }
+  claim if succeeds { accounts_for(list.entries, way, result.rows, result.skipped) }
   claim if fails NothingLeft(nothing) {
-    nothing.skipped.size == list.size and accounts_for(list, way, [], nothing.skipped)
+    nothing.skipped.size == list.entries.size
+      and accounts_for(list.entries, way, [], nothing.skipped)
   }
 
-  claim if fails Problem(problem) { not skips_bad and has_problem(list, way, problem) }
+  claim if fails Problem(problem) {
+    not list.skips_bad and has_problem(list.entries, way, problem)
+  }
 
   claim if fails {
     can_be_measured(left[0], right[0], known)
-      or if skips_bad {
-        every entry in list { entry is :bad(_) }
+      or if list.skips_bad {
+        every entry in list.entries { entry is :bad(_) }
       } else {
-        any entry in list { entry is :bad(_) }
+        any entry in list.entries { entry is :bad(_) }
       }
   }
 
@@ -92,7 +98,7 @@ pub fn measure(
   claim if succeeds {
     (result.answer == :within)
       == (can_be_measured(left[0], right[0], known)
-        and result.rows.size == list.size
+        and result.rows.size == list.entries.size
         and (every row in result.rows { F64(row.distance) <= tolerance })
         and shift_promises.differ_only_in_measured_parts(left[0], right[0])
         and promises.are_equivalent(left[1..], right[1..]))
@@ -123,8 +129,8 @@ pub fn measure(
 
   route = if can_measure { route_of(left[0], right[0], is_through_wgs84) } else { none }
   prove identical(route, way)
-  (rows, skipped) = measure_points(list, route, skips_bad)
-  if skipped.size == list.size { fail NothingLeft { skipped } }
+  (rows, skipped) = measure_points(list.entries, route, list.skips_bad)
+  if skipped.size == list.entries.size { fail NothingLeft { skipped } }
 
   Shift {
     answer: judge(rows, skipped, objections, has_swapped_axes, tolerance),

@@ -195,8 +195,8 @@ test "skipping is like deleting the lines that are trouble, but is never within"
   }
 
   (first, second) = (reader.read_systems(site_grid, known), reader.read_systems(right, known))
-  entries = points.parse(list, keeps_bad_lines: true)
-  found = measure(first, second, entries, 1.0, known, skips_bad: true) catch NothingLeft(nothing) {
+  parsed = points.parse(list, skips_bad: true)
+  found = measure(first, second, parsed, 1.0, known) catch NothingLeft(nothing) {
     expect kept == "" and nothing.skipped == skipped
     return
   }
