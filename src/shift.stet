@@ -3,6 +3,7 @@ import ./aliases { Aliases }
 import ./axis_promises
 import ./compare { Finding }
 import ./earth
+import ./faults { Faults }
 import ./grids { Grid, Obstacle }
 import ./points { Entry, Point, PointList, Problem }
 import ./promises
@@ -100,8 +101,7 @@ pub fn measure(
       == (can_be_measured(left[0], right[0], known)
         and result.rows.size == list.entries.size
         and (every row in result.rows { F64(row.distance) <= tolerance })
-        and shift_promises.differ_only_in_measured_parts(left[0], right[0])
-        and promises.are_equivalent(left[1..], right[1..]))
+        and shift_promises.agree_in_all_else(left, right))
   }
 
   claim if succeeds {
@@ -109,23 +109,13 @@ pub fn measure(
       == (result.rows.size > 0 and not shift_promises.positions_carry_over(left[0], right[0]))
   }
 
-  of_grids = compare.compare_systems(left[0], right[0])
-  of_others = compare.compare(left[1..], right[1..]).findings
-  objections = of_grids.filter(finding => is_fault(finding) and not is_in_the_distances(finding))
-    + of_others.filter(is_fault)
-
-  has_swapped_axes = of_grids.any(is_swap) or of_others.any(is_swap)
-  is_through_wgs84 = of_grids.any(is_fault_with_datums)
+  found = faults.between(left, right)
+  is_through_wgs84 = found.has_datum_fault
   left_obstacles = obstacles(left[0], right[0], is_through_wgs84, known)
   right_obstacles = obstacles(right[0], left[0], is_through_wgs84, known)
   can_measure = left_obstacles.is_empty() and right_obstacles.is_empty()
   prove if can_measure { not promises.may_cross_parallels(left[0], right[0]) }
   prove can_measure == can_be_measured(left[0], right[0], known)
-  prove if can_measure {
-    objections.is_empty()
-      == (shift_promises.differ_only_in_measured_parts(left[0], right[0])
-        and promises.are_equivalent(left[1..], right[1..]))
-  }
 
   route = if can_measure { route_of(left[0], right[0], is_through_wgs84) } else { none }
   prove identical(route, way)
@@ -133,27 +123,14 @@ pub fn measure(
   if skipped.size == list.entries.size { fail NothingLeft { skipped } }
 
   Shift {
-    answer: judge(rows, skipped, objections, has_swapped_axes, tolerance),
+    answer: judge(rows, skipped, found, tolerance),
     rows,
     skipped,
     has_used_towgs84: can_measure and is_through_wgs84,
     left_obstacles,
     right_obstacles,
-    objections,
+    objections: found.objections,
   }
-}
-
-fn is_fault(finding: Finding) -> Bool { finding.verdict != :equivalent }
-
-fn is_swap(finding: Finding) -> Bool { finding.subject == :axes(:swapped) }
-
-fn is_fault_with_datums(finding: Finding) -> Bool {
-  is_fault(finding) and finding.subject is :datum | :numbers(:wgs84_shift)
-}
-
-// A TOWGS84 goes into the distances too, but it's only good to meters.
-fn is_in_the_distances(finding: Finding) -> Bool {
-  finding.verdict == :different and finding.subject is :numbers(part) and part != :wgs84_shift
 }
 
 fn obstacles(
@@ -250,17 +227,13 @@ fn rounded(number: F64, point: Point) -> Rounded {
     else fail Problem { line: point.line, message: "{point.name} lands too far out to be measured" }
 }
 
-fn judge(
-  rows: [Row],
-  skipped: [Problem],
-  objections: [Finding],
-  has_swapped_axes: Bool,
-  tolerance: Tolerance,
-) -> Answer {
-  if has_swapped_axes or not rows.all(row => F64(row.distance) <= tolerance) { return :beyond }
+fn judge(rows: [Row], skipped: [Problem], found: Faults, tolerance: Tolerance) -> Answer {
+  if found.has_swapped_axes or not rows.all(row => F64(row.distance) <= tolerance) {
+    return :beyond
+  }
 
   // A line that was skipped may be the very point that would move too far.
-  if rows.size > 0 and skipped.is_empty() and objections.is_empty() {
+  if rows.size > 0 and skipped.is_empty() and found.objections.is_empty() {
     :within
   } else {
     :undecidable

@@ -34,10 +34,11 @@ test "distances are judged as they're printed" {
 }
 
 test "a distance is never over a tolerance that has the same digits" {
+  no_faults = Faults { objections: [], has_swapped_axes: false, has_datum_fault: false }
   for millimeters in 1..5000 {
     row = Row { name: "CP1", coordinates: (0, 0), distance: Rounded.units(millimeters) }
     digits = "{row.distance}".to_float() else panic("a distance is a number")
-    expect judge([row], [], [], false, digits) == :within
+    expect judge([row], [], no_faults, digits) == :within
   }
 }
 

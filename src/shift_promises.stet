@@ -62,3 +62,11 @@ pub spec fn differ_only_in_measured_parts(left: System, right: System) -> Bool {
     and promises.all_extras_agree(left, right)
     and every part: Part { is_accounted_for(part, left, right) }
 }
+
+// This says that nothing which the distances leave out differs, or is in doubt.
+pub spec fn agree_in_all_else(left: [System], right: [System]) -> Bool {
+  left.size > 0
+    and right.size > 0
+    and differ_only_in_measured_parts(left[0], right[0])
+    and promises.are_equivalent(left[1..], right[1..])
+}
