@@ -4,11 +4,11 @@ import ./axis_promises
 import ./compare { Finding }
 import ./earth
 import ./faults { Faults }
-import ./grids { Grid, Obstacle }
+import ./grids { Obstacle }
 import ./points { Entry, Point, PointList, Problem }
-import ./promises
+import ./routes { Plan, Route, route_between }
 import ./shift_promises { can_be_measured }
-import ./systems { Part, System, not_given }
+import ./systems { System }
 
 pub type Answer = within | beyond | undecidable
 
@@ -32,9 +32,6 @@ pub data Shift {
 
 // The failure when every line of a list is skipped.
 pub data NothingLeft { skipped: List<Problem> }
-
-// The way from one grid to the other.
-data Route { from: Grid, to: Grid, is_through_wgs84: Bool }
 
 // Each definition begins with its grid, and the points are on the left one. A bad line, or a point
 // that can't be measured, is a failure unless those are skipped.
@@ -110,14 +107,8 @@ pub fn measure(
   }
 
   found = faults.between(left, right)
-  is_through_wgs84 = found.has_datum_fault
-  left_obstacles = obstacles(left[0], right[0], is_through_wgs84, known)
-  right_obstacles = obstacles(right[0], left[0], is_through_wgs84, known)
-  can_measure = left_obstacles.is_empty() and right_obstacles.is_empty()
-  prove if can_measure { not promises.may_cross_parallels(left[0], right[0]) }
-  prove can_measure == can_be_measured(left[0], right[0], known)
-
-  route = if can_measure { route_of(left[0], right[0], is_through_wgs84) } else { none }
+  Plan { route, left_obstacles, right_obstacles } =
+    routes.plan(left[0], right[0], is_through_wgs84: found.has_datum_fault, known: known)
   prove identical(route, way)
   (rows, skipped) = measure_points(list.entries, route, list.skips_bad)
   if skipped.size == list.entries.size { fail NothingLeft { skipped } }
@@ -126,37 +117,11 @@ pub fn measure(
     answer: judge(rows, skipped, found, tolerance),
     rows,
     skipped,
-    has_used_towgs84: can_measure and is_through_wgs84,
+    has_used_towgs84: route is not none and found.has_datum_fault,
     left_obstacles,
     right_obstacles,
     objections: found.objections,
   }
-}
-
-fn obstacles(
-  system: System,
-  other: System,
-  is_through_wgs84: Bool,
-  known: Aliases,
-) -> List<Obstacle> {
-  var found = grids.obstacles_in(system, known)
-
-  // An unfamiliar datum is an obstacle already, and may turn out to be the same as the other one.
-  are_familiar = system.datum.meaning is :familiar(_) and other.datum.meaning is :familiar(_)
-  has_way_to_wgs84 = system.is_on_wgs84 or system.measures.has(:wgs84_shift)
-  if is_through_wgs84 and are_familiar and not has_way_to_wgs84 {
-    found.push(Obstacle {
-      title: Part.wgs84_shift.title,
-      reason: "it takes a TOWGS84 to reach the other grid",
-      source: not_given,
-    })
-  }
-
-  found
-}
-
-fn route_of(left: System, right: System, is_through_wgs84: Bool) -> Route? {
-  Route { from: Grid(left), to: Grid(right), is_through_wgs84 }
 }
 
 // Returns the rows, and the lines that were skipped. With no route, there are no rows.
@@ -257,11 +222,6 @@ pub fn worst(rows: [Row]) -> Row? {
 
 // The rest are terms for the claims above. They take what becomes of one line from `row_for`, so
 // they say where each row and problem ends up, and not that its numbers are right.
-spec fn route_between(left: System, right: System, known: Aliases) -> Route? {
-  if not can_be_measured(left, right, known) { return none }
-  route_of(left, right, not shift_promises.positions_carry_over(left, right))
-}
-
 spec fn accounts_for(list: [Entry], route: Route?, rows: [Row], skipped: [Problem]) -> Bool {
   rows == list.filter_map(entry => row_of(entry, route))
     and skipped == list.filter_map(entry => problem_with(entry, route))
