@@ -1,3 +1,4 @@
+import ./measuring { Rounded }
 import ./reader
 import ./samples {
   changed, cp1, esri_baltic, esri_utm48, extended, gdal_baltic, gdal_utm48, gdal_wgs84, site_grid,
