@@ -2,13 +2,10 @@
 part law_lemmas
 
 import ./aliases { Aliases }
-import ./axis_promises
 import ./compare { compare }
-import ./points { Entries, PointList, Problem }
 import ./promises
 import ./reader { read_nodes }
 import ./readings { Component, components_in_file, is_reading_of, nodes_in, only, plain }
-import ./shift { Tolerance }
 import ./systems { Extra, Measure, Part, Place, System, Topic }
 import ./wkt { Item, Layout, Node, marks }
 
@@ -141,105 +138,6 @@ pub proof fn no_shift_is_assumed(first: [Node], second: [Node], at: Size, known:
       and at < left.size
       and left[at].datum.meaning != known.meaning(:datum, "WGS_1984") {
     left[at].measures.has(:wgs84_shift) == right[at].measures.has(:wgs84_shift)
-  }
-}
-
-// These are the harms of a wrong `within`, again without the terms that define the answer.
-pub proof fn within_is_safe(
-  left: [System],
-  right: [System],
-  list: PointList,
-  tolerance: Tolerance,
-  known: Aliases,
-) {
-  require left.size > 0, right.size > 0
-
-  claim if shift.measure(left, right, list, tolerance, known) returns outcome
-      and outcome.answer == :within {
-    outcome.rows.size == list.entries.size
-      and outcome.skipped.is_empty()
-      and (every row in outcome.rows { F64(row.distance) <= tolerance })
-      and not outcome.has_used_towgs84
-      and left.size == right.size
-      and every at in 0..left.size {
-        left[at].datum.meaning is :familiar(_)
-          and left[at].datum.meaning == right[at].datum.meaning
-          and axis_promises.point_the_same_ways(left[at].axes.list, right[at].axes.list)
-          and promises.codes_agree(left[at].codes.list, right[at].codes.list)
-      }
-  }
-}
-
-// Swapped axes are beyond any tolerance, in any pair of systems that are of one kind.
-pub proof fn swapped_axes_are_beyond(
-  left: [System],
-  right: [System],
-  at: Size,
-  list: PointList,
-  tolerance: Tolerance,
-  known: Aliases,
-) {
-  require at < left.size, at < right.size, left[at].kind == right[at].kind
-
-  claim if axis_promises.have_exchanged_axes(left[at], right[at])
-      and shift.measure(left, right, list, tolerance, known) returns outcome {
-    outcome.answer == :beyond
-  }
-}
-
-// What becomes of a line is what would in a list by itself, with no skipping: it gets the same row,
-// or else it's skipped for what would have been the trouble.
-pub proof fn lines_are_independent(
-  left: [System],
-  right: [System],
-  list: Entries,
-  at: Size,
-  alone: Entries,
-  tolerance: Tolerance,
-  known: Aliases,
-) {
-  require left.size > 0, right.size > 0
-  require at < list.size, alone.size == 1, identical(alone[0], list[at])
-
-  spec skipping = PointList { entries: list, skips_bad: true }
-  spec strict = PointList { entries: alone, skips_bad: false }
-  claim if shift.measure(left, right, skipping, tolerance, known) returns outcome
-      and shift.measure(left, right, strict, tolerance, known) returns usual {
-    every row in usual.rows { outcome.rows.has(row) }
-  }
-
-  claim if shift.measure(left, right, skipping, tolerance, known) returns outcome
-      and shift.measure(left, right, strict, tolerance, known) fails Problem(problem) {
-    outcome.skipped.has(problem)
-  }
-}
-
-// With nothing to skip, it makes no difference whether skipping was asked for.
-pub proof fn skipping_nothing_changes_nothing(
-  left: [System],
-  right: [System],
-  list: Entries,
-  tolerance: Tolerance,
-  known: Aliases,
-) {
-  require left.size > 0, right.size > 0
-
-  spec skipping = PointList { entries: list, skips_bad: true }
-  spec strict = PointList { entries: list, skips_bad: false }
-  claim if shift.measure(left, right, skipping, tolerance, known) returns outcome
-      and shift.measure(left, right, strict, tolerance, known) returns usual {
-    outcome.answer == usual.answer and outcome.rows == usual.rows and outcome.skipped.is_empty()
-  }
-
-  claim if shift.measure(left, right, skipping, tolerance, known) returns outcome
-      and shift.measure(left, right, strict, tolerance, known) fails _ {
-    not outcome.skipped.is_empty()
-  }
-
-  // Asking for it never turns an answer into trouble.
-  claim if shift.measure(left, right, skipping, tolerance, known) fails _
-      and shift.measure(left, right, strict, tolerance, known) returns _ {
-    false
   }
 }
 

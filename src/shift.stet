@@ -4,9 +4,9 @@ import ./axis_promises
 import ./compare { Finding }
 import ./faults { Faults }
 import ./grids { Obstacle }
-import ./measuring { Row, accounts_for, has_problem, measure_points }
+import ./measuring { Row, measure_points }
 import ./points { PointList, Problem }
-import ./routes { Plan, route_between }
+import ./routes { Plan }
 import ./shift_promises { can_be_measured }
 import ./systems { System }
 
@@ -28,7 +28,8 @@ pub data Shift {
 pub data NothingLeft { skipped: List<Problem> }
 
 // Each definition begins with its grid, and the points are on the left one. A bad line, or a point
-// that can't be measured, is a failure unless those are skipped.
+// that can't be measured, is a failure unless those are skipped. The claims here are about the
+// answer, and shift_laws.stet has those on what becomes of each line.
 pub fn measure(
   left: [System],
   right: [System],
@@ -37,49 +38,6 @@ pub fn measure(
   known: Aliases,
 ) -> Shift {
   require left.size > 0, right.size > 0
-
-  // With nothing skipped, either every point is measured, in the list's order, or none is.
-  claim if succeeds and result.skipped.is_empty() {
-    result.rows.size
-        == (if can_be_measured(left[0], right[0], known) { list.entries.size } else { 0 })
-      and every at, row in result.rows {
-        list.entries[at] is :point(point) and row.name == point.name
-      }
-  }
-
-  claim if succeeds and not list.skips_bad { result.skipped.is_empty() }
-
-  // Some point is left, and no line goes missing.
-  claim if succeeds {
-    result.skipped.size < list.entries.size
-      and if can_be_measured(left[0], right[0], known) {
-        result.rows.size + result.skipped.size == list.entries.size
-      } else {
-        result.rows.size == 0
-          and result.skipped.size == list.entries.count(entry => entry is :bad(_))
-      }
-  }
-
-  // What becomes of a line depends only on that line and the grids.
-  spec way = route_between(left[0], right[0], known)
-  claim if succeeds { accounts_for(list.entries, way, result.rows, result.skipped) }
-  claim if fails NothingLeft(nothing) {
-    nothing.skipped.size == list.entries.size
-      and accounts_for(list.entries, way, [], nothing.skipped)
-  }
-
-  claim if fails Problem(problem) {
-    not list.skips_bad and has_problem(list.entries, way, problem)
-  }
-
-  claim if fails {
-    can_be_measured(left[0], right[0], known)
-      or if list.skips_bad {
-        every entry in list.entries { entry is :bad(_) }
-      } else {
-        any entry in list.entries { entry is :bad(_) }
-      }
-  }
 
   claim if succeeds {
     (result.answer == :beyond)
@@ -103,7 +61,7 @@ pub fn measure(
   found = faults.between(left, right)
   Plan { route, left_obstacles, right_obstacles } =
     routes.plan(left[0], right[0], is_through_wgs84: found.has_datum_fault, known: known)
-  prove identical(route, way)
+  prove identical(route, routes.route_between(left[0], right[0], known))
   (rows, skipped) = measure_points(list.entries, route, list.skips_bad)
   if skipped.size == list.entries.size { fail NothingLeft { skipped } }
 
