@@ -96,7 +96,6 @@ proof fn restyling_keeps_meaning(
     reordering_keeps_axes(first[i], second[i], left[i].node, right[i].node, known)
     reordering_keeps_numbers(first[i], second[i], left[i].node, right[i].node, known)
     reordering_keeps_extras(first[i], second[i], left[i], right[i], known)
-    extras_that_say_the_same_agree(first[i].compound_extras, second[i].compound_extras)
   }
 }
 
@@ -239,19 +238,6 @@ proof fn extras_add_up(system: System, component: Component, said: (Topic, Text)
       + readings.all_axis_extras(node).count_of(said)
       + readings.inner_extras(node).count_of(said)
       + readings.all_parameter_extras(node, known).count_of(said)
-}
-
-proof fn extras_that_say_the_same_agree(a: [Extra], b: [Extra]) {
-  require readings.said_by(a) == readings.said_by(b)
-
-  claim every topic: Topic {
-    every contents: Text {
-      promises.copies(a, topic, contents) == promises.copies(b, topic, contents)
-    }
-  } by {
-    copies_are_counted(a, topic, contents)
-    copies_are_counted(b, topic, contents)
-  }
 }
 
 proof fn copies_are_counted(extras: [Extra], topic: Topic, contents: Text) {
