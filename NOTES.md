@@ -80,7 +80,6 @@ None.
 ### Measuring
 - `shift` uses each number as `compare` reads it, to the micrometer on the ground.
 - A difference in any system after a file's first rules out `within`, even if it's only in a unit.
-- A node that isn't interpreted doesn't stop the measuring if it's in a compound around the grid.
 - If `shift` goes through WGS 84, a file on WGS 84 keeps its own ellipsoid, and its TOWGS84 if it
   has one.
 - The limits of 20 and 84 degrees apply on both grids, and allow for 0.1 mm of rounding. A point

@@ -1,97 +1,42 @@
 # crsdiff
 
-Compares two coordinate systems that are written in well-known text (WKT 1, as in a .prj file), and
-tells harmless differences in names and units from those that would move a survey. It can also say how
-far your control points would move. It reads the standard's form, as GDAL writes it, and Esri's. Files
-have to be UTF-8.
+A contractor's file can be on a coordinate system that looks almost like yours, and still put a survey
+in the wrong place. crsdiff compares the two definitions, and tells harmless differences in names and
+units from those that would move a survey. It can also measure how far your control points would move.
 
-Build it with `stet build`, which writes tmp/main.
+It reads the older form of well-known text (WKT 1, as in a .prj file), as GDAL or Esri writes it.
+Files have to be UTF-8.
 
-## Comparing
+## Getting started
 
-    $ tmp/main compare examples/site.prj examples/drillers.prj
-    undecidable
+Run `stet build` in this folder, which writes the program to tmp/main. The examples run from here too.
 
-    undecidable: datum (the second name isn't in the alias list)
-      examples/site.prj      DATUM["WGS_1984"]
-      examples/drillers.prj  DATUM["D_Site_2010"]
+### Compare two definitions
 
-    harmless: name, axes, projection, name of the geographic base, unit of angles, …
+    $ tmp/main compare examples/site.prj examples/earthworks.prj
+    different
 
-| First line | Exit code | Meaning |
+    different: scale factor (the values differ by more than 0.1 mm on the ground)
+      examples/site.prj        PARAMETER["scale_factor",0.9996]
+      examples/earthworks.prj  PARAMETER["scale_factor",1]
+
+    harmless: name (--all shows these)
+
+The first line is the answer, and the parts behind it follow, worst first. Add `--all` to see the
+harmless ones in full.
+
+| Answer | Exit code | Meaning |
 |-|-|-|
 | `equivalent` | 0 | The same coordinates name the same place in both. |
 | `different` | 1 | Some part is known to differ, such as the axes, or a number by over 0.1 mm on the ground. |
 | `undecidable` | 3 | Nothing is known to differ, but the files don't show that they match. |
 
-It exits with 2 if a file can't be read or understood, or the alias list is refused, and says where.
-`--all` shows the harmless differences in full.
+If a file can't be read or understood, or an alias list is refused, any command says where, prints no
+answer and exits with 2.
 
-## Swapped axes
+### Measure how far points would move
 
-Axes are swapped if their directions change places, or if their names do, since some programs go by the
-names. So `AXIS["North",EAST],AXIS["East",NORTH]` is `different` from
-`AXIS["Easting",EAST],AXIS["Northing",NORTH]`. In looking for a swap:
-- E, East, Easting, Lon, Long and Longitude count as one name.
-- N, North, Northing, Lat and Latitude count as another.
-- A system whose missing axes mean east then north has those two names.
-
-That only finds swaps, and never makes two axes match. **Other names aren't recognized,** and count
-only as they're spelled. So `AXIS["Y",EAST],AXIS["X",NORTH]` is swapped beside a file that has X and
-then Y, but not beside one that has Easting and Northing, or no AXIS.
-
-## Authority codes
-
-Some programs go by a system's code, such as `AUTHORITY["EPSG","32648"]`, and ignore its numbers. So
-if two systems have codes from one authority that disagree, the answer is at best `undecidable`. Find
-out which is right, the code or the numbers, and correct the file.
-
-That goes for each component of a compound too. Letter case and quotes don't matter, and codes that
-agree settle nothing. These are only labels: a code that only one file gives, codes from different
-authorities, and codes on a compound itself, a grid's geographic base, a datum, an ellipsoid, a
-meridian, a projection or a unit.
-
-Wherever it stands, an AUTHORITY that hasn't exactly two values, such as `AUTHORITY["EPSG:32647"]`, or
-that has a node inside, is a part that isn't interpreted. So the answer is at best `undecidable` unless
-both files say the same there, and `shift` measures nothing on a grid that has one. If it has more than
-two values, the first two still count as its code.
-
-## Aliases
-
-A datum or a projection is only equivalent to another if the alias list says so, even if their names
-match. A [short list](src/built_in_aliases.txt) is built in. Once you've found out what a name means,
-add it to a list of your own:
-
-    # The names on a line stand for one thing, and separate lines for different things.
-    datum: D_Site_2010 = WGS_1984
-    datum: Shaft 1
-    projection: TM = Transverse_Mercator
-    projection: Mine_Grid
-    parameter: FE = false_easting
-
-Lines that share a name are joined. Letter case doesn't matter, and a space is the same as an
-underscore. Ellipsoids and units need no aliases, since their numbers decide. A comment needs a line
-of its own.
-
-    $ tmp/main compare examples/site.prj examples/drillers.prj --aliases examples/aliases.txt
-    equivalent
-    …
-
-A line is refused if it has datum, projection or parameter, followed by a colon, anywhere after its own
-label, as when a list with no final line end is joined to another. That's in any letter case, with or
-without spaces before the colon. Comment lines may have those, and other colons, as in `EPSG:6326`, are
-allowed.
-
-Check your spelling, since a mistyped alias can't be told from a new name, and can make one datum look
-like two. With `datum: Pit = WGS-84`, a file on Pit is `different` from one on WGS 84.
-
-Entries that the built-in list keeps apart may be joined only by a single line that names them all,
-each by any of its built-in names, as in `datum: MONREF 97 = WGS84`. A list that joins them in any
-other way is refused, whatever files are being compared. That happens if you have both
-`datum: Local = Pulkovo_1942` and `datum: Local = Beijing_1954`, for instance. The parameter Direction, of
-Esri's heights, is an entry of its own.
-
-## Measuring how far points would move
+List your points as `name,coordinate,coordinate`, in the first file's axis order and unit.
 
     $ cat examples/control.csv
     # name,east,north,height
@@ -105,56 +50,123 @@ Esri's heights, is an entry of its own.
 
     worst: CP2, 1909.073 m
 
-Each point is `name,coordinate,coordinate`, in the first file's axis order and unit, so here the files'
-order matters. Further fields, spaces around fields, blank lines and lines that begin with # are
-ignored. A row gives the point's coordinates in the second file's axis order and unit, and then how
-many meters out it would land if it were loaded there unconverted. The arithmetic is good to 0.1 mm.
+A row gives a point's coordinates in the second file's axis order and unit, and then how many meters
+out it would land if it were loaded there unconverted. The tolerance is 0.01 m unless you give
+`--tolerance METERS`. The answer is the first of these that fits.
 
-A line is bad if two neighboring fields, both after its fourth, are numbers of 100 or more, whatever
-their signs. That looks like two points on one line, as when a list with no final line end is joined to
-another: `CP1,650000,4765000,1160.2CP2,652151.871,4768346.866,1171.9`.
-
-`--tolerance METERS` is 0.01 unless it's given, and can't be under 0.001. Distances are judged as
-they're printed. `--aliases` is as for `compare`. The answer is the first of these that fits:
-
-| First line | Exit code | Meaning |
+| Answer | Exit code | Meaning |
 |-|-|-|
 | `beyond` | 1 | A distance is over the tolerance, or `compare` finds any axes swapped, even if nothing is measured. |
 | `within` | 0 | Every point was measured, no line was skipped, and `compare` finds nothing undecidable, and nothing different except the grids' ellipsoids, prime meridians, units or parameters. |
-| `undecidable` | 3 | Anything else, such as heights that differ, codes that disagree or a skipped line. |
+| `undecidable` | 3 | Something else is in the way, such as heights that differ or a skipped line. |
 
-Standard error names each part that stopped the measuring or rules out `within`, and says when a
-TOWGS84 was used.
+Standard error names each part that stopped the measuring or rules out `within`.
 
-**Limits**
-- Nothing is measured unless each file is, or begins with, a Transverse Mercator grid, under any listed
-  name. The grid needs a familiar datum, its five parameters and no others, just an east and a north
-  axis in either order, and no part that isn't interpreted. Its scale has to be above 0, its origin
-  not past a pole, and its ellipsoid no flatter than 1 in 50.
+### Settle an unfamiliar name
+
+A datum or a projection is only equivalent to another if the alias list says so, even if their names
+match. A [short list](src/built_in_aliases.txt) is built in, and the drillers' datum isn't on it.
+
+    $ tmp/main compare examples/site.prj examples/drillers.prj
+    undecidable
+
+    undecidable: datum (the second name isn't in the alias list)
+      examples/site.prj      DATUM["WGS_1984"]
+      examples/drillers.prj  DATUM["D_Site_2010"]
+
+    harmless: name, axes, projection, name of the geographic base, unit of angles, ellipsoid, prime meridian, unit of the coordinates, central meridian, latitude of origin, scale factor, false easting, false northing (--all shows these)
+
+Once you've found out what the name means, put it in a list of your own, and give that to `compare` or
+`shift` with `--aliases`.
+
+    $ cat examples/aliases.txt
+    # The drillers confirmed that their site datum is WGS 84.
+    datum: D_Site_2010 = WGS_1984
+    $ tmp/main compare examples/site.prj examples/drillers.prj --aliases examples/aliases.txt
+    equivalent
+
+    harmless: name, datum, axes, projection, name of the geographic base, unit of angles, ellipsoid, prime meridian, unit of the coordinates, central meridian, latitude of origin, scale factor, false easting, false northing (--all shows these)
+
+### Reprint a definition
+
+`print` lays a definition out for reading, or on one line with `--one-line`. Either way, every number
+keeps its original digits.
+
+    $ tmp/main print examples/drillers.prj
+    PROJCS["Drillers_UTM_48N",
+        GEOGCS["GCS_Site",
+            DATUM["D_Site_2010",
+                SPHEROID["WGS_1984",6378137.0,298.257223563]],
+            PRIMEM["Greenwich",0.0],
+            UNIT["Grad",0.01570796326794897]],
+        PROJECTION["Gauss_Kruger"],
+        PARAMETER["False_Easting",500000.0],
+        PARAMETER["False_Northing",0.0],
+        PARAMETER["Central_Meridian",116.666666666667],
+        PARAMETER["Scale_Factor",0.9996],
+        PARAMETER["Latitude_Of_Origin",0.0],
+        UNIT["Meter",1.0]]
+
+## Reference
+
+[NOTES.md](NOTES.md) has the finer rules.
+
+### Swapped axes
+- Axes are swapped if their directions or their names change places, since some programs go by names.
+- E, East, Easting, Lon, Long and Longitude count as one name, and N, North, Northing, Lat and Latitude
+  as another. That only finds swaps, and never makes two axes match.
+- A system has those two names if it gives no AXIS and that means east then north. No other axis gets a
+  name from its direction.
+
+### Authority codes
+- Some programs go by a system's code, such as `AUTHORITY["EPSG","32648"]`, and ignore its numbers. So
+  if two systems, or two components of compounds, have codes from one authority that disagree, the
+  answer is at best `undecidable`. Find out whether the code or the numbers are right, and correct the file.
+- Letter case and quotes don't matter, and codes that agree settle nothing.
+- A code is only a label if just one file gives it, if the authorities differ, or if it's on a compound
+  itself, a grid's geographic base, a datum, an ellipsoid, a meridian, a projection or a unit.
+- An AUTHORITY that hasn't exactly two values, or has a node inside, is a part that isn't interpreted,
+  so both files have to say the same there, and `shift` measures nothing on a grid that has one. If it
+  has more than two values, the first two still count as its code.
+
+### Alias lists
+- A line begins with `datum:`, `projection:` or `parameter:`, and has one name, or several with `=`
+  between them. A comment begins with #, and needs a line of its own.
+- The names on a line stand for one thing, and separate lines for different things, unless they share
+  a name. Letter case doesn't matter, and a space is the same as an underscore.
+- Ellipsoids and units need no aliases, since their numbers decide.
+- Built-in entries may be joined only by a single line that names them all, each by any of its built-in
+  names, as in `datum: MONREF 97 = WGS84`. A list that joins them in another way is refused, whatever
+  files are compared. Esri's parameter Direction is an entry like any other.
+- A line is refused if it has a second label, in any letter case and with or without spaces before the
+  colon, as when two lines run together. Comments may have those, and a name may have other colons, as
+  in `EPSG:6326`.
+
+### What `shift` can measure
+- Each file has to be, or begin with, a Transverse Mercator grid, under any listed name. The grid needs
+  a familiar datum, its five parameters and no others, just an east and a north axis in either order,
+  and no part that isn't interpreted, though a compound around it may have one. Its scale has to be
+  above 0, its origin not past a pole, and its ellipsoid no flatter than 1 in 50. Otherwise nothing is
+  measured.
 - If `compare` finds no fault with the grids' datums or their TOWGS84s, latitude and longitude carry
-  over, even between unlike ellipsoids. Otherwise the points go through WGS 84, from zero height, by
-  the first file's TOWGS84 (position vector) and the exact reverse of the second's. A file on WGS 84
-  needs none, and if another lacks one, nothing is measured. A TOWGS84 is only good to meters, so an
-  answer that uses one is never `within`.
-- A point that's measured has to be within 20 degrees of both central meridians, and 84 of the equator.
-  If it isn't, check that the list's columns are the right way round.
-- A list can't have decimal commas. `CP1,650000,5,4765000,2` is read as the point 650000, 5 with two
-  further fields, so it isn't refused or skipped as a bad line.
-- Nor can it have commas between thousands. `CP1,650,000.5,4,765,000.2` is read as the point 650, 0.5.
-- A joined line can still be misread if its second point has a coordinate under 100, or if that point's
-  name is a number and runs into the first's last coordinate. A point that's joined to a comment is
-  ignored with it. So end each list with a line end before you join them.
-- A prime meridian is read in its system's unit, though GDAL and Esri write it in degrees. So check a
-  grid whose angles are in another unit, such as grads, and whose prime meridian isn't Greenwich.
+  over, even between unlike ellipsoids.
+- Otherwise the points go through WGS 84, from zero height, by the first file's TOWGS84 (position
+  vector) and the exact reverse of the second's. A file on WGS 84 needs none, and if another lacks one,
+  nothing is measured. A TOWGS84 is only good to meters, so using one rules out `within`, and standard
+  error says that it was used.
+- A point has to be within 20 degrees of both central meridians, and 84 of the equator. If it isn't,
+  check that the list's columns are the right way round.
+- The arithmetic is good to 0.1 mm, and the tolerance can't be under 0.001. Distances are judged as
+  they're printed, and a tie for the worst point goes to the earliest.
 
-It exits with 2 and prints no answer for a point that's over those 20 or 84 degrees or lands too far
-out, a bad line, a list with no points, a bad tolerance, or whatever `compare` refuses. For a line or a
-point, it names the list and the line.
+### Lists of points
+- Further fields, spaces around fields, blank lines and lines that begin with # are ignored.
+- A line is bad if it lacks a name or two numbers, as a heading does. It's also bad if it looks like
+  two points, because two neighboring fields after its fourth are numbers of 100 or more, of either sign.
+- `shift` names the line and exits with 2 for a bad line, or for a point that's over the 20 or 84 degrees
+  or lands too far out. It also exits with 2 for a list with no points, or a bad tolerance.
 
-### Skipping bad lines
-
-With `--skip-bad`, it carries on past such a point, and past a bad line, such as a heading or one that
-lacks a name or two numbers. Standard error names each of them, in the list's order.
+With `--skip-bad`, it carries on past such lines, and names each on standard error, in the list's order.
 
     $ cat examples/register.csv
     Point,East,North
@@ -171,97 +183,68 @@ lacks a name or two numbers. Standard error names each of them, in the list's or
     worst: CP1, 1907.707 m
     skipped: 2
 
-The rows, the worst point and the answer come from the points that are left. But **if anything was
-skipped, the answer is never `within`**, since that line may be the point that would move too far. It's
-`undecidable` instead, until you mend those lines or begin them with #.
+The answer comes from the points that are left, but **it's never `within` if a line was skipped**,
+since that may be the point that would move too far. Mend those lines, or begin them with #. If the
+grids can't be measured on, only bad lines are skipped, and there's no count. If no point is left,
+`shift` names the lines, prints no answer and exits with 2.
 
-Blank lines and comments aren't counted. If the grids can't be measured on, only bad lines are skipped,
-and there's no count. If no point is left, it names the lines, prints no answer and exits with 2.
+## Known limits
 
-## Reprinting
+**Definitions**
+- `compare` doesn't notice a parameter that both files lack.
+- A degree that's cut to 0.0174532925 is reported as a different central meridian.
+- Esri's Lambert_Conformal_Conic is taken for the two-parallel one.
+- A prime meridian is read in its system's unit, though GDAL and Esri write it in degrees. So check a
+  grid in grads whose prime meridian isn't Greenwich.
+- Other axis names, such as X and Y, count only as they're spelled. So Y then X is swapped beside X
+  then Y, but not beside Easting then Northing, or no AXIS.
+- `shift` doesn't notice a swap if only one system has a third axis, though it then never says `within`.
+- `print` passes on a name's control characters.
+- In a definition or an alias list whose lines end in a lone CR, a fault is put on line 1.
 
-    $ tmp/main print examples/drillers.prj
-    $ tmp/main print --one-line examples/drillers.prj
+**Aliases**
+- A mistyped alias can't be told from a new name, and can make one datum look like two. With
+  `datum: Pit = WGS-84`, a file on Pit is `different` from one on WGS 84.
+- Datums of your own can be joined by accident through a shared name.
+- An alias for a grid's datum also vouches for a height or local datum of that name.
 
-Either layout keeps every number's original digits.
+**Points**
+- A point whose name begins with # is a comment.
+- Decimal commas and commas between thousands are misread, with no warning. `CP1,650000,5,4765000,2`
+  is the point 650000, 5, and `CP1,650,000.5,4,765,000.2` is the point 650, 0.5.
+- End each list with a line end before you join it to another. Otherwise a point can be lost, if it has
+  a coordinate under 100, if its name is a number that runs into a coordinate, or if it follows a comment.
 
-## What's proved, and what's tested
+## What's proved, and what's only tested
 
-The proofs follow a definition from its text to its verdict. They cover the runs that give an answer,
-so they don't say which files are accepted.
+The compiler proves these for every input that gets an answer. Run `stet prove` to check them.
 
-**Parsing and reprinting** ([wkt.stet](src/wkt.stet)). The parsed tree has every digit, sign, letter,
-comma and bracket of the text, in order, and so does the reprint in either layout. That leaves out
-white space, quote marks and the shape of brackets. So it's only tested that reprinting puts no space
-inside a number, and keeps the spaces and quotes in a name.
+- **Reprinting** keeps every digit, sign, letter and comma, in order ([wkt.stet](src/wkt.stet)).
+- **Reading** passes on the datum, projection, codes, axes and numbers that the text gives, each number
+  converted from its own unit. Any other part, apart from a label, is kept for the comparison
+  ([readings.stet](src/readings.stet)).
+- **`compare`** says `equivalent` exactly when all the parts match, with numbers within 0.1 mm, and
+  `different` exactly when some part is known to differ ([promises.stet](src/promises.stet)).
+- **Swapped axes** are `different`, in any of the spellings above. A file whose datum or projection is
+  unfamiliar is never `equivalent`, and nor are systems whose codes disagree. The order of the files,
+  the order of a system's parameters and letter case don't change `compare`'s answer
+  ([laws.stet](src/laws.stet)).
+- **`shift`** says `beyond` and `within` exactly as its table says, given the distances that it works
+  out, and picks the right worst point ([shift.stet](src/shift.stet)).
+- **No point goes missing** once the list has been read. If the grids can be measured on, each point
+  gets the row that it would by itself, in order, or is skipped. Nothing is skipped without
+  `--skip-bad`, and with nothing to skip, it leaves the answer and the rows as they are
+  ([shift_laws.stet](src/shift_laws.stet)).
 
-**Reading** ([readings.stet](src/readings.stet) and its parts). For every kind of system:
-- The kind, authority codes, datum, projection and axes that are compared are those in the text.
-- So are the ellipsoid, shift to WGS 84, prime meridian, units and familiar parameters. Each number is
-  converted from its own unit to a distance on the ground. The formulas are proved, but how little
-  their floats round is only tested.
-- Every other node, apart from an AUTHORITY of just two values, is kept for the comparison. It's kept as
-  a fingerprint: its text without letter case, and with its numbers to about 16 digits. It's only tested
-  that nodes which say different things have different fingerprints.
+These are only tested. Run `stet test --scripts` to try them, along with this page's examples.
 
-**The verdict** ([promises.stet](src/promises.stet)), for any two definitions that have been read:
-- If two axes have exchanged their directions or their names, in any of the spellings above, it's
-  `different`. For the geographic base of a grid, that's when both files give its axes.
-- It's `equivalent` exactly when they have the same kinds of system, and in each pair of those:
-  - no two of their own codes from one authority disagree
-  - the datums are familiar and the same, and so are the projections
-  - no unfamiliar datum or projection is named anywhere else, even in a part that isn't interpreted
-  - there are as many axes, pointing the same ways in the same order. No name has changed places, and
-    names match wherever the direction doesn't identify an axis
-  - each number is within 0.1 mm on the ground, allowing for whole turns of a longitude, an azimuth
-    or a grid angle, and either order of a cone's parallels
-  - a number that only one file gives changes nothing, as with a false northing of 0. A zero shift
-    to WGS 84 changes nothing only if the datum is WGS 84
-  - the parts that aren't interpreted have the same fingerprints, in any order, and if a grid has
-    any, the units of angles are the same.
-- It's `different` exactly when a pair of systems differ in kind, have datums or projections that the
-  alias list keeps apart, have axes that differ in number, point other ways or have changed places,
-  or both give a number and are over 0.1 mm apart on it. That allows for whole turns and a cone's
-  parallels as above, and for a prime meridian that may be in degrees.
-
-**The answer of `shift`** ([shift.stet](src/shift.stet), in the terms of
-[shift_promises.stet](src/shift_promises.stet)), for any two definitions and list that have been read:
-- If the grids meet the limits above, every point that isn't skipped gets a row, in the list's order.
-  If not, none does.
-- Nothing is skipped without `--skip-bad`. With it, each line gets the row that it would in a list by
-  itself. A line that would be refused there is skipped for the same reason, in the list's order.
-- If `--skip-bad` skips nothing, the answer and the rows are the same as without it. If it leaves no
-  point, there's no answer.
-- It's `beyond` exactly when a row's distance is over the tolerance, or axes have changed places in a
-  pair of systems of one kind, with as many axes each. So a swap isn't noticed if only one of them has
-  a third axis, though the answer is then never `within`.
-- It's `within` exactly when no line is skipped, every point has a row that's inside the tolerance, the
-  grids would be `equivalent` but for known differences in their ellipsoids, prime meridians, units and
-  parameters, and the files' other systems are `equivalent`. So it's never `within` if the grids' datums
-  or TOWGS84s differ or are in doubt.
-- The worst point is the earliest with the greatest distance.
-
-The coordinates and distances themselves are only tested, against values that were worked out to 25
-digits by another method, and by round trips. So are the limits of 20 and 84 degrees, reading the list
-and telling which lines are bad, the printed count, and what standard error says, including that it
-names every skipped line.
-
-**Laws** ([laws.stet](src/laws.stet)):
-- The verdict of `compare` is the same whichever file comes first, and a file is never `different` from its copy.
-- A file is never `equivalent` to anything if a datum or a projection at any depth of it is
-  unfamiliar. That's a PROJECTION, or a node whose keyword ends in DATUM, so this doesn't cover one
-  that's named in a quoted text.
-- Two files are `different` if an east name and a north name have changed places between a pair of
-  their systems, in any of the spellings above, and even if one system gives no AXIS.
-- Two files are never `equivalent` if a pair of their systems have codes of their own from one
-  authority that disagree.
-- Moving a system's parameters, or changing the case of keywords, words and names, doesn't change the
-  verdict. Three parts of that are only tested: matching a name's capitals with their small letters,
-  the case of an exponent's E, and the order of parameters inside a node that isn't interpreted.
-
-**Only tested** as well are reading the alias lists, refusing one that joins built-in entries or has
-a second label on a line, and looking names up. So are which files are accepted or refused, the report,
-and the command itself, with its exit codes. The tests check generated definitions of every kind against
-a model, in many styles, and generated alias lists against another. They also plant a node in every
-bracket of some samples, change each of their numbers, leave line ends out of both kinds of list, and
-run the built program on very large files.
+- **The coordinates and distances** are tested against values that another method gave to 25 digits, and
+  by round trips. The limits of 20 and 84 degrees, and how little conversions round, are only tested too.
+- **Both kinds of list** are only tested. That includes which lines are bad, refusing an alias list that
+  joins too much, and looking names up.
+- **Some details of the text** are only tested: which capital goes with which small letter, the case of
+  an exponent's E, and that reprinting keeps a name's spaces and quotes and never splits a number.
+- **Parts that aren't interpreted** are compared in a tidied form. It's only tested that this keeps
+  unlike parts apart, and ignores the order of their parameters.
+- **The command itself** is only tested: which files it accepts, its exit codes, and what it prints,
+  including that it names every skipped line.
