@@ -10,7 +10,7 @@ pub type Groups = Map<(Kind, Text), Size>
 
 const entries: List<Line> = alias_lists.built_in_lines()  // These all stand for different things.
 
-pub fn built_in() -> Groups { Links.built_in().groups() }
+pub fn built_in() -> Groups { Links.built_in().into_groups() }
 
 // Built-in entries may be joined only if some line of the list, early or late, names them all.
 pub fn built_in_and(list: Str) -> Groups {
@@ -25,7 +25,7 @@ pub fn built_in_and(list: Str) -> Groups {
     }
   }
 
-  links.groups()
+  links.into_groups()
 }
 
 // Returns the positions of the entries that a line has a built-in name for.
@@ -78,9 +78,9 @@ fn Links.number_for(edit self, kind: Kind, key: Str) -> Size {
   @numbers.get_or_insert((kind, key), next)
 }
 
-fn Links.groups(self) -> Groups {
+fn Links.into_groups(take self) -> Groups {
   labels = @sets.labels(@numbers.size)
-  var groups = Groups()
-  for name, number in @numbers { groups[name] = labels[number] }
+  var groups = take @numbers
+  for _, edit number in groups { number = labels[number] }
   groups
 }
